@@ -1,0 +1,58 @@
+// What a caller says about its records and loops, and the checks on it.
+
+// The `size` bytes of each record that start at `offset`. They needn't be aligned.
+pub data Field { name: Text, offset: Size, size: Size }
+
+// A loop over all the records. `runs` is how often it runs, compared with the other loops. A field
+// that it both reads and writes only has to be in `writes`.
+pub data Loop { reads: List<Text> = [], writes: List<Text> = [], runs: Size = 1 }
+
+pub type PlanError =
+  | empty_record
+  | empty_field(Text)
+  | outside_record(Text)
+  | duplicate_field(Text)
+  | overlap(Text, Text)
+  | unknown_field(Text)
+
+PlanError is Shown {
+  fn text(self) -> Text {
+    match self {
+      :empty_record => "a record needs at least one byte"
+      :empty_field(name) => "the field {name} has no bytes"
+      :outside_record(name) => "the field {name} goes past the end of the record"
+      :duplicate_field(name) => "two fields are named {name}"
+      :overlap(first, second) => "the fields {first} and {second} overlap"
+      :unknown_field(name) => "a loop uses {name}, which isn't a field"
+    }
+  }
+}
+
+pub fn Loop.uses_field(self, name: Text) -> Bool { @reads.has(name) or @writes.has(name) }
+
+pub fn validate(record_size: Size, fields: [Field], loops: [Loop]) fails PlanError {
+  if record_size == 0 { fail :empty_record }
+
+  var names = Set<Text>()
+  for field in fields {
+    if field.size == 0 { fail :empty_field(field.name) }
+    if field.offset + field.size > record_size { fail :outside_record(field.name) }
+    if not names.add(field.name) { fail :duplicate_field(field.name) }
+  }
+
+  // A byte that was in two fields would be stored twice, and one copy would undo edits to the
+  // other.
+  in_order = fields.sorted_by(field => field.offset)
+  for i in 1..in_order.size {
+    before = in_order[i - 1]
+    if before.offset + before.size > in_order[i].offset {
+      fail :overlap(before.name, in_order[i].name)
+    }
+  }
+
+  for pass in loops {
+    for name in pass.reads + pass.writes {
+      if not names.has(name) { fail :unknown_field(name) }
+    }
+  }
+}
