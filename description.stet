@@ -1,5 +1,7 @@
 // What a caller says about its records and loops, and the checks on it.
 
+import ./convert/runs { lane_count }
+
 // The `size` bytes of each record that start at `offset`. They needn't be aligned.
 pub data Field { name: Text, offset: Size, size: Size }
 
@@ -9,6 +11,7 @@ pub data Loop { reads: List<Text> = [], writes: List<Text> = [], runs: Size = 1 
 
 pub type PlanError =
   | empty_record
+  | record_too_large
   | empty_field(Text)
   | outside_record(Text)
   | duplicate_field(Text)
@@ -19,6 +22,7 @@ PlanError is Shown {
   fn text(self) -> Text {
     match self {
       :empty_record => "a record needs at least one byte"
+      :record_too_large => "a block of these records would be larger than a list can be"
       :empty_field(name) => "the field {name} has no bytes"
       :outside_record(name) => "the field {name} goes past the end of the record"
       :duplicate_field(name) => "two fields are named {name}"
@@ -32,6 +36,7 @@ pub fn Loop.uses_field(self, name: Text) -> Bool { @reads.has(name) or @writes.h
 
 pub fn validate(record_size: Size, fields: [Field], loops: [Loop]) fails PlanError {
   if record_size == 0 { fail :empty_record }
+  if Size.of(record_size * lane_count) is none { fail :record_too_large }
 
   var names = Set<Text>()
   for field in fields {

@@ -1,0 +1,76 @@
+// Lays each group's fields out in a block.
+
+import ./convert/runs { Run }
+import ./description { Field, Loop, PlanError }
+import ./grouping
+
+// How one kind of record is laid out in blocks. Make it once, and use it for any number of arrays.
+pub type Plan {
+  pub readonly record_size: Size,
+  pub readonly groups: List<Group>,
+  // Where each field is, in the order that the caller listed them.
+  internal readonly places: List<Place>,
+}
+
+// Fields whose blocks are stored together.
+pub type Group {
+  // The fields' names, in the order of their runs.
+  pub readonly fields: List<Text> = [],
+  // False for the group that has the unused fields, and the bytes that are in no field.
+  pub readonly is_used: Bool,
+  pub readonly block_size: Size = 0,
+  internal readonly runs: List<Run> = [],
+}
+
+internal data Place { name: Text, group: Size, run: Run }
+
+pub fn Plan.new(record_size: Size, fields: [Field], loops: [Loop]) -> Plan fails PlanError {
+  description.validate(record_size, fields, loops)
+
+  labels = grouping.label_fields(fields, loops)
+  gaps = find_gaps(record_size, fields)
+  var group_labels = List<Int?>()
+  for label in labels { group_labels.push_unique(label) }
+  if not gaps.is_empty() { group_labels.push_unique(none) }
+
+  var groups = group_labels.map(label => Group { is_used: label is not none })
+  var places = List<Place>()
+  for i, field in fields {
+    group = position(group_labels, labels[i])
+    groups[group].fields.push(field.name)
+    places.push(Place {
+      name: field.name,
+      group,
+      run: groups[group].add_run(field.offset, field.size),
+    })
+  }
+
+  for (offset, size) in gaps {
+    _ = groups[position(group_labels, none)].add_run(offset, size)
+  }
+
+  Plan { record_size, groups, places }
+}
+
+fn position(group_labels: [Int?], label: Int?) -> Size {
+  group_labels.find(label) else panic("every label has a group")
+}
+
+fn Group.add_run(edit self, offset: Size, size: Size) -> Run {
+  run = Run { offset, size, at: @block_size }
+  @runs.push(run)
+  @block_size = run.end()
+  run
+}
+
+// Returns the offset and size of each stretch of a record that's in no field.
+fn find_gaps(record_size: Size, fields: [Field]) -> List<(Size, Size)> {
+  var gaps = List<(Size, Size)>(), end: Size = 0
+  for field in fields.sorted_by(each => each.offset) {
+    if field.offset > end { gaps.push((end, field.offset - end)) }
+    end = field.offset + field.size
+  }
+
+  if record_size > end { gaps.push((end, record_size - end)) }
+  gaps
+}
