@@ -2,6 +2,8 @@
 
 pub module
 
+import ./blocks
+import ./convert/runs
 import ./description
 import ./plan
 
@@ -10,3 +12,8 @@ pub type Loop = description.Loop
 pub type PlanError = description.PlanError
 pub type Plan = plan.Plan
 pub type Group = plan.Group
+pub type Lanes = blocks.Lanes
+pub type PartialRecord = blocks.PartialRecord
+
+// The number of records in a block.
+pub const lane_count = runs.lane_count

@@ -33,3 +33,10 @@ fn any_loop(edit rng: Rng, fields: [Field]) -> Loop {
 
   pass
 }
+
+pub fn noise(edit rng: Rng, size: Size) -> List<u8> {
+  var bytes = List<u8>()
+  while bytes.size < size { bytes.put_le64(rng.next()) }
+  bytes.truncate(size)
+  bytes
+}

@@ -11,3 +11,9 @@ pub const vector_size = 32
 pub data Run { offset: Size, size: Size, at: Size }
 
 pub fn Run.end(self) -> Int { @at + lane_count * @size }
+
+// Some whole blocks of one group, and the records that they stand for.
+pub data Batch { block_count: Size, block_size: Size, record_size: Size }
+
+pub fn Batch.blocks_size(self) -> Int { @block_count * @block_size }
+pub fn Batch.records_size(self) -> Int { @block_count * lane_count * @record_size }

@@ -1,0 +1,106 @@
+// Holds an array of records as blocks.
+
+import ./convert/converter { Converter }
+import ./convert/runs { lane_count }
+import ./plan { Plan }
+
+// Records are converted about this many bytes at a time, so that they're still in the nearest
+// cache when the next group needs them.
+const batch_bytes = 8192
+
+// The runtime starts a list of this capacity on a cache line, but may not start a smaller one
+// there.
+const aligned_capacity = 4096
+
+// An array of records, stored as its plan says. Record `n` is lane `n % 32` of block `n / 32`.
+pub type Lanes {
+  pub readonly plan: Plan,
+  pub readonly record_count: Size = 0,
+  // One for each of the plan's groups.
+  stores: List<Store>,
+}
+
+type Store { converter: Converter, block_size: Size, bytes: List<u8> = [] }
+
+// The input ends partway through a record.
+pub data PartialRecord { extra_bytes: Size }
+
+PartialRecord is Shown {
+  fn text(self) -> Text {
+    "the last record is cut off after {@extra_bytes.with_noun("byte", "bytes")}"
+  }
+}
+
+pub fn Lanes.new(take plan: Plan, records: [u8]) -> Lanes fails PartialRecord {
+  stores = plan.groups.map(group => Store {
+    converter: Converter(plan.record_size, group.runs),
+    block_size: group.block_size,
+  })
+
+  var lanes = Lanes { plan, stores }
+  lanes.load(records)
+  lanes
+}
+
+// Replaces all the records, and reuses the memory.
+pub fn Lanes.load(edit self, records: [u8]) fails PartialRecord {
+  extra_bytes = records.size % @plan.record_size
+  if extra_bytes != 0 { fail PartialRecord { extra_bytes } }
+
+  @record_count = records.size / @plan.record_size
+  block_count = @block_count()
+  for edit store in @stores { store.make_room(block_count) }
+
+  for first in 0..block_count by @batch_blocks() {
+    end = min(first + @batch_blocks(), block_count)
+    batch = records[@offset_of(first)..@offset_of(end)]
+    for edit store in @stores { store.pack(first, end, batch) }
+  }
+}
+
+// Returns all the records as they are now.
+pub fn Lanes.to_records(self) -> List<u8> {
+  var records = List<u8>()
+  records.reserve_exact(@record_count * @plan.record_size)
+  for first in 0..@block_count() by @batch_blocks() {
+    end = min(first + @batch_blocks(), @block_count())
+    records.grow_to(@offset_of(end), 0)
+    for store in @stores { store.unpack(first, end, edit records[@offset_of(first)..]) }
+  }
+
+  records
+}
+
+pub fn Lanes.block_count(self) -> Size { @record_count.ceil_div(lane_count) }
+
+// Returns how many of a block's lanes are records. The rest are spare, and are zero after a load.
+pub fn Lanes.records_in(self, block: Int) -> Size {
+  require 0 <= block < @block_count()
+
+  min(lane_count, @record_count - block * lane_count)
+}
+
+// Returns where a block's records start in the array, or for `block_count()`, where the array ends.
+pub fn Lanes.offset_of(self, block: Int) -> Size {
+  require 0 <= block <= @block_count()
+
+  min(block * lane_count, @record_count) * @plan.record_size
+}
+
+fn Lanes.batch_blocks(self) -> Size { batch_bytes.ceil_div(lane_count * @plan.record_size) }
+
+fn Store.make_room(edit self, block_count: Size) {
+  size = block_count * @block_size
+  @bytes.truncate(size)
+  @bytes.reserve_exact(max(size, aligned_capacity) - @bytes.size)
+}
+
+fn Store.pack(edit self, first: Size, end: Size, records: [u8]) {
+  // Growing a batch at a time saves a pass over the memory to zero it.
+  @bytes.grow_to(end * @block_size, 0)
+  @converter.pack(records, edit @bytes[first * @block_size..end * @block_size])
+}
+
+fn Store.unpack(self, first: Size, end: Size, edit records: [u8]) {
+  @converter.unpack(@bytes[first * @block_size..end * @block_size], edit records)
+}

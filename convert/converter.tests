@@ -1,0 +1,62 @@
+import random
+import ../plan { Plan }
+import ../samples
+
+// The plain versions move a byte at a time.
+fn plain_pack(record_size: Size, runs: [Run], records: [u8]) -> List<u8> {
+  var blocks = List<u8>()
+  for block in records.chunks(32 * record_size) {
+    for run in runs {
+      for record in block.chunks(record_size) {
+        for i in 0..run.size { blocks.push(record[run.offset + i]) }
+      }
+    }
+  }
+
+  blocks
+}
+
+fn plain_unpack(record_size: Size, runs: [Run], blocks: [u8], edit records: [u8]) {
+  var at = 0
+  for first in 0..records.size / record_size by 32 {
+    for run in runs {
+      for record in first..first + 32 {
+        for i in 0..run.size {
+          records[record * record_size + run.offset + i] = blocks[at]
+          at += 1
+        }
+      }
+    }
+  }
+}
+
+// Both directions write over noise, to show a byte that's missed or one that's wrongly changed.
+fn expect_plain_answers(record_size: Size, runs: [Run], block_count: Size, edit rng: random.Rng) {
+  converter = Converter(record_size, runs)
+  records = samples.noise(edit rng, block_count * 32 * record_size)
+  expected_blocks = plain_pack(record_size, runs, records)
+  var blocks = samples.noise(edit rng, expected_blocks.size)
+  converter.pack(records, edit blocks)
+  expect blocks == expected_blocks
+
+  var target = samples.noise(edit rng, records.size)
+  var expected_target = copy target
+  converter.unpack(blocks, edit target)
+  plain_unpack(record_size, runs, blocks, edit expected_target)
+  expect target == expected_target
+}
+
+test "any group is converted as the plain versions do it" (seed: u64) {
+  var rng = random.new(seed)
+  sample = samples.any_sample(edit rng)
+  for group in Plan(sample.record_size, sample.fields, sample.loops).groups {
+    expect_plain_answers(sample.record_size, group.runs, rng.below(4), edit rng)
+  }
+}
+
+test "a field of each size" {
+  var rng = random.new(1)
+  for size in 1..=70 {
+    expect_plain_answers(size + 3, [Run { offset: 2, size, at: 0 }], 2, edit rng)
+  }
+}
