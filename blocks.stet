@@ -1,8 +1,9 @@
 // Holds an array of records as blocks.
 
 import ./convert/converter { Converter }
-import ./convert/runs { lane_count }
-import ./plan { Plan }
+import ./convert/runs { Run, lane_count }
+import ./scalars { Scalar }
+import ./plan { Column, Plan, RawColumn }
 
 // Records are converted about this many bytes at a time, so that they're still in the nearest
 // cache when the next group needs them.
@@ -11,6 +12,8 @@ const batch_bytes = 8192
 // The runtime starts a list of this capacity on a cache line, but may not start a smaller one
 // there.
 const aligned_capacity = 4096
+
+const wrong_column = "the column should be from a plan with the same fields"
 
 // An array of records, stored as its plan says. Record `n` is lane `n % 32` of block `n / 32`.
 pub type Lanes {
@@ -87,7 +90,41 @@ pub fn Lanes.offset_of(self, block: Int) -> Size {
   min(block * lane_count, @record_count) * @plan.record_size
 }
 
+// Returns one field of a block, with an item for each lane.
+pub inline fn Lanes.get<T: Scalar>(self, column: Column<T>, block: Int) -> [T; lane_count] {
+  run = @bytes(column.raw, block)
+  if run.size != lane_count * T.width { panic(wrong_column) }
+
+  var row = [T.zero; lane_count]
+  for lane in 0..lane_count { row[lane] = T.load(run, lane * T.width) }
+  row
+}
+
+// Replaces one field of a block.
+pub inline fn Lanes.set<T: Scalar>(edit self, column: Column<T>, block: Int, row: [T; lane_count]) {
+  edit run = @edit_bytes(column.raw, block)
+  if run.size != lane_count * T.width { panic(wrong_column) }
+
+  for lane in 0..lane_count { row[lane].store(edit run, lane * T.width) }
+}
+
+// Lends one field of a block, which has each lane's bytes in turn.
+pub inline fn Lanes.bytes(self, column: RawColumn, block: Int) -> [u8] {
+  place = @plan.places[column.field]
+  @stores[place.group].run(place.run, block)
+}
+
+// Like `bytes`, but lets you change them.
+pub inline fn Lanes.edit_bytes(edit self, column: RawColumn, block: Int) -> edit [u8] {
+  place = @plan.places[column.field]
+  @stores[place.group].run(place.run, block)
+}
+
 fn Lanes.batch_blocks(self) -> Size { batch_bytes.ceil_div(lane_count * @plan.record_size) }
+
+inline fn Store.run(self, run: Run, block: Int) -> edit [u8] {
+  @bytes.chunk(block, @block_size)[run.at..][..lane_count * run.size]
+}
 
 fn Store.make_room(edit self, block_count: Size) {
   size = block_count * @block_size

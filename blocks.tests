@@ -2,10 +2,14 @@ import random
 import ./description { Field, Loop }
 import ./samples
 
+const small_fields: List<Field> = [
+  Field { name: "a", offset: 0, size: 1 },
+  Field { name: "b", offset: 1, size: 1 },
+]
+
 // Three bytes: one that a loop reads, one that another loop writes, and one of padding.
 fn small_plan() -> Plan {
-  fields = [Field { name: "a", offset: 0, size: 1 }, Field { name: "b", offset: 1, size: 1 }]
-  Plan(3, fields, [Loop { reads: ["a"] }, Loop { writes: ["b"] }])
+  Plan(3, small_fields, [Loop { reads: ["a"] }, Loop { writes: ["b"] }])
 }
 
 test "converting in and back preserves every byte" (seed: u64) {
@@ -35,4 +39,46 @@ test "a partial record is refused, and nothing changes" {
   var lanes = Lanes(small_plan(), "abc")
   expect lanes.load("defgh") fails PartialRecord { extra_bytes: 2 }
   expect lanes.to_records() == "abc".bytes
+}
+
+// Reads `value` from an unaligned field of the second record, and writes it to the first.
+fn expect_stored_as<T: Scalar + Equal>(value: T, bytes: [u8]) {
+  plan = Plan(1 + bytes.size, [Field { name: "n", offset: 1, size: bytes.size }], [])
+  column = plan.column<T>("n")
+  var lanes = Lanes(plan, concat(["a", List.filled(bytes.size, u8(0)), "b", bytes]))
+
+  var row = lanes.get(column, 0)
+  expect row[0] == T.zero and row[1] == value
+  row[0] = value
+  lanes.set(column, 0, row)
+  expect lanes.to_records() == concat(["a", bytes, "b", bytes])
+}
+
+test "each type of number is stored with its low byte first" {
+  expect_stored_as(u8(200), [200])
+  expect_stored_as(i8(-2), [0xfe])
+  expect_stored_as(u16(0x8001), [1, 0x80])
+  expect_stored_as(i16(-2), [0xfe, 0xff])
+  expect_stored_as(u32(0x8003_0201), [1, 2, 3, 0x80])
+  expect_stored_as(i32(-2), [0xfe, 0xff, 0xff, 0xff])
+  expect_stored_as(u64(0x8007_0605_0403_0201), [1, 2, 3, 4, 5, 6, 7, 0x80])
+  expect_stored_as(-2, [0xfe, 0xff, 0xff, 0xff, 0xff, 0xff, 0xff, 0xff])
+  expect_stored_as(F32(1.5), [0, 0, 0xc0, 0x3f])
+  expect_stored_as(-1.5, [0, 0, 0, 0, 0, 0, 0xf8, 0xbf])
+}
+
+test "spare lanes never become records, and a load zeroes them" {
+  var lanes = Lanes(small_plan(), "abcdef")
+  b = lanes.plan.column<u8>("b")
+  lanes.set(b, 0, [u8('!'); 32])
+  expect lanes.to_records() == "a!cd!f".bytes
+
+  lanes.load("xyz")
+  expect lanes.get(b, 0)[1..].all(lane => lane == 0)
+}
+
+test "a column still finds its field when the loops have changed" {
+  plan = small_plan()
+  regrouped = Plan(3, small_fields, [Loop { reads: ["a", "b"] }])
+  expect Lanes(regrouped, "abc").get(plan.column<u8>("b"), 0)[0] == 'b'
 }

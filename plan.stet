@@ -3,6 +3,7 @@
 import ./convert/runs { Run }
 import ./description { Field, Loop, PlanError }
 import ./grouping
+import ./scalars { Scalar }
 
 // How one kind of record is laid out in blocks. Make it once, and use it for any number of arrays.
 pub type Plan {
@@ -23,6 +24,23 @@ pub type Group {
 }
 
 internal data Place { name: Text, group: Size, run: Run }
+
+// Refers to a field of any size. It works with any plan that was given the same list of fields.
+pub type RawColumn { internal readonly field: Size }
+
+// Refers to a field that's read and written as a T.
+pub type Column<T> { pub readonly raw: RawColumn }
+
+pub type ColumnError = unknown_field(Text) | wrong_size(Text)
+
+ColumnError is Shown {
+  fn text(self) -> Text {
+    match self {
+      :unknown_field(name) => "there's no field named {name}"
+      :wrong_size(name) => "the field {name} isn't the size of the type that was asked for"
+    }
+  }
+}
 
 pub fn Plan.new(record_size: Size, fields: [Field], loops: [Loop]) -> Plan fails PlanError {
   description.validate(record_size, fields, loops)
@@ -50,6 +68,18 @@ pub fn Plan.new(record_size: Size, fields: [Field], loops: [Loop]) -> Plan fails
   }
 
   Plan { record_size, groups, places }
+}
+
+pub fn Plan.raw_column(self, name: Str) -> RawColumn fails ColumnError {
+  RawColumn {
+    field: @places.find_where(place => place.name == name) else fail :unknown_field(name),
+  }
+}
+
+pub fn Plan.column<T: Scalar>(self, name: Str) -> Column<T> fails ColumnError {
+  raw = @raw_column(name)
+  if @places[raw.field].run.size != T.width { fail :wrong_size(name) }
+  Column { raw }
 }
 
 fn position(group_labels: [Int?], label: Int?) -> Size {

@@ -58,3 +58,11 @@ test "the groups that a caller sees keep the rules of grouping" (seed: u64) {
     expect homes.get_or_insert(users, home) == home
   }
 }
+
+test "a column needs a field of its type's size" {
+  plan = Plan(4, [Field { name: "x", offset: 0, size: 4 }], [])
+  expect plan.column<F32>("x").raw == plan.raw_column("x")
+  expect plan.column<F64>("x") fails :wrong_size("x")
+  expect plan.column<u16>("x") fails :wrong_size("x")
+  expect plan.raw_column("y") fails :unknown_field("y")
+}

@@ -5,6 +5,7 @@ pub module
 import ./blocks
 import ./convert/runs
 import ./description
+import ./scalars
 import ./plan
 
 pub type Field = description.Field
@@ -12,6 +13,10 @@ pub type Loop = description.Loop
 pub type PlanError = description.PlanError
 pub type Plan = plan.Plan
 pub type Group = plan.Group
+pub type Column<T> = plan.Column<T>
+pub type RawColumn = plan.RawColumn
+pub type ColumnError = plan.ColumnError
+pub trait Scalar = scalars.Scalar
 pub type Lanes = blocks.Lanes
 pub type PartialRecord = blocks.PartialRecord
 
