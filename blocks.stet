@@ -1,5 +1,6 @@
-// Holds an array of records as blocks.
+// Holds an array of records as blocks, and tracks which of them have changed.
 
+import bitset { BitSet }
 import ./convert/converter { Converter }
 import ./convert/runs { Run, lane_count }
 import ./scalars { Scalar }
@@ -23,7 +24,13 @@ pub type Lanes {
   stores: List<Store>,
 }
 
-type Store { converter: Converter, block_size: Size, bytes: List<u8> = [] }
+// One group's blocks. `changed` has those that were edited since the last load or write-back.
+type Store {
+  converter: Converter,
+  block_size: Size,
+  bytes: List<u8> = [],
+  changed: BitSet = BitSet(),
+}
 
 // The input ends partway through a record.
 pub data PartialRecord { extra_bytes: Size }
@@ -32,6 +39,13 @@ PartialRecord is Shown {
   fn text(self) -> Text {
     "the last record is cut off after {@extra_bytes.with_noun("byte", "bytes")}"
   }
+}
+
+// The array to write back to isn't as many bytes as the one that was loaded.
+pub data SizeMismatch { expected: Size, found: Size }
+
+SizeMismatch is Shown {
+  fn text(self) -> Text { "the records should be {@expected} bytes, but are {@found}" }
 }
 
 pub fn Lanes.new(take plan: Plan, records: [u8]) -> Lanes fails PartialRecord {
@@ -45,14 +59,14 @@ pub fn Lanes.new(take plan: Plan, records: [u8]) -> Lanes fails PartialRecord {
   lanes
 }
 
-// Replaces all the records, and reuses the memory.
+// Replaces all the records, and reuses the memory. Changes that weren't written back are dropped.
 pub fn Lanes.load(edit self, records: [u8]) fails PartialRecord {
   extra_bytes = records.size % @plan.record_size
   if extra_bytes != 0 { fail PartialRecord { extra_bytes } }
 
   @record_count = records.size / @plan.record_size
   block_count = @block_count()
-  for edit store in @stores { store.make_room(block_count) }
+  for edit store in @stores { store.reset(block_count) }
 
   for first in 0..block_count by @batch_blocks() {
     end = min(first + @batch_blocks(), block_count)
@@ -74,6 +88,52 @@ pub fn Lanes.to_records(self) -> List<u8> {
   records
 }
 
+// Brings the array that was loaded up to date, and returns how many blocks had changed. In each of
+// those, it only alters the bytes of the groups that changed.
+pub fn Lanes.write_back(edit self, edit records: [u8]) -> ignorable Size fails SizeMismatch {
+  expected = @record_count * @plan.record_size
+  if records.size != expected { fail SizeMismatch { expected, found: records.size } }
+
+  changed = @changed_in_any_group()
+  batch_blocks = @batch_blocks()
+  var end: Size = 0
+  while changed.first_from(end) is some(first) {
+    end = stretch_end(changed, first, first + batch_blocks)
+    for store in @stores { @write_changes(store, first, end, edit records) }
+  }
+
+  for edit store in @stores { store.changed.clear() }
+  changed.count()
+}
+
+fn Lanes.write_changes(self, store: Store, first: Size, limit: Size, edit records: [u8]) {
+  var start = first
+  while start < limit {
+    end = stretch_end(store.changed, start, limit)
+    if end > start {
+      store.unpack(start, end, edit records[@offset_of(start)..@offset_of(end)])
+    }
+
+    start = end + 1
+  }
+}
+
+// Returns the first block from `start` on that hasn't changed, or `limit` if that comes sooner.
+fn stretch_end(changed: BitSet, start: Size, limit: Size) -> Size {
+  var end = start
+  while end < limit and changed.has(end) { end += 1 }
+  end
+}
+
+// Returns the blocks that `write_back` would write, in order.
+pub fn Lanes.changed_blocks(self) -> List<Size> { @changed_in_any_group().list() }
+
+fn Lanes.changed_in_any_group(self) -> BitSet {
+  var changed = BitSet()
+  for store in @stores { changed.add_all(store.changed) }
+  changed
+}
+
 pub fn Lanes.block_count(self) -> Size { @record_count.ceil_div(lane_count) }
 
 // Returns how many of a block's lanes are records. The rest are spare, and are zero after a load.
@@ -92,6 +152,8 @@ pub fn Lanes.offset_of(self, block: Int) -> Size {
 
 // Returns one field of a block, with an item for each lane.
 pub inline fn Lanes.get<T: Scalar>(self, column: Column<T>, block: Int) -> [T; lane_count] {
+  require 0 <= block < @block_count()
+
   run = @bytes(column.raw, block)
   if run.size != lane_count * T.width { panic(wrong_column) }
 
@@ -100,8 +162,10 @@ pub inline fn Lanes.get<T: Scalar>(self, column: Column<T>, block: Int) -> [T; l
   row
 }
 
-// Replaces one field of a block.
+// Replaces one field of a block, and marks the block as changed.
 pub inline fn Lanes.set<T: Scalar>(edit self, column: Column<T>, block: Int, row: [T; lane_count]) {
+  require 0 <= block < @block_count()
+
   edit run = @edit_bytes(column.raw, block)
   if run.size != lane_count * T.width { panic(wrong_column) }
 
@@ -110,13 +174,18 @@ pub inline fn Lanes.set<T: Scalar>(edit self, column: Column<T>, block: Int, row
 
 // Lends one field of a block, which has each lane's bytes in turn.
 pub inline fn Lanes.bytes(self, column: RawColumn, block: Int) -> [u8] {
+  require 0 <= block < @block_count()
+
   place = @plan.places[column.field]
   @stores[place.group].run(place.run, block)
 }
 
-// Like `bytes`, but lets you change them.
+// Like `bytes`, but lets you change them, and marks the block as changed.
 pub inline fn Lanes.edit_bytes(edit self, column: RawColumn, block: Int) -> edit [u8] {
+  require 0 <= block < @block_count()
+
   place = @plan.places[column.field]
+  @stores[place.group].changed.add(block)
   @stores[place.group].run(place.run, block)
 }
 
@@ -126,8 +195,9 @@ inline fn Store.run(self, run: Run, block: Int) -> edit [u8] {
   @bytes.chunk(block, @block_size)[run.at..][..lane_count * run.size]
 }
 
-fn Store.make_room(edit self, block_count: Size) {
+fn Store.reset(edit self, block_count: Size) {
   size = block_count * @block_size
+  @changed.clear()
   @bytes.truncate(size)
   @bytes.reserve_exact(max(size, aligned_capacity) - @bytes.size)
 }

@@ -82,3 +82,33 @@ test "a column still finds its field when the loops have changed" {
   regrouped = Plan(3, small_fields, [Loop { reads: ["a", "b"] }])
   expect Lanes(regrouped, "abc").get(plan.column<u8>("b"), 0)[0] == 'b'
 }
+
+test "writing back alters only the changed group of the changed block" {
+  var lanes = Lanes(small_plan(), "abc".repeat(100))
+  lanes.set(lanes.plan.column<u8>("b"), 1, [u8('!'); 32])
+  expect lanes.changed_blocks() == [1]
+
+  var target = copy "...".repeat(100).bytes
+  expect lanes.write_back(edit target) == 1
+  expect target == concat(["...".repeat(32), ".!.".repeat(32), "...".repeat(36)])
+  expect lanes.write_back(edit target) == 0
+}
+
+test "a long stretch of changes is written back across batches" {
+  var records = copy "abc".repeat(9000).bytes
+  var lanes = Lanes(small_plan(), records)
+  b = lanes.plan.column<u8>("b")
+  for block in 1..lanes.block_count() { lanes.set(b, block, [u8('!'); 32]) }
+  lanes.write_back(edit records)
+  expect records == concat(["abc".repeat(32), "a!c".repeat(8968)])
+}
+
+test "an array of another size is refused, and the changes are kept" {
+  var lanes = Lanes(small_plan(), "abcdef")
+  lanes.set(lanes.plan.column<u8>("a"), 0, [u8(1); 32])
+
+  found = each(0, 3, 7, 96)
+  var target = List.filled(found, u8(0))
+  expect lanes.write_back(edit target) fails SizeMismatch { expected: 6, .. }
+  expect not target.has(1) and lanes.changed_blocks() == [0]
+}

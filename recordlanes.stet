@@ -19,6 +19,7 @@ pub type ColumnError = plan.ColumnError
 pub trait Scalar = scalars.Scalar
 pub type Lanes = blocks.Lanes
 pub type PartialRecord = blocks.PartialRecord
+pub type SizeMismatch = blocks.SizeMismatch
 
 // The number of records in a block.
 pub const lane_count = runs.lane_count

@@ -1,0 +1,91 @@
+// Compares the package, as its users see it, with a plain array of records.
+
+import random { Rng }
+import recordlanes { Field, Group, Lanes, Plan }
+import ../samples { Sample, noise }
+
+// An edit's numbers pick a field and a block.
+type Step = overwrite(u8, u8) | write_back | load(u8)
+
+// `edits` has the field and block of each change that hasn't been written back.
+type Model { sample: Sample, records: List<u8>, edits: List<(Text, Int)> = [] }
+
+fn Model.records_of(self, block: Int) -> List<Int> {
+  first = 32 * block
+  List.filled_by(min(32, @records.size / @sample.record_size - first), lane => first + lane)
+}
+
+fn Model.start(self, record: Int, field: Field) -> Int {
+  record * @sample.record_size + field.offset
+}
+
+// A byte that's in no field travels with the unused fields.
+fn Model.is_in(self, group: Group, offset: Int) -> Bool {
+  owner = @sample.fields.first_where(field => field.offset <= offset < field.offset + field.size)
+  if owner is some(field) { group.fields.has(field.name) } else { not group.is_used }
+}
+
+// Checks what the run held, and then fills all of it with noise, including any spare lanes.
+fn overwrite(edit lanes: Lanes, edit model: Model, field: Field, block: Int, edit rng: Rng) {
+  column = lanes.plan.raw_column(field.name)
+  run = noise(edit rng, 32 * field.size)
+  for lane, record in model.records_of(block) {
+    start = model.start(record, field)
+    edit value = model.records[start..start + field.size]
+    expect lanes.bytes(column, block).chunk(lane, field.size) == value
+    value.copy_from(run.chunk(lane, field.size))
+  }
+
+  lanes.edit_bytes(column, block).copy_from(run)
+  model.edits.push((field.name, block))
+}
+
+// The target is noise, so that even a write of an unchanged value shows.
+fn write_back(edit lanes: Lanes, edit model: Model, edit rng: Rng) {
+  var target = noise(edit rng, model.records.size)
+  var expected = copy target
+  for (name, block) in model.edits {
+    group = lanes.plan.groups.first_where(each => each.fields.has(name)) else panic("no group")
+    for offset in 0..model.sample.record_size {
+      if not model.is_in(group, offset) { continue }
+      for record in model.records_of(block) {
+        at = record * model.sample.record_size + offset
+        expected[at] = model.records[at]
+      }
+    }
+  }
+
+  blocks = Set.of(model.edits.map(each => each.1)).keys().sorted()
+  expect lanes.changed_blocks().map(Int) == blocks
+  expect lanes.write_back(edit target) == blocks.size
+  expect target == expected
+  model.edits.clear()
+}
+
+test "any steps leave the same records as they would in a plain array" (
+  seed: u64,
+  steps: List<Step>,
+) {
+  var rng = random.new(seed)
+  sample = samples.any_sample(edit rng)
+  var model = Model { sample, records: noise(edit rng, rng.below(160) * sample.record_size) }
+  var lanes = Lanes(Plan(sample.record_size, sample.fields, sample.loops), model.records)
+
+  for step in steps {
+    match step {
+      :overwrite(field, block) => if not sample.fields.is_empty() and not model.records.is_empty() {
+        chosen = sample.fields[Int(field) % sample.fields.size]
+        overwrite(edit lanes, edit model, chosen, Int(block) % lanes.block_count(), edit rng)
+      }
+      :write_back => write_back(edit lanes, edit model, edit rng)
+      :load(count) => {
+        expect lanes.to_records() == model.records
+        model = Model { sample, records: noise(edit rng, Int(count) * sample.record_size) }
+        lanes.load(model.records)
+      }
+    }
+  }
+
+  expect lanes.to_records() == model.records
+  write_back(edit lanes, edit model, edit rng)
+}
