@@ -2,15 +2,21 @@
 
 import ./copies
 import ./runs { Batch, Run, lane_count }
+import ./tiles { Tile }
 
 pub type Converter { record_size: Size, block_size: Size, steps: List<Step> }
 
-type Step = copied(Run)
+type Step = transposed(Tile) | copied(Run)
 
 // The runs have to fill a block.
 pub fn Converter.new(record_size: Size, runs: [Run]) -> Converter {
   block_size = lane_count * runs.sum(run => run.size)
-  Converter { record_size, block_size, steps: runs.map(run => Step.copied(run)) }
+  Converter { record_size, block_size, steps: choose_steps(record_size, runs) }
+}
+
+fn choose_steps(record_size: Size, runs: [Run]) -> List<Step> {
+  (covering, left) = tiles.cover(record_size, runs)
+  covering.map(Step.transposed) + left.map(Step.copied)
 }
 
 // Fills blocks from their records, and any spare lanes with zeros.
@@ -52,6 +58,7 @@ fn Converter.padded(self, rest: [u8]) -> List<u8> {
 fn Converter.pack_whole(self, batch: Batch, records: [u8], edit blocks: [u8]) {
   for step in @steps {
     match step {
+      :transposed(tile) => tile.pack(batch, records, edit blocks)
       :copied(run) => copies.pack(run, batch, records, edit blocks)
     }
   }
@@ -60,6 +67,7 @@ fn Converter.pack_whole(self, batch: Batch, records: [u8], edit blocks: [u8]) {
 fn Converter.unpack_whole(self, batch: Batch, blocks: [u8], edit records: [u8]) {
   for step in @steps {
     match step {
+      :transposed(tile) => tile.unpack(batch, blocks, edit records)
       :copied(run) => copies.unpack(run, batch, blocks, edit records)
     }
   }

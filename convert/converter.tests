@@ -60,3 +60,26 @@ test "a field of each size" {
     expect_plain_answers(size + 3, [Run { offset: 2, size, at: 0 }], 2, edit rng)
   }
 }
+
+// `count` fields of one size, of which the first is at `offset`.
+fn evenly_spaced(offset: Size, size: Size, spacing: Size, count: Size) -> List<Run> {
+  List.filled_by(count, i => Run { offset: offset + i * spacing, size, at: 32 * i * size })
+}
+
+test "like fields at each alignment, with and without holes, up to the record's end" {
+  var rng = random.new(1)
+  size = each(1, 2, 4, 8)
+  spacing = size * each(1, 2)
+  for record_size in [15, 16, 17, 23, 32, 41] {
+    for offset in 0..size {
+      count = (record_size - offset - size) / spacing + 1
+      expect_plain_answers(record_size, evenly_spaced(offset, size, spacing, count), 2, edit rng)
+    }
+  }
+}
+
+test "like fields in a large record are transposed, and not copied" {
+  size = each(1, 2, 4, 8)
+  steps = Converter(35, evenly_spaced(3, size, size, 32 / size)).steps
+  expect steps.size == 2 and steps.all(step => step is :transposed(_))
+}
