@@ -13,6 +13,8 @@ const shapes: List<Shape> = [
   one_group("3 x u8", [1, 1, 1]),
   one_group("2 x i16", [2, 2]),
   one_group("3 x F32", [4, 4, 4]),
+  one_group("8 x u8", [1; 8]),
+  one_group("6 x i16", [2; 6]),
   one_group("15 x u8", [1; 15]),
   one_group("16 x u8", [1; 16]),
   one_group("8 x u16", [2; 8]),

@@ -2,11 +2,13 @@
 
 import ./copies
 import ./runs { Batch, Run, lane_count }
+import ./tables { Table }
 import ./tiles { Tile }
+import ./vectors { half_size }
 
 pub type Converter { record_size: Size, block_size: Size, steps: List<Step> }
 
-type Step = transposed(Tile) | copied(Run)
+type Step = shuffled(Table) | transposed(Tile) | copied(Run)
 
 // The runs have to fill a block.
 pub fn Converter.new(record_size: Size, runs: [Run]) -> Converter {
@@ -15,6 +17,10 @@ pub fn Converter.new(record_size: Size, runs: [Run]) -> Converter {
 }
 
 fn choose_steps(record_size: Size, runs: [Run]) -> List<Step> {
+  if record_size < half_size and runs.size <= tables.max_runs {
+    return [:shuffled(Table(record_size, runs))]
+  }
+
   (covering, left) = tiles.cover(record_size, runs)
   covering.map(Step.transposed) + left.map(Step.copied)
 }
@@ -58,6 +64,7 @@ fn Converter.padded(self, rest: [u8]) -> List<u8> {
 fn Converter.pack_whole(self, batch: Batch, records: [u8], edit blocks: [u8]) {
   for step in @steps {
     match step {
+      :shuffled(shuffles) => shuffles.pack(batch, records, edit blocks)
       :transposed(tile) => tile.pack(batch, records, edit blocks)
       :copied(run) => copies.pack(run, batch, records, edit blocks)
     }
@@ -67,6 +74,7 @@ fn Converter.pack_whole(self, batch: Batch, records: [u8], edit blocks: [u8]) {
 fn Converter.unpack_whole(self, batch: Batch, blocks: [u8], edit records: [u8]) {
   for step in @steps {
     match step {
+      :shuffled(shuffles) => shuffles.unpack(batch, blocks, edit records)
       :transposed(tile) => tile.unpack(batch, blocks, edit records)
       :copied(run) => copies.unpack(run, batch, blocks, edit records)
     }

@@ -50,14 +50,15 @@ test "any group is converted as the plain versions do it" (seed: u64) {
   var rng = random.new(seed)
   sample = samples.any_sample(edit rng)
   for group in Plan(sample.record_size, sample.fields, sample.loops).groups {
-    expect_plain_answers(sample.record_size, group.runs, rng.below(4), edit rng)
+    expect_plain_answers(sample.record_size, group.runs, rng.below(7), edit rng)
   }
 }
 
 test "a field of each size" {
   var rng = random.new(1)
+  margin = each(3, 16)
   for size in 1..=70 {
-    expect_plain_answers(size + 3, [Run { offset: 2, size, at: 0 }], 2, edit rng)
+    expect_plain_answers(size + margin, [Run { offset: 2, size, at: 0 }], 5, edit rng)
   }
 }
 
@@ -73,7 +74,7 @@ test "like fields at each alignment, with and without holes, up to the record's 
   for record_size in [15, 16, 17, 23, 32, 41] {
     for offset in 0..size {
       count = (record_size - offset - size) / spacing + 1
-      expect_plain_answers(record_size, evenly_spaced(offset, size, spacing, count), 2, edit rng)
+      expect_plain_answers(record_size, evenly_spaced(offset, size, spacing, count), 5, edit rng)
     }
   }
 }
@@ -82,4 +83,25 @@ test "like fields in a large record are transposed, and not copied" {
   size = each(1, 2, 4, 8)
   steps = Converter(35, evenly_spaced(3, size, size, 32 / size)).steps
   expect steps.size == 2 and steps.all(step => step is :transposed(_))
+}
+
+test "every way to cut up a small record, with all of the fields or every other one" {
+  var rng = random.new(1)
+  for cuts in 0..32 {
+    var all = List<Run>(), others = List<Run>(), offset = 0
+    for end in 1..=6 {
+      if end < 6 and (cuts >> (end - 1)) % 2 == 0 { continue }
+      run = Run { offset, size: end - offset, at: 32 * offset }
+      if all.size % 2 == 0 {
+        others.push(Run { ..run, at: 32 * others.sum(other => other.size) })
+      }
+
+      all.push(run)
+      offset = end
+    }
+
+    expect (Converter(6, all).steps is [:shuffled(_)]) == (all.size < 6)
+    expect_plain_answers(6, all, 5, edit rng)
+    expect_plain_answers(6, others, 5, edit rng)
+  }
 }

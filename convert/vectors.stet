@@ -52,6 +52,18 @@ pub inline fn blend(kept: Vector, fresh: Vector, mask: Vector) -> Vector {
   vector
 }
 
+// Each of `picks` is a position in its own half of the source, or else skips, which gives a zero.
+pub inline fn pick(source: Vector, picks: Vector) -> Vector {
+  var vector = zeros
+  for k in 0..vector_size {
+    // This has to be a + and not a |, for the compiler to see that it's one instruction.
+    byte = source[(k & half_size) + Int(picks[k] & 15)]
+    vector[k] = if picks[k] >= skip { 0 } else { byte }
+  }
+
+  vector
+}
+
 // Transposes two squares of n by n items: one in the rows' low halves, and one in their high
 // halves.
 pub inline fn transpose<n>(take rows: [Vector; n]) -> [Vector; n] {
