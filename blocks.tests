@@ -112,3 +112,15 @@ test "an array of another size is refused, and the changes are kept" {
   expect lanes.write_back(edit target) fails SizeMismatch { expected: 6, .. }
   expect not target.has(1) and lanes.changed_blocks() == [0]
 }
+
+test "every length of array comes back, for each way of converting" {
+  var rng = random.new(1)
+  size = each(3, 6, 15, 17)
+  plan = Plan(size, List.filled_by(size, offset => Field { name: "{offset}", offset, size: 1 }), [])
+  var lanes = Lanes(plan, [])
+  for count in 0..=162 {
+    records = samples.noise(edit rng, size * count)
+    lanes.load(records)
+    expect lanes.to_records() == records
+  }
+}

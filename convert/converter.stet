@@ -6,14 +6,17 @@ import ./tables { Table }
 import ./tiles { Tile }
 import ./vectors { half_size }
 
-pub type Converter { record_size: Size, block_size: Size, steps: List<Step> }
+// The steps may need `slack` more bytes after the records of their last block.
+pub type Converter { record_size: Size, block_size: Size, slack: Size, steps: List<Step> }
 
 type Step = shuffled(Table) | transposed(Tile) | copied(Run)
 
 // The runs have to fill a block.
 pub fn Converter.new(record_size: Size, runs: [Run]) -> Converter {
   block_size = lane_count * runs.sum(run => run.size)
-  Converter { record_size, block_size, steps: choose_steps(record_size, runs) }
+  steps = choose_steps(record_size, runs)
+  slack = if steps.any(step => step is :transposed(_)) { tiles.overhang(record_size) } else { 0 }
+  Converter { record_size, block_size, slack, steps }
 }
 
 fn choose_steps(record_size: Size, runs: [Run]) -> List<Step> {
@@ -49,14 +52,14 @@ pub fn Converter.unpack(self, blocks: [u8], edit records: [u8]) {
 }
 
 fn Converter.whole_blocks(self, records_size: Size) -> Batch {
-  block_count = records_size / (lane_count * @record_size)
+  block_count = max(0, records_size - @slack) / (lane_count * @record_size)
   Batch { block_count, block_size: @block_size, record_size: @record_size }
 }
 
 // The steps only know whole blocks, so they work on a copy of the last few records. That copy is as
 // far as a spare lane ever gets.
 fn Converter.padded(self, rest: [u8]) -> List<u8> {
-  var records = List.filled(lane_count * @record_size, u8(0))
+  var records = List.filled(rest.size.round_up(lane_count * @record_size) + @slack, u8(0))
   records[..rest.size].copy_from(rest)
   records
 }

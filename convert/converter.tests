@@ -105,3 +105,14 @@ test "every way to cut up a small record, with all of the fields or every other 
     expect_plain_answers(6, others, 5, edit rng)
   }
 }
+
+test "the overlapping windows of small records don't undo one another" {
+  var rng = random.new(1)
+  size = each(1, 2)
+  offset = each(0, 1)
+  for record_size in offset + 6 * size..16 {
+    runs = evenly_spaced(offset, size, size, (record_size - offset) / size)
+    expect Converter(record_size, runs).steps is [:transposed(_)]
+    expect_plain_answers(record_size, runs, 3, edit rng)
+  }
+}

@@ -45,13 +45,17 @@ pub fn cover(record_size: Size, runs: [Run]) -> (List<Tile>, List<Run>) {
   (tiles, left)
 }
 
-// Returns the offset of the last window that has the run as a slot. A window stays inside its
-// record, so that writing it can't reach another block, or undo a write to the next record.
+// Returns how far a window may go past the end of its record.
+pub fn overhang(record_size: Size) -> Size {
+  if record_size < half_size { half_size } else { 0 }
+}
+
+// Returns the offset of the last window that has the run as a slot.
 fn window_for(record_size: Size, run: Run) -> Size? {
   if run.size is not (1 | 2 | 4 | 8) { return none }
 
-  overhang = max(0, run.offset + half_size - record_size)
-  Size.of(run.offset - overhang.round_up(run.size))
+  excess = max(0, run.offset + half_size - record_size - overhang(record_size))
+  Size.of(run.offset - excess.round_up(run.size))
 }
 
 fn Tile.of(offset: Size, members: [Run?]) -> Tile {
@@ -87,7 +91,7 @@ simd fn pack_slots<n>(tile: Tile, batch: Batch, records: [u8], edit blocks: [u8]
 
   stride = batch.record_size
   for number in 0..batch.block_count {
-    source = records.chunk(number, lane_count * stride)[tile.offset..]
+    source = records[number * lane_count * stride + tile.offset..]
     edit block = blocks.chunk(number, batch.block_size)
     for part in 0..lane_count / (2 * n) {
       windows = source[part * 2 * n * stride..][..(2 * n - 1) * stride + half_size]
@@ -113,7 +117,7 @@ simd fn unpack_slots<n>(tile: Tile, batch: Batch, blocks: [u8], edit records: [u
   has_holes = tile.slots.has(none)
   for number in 0..batch.block_count {
     block = blocks.chunk(number, batch.block_size)
-    edit target = records.chunk(number, lane_count * stride)[tile.offset..]
+    edit target = records[number * lane_count * stride + tile.offset..]
     for part in 0..lane_count / (2 * n) {
       var columns = [zeros; n]
       for i in 0..n {
@@ -129,9 +133,10 @@ simd fn unpack_slots<n>(tile: Tile, batch: Batch, blocks: [u8], edit records: [u
         }
       }
 
-      for i in 0..n {
-        vectors.store_halves(edit windows, i * stride, (n + i) * stride, rows[i])
-      }
+      // The windows of small records overlap, and each holds stale bytes of the records after it.
+      // So they have to be stored in order.
+      for i in 0..n { vectors.store_low(edit windows, i * stride, rows[i]) }
+      for i in 0..n { vectors.store_high(edit windows, (n + i) * stride, rows[i]) }
     }
   }
 }

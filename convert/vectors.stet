@@ -35,11 +35,16 @@ pub inline fn load_halves(bytes: [u8], low: Int, high: Int) -> Vector {
   vector
 }
 
-pub inline fn store_halves(edit bytes: [u8], low: Int, high: Int, vector: Vector) {
-  require 0 <= low <= bytes.size - half_size, 0 <= high <= bytes.size - half_size
+pub inline fn store_low(edit bytes: [u8], at: Int, vector: Vector) {
+  require 0 <= at <= bytes.size - half_size
 
-  for k in 0..half_size { bytes[low + k] = vector[k] }
-  for k in 0..half_size { bytes[high + k] = vector[half_size + k] }
+  for k in 0..half_size { bytes[at + k] = vector[k] }
+}
+
+pub inline fn store_high(edit bytes: [u8], at: Int, vector: Vector) {
+  require 0 <= at <= bytes.size - half_size
+
+  for k in 0..half_size { bytes[at + k] = vector[half_size + k] }
 }
 
 // Returns the bytes of `fresh`, but those of `kept` where the mask says to skip.
