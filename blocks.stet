@@ -49,6 +49,10 @@ SizeMismatch is Shown {
 }
 
 pub fn Lanes.new(take plan: Plan, records: [u8]) -> Lanes fails PartialRecord {
+  claim if succeeds {
+    result.record_count * result.plan.record_size == records.size
+  }
+
   stores = plan.groups.map(group => Store {
     converter: Converter(plan.record_size, group.runs),
     block_size: group.block_size,
@@ -61,6 +65,13 @@ pub fn Lanes.new(take plan: Plan, records: [u8]) -> Lanes fails PartialRecord {
 
 // Replaces all the records, and reuses the memory. Changes that weren't written back are dropped.
 pub fn Lanes.load(edit self, records: [u8]) fails PartialRecord {
+  claim fails == (records.size % @plan.record_size != 0)
+  claim if succeeds {
+    @record_count * @plan.record_size == records.size
+  } else {
+    identical(self, old self)
+  }
+
   extra_bytes = records.size % @plan.record_size
   if extra_bytes != 0 { fail PartialRecord { extra_bytes } }
 
@@ -77,6 +88,9 @@ pub fn Lanes.load(edit self, records: [u8]) fails PartialRecord {
 
 // Returns all the records as they are now.
 pub fn Lanes.to_records(self) -> List<u8> {
+  // Spare lanes never become records.
+  claim result.size == @record_count * @plan.record_size
+
   var records = List<u8>()
   records.reserve_exact(@record_count * @plan.record_size)
   for first in 0..@block_count() by @batch_blocks() {
@@ -91,6 +105,9 @@ pub fn Lanes.to_records(self) -> List<u8> {
 // Brings the array that was loaded up to date, and returns how many blocks had changed. In each of
 // those, it only alters the bytes of the groups that changed.
 pub fn Lanes.write_back(edit self, edit records: [u8]) -> ignorable Size fails SizeMismatch {
+  claim fails == (records.size != @record_count * @plan.record_size)
+  claim if fails { records == old records and identical(self, old self) }
+
   expected = @record_count * @plan.record_size
   if records.size != expected { fail SizeMismatch { expected, found: records.size } }
 
@@ -98,6 +115,8 @@ pub fn Lanes.write_back(edit self, edit records: [u8]) -> ignorable Size fails S
   batch_blocks = @batch_blocks()
   var end: Size = 0
   while changed.first_from(end) is some(first) {
+    decreases @block_count() - end
+
     end = stretch_end(changed, first, first + batch_blocks)
     for store in @stores { @write_changes(store, first, end, edit records) }
   }
@@ -109,6 +128,8 @@ pub fn Lanes.write_back(edit self, edit records: [u8]) -> ignorable Size fails S
 fn Lanes.write_changes(self, store: Store, first: Size, limit: Size, edit records: [u8]) {
   var start = first
   while start < limit {
+    decreases limit - start
+
     end = stretch_end(store.changed, start, limit)
     if end > start {
       store.unpack(start, end, edit records[@offset_of(start)..@offset_of(end)])
@@ -120,6 +141,8 @@ fn Lanes.write_changes(self, store: Store, first: Size, limit: Size, edit record
 
 // Returns the first block from `start` on that hasn't changed, or `limit` if that comes sooner.
 fn stretch_end(changed: BitSet, start: Size, limit: Size) -> Size {
+  claim result >= start
+
   var end = start
   while end < limit and changed.has(end) { end += 1 }
   end

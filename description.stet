@@ -34,6 +34,17 @@ PlanError is Shown {
 
 pub fn Loop.uses_field(self, name: Text) -> Bool { @reads.has(name) or @writes.has(name) }
 
+pub spec fn is_used(field: Field, loops: [Loop]) -> Bool {
+  any pass in loops { pass.reads.has(field.name) or pass.writes.has(field.name) }
+}
+
+pub spec fn have_same_loops(a: Field, b: Field, loops: [Loop]) -> Bool {
+  every pass in loops {
+    (pass.reads.has(a.name) or pass.writes.has(a.name))
+      == (pass.reads.has(b.name) or pass.writes.has(b.name))
+  }
+}
+
 pub fn validate(record_size: Size, fields: [Field], loops: [Loop]) fails PlanError {
   if record_size == 0 { fail :empty_record }
   if Size.of(record_size * lane_count) is none { fail :record_too_large }

@@ -3,7 +3,7 @@
 // Fields that exactly the same loops use start out as one cluster. Then, for as long as merging two
 // clusters would lower the loops' estimated cost, the two that would lower it most are merged.
 
-import ./description { Field, Loop }
+import ./description { Field, Loop, have_same_loops, is_used }
 
 // What a loop pays for each group that it follows, in bytes for each record. It's an estimate,
 // which comes to one cache line for each block.
@@ -21,15 +21,29 @@ table Access | trips: Int {
 // because they're only compared, and their products could overflow an integer.
 type Cluster { size: F64, accesses: List<Access> }
 
-type Merge { saving: F64, first: Int, second: Int }
+type Merge { saving: F64, first: Int, second: Int } where first < second
 
 // Returns a label for each field. Fields with the same label go in one group, and those that no
 // loop uses have none.
 pub fn label_fields(fields: [Field], loops: [Loop]) -> List<Int?> {
+  claim result.size == fields.size
+  claim every i in 0..fields.size { (result[i] is not none) == is_used(fields[i], loops) }
+  claim every i in 0..fields.size {
+    every j in 0..fields.size {
+      if have_same_loops(fields[i], fields[j], loops) { result[i] == result[j] }
+    }
+  }
+
   users = fields.map(field => loops.map(pass => pass.uses_field(field.name)))
+  prove every i in 0..fields.size { users[i].has(true) == is_used(fields[i], loops) }
 
   var clusters = Map<List<Bool>, Cluster>()
   for i, field in fields {
+    invariant every key, _ in clusters { key.has(true) }
+    invariant every done in 0..i {
+      if users[done].has(true) { clusters.has(users[done]) }
+    }
+
     if not users[i].has(true) { continue }
     alone = Cluster.of(field, loops)
     clusters[users[i]] = if clusters.get(users[i]) is some(others) {
@@ -40,31 +54,30 @@ pub fn label_fields(fields: [Field], loops: [Loop]) -> List<Int?> {
   }
 
   merged_into = merge_clusters(clusters.values(), loops)
-  var labels = Map<List<Bool>, Int>()
-  for i, key in clusters.keys() { labels[key] = merged_into[i] }
-  users.map(key => labels.get(key))
+  keys = clusters.keys()
+  users.map(key => keys.find(key).map(cluster => merged_into[cluster]))
 }
 
 // Returns a number for each cluster, which is the same for those that should be merged.
 fn merge_clusters(take clusters: List<Cluster>, loops: [Loop]) -> List<Int> {
   // A merge adds a new cluster and retires two, so a saving never has to be worked out again.
   var labels = List.filled_by(clusters.size, i => i)
-  var live = List<Int>(), merges = Heap<Merge>()
+  var live = Set<Int>(), merges = Heap<Merge>()
   for i in 0..clusters.size {
     offer_merges(clusters, i, live, loops, edit merges)
-    live.push(i)
+    live.add(i)
   }
 
-  var retired = Set<Int>()
-  while merges.pop(is_better) is some(Merge { first, second, .. }) {
-    if retired.has(first) or retired.has(second) { continue }
-    retired.extend([first, second])
-    live.retain(i => i != first and i != second)
+  while best_merge(edit merges, live) is some(Merge { first, second, .. }) {
+    decreases live.size
+
+    _ = live.swap_remove(first)
+    _ = live.swap_remove(second)
 
     merged = clusters.size
     clusters.push(clusters[first].merged(clusters[second]))
     offer_merges(clusters, merged, live, loops, edit merges)
-    live.push(merged)
+    live.add(merged)
     for edit label in labels {
       if label == first or label == second { label = merged }
     }
@@ -73,10 +86,21 @@ fn merge_clusters(take clusters: List<Cluster>, loops: [Loop]) -> List<Int> {
   labels
 }
 
+// Drops the offers for clusters that have been retired since.
+fn best_merge(edit merges: Heap<Merge>, live: Set<Int>) -> Merge? {
+  while merges.pop(is_better) is some(merge) {
+    decreases merges.size
+
+    if live.has(merge.first) and live.has(merge.second) { return merge }
+  }
+
+  none
+}
+
 fn offer_merges(
   clusters: [Cluster],
   second: Int,
-  others: [Int],
+  others: Set<Int>,
   loops: [Loop],
   edit merges: Heap<Merge>,
 ) {

@@ -1,7 +1,7 @@
 // Lays each group's fields out in a block.
 
-import ./convert/runs { Run }
-import ./description { Field, Loop, PlanError }
+import ./convert/runs { Run, vector_size }
+import ./description { Field, Loop, PlanError, have_same_loops, is_used }
 import ./grouping
 import ./scalars { Scalar }
 
@@ -11,7 +11,7 @@ pub type Plan {
   pub readonly groups: List<Group>,
   // Where each field is, in the order that the caller listed them.
   internal readonly places: List<Place>,
-}
+} where record_size > 0
 
 // Fields whose blocks are stored together.
 pub type Group {
@@ -22,6 +22,7 @@ pub type Group {
   pub readonly block_size: Size = 0,
   internal readonly runs: List<Run> = [],
 }
+  claim @block_size % vector_size == 0 and every run in @runs { run.at % vector_size == 0 }
 
 internal data Place { name: Text, group: Size, run: Run }
 
@@ -43,6 +44,29 @@ ColumnError is Shown {
 }
 
 pub fn Plan.new(record_size: Size, fields: [Field], loops: [Loop]) -> Plan fails PlanError {
+  claim if succeeds {
+    result.record_size == record_size and result.places.size == fields.size
+  }
+
+  // Fields that exactly the same loops use share a group.
+  claim if succeeds {
+    every i in 0..fields.size {
+      every j in 0..fields.size {
+        if have_same_loops(fields[i], fields[j], loops) {
+          result.places[i].group == result.places[j].group
+        }
+      }
+    }
+  }
+
+  // No group has both a field that's used and one that isn't.
+  claim if succeeds {
+    every i in 0..fields.size {
+      result.places[i].group < result.groups.size
+        and result.groups[result.places[i].group].is_used == is_used(fields[i], loops)
+    }
+  }
+
   description.validate(record_size, fields, loops)
 
   labels = grouping.label_fields(fields, loops)
@@ -54,6 +78,8 @@ pub fn Plan.new(record_size: Size, fields: [Field], loops: [Loop]) -> Plan fails
   var groups = group_labels.map(label => Group { is_used: label is not none })
   var places = List<Place>()
   for i, field in fields {
+    invariant every done in 0..i { group_labels.find(labels[done]) == places[done].group }
+
     group = position(group_labels, labels[i])
     groups[group].fields.push(field.name)
     places.push(Place {
