@@ -108,6 +108,11 @@ pub fn Lanes.write_back(edit self, edit records: [u8]) -> ignorable Size fails S
   claim fails == (records.size != @record_count * @plan.record_size)
   claim if fails { records == old records and identical(self, old self) }
 
+  // The records of a block that hasn't changed are left as they were.
+  claim every at in 0..records.size {
+    if not (old self).has_changed(@block_at(at)) { records[at] == (old records)[at] }
+  }
+
   expected = @record_count * @plan.record_size
   if records.size != expected { fail SizeMismatch { expected, found: records.size } }
 
@@ -116,9 +121,18 @@ pub fn Lanes.write_back(edit self, edit records: [u8]) -> ignorable Size fails S
   var end: Size = 0
   while changed.first_from(end) is some(first) {
     decreases @block_count() - end
+    invariant every at in 0..records.size {
+      if not @has_changed(@block_at(at)) { records[at] == (old records)[at] }
+    }
 
     end = stretch_end(changed, first, first + batch_blocks)
-    for store in @stores { @write_changes(store, first, end, edit records) }
+    for store in @stores {
+      invariant every at in 0..records.size {
+        if not @has_changed(@block_at(at)) { records[at] == (old records)[at] }
+      }
+
+      @write_changes(store, first, end, edit records)
+    }
   }
 
   for edit store in @stores { store.changed.clear() }
@@ -126,9 +140,16 @@ pub fn Lanes.write_back(edit self, edit records: [u8]) -> ignorable Size fails S
 }
 
 fn Lanes.write_changes(self, store: Store, first: Size, limit: Size, edit records: [u8]) {
+  claim every at in 0..records.size {
+    if not store.changed.has(@block_at(at)) { records[at] == (old records)[at] }
+  }
+
   var start = first
   while start < limit {
     decreases limit - start
+    invariant every at in 0..records.size {
+      if not store.changed.has(@block_at(at)) { records[at] == (old records)[at] }
+    }
 
     end = stretch_end(store.changed, start, limit)
     if end > start {
@@ -141,7 +162,7 @@ fn Lanes.write_changes(self, store: Store, first: Size, limit: Size, edit record
 
 // Returns the first block from `start` on that hasn't changed, or `limit` if that comes sooner.
 fn stretch_end(changed: BitSet, start: Size, limit: Size) -> Size {
-  claim result >= start
+  claim result >= start and every block in start..result { changed.has(block) }
 
   var end = start
   while end < limit and changed.has(end) { end += 1 }
@@ -149,11 +170,29 @@ fn stretch_end(changed: BitSet, start: Size, limit: Size) -> Size {
 }
 
 // Returns the blocks that `write_back` would write, in order.
-pub fn Lanes.changed_blocks(self) -> List<Size> { @changed_in_any_group().list() }
+pub fn Lanes.changed_blocks(self) -> List<Size> {
+  claim every block: Size { result.has(block) == @has_changed(block) }
+
+  @changed_in_any_group().list()
+}
+
+spec fn Lanes.has_changed(self, block: Int) -> Bool {
+  any store in @stores { store.changed.has(block) }
+}
+
+// The block that a byte of the array belongs to.
+spec fn Lanes.block_at(self, at: Int) -> Int { at / (lane_count * @plan.record_size) }
 
 fn Lanes.changed_in_any_group(self) -> BitSet {
   var changed = BitSet()
-  for store in @stores { changed.add_all(store.changed) }
+  for done, store in @stores {
+    invariant every block: Int {
+      changed.has(block) == any i in 0..done { @stores[i].changed.has(block) }
+    }
+
+    changed.add_all(store.changed)
+  }
+
   changed
 }
 
@@ -188,6 +227,10 @@ pub inline fn Lanes.get<T: Scalar>(self, column: Column<T>, block: Int) -> [T; l
 // Replaces one field of a block, and marks the block as changed.
 pub inline fn Lanes.set<T: Scalar>(edit self, column: Column<T>, block: Int, row: [T; lane_count]) {
   require 0 <= block < @block_count()
+  claim @record_count == old @record_count
+  claim every other: Int {
+    @has_changed(other) == (other == block or (old self).has_changed(other))
+  }
 
   edit run = @edit_bytes(column.raw, block)
   if run.size != lane_count * T.width { panic(wrong_column) }
