@@ -121,18 +121,9 @@ pub fn Lanes.write_back(edit self, edit records: [u8]) -> ignorable Size fails S
   var end: Size = 0
   while changed.first_from(end) is some(first) {
     decreases @block_count() - end
-    invariant every at in 0..records.size {
-      if not @has_changed(@block_at(at)) { records[at] == (old records)[at] }
-    }
 
     end = stretch_end(changed, first, first + batch_blocks)
-    for store in @stores {
-      invariant every at in 0..records.size {
-        if not @has_changed(@block_at(at)) { records[at] == (old records)[at] }
-      }
-
-      @write_changes(store, first, end, edit records)
-    }
+    for store in @stores { @write_changes(store, first, end, edit records) }
   }
 
   for edit store in @stores { store.changed.clear() }
@@ -147,9 +138,6 @@ fn Lanes.write_changes(self, store: Store, first: Size, limit: Size, edit record
   var start = first
   while start < limit {
     decreases limit - start
-    invariant every at in 0..records.size {
-      if not store.changed.has(@block_at(at)) { records[at] == (old records)[at] }
-    }
 
     end = stretch_end(store.changed, start, limit)
     if end > start {

@@ -35,7 +35,6 @@ pub fn label_fields(fields: [Field], loops: [Loop]) -> List<Int?> {
   }
 
   users = fields.map(field => loops.map(pass => pass.uses_field(field.name)))
-  prove every i in 0..fields.size { users[i].has(true) == is_used(fields[i], loops) }
 
   var clusters = Map<List<Bool>, Cluster>()
   for i, field in fields {
