@@ -30,6 +30,8 @@ fn choose_steps(record_size: Size, runs: [Run]) -> List<Step> {
 
 // Fills blocks from their records, and any spare lanes with zeros.
 pub fn Converter.pack(self, records: [u8], edit blocks: [u8]) {
+  require blocks.size == @blocks_size(records.size)
+
   whole = @whole_blocks(records.size)
   @pack_whole(whole, records, edit blocks)
 
@@ -41,6 +43,8 @@ pub fn Converter.pack(self, records: [u8], edit blocks: [u8]) {
 
 // Writes blocks to their records. The bytes of other groups keep their values.
 pub fn Converter.unpack(self, blocks: [u8], edit records: [u8]) {
+  require blocks.size == @blocks_size(records.size)
+
   whole = @whole_blocks(records.size)
   @unpack_whole(whole, blocks, edit records)
 
@@ -49,6 +53,10 @@ pub fn Converter.unpack(self, blocks: [u8], edit records: [u8]) {
   var padded = @padded(rest)
   @unpack_whole(@whole_blocks(padded.size), blocks[whole.blocks_size()..], edit padded)
   rest.copy_from(padded[..rest.size])
+}
+
+fn Converter.blocks_size(self, records_size: Size) -> Int {
+  records_size.ceil_div(lane_count * @record_size) * @block_size
 }
 
 fn Converter.whole_blocks(self, records_size: Size) -> Batch {
