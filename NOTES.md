@@ -14,3 +14,13 @@
 4. Whatever I put in the last block's spare lanes, it never becomes a record or part of one.
 5. Writing back delivers every change that I made, and touches no block that I didn't change.
 6. Each field of a block is one aligned run, with its records in order.
+
+## Other rules that a user would notice
+- A loop with `runs: 0` still counts as using its fields.
+- The loops only guide the layout. Any field can be read or changed, even one that no loop lists.
+- Changing an unused field also writes back its block's padding, with the values that were loaded.
+- Groups, and the runs in each, are in the order that their fields were listed. Padding comes last.
+- Spare lanes are zero after a load, and then keep whatever is put in them.
+- `load` drops changes that weren't written back. `to_records` includes them, and leaves them marked.
+- `write_back` checks only the array's size, so it can't tell one array from another of that size.
+- A record has 1 to 2^51 bytes, since a block of 32 has to fit in a list. An array may be empty.

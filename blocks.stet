@@ -119,10 +119,9 @@ pub fn Lanes.write_back(edit self, edit records: [u8]) -> ignorable Size fails S
   changed = @changed_in_any_group()
   batch_blocks = @batch_blocks()
   var end: Size = 0
-  while changed.first_from(end) is some(first) {
-    decreases @block_count() - end
-
-    end = stretch_end(changed, first, first + batch_blocks)
+  while end < @block_count() {
+    first = changed.first_from(end) else break
+    end = stretch_end(changed, first + 1, first + batch_blocks)
     for store in @stores { @write_changes(store, first, end, edit records) }
   }
 
@@ -150,7 +149,8 @@ fn Lanes.write_changes(self, store: Store, first: Size, limit: Size, edit record
 
 // Returns the first block from `start` on that hasn't changed, or `limit` if that comes sooner.
 fn stretch_end(changed: BitSet, start: Size, limit: Size) -> Size {
-  claim result >= start and every block in start..result { changed.has(block) }
+  claim result >= start
+  claim every block in start..result { changed.has(block) }
 
   var end = start
   while end < limit and changed.has(end) { end += 1 }

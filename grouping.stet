@@ -67,9 +67,9 @@ fn merge_clusters(take clusters: List<Cluster>, loops: [Loop]) -> List<Int> {
     live.add(i)
   }
 
-  while best_merge(edit merges, live) is some(Merge { first, second, .. }) {
-    decreases live.size
-
+  // Each merge leaves one cluster fewer.
+  for _ in 1..labels.size {
+    Merge { first, second, .. } = best_merge(edit merges, live) else break
     _ = live.swap_remove(first)
     _ = live.swap_remove(second)
 
