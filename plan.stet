@@ -20,6 +20,8 @@ pub type Group {
   // False for the group that has the unused fields, and the bytes that are in no field.
   pub readonly is_used: Bool,
   pub readonly block_size: Size = 0,
+  // The block sizes of the groups before this one, added up.
+  internal readonly start: Size = 0,
   internal readonly runs: List<Run> = [],
 }
   claim @block_size % vector_size == 0 and every run in @runs { run.at % vector_size == 0 }
@@ -91,6 +93,10 @@ pub fn Plan.new(record_size: Size, fields: [Field], loops: [Loop]) -> Plan fails
 
   for (offset, size) in gaps {
     _ = groups[position(group_labels, none)].add_run(offset, size)
+  }
+
+  for i in 1..groups.size {
+    groups[i].start = groups[i - 1].start + groups[i - 1].block_size
   }
 
   Plan { record_size, groups, places }
