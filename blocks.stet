@@ -1,15 +1,10 @@
 // Holds an array of records as blocks, and tracks which of them have changed.
 
 import masks
-import ./convert/converter { Converter }
-import ./convert/runs { lane_count }
+import ./convert/runs { Batch, lane_count, word_blocks }
 import ./scalars { Scalar }
 import ./plan { Column, Plan, RawColumn }
-import ./store { Store, word_blocks }
-
-// Records are converted about this many bytes at a time, so that they're still in the nearest
-// cache when the next group needs them.
-const batch_bytes = 8192
+import ./store { Store }
 
 const wrong_column = "the column should be from a plan with the same fields"
 
@@ -17,8 +12,6 @@ const wrong_column = "the column should be from a plan with the same fields"
 pub type Lanes {
   pub readonly plan: Plan,
   pub readonly record_count: Size = 0,
-  // One for each of the plan's groups.
-  converters: List<Converter>,
   store: Store = Store.empty(),
 }
 
@@ -43,8 +36,7 @@ pub fn Lanes.new(take plan: Plan, records: [u8]) -> Lanes fails PartialRecord {
     result.record_count * result.plan.record_size == records.size
   }
 
-  converters = plan.groups.map(group => Converter(plan.record_size, group.runs))
-  var lanes = Lanes { plan, converters }
+  var lanes = Lanes { plan }
   lanes.load(records)
   lanes
 }
@@ -65,12 +57,14 @@ pub fn Lanes.load(edit self, records: [u8]) fails PartialRecord {
   block_count = @record_count.ceil_div(lane_count)
   @store = replace(edit @store, Store.empty()).resized(@plan, block_count)
 
-  for first in 0..block_count by @batch_blocks() {
-    end = min(first + @batch_blocks(), block_count)
-    batch = records[@offset_of(first)..@offset_of(end)]
-    for group, converter in @converters {
-      converter.pack(batch, edit @store.bytes[@start_of(group, first)..@start_of(group, end)])
-    }
+  for word in 0..@store.word_count {
+    batch = @all_in(word)
+    @plan.whole.pack(
+      @store.layout,
+      batch,
+      records[@offset_of(batch.first)..],
+      edit @store.bytes[..],
+    )
   }
 }
 
@@ -79,15 +73,19 @@ pub fn Lanes.to_records(self) -> List<u8> {
   // Spare lanes never become records.
   tested claim result.size == @record_count * @plan.record_size
 
-  var records = List<u8>()
-  records.reserve_exact(@record_count * @plan.record_size)
-  for first in 0..@block_count() by @batch_blocks() {
-    end = min(first + @batch_blocks(), @block_count())
-    records.grow_to(@offset_of(end), 0)
-    for group in 0..@converters.size { @unpack(group, first, end, edit records) }
+  var records = List.filled(@record_count * @plan.record_size, u8(0))
+  for word in 0..@store.word_count {
+    batch = @all_in(word)
+    @plan.whole.unpack(@store.layout, batch, @store.bytes, edit records[@offset_of(batch.first)..])
   }
 
   records
+}
+
+// Returns all the blocks that a word of marks is for.
+fn Lanes.all_in(self, word: Size) -> Batch {
+  first = word * word_blocks
+  Batch { first, blocks: u64.max_value() >> max(0, first + word_blocks - @block_count()) }
 }
 
 // Brings the array that was loaded up to date, and returns how many blocks had changed. In each of
@@ -110,31 +108,40 @@ pub fn Lanes.write_back(edit self, edit records: [u8]) -> ignorable Size fails S
     if changed == 0 { continue }
 
     count += changed.count_ones()
-    for group in 0..@converters.size { @write_changes(group, word, edit records) }
+    @write_changes(word, edit records[@offset_of(word * word_blocks)..])
   }
 
   @store.marks.fill(0)
   count
 }
 
-// Unpacks each stretch of changed blocks.
-fn Lanes.write_changes(self, group: Size, word: Size, edit records: [u8]) {
-  marks = @store.marks_of(group, word)
-  var end = 0
-  while end < word_blocks and marks >> end != 0 {
-    start = end + (marks >> end).trailing_zeros()
-    end = start + (~(marks >> start)).trailing_zeros()
-    @unpack(group, word * word_blocks + start, word * word_blocks + end, edit records)
+// Where every group that loops write has changed, it's quicker to unpack them together.
+fn Lanes.write_changes(self, word: Size, edit records: [u8]) {
+  first = word * word_blocks
+  var together = u64.max_value(), written = 0
+  for i, group in @plan.groups {
+    if group.is_written {
+      together &= @store.marks_of(i, word)
+      written += 1
+    }
   }
-}
 
-fn Lanes.unpack(self, group: Size, first: Size, end: Size, edit records: [u8]) {
-  blocks = @store.bytes[@start_of(group, first)..@start_of(group, end)]
-  @converters[group].unpack(blocks, edit records[@offset_of(first)..@offset_of(end)])
-}
+  if written < 2 { together = 0 }
+  if together != 0 {
+    @plan.written.unpack(
+      @store.layout,
+      Batch { first, blocks: together },
+      @store.bytes,
+      edit records,
+    )
+  }
 
-fn Lanes.start_of(self, group: Size, block: Size) -> Size {
-  @block_count() * @plan.groups[group].start + block * @plan.groups[group].block_size
+  for i, group in @plan.groups {
+    blocks = @store.marks_of(i, word) & ~(if group.is_written { together } else { 0 })
+    if blocks != 0 {
+      @plan.converters[i].unpack(@store.layout, Batch { first, blocks }, @store.bytes, edit records)
+    }
+  }
 }
 
 // Returns the blocks that `write_back` would write, in order.
@@ -154,7 +161,7 @@ pub fn Lanes.changed_blocks(self) -> List<Size> {
 }
 
 spec fn Lanes.has_changed(self, block: Int) -> Bool {
-  0 <= block < @block_count() and any group in 0..@plan.groups.size {
+  0 <= block < word_blocks * @store.word_count and any group in 0..@plan.groups.size {
     (@store.marks_of(group, block / word_blocks) >> (block % word_blocks)) & 1 == 1
   }
 }
@@ -169,7 +176,7 @@ fn Lanes.changed_in(self, word: Size) -> u64 {
   changed
 }
 
-pub inline fn Lanes.block_count(self) -> Size { @store.block_count }
+pub inline fn Lanes.block_count(self) -> Size { @store.layout.block_count }
 
 // Returns how many of a block's lanes are records. The rest are spare, and are zero after a load.
 pub fn Lanes.records_in(self, block: Int) -> Size {
@@ -225,5 +232,3 @@ pub inline fn Lanes.edit_bytes(edit self, column: RawColumn, block: Int) -> edit
   @store.mark(column.field, block)
   @store.run(column.field, block)
 }
-
-fn Lanes.batch_blocks(self) -> Size { batch_bytes.ceil_div(lane_count * @plan.record_size) }

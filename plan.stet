@@ -1,5 +1,6 @@
 // Lays each group's fields out in a block.
 
+import ./convert/converter { Converter }
 import ./convert/runs { Run, vector_size }
 import ./description { Field, Loop, PlanError, have_same_loops, is_used }
 import ./grouping
@@ -11,6 +12,10 @@ pub type Plan {
   pub readonly groups: List<Group>,
   // Where each field is, in the order that the caller listed them.
   internal readonly places: List<Place>,
+  // These convert all of a record, the groups that loops write, and each group by itself.
+  internal readonly whole: Converter,
+  internal readonly written: Converter,
+  internal readonly converters: List<Converter>,
 } where record_size > 0
 
 // Fields whose blocks are stored together.
@@ -20,8 +25,8 @@ pub type Group {
   // False for the group that has the unused fields, and the bytes that are in no field.
   pub readonly is_used: Bool,
   pub readonly block_size: Size = 0,
-  // The block sizes of the groups before this one, added up.
-  internal readonly start: Size = 0,
+  // Whether a loop writes any of the fields.
+  internal readonly is_written: Bool = false,
   internal readonly runs: List<Run> = [],
 }
   claim @block_size % vector_size == 0 and every run in @runs { run.at % vector_size == 0 }
@@ -84,22 +89,30 @@ pub fn Plan.new(record_size: Size, fields: [Field], loops: [Loop]) -> Plan fails
 
     group = position(group_labels, labels[i])
     groups[group].fields.push(field.name)
+    if loops.any(pass => pass.writes.has(field.name)) { groups[group].is_written = true }
     places.push(Place {
       name: field.name,
       group,
-      run: groups[group].add_run(field.offset, field.size),
+      run: groups[group].add_run(i, field.offset, field.size),
     })
   }
 
-  for (offset, size) in gaps {
-    _ = groups[position(group_labels, none)].add_run(offset, size)
+  for i, (offset, size) in gaps {
+    _ = groups[position(group_labels, none)].add_run(fields.size + i, offset, size)
   }
 
-  for i in 1..groups.size {
-    groups[i].start = groups[i - 1].start + groups[i - 1].block_size
+  Plan {
+    whole: Converter(record_size, groups.flat_map(group => group.runs)),
+    written: Converter(record_size, groups.flat_map(group => if group.is_written {
+      group.runs
+    } else {
+      []
+    })),
+    converters: groups.map(group => Converter(record_size, group.runs)),
+    record_size,
+    groups,
+    places,
   }
-
-  Plan { record_size, groups, places }
 }
 
 pub fn Plan.raw_column(self, name: Str) -> RawColumn fails ColumnError {
@@ -118,8 +131,8 @@ fn position(group_labels: [Int?], label: Int?) -> Size {
   group_labels.find(label) else panic("every label has a group")
 }
 
-fn Group.add_run(edit self, offset: Size, size: Size) -> Run {
-  run = Run { offset, size, at: @block_size }
+fn Group.add_run(edit self, number: Size, offset: Size, size: Size) -> Run {
+  run = Run { number, offset, size, at: @block_size }
   @runs.push(run)
   @block_size = run.end()
   run

@@ -3,42 +3,39 @@
 // A caller's loop comes here for each field of each block. The `where` clauses are checked once for
 // each load, and let the compiler drop the guards from those calls.
 
-import ./convert/runs { lane_count }
+import ./convert/runs { Layout, Slot, lane_count, word_blocks }
 import ./plan { Plan }
 
-// The number of blocks whose marks are in one word.
-pub const word_blocks = 64
-
-// A field's first run is `at` bytes into the memory, and each of the others is `stride` further on.
-// Its group's marks start at the word `first_word`.
-pub data Slot { size: Size, at: Size, stride: Size, first_word: Size }
-
 pub type Store {
-  pub readonly block_count: Size = 0,
+  pub readonly layout: Layout = Layout { block_count: 0, size: 0, slots: [] },
+  // How many of the layout's slots are fields. The rest are gaps.
+  field_count: Size = 0,
   // The number of words of marks that each group has.
   pub readonly word_count: Size = 0,
-  slots: List<Slot> = [],
   pub bytes: List<u8> = [],
   pub marks: List<u64> = [],
 }
-  where block_count <= word_blocks * word_count and every slot in slots {
-    slot.at + (block_count - 1) * slot.stride + lane_count * slot.size <= bytes.size
-      and slot.first_word + word_count <= marks.size
-  }
+  where layout.size <= bytes.size
+    and field_count <= layout.slots.size
+    and layout.block_count <= word_blocks * word_count
+    and every slot in layout.slots { slot.first_word + word_count <= marks.size }
 
 pub fn Store.empty() -> Store { Store {} }
 
 // Returns a store with no marks, in the same memory. Its bytes are left for the caller to fill.
 pub fn Store.resized(take self, plan: Plan, block_count: Size) -> Store {
   word_count = block_count.ceil_div(word_blocks)
-  Store { slots, bytes, marks, .. } = take self
+  Store { layout, bytes, marks, .. } = take self
+  size = block_count * lane_count * plan.record_size
+  slots = lay_out(take layout.slots, plan, block_count, word_count)
 
-  // allow(slow-guard): it looks at each field once, as laying them out does.
+  // allow(slow-guard): it looks at each run once, as laying them out does.
   Store {
-    block_count,
+    // allow(slow-guard): so does this.
+    layout: Layout { block_count, size, slots },
+    field_count: if block_count == 0 { 0 } else { plan.places.size },
     word_count,
-    slots: lay_out(slots, plan, block_count, word_count),
-    bytes: with_room(bytes, block_count * lane_count * plan.record_size),
+    bytes: with_room(bytes, size),
     marks: cleared(marks, plan.groups.size * word_count),
   }
 }
@@ -47,15 +44,25 @@ fn lay_out(take slots: List<Slot>, plan: Plan, block_count: Size, word_count: Si
   slots.clear()
   if block_count == 0 { return slots }
 
-  slots.reserve_exact(plan.places.size)
-  for place in plan.places {
-    group = plan.groups[place.group]
-    slots.push(Slot {
-      size: place.run.size,
-      at: block_count * group.start + place.run.at,
-      stride: group.block_size,
-      first_word: place.group * word_count,
-    })
+  slots.grow_to(plan.groups.sum(group => group.runs.size), Slot {
+    size: 0,
+    at: 0,
+    stride: 0,
+    first_word: 0,
+  })
+
+  var start = 0
+  for i, group in plan.groups {
+    for run in group.runs {
+      slots[run.number] = Slot {
+        size: run.size,
+        at: start + run.at,
+        stride: group.block_size,
+        first_word: i * word_count,
+      }
+    }
+
+    start += block_count * group.block_size
   }
 
   slots
@@ -80,17 +87,17 @@ fn cleared(take marks: List<u64>, size: Size) -> List<u64> {
 }
 
 pub inline fn Store.run(self, field: Size, block: Int) -> edit [u8] {
-  require 0 <= block < @block_count
+  require 0 <= block < @layout.block_count
 
-  slot = @slots[field]
+  slot = @layout.slots[..@field_count][field]
   at = slot.at + block * slot.stride
   @bytes[at..at + lane_count * slot.size]
 }
 
 pub inline fn Store.mark(edit self, field: Size, block: Int) {
-  require 0 <= block < @block_count
+  require 0 <= block < @layout.block_count
 
-  word = @slots[field].first_word + (block >> 6)
+  word = @layout.slots[..@field_count][field].first_word + (block >> 6)
   bit = u64(1) << (block & 63)
 
   // A loop often sets several fields of a group. Each would wait for the last one's store.

@@ -1,93 +1,127 @@
-// Moves one group's fields between records and blocks.
+// Moves some of a record's runs between records and blocks.
 
+import masks
 import ./copies
-import ./runs { Batch, Run, lane_count }
-import ./tables { Table }
+import ./runs { Batch, Layout, Run, lane_count }
 import ./tiles { Tile }
-import ./vectors { half_size }
 
-// The steps may need `slack` more bytes after the records of their last block.
-pub type Converter { record_size: Size, block_size: Size, slack: Size, steps: List<Step> }
+pub type Converter { record_size: Size, steps: List<Step> }
 
-type Step = shuffled(Table) | transposed(Tile) | copied(Run)
+type Step = transposed(Tile) | copied(Run)
 
-// The runs have to fill a block.
 pub fn Converter.new(record_size: Size, runs: [Run]) -> Converter {
-  block_size = lane_count * runs.sum(run => run.size)
-  steps = choose_steps(record_size, runs)
-  slack = if steps.any(step => step is :transposed(_)) { tiles.overhang(record_size) } else { 0 }
-  Converter { record_size, block_size, slack, steps }
-}
-
-fn choose_steps(record_size: Size, runs: [Run]) -> List<Step> {
-  if record_size < half_size and runs.size <= tables.max_runs {
-    return [:shuffled(Table(record_size, runs))]
-  }
-
-  (covering, left) = tiles.cover(record_size, runs)
-  covering.map(Step.transposed) + left.map(Step.copied)
+  is_whole = runs.sum(run => run.size) == record_size
+  covering = tiles.cover(record_size, runs, is_whole)
+  left = runs.filter(run => not tiles.fits(run))
+  Converter { record_size, steps: covering.map(Step.transposed) + left.map(Step.copied) }
 }
 
 // Fills blocks from their records, and any spare lanes with zeros.
-pub fn Converter.pack(self, records: [u8], edit blocks: [u8]) {
-  require blocks.size == @blocks_size(records.size)
+pub fn Converter.pack(self, layout: Layout, batch: Batch, records: [u8], edit memory: [u8]) {
+  last = @cut_short(batch, records.size) else {
+    @pack_whole(layout, batch, records, edit memory)
+    return
+  }
 
-  whole = @whole_blocks(records.size)
-  @pack_whole(whole, records, edit blocks)
-
-  rest = records[whole.records_size()..]
-  if rest.is_empty() { return }
-  padded = @padded(rest)
-  @pack_whole(@whole_blocks(padded.size), padded, edit blocks[whole.blocks_size()..])
+  @pack_whole(
+    layout,
+    Batch { ..batch, blocks: batch.blocks ^ (u64(1) << last) },
+    records,
+    edit memory,
+  )
+  padded = @padded(records[last * lane_count * @record_size..])
+  @pack_whole(layout, Batch { first: batch.first + last, blocks: 1 }, padded, edit memory)
 }
 
-// Writes blocks to their records. The bytes of other groups keep their values.
-pub fn Converter.unpack(self, blocks: [u8], edit records: [u8]) {
-  require blocks.size == @blocks_size(records.size)
+// Writes blocks to their records. The bytes of other runs keep their values.
+pub fn Converter.unpack(self, layout: Layout, batch: Batch, memory: [u8], edit records: [u8]) {
+  last = @cut_short(batch, records.size) else {
+    @unpack_whole(layout, batch, memory, edit records)
+    return
+  }
 
-  whole = @whole_blocks(records.size)
-  @unpack_whole(whole, blocks, edit records)
-
-  edit rest = records[whole.records_size()..]
-  if rest.is_empty() { return }
+  @unpack_whole(
+    layout,
+    Batch { ..batch, blocks: batch.blocks ^ (u64(1) << last) },
+    memory,
+    edit records,
+  )
+  edit rest = records[last * lane_count * @record_size..]
   var padded = @padded(rest)
-  @unpack_whole(@whole_blocks(padded.size), blocks[whole.blocks_size()..], edit padded)
+  @unpack_whole(layout, Batch { first: batch.first + last, blocks: 1 }, memory, edit padded)
   rest.copy_from(padded[..rest.size])
 }
 
-fn Converter.blocks_size(self, records_size: Size) -> Int {
-  records_size.ceil_div(lane_count * @record_size) * @block_size
-}
-
-fn Converter.whole_blocks(self, records_size: Size) -> Batch {
-  block_count = max(0, records_size - @slack) / (lane_count * @record_size)
-  Batch { block_count, block_size: @block_size, record_size: @record_size }
+// Returns the bit for the batch's last block, if the records end partway through that.
+fn Converter.cut_short(self, batch: Batch, records_size: Size) -> Size? {
+  count = batch.blocks.bit_width()
+  if count * lane_count * @record_size > records_size { some(count - 1) } else { none }
 }
 
 // The steps only know whole blocks, so they work on a copy of the last few records. That copy is as
 // far as a spare lane ever gets.
 fn Converter.padded(self, rest: [u8]) -> List<u8> {
-  var records = List.filled(rest.size.round_up(lane_count * @record_size) + @slack, u8(0))
+  var records = List.filled(lane_count * @record_size, u8(0))
   records[..rest.size].copy_from(rest)
   records
 }
 
-fn Converter.pack_whole(self, batch: Batch, records: [u8], edit blocks: [u8]) {
-  for step in @steps {
-    match step {
-      :shuffled(shuffles) => shuffles.pack(batch, records, edit blocks)
-      :transposed(tile) => tile.pack(batch, records, edit blocks)
-      :copied(run) => copies.pack(run, batch, records, edit blocks)
+simd fn Converter.pack_whole(self, layout: Layout, batch: Batch, records: [u8], edit memory: [u8]) {
+  require layout.size <= memory.size
+
+  stride = @record_size
+  var left = batch.blocks
+  while left != 0 {
+    bit = left.trailing_zeros()
+    left = masks.clear_first_set_bit(left)
+    block = batch.first + bit
+    if block >= layout.block_count { panic("a batch should be inside its layout") }
+
+    source = records.chunk(bit, lane_count * stride)
+    for step in @steps {
+      match step {
+        :transposed(tile) => match tile.width {
+          16 => tile.pack<16>(source, layout, block, edit memory)
+          8 => tile.pack<8>(source, layout, block, edit memory)
+          4 => tile.pack<4>(source, layout, block, edit memory)
+          2 => tile.pack<2>(source, layout, block, edit memory)
+          else => tile.pack<1>(source, layout, block, edit memory)
+        }
+        :copied(run) => copies.pack(run, stride, source, layout, block, edit memory)
+      }
     }
   }
 }
 
-fn Converter.unpack_whole(self, batch: Batch, blocks: [u8], edit records: [u8]) {
-  for step in @steps {
-    match step {
-      :shuffled(shuffles) => shuffles.unpack(batch, blocks, edit records)
-      :transposed(tile) => tile.unpack(batch, blocks, edit records)
-      :copied(run) => copies.unpack(run, batch, blocks, edit records)
+simd fn Converter.unpack_whole(
+  self,
+  layout: Layout,
+  batch: Batch,
+  memory: [u8],
+  edit records: [u8],
+) {
+  require layout.size <= memory.size
+
+  stride = @record_size
+  var left = batch.blocks
+  while left != 0 {
+    bit = left.trailing_zeros()
+    left = masks.clear_first_set_bit(left)
+    block = batch.first + bit
+    if block >= layout.block_count { panic("a batch should be inside its layout") }
+
+    edit target = records.chunk(bit, lane_count * stride)
+    for step in @steps {
+      match step {
+        :transposed(tile) => match tile.width {
+          16 => tile.unpack<16>(layout, block, memory, edit target)
+          8 => tile.unpack<8>(layout, block, memory, edit target)
+          4 => tile.unpack<4>(layout, block, memory, edit target)
+          2 => tile.unpack<2>(layout, block, memory, edit target)
+          else => tile.unpack<1>(layout, block, memory, edit target)
+        }
+        :copied(run) => copies.unpack(run, stride, layout, block, memory, edit target)
+      }
     }
   }
 }

@@ -1,4 +1,5 @@
 import random
+import ./runs { Slot }
 import ../plan { Plan }
 import ../samples
 
@@ -30,41 +31,63 @@ fn plain_unpack(record_size: Size, runs: [Run], blocks: [u8], edit records: [u8]
   }
 }
 
+// Numbers the runs, and puts them one after another in a single group's block.
+fn in_one_group(runs: [Run]) -> List<Run> {
+  List.filled_by(runs.size, i => Run {
+    ..runs[i],
+    number: i,
+    at: 32 * runs[..i].sum(run => run.size),
+  })
+}
+
 // Both directions write over noise, to show a byte that's missed or one that's wrongly changed.
-fn expect_plain_answers(record_size: Size, runs: [Run], block_count: Size, edit rng: random.Rng) {
+fn expect_plain_answers(record_size: Size, given: [Run], block_count: Size, edit rng: random.Rng) {
+  runs = in_one_group(given)
+  stride = 32 * runs.sum(run => run.size)
+  slots = runs.map(run => Slot { size: run.size, at: run.at, stride, first_word: 0 })
+
+  // allow(slow-guard): it's only a test.
+  layout = Layout { block_count, size: max(block_count, 1) * stride, slots }
+  batch = Batch { first: 0, blocks: (u64(1) << block_count) - 1 }
   converter = Converter(record_size, runs)
+
   records = samples.noise(edit rng, block_count * 32 * record_size)
   expected_blocks = plain_pack(record_size, runs, records)
-  var blocks = samples.noise(edit rng, expected_blocks.size)
-  converter.pack(records, edit blocks)
-  expect blocks == expected_blocks
+  var blocks = samples.noise(edit rng, layout.size)
+  converter.pack(layout, batch, records, edit blocks)
+  expect blocks[..block_count * stride] == expected_blocks
 
   var target = samples.noise(edit rng, records.size)
   var expected_target = copy target
-  converter.unpack(blocks, edit target)
+  converter.unpack(layout, batch, blocks, edit target)
   plain_unpack(record_size, runs, blocks, edit expected_target)
   expect target == expected_target
 }
 
-test "any group is converted as the plain versions do it" (seed: u64) {
+test "any group, and any whole record, is converted as the plain versions do it" (seed: u64) {
   var rng = random.new(seed)
   sample = samples.any_sample(edit rng)
-  for group in Plan(sample.record_size, sample.fields, sample.loops).groups {
+  groups = Plan(sample.record_size, sample.fields, sample.loops).groups
+  for group in groups {
     expect_plain_answers(sample.record_size, group.runs, rng.below(7), edit rng)
   }
+
+  expect_plain_answers(sample.record_size, groups.flat_map(group => group.runs), 2, edit rng)
 }
+
+fn run_at(offset: Size, size: Size) -> Run { Run { number: 0, offset, size, at: 0 } }
 
 test "a field of each size" {
   var rng = random.new(1)
   margin = each(3, 16)
   for size in 1..=70 {
-    expect_plain_answers(size + margin, [Run { offset: 2, size, at: 0 }], 5, edit rng)
+    expect_plain_answers(size + margin, [run_at(2, size)], 5, edit rng)
   }
 }
 
 // `count` fields of one size, of which the first is at `offset`.
 fn evenly_spaced(offset: Size, size: Size, spacing: Size, count: Size) -> List<Run> {
-  List.filled_by(count, i => Run { offset: offset + i * spacing, size, at: 32 * i * size })
+  List.filled_by(count, i => run_at(offset + i * spacing, size))
 }
 
 test "like fields at each alignment, with and without holes, up to the record's end" {
@@ -91,16 +114,12 @@ test "every way to cut up a small record, with all of the fields or every other 
     var all = List<Run>(), others = List<Run>(), offset = 0
     for end in 1..=6 {
       if end < 6 and (cuts >> (end - 1)) % 2 == 0 { continue }
-      run = Run { offset, size: end - offset, at: 32 * offset }
-      if all.size % 2 == 0 {
-        others.push(Run { ..run, at: 32 * others.sum(other => other.size) })
-      }
-
+      run = run_at(offset, end - offset)
+      if all.size % 2 == 0 { others.push(run) }
       all.push(run)
       offset = end
     }
 
-    expect (Converter(6, all).steps is [:shuffled(_)]) == (all.size < 6)
     expect_plain_answers(6, all, 5, edit rng)
     expect_plain_answers(6, others, 5, edit rng)
   }
@@ -115,4 +134,11 @@ test "the overlapping windows of small records don't undo one another" {
     expect Converter(record_size, runs).steps is [:transposed(_)]
     expect_plain_answers(record_size, runs, 3, edit rng)
   }
+}
+
+test "a window that's moved back from the record's end keeps the fields before it" {
+  var rng = random.new(1)
+  sizes: [Size; 7] = [8, 4, 2, 1, 1, each(1, 2, 3), each(1, 2, 4, 8)]
+  runs = List.filled_by(sizes.size, i => run_at(sizes[..i].sum(), sizes[i]))
+  expect_plain_answers(sizes.sum(), runs, 2, edit rng)
 }

@@ -1,24 +1,44 @@
 // Converts one run a record at a time. This works for a field of any size.
 
-import ./runs { Batch, Run, lane_count }
+import ./runs { Layout, Run, lane_count }
 
-pub fn pack(run: Run, batch: Batch, records: [u8], edit blocks: [u8]) {
-  for number in 0..batch.block_count {
-    source = records.chunk(number, lane_count * batch.record_size)
-    edit block = blocks.chunk(number, batch.block_size)
-    copy_lanes(run.size, source[run.offset..], batch.record_size, edit block[run.at..], run.size)
-  }
+pub inline fn pack(
+  run: Run,
+  stride: Size,
+  records: [u8],
+  layout: Layout,
+  block: Size,
+  edit memory: [u8],
+) {
+  slot = layout.slots[run.number]
+  copy_lanes(
+    run.size,
+    records[run.offset..],
+    stride,
+    edit memory[slot.at + block * slot.stride..],
+    run.size,
+  )
 }
 
-pub fn unpack(run: Run, batch: Batch, blocks: [u8], edit records: [u8]) {
-  for number in 0..batch.block_count {
-    block = blocks.chunk(number, batch.block_size)
-    edit target = records.chunk(number, lane_count * batch.record_size)
-    copy_lanes(run.size, block[run.at..], run.size, edit target[run.offset..], batch.record_size)
-  }
+pub inline fn unpack(
+  run: Run,
+  stride: Size,
+  layout: Layout,
+  block: Size,
+  memory: [u8],
+  edit records: [u8],
+) {
+  slot = layout.slots[run.number]
+  copy_lanes(
+    run.size,
+    memory[slot.at + block * slot.stride..],
+    run.size,
+    edit records[run.offset..],
+    stride,
+  )
 }
 
-inline fn copy_lanes(
+fn copy_lanes(
   size: Size,
   source: [u8],
   source_stride: Size,
@@ -26,7 +46,6 @@ inline fn copy_lanes(
   target_stride: Size,
 ) {
   match size {
-    1 => copy_pieces<1>(size, source, source_stride, edit target, target_stride)
     2..=3 => copy_pieces<2>(size, source, source_stride, edit target, target_stride)
     4..=7 => copy_pieces<4>(size, source, source_stride, edit target, target_stride)
     8..=15 => copy_pieces<8>(size, source, source_stride, edit target, target_stride)

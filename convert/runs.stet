@@ -7,13 +7,25 @@ pub const lane_count = 32
 // The bytes in an AVX2 vector.
 pub const vector_size = 32
 
-// The `size` bytes at `offset` in each record are stored side by side, from `at` in a block.
-pub data Run { offset: Size, size: Size, at: Size }
+// The `size` bytes at `offset` in each record are stored side by side, from `at` in a block of
+// their group. Runs are numbered as their fields were listed, and then come the record's gaps.
+pub data Run { number: Size, offset: Size, size: Size, at: Size }
 
 pub fn Run.end(self) -> Int { @at + lane_count * @size }
 
-// Some whole blocks of one group, and the records that they stand for.
-pub data Batch { block_count: Size, block_size: Size, record_size: Size }
+// A run of the first block is `at` bytes into the memory, and `stride` further on for each block
+// after that. Its group's marks start at the word `first_word`.
+pub data Slot { size: Size, at: Size, stride: Size, first_word: Size }
 
-pub fn Batch.blocks_size(self) -> Int { @block_count * @block_size }
-pub fn Batch.records_size(self) -> Int { @block_count * lane_count * @record_size }
+// Where each run of `block_count` blocks is, in `size` bytes of memory.
+pub data Layout { block_count: Size, size: Size, slots: List<Slot> }
+  where every slot in slots {
+    slot.at + (block_count - 1) * slot.stride + lane_count * slot.size <= size
+  }
+
+// The number of blocks that one word has a bit for.
+pub const word_blocks = 64
+
+// Some blocks to convert. Bit i of `blocks` stands for the block `first + i` of a layout, and for
+// the i-th 32 of the records that come with the batch.
+pub data Batch { first: Size, blocks: u64 }

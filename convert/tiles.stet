@@ -1,142 +1,269 @@
-// Converts neighboring fields of one size together, by transposing them.
+// Converts neighboring fields of 1, 2, 4 and 8 bytes together, whichever groups they're in.
 //
-// A tile is a window of 16 bytes at the same offset in every record, which is cut into n slots. The
-// windows of n records make a square, and transposing that gives each slot's values side by side.
+// A tile is a window of n bytes in every record, where n is a power of two up to 16. A block's
+// windows fill n vectors, with its first 16 records in their low halves and the rest in their high
+// halves. One shuffle sorts each window's fields, largest first, which aligns them. The windows are
+// then cut in two, again and again, until each piece is a field.
 
-import ./runs { Batch, Run, lane_count, vector_size }
-import ./vectors { Vector, half_size, zeros }
+import ./runs { Layout, Run, lane_count, vector_size }
+import ./vectors { Vector, half_size, skip, zeros }
+
+const half_lanes = lane_count / 2
 
 pub type Tile {
-  offset: Size,
-  // Where each slot's run is in a block, or none if the slot isn't one of this tile's fields.
-  slots: List<Size?>,
-  // Skips the bytes of the empty slots, in both halves.
-  mask: Vector,
+  pub readonly width: Size,
+  record_size: Size,
+  // The size of a block's records.
+  block_size: Size,
+  // Where the windows of records 0 and 16 are, among a block's records.
+  low: Size,
+  high: Size,
+  // How many of a window's bytes are the tile's.
+  used: Size,
+  // For each place in a sorted window where a field starts, the number of its run.
+  numbers: [Size; half_size],
+  sorting: Vector,
+  unsorting: Vector,
+  // Whether unpacking has to keep the other bytes of the windows.
+  keeps_holes: Bool,
+} where low <= high and high + (half_lanes - 1) * record_size + width <= block_size
+
+pub fn fits(run: Run) -> Bool { run.size is 1 | 2 | 4 | 8 }
+
+// Returns tiles for the runs that fit one. If `is_whole`, the caller will unpack them in order, and
+// then the rest of the record, so a tile needn't keep the bytes that come after it.
+pub fn cover(record_size: Size, runs: [Run], is_whole: Bool) -> List<Tile> {
+  in_order = runs.filter(fits).sorted_by(run => run.offset)
+  var tiles = List<Tile>(), first = 0
+  while first < in_order.size {
+    decreases in_order.size - first
+
+    limit = in_order[first].offset + half_size
+    var end = first + 1
+    while end < in_order.size and record_end(in_order[end]) <= limit { end += 1 }
+
+    written = if first > 0 { record_end(in_order[first - 1]) } else { 0 }
+    tiles.push(
+      Tile.of(record_size, in_order[first..end], if is_whole { written } else { record_size })
+    )
+    first = end
+  }
+
+  tiles
 }
 
-// Returns tiles for as many of the runs as gain from one, and the runs that are left.
-pub fn cover(record_size: Size, runs: [Run]) -> (List<Tile>, List<Run>) {
-  var tiles = List<Tile>(), left = List<Run>()
-  var waiting = Map.of(runs, run => (run.offset, run))
-  for first in runs.sorted_by(run => run.offset) {
-    if not waiting.has(first.offset) { continue }
+fn record_end(run: Run) -> Int { run.offset + run.size }
 
-    if window_for(record_size, first) is some(offset) {
-      members = List.filled_by(half_size / first.size, slot => {
-        run = try waiting.get(offset + slot * first.size)
-        if run.size == first.size { some(run) } else { none }
-      })
+// Unpacking may spoil a record's other bytes from `free_from` on.
+fn Tile.of(record_size: Size, members: [Run], free_from: Int) -> Tile {
+  span = record_end(members[members.size - 1]) - members[0].offset
+  width = 1 << (span - 1).bit_width()
 
-      // A field that's alone in its window is quicker to copy.
-      if members.count(member => member is not none) > 1 {
-        tiles.push(Tile.of(offset, members))
-        for member in members {
-          if member is some(run) { _ = waiting.swap_remove(run.offset) }
-        }
+  // A window that's wider than a record reaches into a neighbor. That's the next record in the low
+  // halves and the one before in the high halves, so that no window leaves the block.
+  high = min(members[0].offset, record_size - width)
+  low = max(high, 0)
 
-        continue
+  var numbers = [Size(0); half_size], sorting = [skip; vector_size], unsorting = [skip; vector_size]
+  var used = 0
+  for run in members.sorted_by(member => -member.size) {
+    numbers[used] = run.number
+    for window in 0..vector_size by width {
+      start = window + run.offset - if window < half_size { low } else { high }
+      for i in 0..run.size {
+        sorting[window + used + i] = u8((start + i) % half_size)
+        unsorting[start + i] = u8((window + used + i) % half_size)
       }
     }
 
-    left.push(first)
-    _ = waiting.swap_remove(first.offset)
+    used += run.size
   }
 
-  (tiles, left)
-}
-
-// Returns how far a window may go past the end of its record.
-pub fn overhang(record_size: Size) -> Size {
-  if record_size < half_size { half_size } else { 0 }
-}
-
-// Returns the offset of the last window that has the run as a slot.
-fn window_for(record_size: Size, run: Run) -> Size? {
-  if run.size is not (1 | 2 | 4 | 8) { return none }
-
-  excess = max(0, run.offset + half_size - record_size - overhang(record_size))
-  Size.of(run.offset - excess.round_up(run.size))
-}
-
-fn Tile.of(offset: Size, members: [Run?]) -> Tile {
-  var mask = zeros
-  for k in 0..vector_size {
-    if members[k % half_size * members.size / half_size] is none { mask[k] = vectors.skip }
-  }
-
-  Tile { offset, slots: members.map(member => member?.at), mask }
-}
-
-pub fn Tile.pack(self, batch: Batch, records: [u8], edit blocks: [u8]) {
-  match @slots.size {
-    2 => pack_slots<2>(self, batch, records, edit blocks)
-    4 => pack_slots<4>(self, batch, records, edit blocks)
-    8 => pack_slots<8>(self, batch, records, edit blocks)
-    else => pack_slots<16>(self, batch, records, edit blocks)
+  keeps_holes = used < min(width, record_size) and low < free_from
+  Tile {
+    width,
+    record_size,
+    block_size: lane_count * record_size,
+    low,
+    high: half_lanes * record_size + high,
+    used,
+    numbers,
+    sorting,
+    unsorting,
+    keeps_holes,
   }
 }
 
-pub fn Tile.unpack(self, batch: Batch, blocks: [u8], edit records: [u8]) {
-  match @slots.size {
-    2 => unpack_slots<2>(self, batch, blocks, edit records)
-    4 => unpack_slots<4>(self, batch, blocks, edit records)
-    8 => unpack_slots<8>(self, batch, blocks, edit records)
-    else => unpack_slots<16>(self, batch, blocks, edit records)
+// Fills the tile's runs in a block from that block's records.
+pub inline fn Tile.pack<n>(self, records: [u8], layout: Layout, block: Size, edit memory: [u8]) {
+  require block < layout.block_count, layout.size <= memory.size
+  require @width == n, @block_size <= records.size
+
+  var rows = @load_windows<n>(records)
+  if n > 1 {
+    for i in 0..n { rows[i] = vectors.pick(rows[i], @sorting) }
   }
+
+  @store_runs<n, n, 0>(rows, layout, block, edit memory)
 }
 
-// Each part of a block is 2n records, which make one vector of each run.
-simd fn pack_slots<n>(tile: Tile, batch: Batch, records: [u8], edit blocks: [u8]) {
-  require tile.slots.size == n
+// Writes the tile's runs in a block to that block's records.
+pub inline fn Tile.unpack<n>(self, layout: Layout, block: Size, memory: [u8], edit records: [u8]) {
+  require block < layout.block_count, layout.size <= memory.size
+  require @width == n, @block_size <= records.size
 
-  stride = batch.record_size
-  for number in 0..batch.block_count {
-    source = records[number * lane_count * stride + tile.offset..]
-    edit block = blocks.chunk(number, batch.block_size)
-    for part in 0..lane_count / (2 * n) {
-      windows = source[part * 2 * n * stride..][..(2 * n - 1) * stride + half_size]
-      var rows = [zeros; n]
-      for i in 0..n {
-        rows[i] = vectors.load_halves(windows, i * stride, (n + i) * stride)
-      }
+  var rows = @load_runs<n, n, 0>(layout, block, memory)
+  if n > 1 {
+    for i in 0..n { rows[i] = vectors.pick(rows[i], @unsorting) }
+  }
 
-      columns = vectors.transpose(rows)
-      for i in 0..n {
-        if tile.slots[i] is some(at) {
-          vectors.store(edit block, at + part * vector_size, columns[i])
-        }
+  if n > 2 and @keeps_holes {
+    kept = @load_windows<n>(records)
+    holes = vectors.skipped(@unsorting)
+    for i in 0..n {
+      for k in 0..vector_size { rows[i][k] |= kept[i][k] & holes[k] }
+    }
+  }
+
+  @store_windows<n>(rows, edit records)
+}
+
+inline fn Tile.load_windows<n>(self, records: [u8]) -> [Vector; n] {
+  require @width == n, @block_size <= records.size
+
+  stride = @record_size
+  low = records[@low..][..(half_lanes - 1) * stride + n]
+  high = records[@high..][..(half_lanes - 1) * stride + n]
+
+  var rows = [zeros; n]
+  for i in 0..n {
+    var row = zeros
+    for k in 0..half_size { row[k] = low[(i * half_size + k) / n * stride + k % n] }
+    for k in 0..half_size {
+      row[half_size + k] = high[(i * half_size + k) / n * stride + k % n]
+    }
+
+    rows[i] = row
+  }
+
+  rows
+}
+
+// Windows that are wider than a record overlap, and hold stale bytes of their neighbors. So each is
+// stored before the neighbor that it reaches into. Records 15 and 16 reach into each other.
+inline fn Tile.store_windows<n>(self, rows: [Vector; n], edit records: [u8]) {
+  require @width == n, @block_size <= records.size
+
+  stride = @record_size
+  edit low = records[@low..][..(half_lanes - 1) * stride + n]
+  for i in 0..n {
+    for j in 0..half_size / n {
+      for k in 0..n {
+        low[(i * half_size / n + j) * stride + k] = rows[i][j * n + k]
       }
     }
   }
-}
 
-simd fn unpack_slots<n>(tile: Tile, batch: Batch, blocks: [u8], edit records: [u8]) {
-  require tile.slots.size == n
+  var seam = [u8(0); n]
+  if n > 2 and stride < n { seam.copy_from(records[half_lanes * stride - n..][..n]) }
 
-  stride = batch.record_size
-  has_holes = tile.slots.has(none)
-  for number in 0..batch.block_count {
-    block = blocks.chunk(number, batch.block_size)
-    edit target = records[number * lane_count * stride + tile.offset..]
-    for part in 0..lane_count / (2 * n) {
-      var columns = [zeros; n]
-      for i in 0..n {
-        if tile.slots[i] is some(at) { columns[i] = vectors.load(block, at + part * vector_size) }
-      }
-
-      edit windows = target[part * 2 * n * stride..][..(2 * n - 1) * stride + half_size]
-      var rows = vectors.transpose(columns)
-      if has_holes {
-        for i in 0..n {
-          kept = vectors.load_halves(windows, i * stride, (n + i) * stride)
-          rows[i] = vectors.blend(kept, rows[i], tile.mask)
-        }
-      }
-
-      // The windows of small records overlap, and each holds stale bytes of the records after it.
-      // So they have to be stored in order.
-      for i in 0..n { vectors.store_low(edit windows, i * stride, rows[i]) }
-      for i in 0..n { vectors.store_high(edit windows, (n + i) * stride, rows[i]) }
+  edit high = records[@high..][..(half_lanes - 1) * stride + n]
+  for i in reverse 0..n {
+    row = vectors.halves<1>(rows[i], rows[i])
+    for j in reverse 0..half_size / n {
+      for k in 0..n { high[(i * half_size / n + j) * stride + k] = row[j * n + k] }
     }
   }
+
+  if n > 2 and stride < n { records[half_lanes * stride - n..][..n].copy_from(seam) }
+}
+
+// The rows have the n bytes from `place` of each sorted window. A recursive function can't be
+// `inline`, but `width` gives each instance a single caller, so the compiler inlines it anyway.
+fn Tile.store_runs<width, n, place>(
+  self,
+  rows: [Vector; n],
+  layout: Layout,
+  block: Size,
+  edit memory: [u8],
+) {
+  require block < layout.block_count, layout.size <= memory.size
+
+  if n < half_size {
+    if place > 0 and place >= @used { return }
+    slot = layout.slots[@numbers[place]]
+    if slot.size == n {
+      store_run<n>(rows, edit memory, slot.at + block * slot.stride)
+      return
+    }
+  }
+
+  if n > 1 {
+    var front = [zeros; n / 2], back = [zeros; n / 2]
+    for i in 0..n / 2 {
+      front[i] = vectors.alternates<n / 2, 0>(rows[2 * i], rows[2 * i + 1])
+      back[i] = vectors.alternates<n / 2, 1>(rows[2 * i], rows[2 * i + 1])
+    }
+
+    @store_runs<width, n / 2, place>(front, layout, block, edit memory)
+    @store_runs<width, n / 2, place + n / 2>(back, layout, block, edit memory)
+  }
+}
+
+fn Tile.load_runs<width, n, place>(self, layout: Layout, block: Size, memory: [u8]) -> [Vector; n] {
+  require block < layout.block_count, layout.size <= memory.size
+
+  var rows = [zeros; n]
+  if n < half_size {
+    if place > 0 and place >= @used { return rows }
+    slot = layout.slots[@numbers[place]]
+    if slot.size == n { return load_run<n>(memory, slot.at + block * slot.stride) }
+  }
+
+  if n > 1 {
+    front = @load_runs<width, n / 2, place>(layout, block, memory)
+    back = @load_runs<width, n / 2, place + n / 2>(layout, block, memory)
+    for i in 0..n / 2 {
+      rows[2 * i] = vectors.interleave<n / 2, 0>(front[i], back[i])
+      rows[2 * i + 1] = vectors.interleave<n / 2, 1>(front[i], back[i])
+    }
+  }
+
+  rows
+}
+
+// A run is the rows' low halves, and then their high halves.
+inline fn store_run<n>(rows: [Vector; n], edit memory: [u8], at: Int) {
+  require 0 <= at <= memory.size - n * vector_size
+
+  if n == 1 { vectors.store(edit memory, at, rows[0]) }
+  for i in 0..n / 2 {
+    vectors.store(
+      edit memory,
+      at + i * vector_size,
+      vectors.halves<0>(rows[2 * i], rows[2 * i + 1]),
+    )
+  }
+
+  for i in 0..n / 2 {
+    vectors.store(
+      edit memory,
+      at + (n / 2 + i) * vector_size,
+      vectors.halves<1>(rows[2 * i], rows[2 * i + 1]),
+    )
+  }
+}
+
+inline fn load_run<n>(memory: [u8], at: Int) -> [Vector; n] {
+  require 0 <= at <= memory.size - n * vector_size
+
+  var rows = [zeros; n]
+  for i in 0..n {
+    var row = zeros
+    for k in 0..half_size { row[k] = memory[at + i * half_size + k] }
+    for k in 0..half_size { row[half_size + k] = memory[at + (n + i) * half_size + k] }
+    rows[i] = row
+  }
+
+  rows
 }

@@ -1,4 +1,4 @@
-// The vector operations that the converters use. With AVX2, each is one or two instructions.
+// The vector operations that the converters use. With AVX2, each is one to three instructions.
 
 import ./runs { vector_size }
 
@@ -26,32 +26,11 @@ pub inline fn store(edit bytes: [u8], at: Int, vector: Vector) {
   for k in 0..vector_size { bytes[at + k] = vector[k] }
 }
 
-pub inline fn load_halves(bytes: [u8], low: Int, high: Int) -> Vector {
-  require 0 <= low <= bytes.size - half_size, 0 <= high <= bytes.size - half_size
-
-  var vector = zeros
-  for k in 0..half_size { vector[k] = bytes[low + k] }
-  for k in 0..half_size { vector[half_size + k] = bytes[high + k] }
-  vector
-}
-
-pub inline fn store_low(edit bytes: [u8], at: Int, vector: Vector) {
-  require 0 <= at <= bytes.size - half_size
-
-  for k in 0..half_size { bytes[at + k] = vector[k] }
-}
-
-pub inline fn store_high(edit bytes: [u8], at: Int, vector: Vector) {
-  require 0 <= at <= bytes.size - half_size
-
-  for k in 0..half_size { bytes[at + k] = vector[half_size + k] }
-}
-
-// Returns the bytes of `fresh`, but those of `kept` where the mask says to skip.
-pub inline fn blend(kept: Vector, fresh: Vector, mask: Vector) -> Vector {
+// Returns a mask of the bytes that `picks` skips.
+pub inline fn skipped(picks: Vector) -> Vector {
   var vector = zeros
   for k in 0..vector_size {
-    vector[k] = if mask[k] >= skip { kept[k] } else { fresh[k] }
+    vector[k] = if picks[k] >= skip { 0xff } else { 0 }
   }
 
   vector
@@ -69,35 +48,36 @@ pub inline fn pick(source: Vector, picks: Vector) -> Vector {
   vector
 }
 
-// Transposes two squares of n by n items: one in the rows' low halves, and one in their high
-// halves.
-pub inline fn transpose<n>(take rows: [Vector; n]) -> [Vector; n] {
-  if n >= 2 { rows = riffle(rows) }
-  if n >= 4 { rows = riffle(rows) }
-  if n >= 8 { rows = riffle(rows) }
-  if n >= 16 { rows = riffle(rows) }
-  rows
-}
-
-// Interleaves the first half of the rows with the second. That rotates each item's position left by
-// one bit, so doing it log2(n) times swaps the bits of the row with those of the column.
-inline fn riffle<n>(rows: [Vector; n]) -> [Vector; n] {
-  var mixed = [zeros; n]
-  for i in 0..n / 2 {
-    mixed[2 * i] = interleave<n, 0>(rows[i], rows[i + n / 2])
-    mixed[2 * i + 1] = interleave<n, 8>(rows[i], rows[i + n / 2])
+// Returns the low halves of a and b if `side` is 0, and their high halves if it's 1.
+pub inline fn halves<side>(a: Vector, b: Vector) -> Vector {
+  var vector = zeros
+  for k in 0..vector_size {
+    source = side * half_size + k % half_size
+    vector[k] = if k < half_size { a[source] } else { b[source] }
   }
 
-  mixed
+  vector
 }
 
-// In each half, which has n items, takes items from a and b in turn, starting at the byte `start`.
-inline fn interleave<n, start>(a: Vector, b: Vector) -> Vector {
-  width = half_size / n
+// In each half, takes every other item of `width` bytes from a, and then from b. It starts with the
+// item `side`, which is 0 or 1.
+pub inline fn alternates<width, side>(a: Vector, b: Vector) -> Vector {
+  var vector = zeros
+  for k in 0..vector_size {
+    source = k / half_size * half_size + (k % 8 / width * 2 + side) * width + k % width
+    vector[k] = if k % half_size < 8 { a[source] } else { b[source] }
+  }
+
+  vector
+}
+
+// In each half, takes items of `width` bytes from a and b in turn. Those are the first 8 bytes of
+// each if `side` is 0, and the last 8 if it's 1. This undoes `alternates`.
+pub inline fn interleave<width, side>(a: Vector, b: Vector) -> Vector {
   var vector = zeros
   for k in 0..vector_size {
     item = k % half_size / width
-    source = k / half_size * half_size + start + item / 2 * width + k % width
+    source = k / half_size * half_size + side * 8 + item / 2 * width + k % width
     vector[k] = if item % 2 == 0 { a[source] } else { b[source] }
   }
 
