@@ -102,13 +102,12 @@ pub fn Plan.new(record_size: Size, fields: [Field], loops: [Loop]) -> Plan fails
   }
 
   Plan {
-    whole: Converter(record_size, groups.flat_map(group => group.runs)),
-    written: Converter(record_size, groups.flat_map(group => if group.is_written {
-      group.runs
-    } else {
-      []
-    })),
-    converters: groups.map(group => Converter(record_size, group.runs)),
+    whole: Converter(record_size, groups.map(group => group.runs)),
+    written: Converter(
+      record_size,
+      groups.filter(group => group.is_written).map(group => group.runs),
+    ),
+    converters: groups.map(group => Converter(record_size, [group.runs])),
     record_size,
     groups,
     places,

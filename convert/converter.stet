@@ -3,13 +3,21 @@
 import masks
 import ./copies
 import ./runs { Batch, Layout, Run, lane_count }
+import ./tables { Table }
 import ./tiles { Tile }
 
-pub type Converter { record_size: Size, steps: List<Step> }
+// Tiny records have a table for each group, and others have steps that are run on each block.
+pub type Converter { record_size: Size, tables: List<Table> = [], steps: List<Step> = [] }
 
 type Step = transposed(Tile) | copied(Run)
 
-pub fn Converter.new(record_size: Size, runs: [Run]) -> Converter {
+// `groups` has all the runs of each group to convert.
+pub fn Converter.new(record_size: Size, groups: [List<Run>]) -> Converter {
+  if record_size <= tables.max_record_size {
+    return Converter { record_size, tables: groups.map(runs => Table(record_size, runs)) }
+  }
+
+  runs = groups.flatten()
   is_whole = runs.sum(run => run.size) == record_size
   covering = tiles.cover(record_size, runs, is_whole)
   left = runs.filter(run => not tiles.fits(run))
@@ -66,7 +74,29 @@ fn Converter.padded(self, rest: [u8]) -> List<u8> {
   records
 }
 
-simd fn Converter.pack_whole(self, layout: Layout, batch: Batch, records: [u8], edit memory: [u8]) {
+inline fn Converter.pack_whole(
+  self,
+  layout: Layout,
+  batch: Batch,
+  records: [u8],
+  edit memory: [u8],
+) {
+  for shuffles in @tables { shuffles.pack(layout, batch, records, edit memory) }
+  if not @steps.is_empty() { @pack_steps(layout, batch, records, edit memory) }
+}
+
+inline fn Converter.unpack_whole(
+  self,
+  layout: Layout,
+  batch: Batch,
+  memory: [u8],
+  edit records: [u8],
+) {
+  for shuffles in @tables { shuffles.unpack(layout, batch, memory, edit records) }
+  if not @steps.is_empty() { @unpack_steps(layout, batch, memory, edit records) }
+}
+
+simd fn Converter.pack_steps(self, layout: Layout, batch: Batch, records: [u8], edit memory: [u8]) {
   require layout.size <= memory.size
 
   stride = @record_size
@@ -93,7 +123,7 @@ simd fn Converter.pack_whole(self, layout: Layout, batch: Batch, records: [u8], 
   }
 }
 
-simd fn Converter.unpack_whole(
+simd fn Converter.unpack_steps(
   self,
   layout: Layout,
   batch: Batch,

@@ -49,7 +49,7 @@ fn expect_plain_answers(record_size: Size, given: [Run], block_count: Size, edit
   // allow(slow-guard): it's only a test.
   layout = Layout { block_count, size: max(block_count, 1) * stride, slots }
   batch = Batch { first: 0, blocks: (u64(1) << block_count) - 1 }
-  converter = Converter(record_size, runs)
+  converter = Converter(record_size, [runs])
 
   records = samples.noise(edit rng, block_count * 32 * record_size)
   expected_blocks = plain_pack(record_size, runs, records)
@@ -104,24 +104,26 @@ test "like fields at each alignment, with and without holes, up to the record's 
 
 test "like fields in a large record are transposed, and not copied" {
   size = each(1, 2, 4, 8)
-  steps = Converter(35, evenly_spaced(3, size, size, 32 / size)).steps
+  steps = Converter(35, [evenly_spaced(3, size, size, 32 / size)]).steps
   expect steps.size == 2 and steps.all(step => step is :transposed(_))
 }
 
 test "every way to cut up a small record, with all of the fields or every other one" {
   var rng = random.new(1)
-  for cuts in 0..32 {
+  size = each(1..=6)
+  for cuts in 0..1 << (size - 1) {
     var all = List<Run>(), others = List<Run>(), offset = 0
-    for end in 1..=6 {
-      if end < 6 and (cuts >> (end - 1)) % 2 == 0 { continue }
+    for end in 1..=size {
+      if end < size and (cuts >> (end - 1)) % 2 == 0 { continue }
       run = run_at(offset, end - offset)
       if all.size % 2 == 0 { others.push(run) }
       all.push(run)
       offset = end
     }
 
-    expect_plain_answers(6, all, 5, edit rng)
-    expect_plain_answers(6, others, 5, edit rng)
+    expect Converter(size, [in_one_group(all)]).steps.is_empty() == (size <= 4)
+    expect_plain_answers(size, all, 5, edit rng)
+    expect_plain_answers(size, others, 5, edit rng)
   }
 }
 
@@ -131,7 +133,7 @@ test "the overlapping windows of small records don't undo one another" {
   offset = each(0, 1)
   for record_size in offset + 6 * size..16 {
     runs = evenly_spaced(offset, size, size, (record_size - offset) / size)
-    expect Converter(record_size, runs).steps is [:transposed(_)]
+    expect Converter(record_size, [runs]).steps is [:transposed(_)]
     expect_plain_answers(record_size, runs, 3, edit rng)
   }
 }

@@ -119,10 +119,7 @@ pub inline fn Tile.unpack<n>(self, layout: Layout, block: Size, memory: [u8], ed
 
   if n > 2 and @keeps_holes {
     kept = @load_windows<n>(records)
-    holes = vectors.skipped(@unsorting)
-    for i in 0..n {
-      for k in 0..vector_size { rows[i][k] |= kept[i][k] & holes[k] }
-    }
+    for i in 0..n { rows[i] = vectors.merge(kept[i], rows[i], @unsorting) }
   }
 
   @store_windows<n>(rows, edit records)
@@ -259,10 +256,7 @@ inline fn load_run<n>(memory: [u8], at: Int) -> [Vector; n] {
 
   var rows = [zeros; n]
   for i in 0..n {
-    var row = zeros
-    for k in 0..half_size { row[k] = memory[at + i * half_size + k] }
-    for k in 0..half_size { row[half_size + k] = memory[at + (n + i) * half_size + k] }
-    rows[i] = row
+    rows[i] = vectors.load_halves(memory, at + i * half_size, at + (n + i) * half_size)
   }
 
   rows

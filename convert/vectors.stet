@@ -12,27 +12,36 @@ pub const zeros: Vector = [0; vector_size]
 // In a mask, this says that a byte isn't wanted.
 pub const skip: u8 = 0x80
 
-pub inline fn load(bytes: [u8], at: Int) -> Vector {
-  require 0 <= at <= bytes.size - vector_size
-
-  var vector = zeros
-  for k in 0..vector_size { vector[k] = bytes[at + k] }
-  vector
-}
-
 pub inline fn store(edit bytes: [u8], at: Int, vector: Vector) {
   require 0 <= at <= bytes.size - vector_size
 
   for k in 0..vector_size { bytes[at + k] = vector[k] }
 }
 
-// Returns a mask of the bytes that `picks` skips.
-pub inline fn skipped(picks: Vector) -> Vector {
+pub inline fn load_halves(bytes: [u8], low: Int, high: Int) -> Vector {
+  require 0 <= low <= bytes.size - half_size, 0 <= high <= bytes.size - half_size
+
   var vector = zeros
+  for k in 0..half_size { vector[k] = bytes[low + k] }
+  for k in 0..half_size { vector[half_size + k] = bytes[high + k] }
+  vector
+}
+
+pub inline fn store_halves(edit bytes: [u8], low: Int, high: Int, vector: Vector) {
+  require 0 <= low <= bytes.size - half_size, 0 <= high <= bytes.size - half_size
+
+  for k in 0..half_size { bytes[low + k] = vector[k] }
+  for k in 0..half_size { bytes[high + k] = vector[half_size + k] }
+}
+
+// Fills in the zeros that `picks` left in `picked`, from `kept`. That's quicker than a blend.
+pub inline fn merge(kept: Vector, picked: Vector, picks: Vector) -> Vector {
+  var holes = zeros, vector = zeros
   for k in 0..vector_size {
-    vector[k] = if picks[k] >= skip { 0xff } else { 0 }
+    holes[k] = if picks[k] >= skip { 0xff } else { 0 }
   }
 
+  for k in 0..vector_size { vector[k] = picked[k] | (kept[k] & holes[k]) }
   vector
 }
 

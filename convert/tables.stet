@@ -1,0 +1,174 @@
+// Converts one group of a record of up to 4 bytes, by a table of byte shuffles.
+//
+// A block's records fill n vectors, with the first 16 in their low halves and the rest in their
+// high halves. The group's runs fill m vectors in the same way. Each vector on one side is then
+// picked out of all those on the other, and the picks stay in registers.
+
+import masks
+import ./runs { Batch, Layout, Run, lane_count, vector_size }
+import ./vectors { Vector, half_size, skip, zeros }
+
+// A table has n times m picks, and AVX2 has 16 registers.
+pub const max_record_size = 4
+
+type Half = [u8; half_size]
+type Picks = [[Half; max_record_size]; max_record_size]
+
+pub type Table {
+  // These are n and m.
+  record_size: Size,
+  group_size: Size,
+  // The number of the run that starts the group's block.
+  first_run: Size,
+  // Where each vector's halves are in the group's block.
+  lows: [u8; max_record_size],
+  highs: [u8; max_record_size],
+  // `packing[i][j]` picks from the records' vector j for the block's vector i, and
+  // `unpacking[j][i]` picks the other way.
+  packing: Picks,
+  unpacking: Picks,
+}
+  where every i in 0..max_record_size {
+    lows[i] <= highs[i] and highs[i] + half_size <= group_size * vector_size
+  }
+
+pub fn Table.new(record_size: Size, runs: [Run]) -> Table {
+  require record_size <= max_record_size
+
+  var packing: Picks = [[[skip; half_size]; max_record_size]; max_record_size]
+  var unpacking = packing, lows = [u8(0); max_record_size], highs = lows
+  for run in runs {
+    for part in 0..run.size {
+      i = run.at / vector_size + part
+      lows[i] = u8(run.at + part * half_size)
+      highs[i] = u8(run.at + (run.size + part) * half_size)
+      for k in 0..half_size {
+        in_run = part * half_size + k
+        in_records = in_run / run.size * record_size + run.offset + in_run % run.size
+        packing[i][in_records / half_size][k] = u8(in_records % half_size)
+        unpacking[in_records / half_size][i][in_records % half_size] = u8(k)
+      }
+    }
+  }
+
+  group_size = runs.sum(run => run.size)
+  Table { record_size, group_size, first_run: runs[0].number, lows, highs, packing, unpacking }
+}
+
+pub fn Table.pack(self, layout: Layout, batch: Batch, records: [u8], edit memory: [u8]) {
+  match (@record_size, @group_size) {
+    (1, _) => @pack_blocks<1, 1>(layout, batch, records, edit memory)
+    (2, 1) => @pack_blocks<2, 1>(layout, batch, records, edit memory)
+    (2, _) => @pack_blocks<2, 2>(layout, batch, records, edit memory)
+    (3, 1) => @pack_blocks<3, 1>(layout, batch, records, edit memory)
+    (3, 2) => @pack_blocks<3, 2>(layout, batch, records, edit memory)
+    (3, _) => @pack_blocks<3, 3>(layout, batch, records, edit memory)
+    (_, 1) => @pack_blocks<4, 1>(layout, batch, records, edit memory)
+    (_, 2) => @pack_blocks<4, 2>(layout, batch, records, edit memory)
+    (_, 3) => @pack_blocks<4, 3>(layout, batch, records, edit memory)
+    else => @pack_blocks<4, 4>(layout, batch, records, edit memory)
+  }
+}
+
+pub fn Table.unpack(self, layout: Layout, batch: Batch, memory: [u8], edit records: [u8]) {
+  match (@record_size, @group_size) {
+    (1, _) => @unpack_blocks<1, 1>(layout, batch, memory, edit records)
+    (2, 1) => @unpack_blocks<2, 1>(layout, batch, memory, edit records)
+    (2, _) => @unpack_blocks<2, 2>(layout, batch, memory, edit records)
+    (3, 1) => @unpack_blocks<3, 1>(layout, batch, memory, edit records)
+    (3, 2) => @unpack_blocks<3, 2>(layout, batch, memory, edit records)
+    (3, _) => @unpack_blocks<3, 3>(layout, batch, memory, edit records)
+    (_, 1) => @unpack_blocks<4, 1>(layout, batch, memory, edit records)
+    (_, 2) => @unpack_blocks<4, 2>(layout, batch, memory, edit records)
+    (_, 3) => @unpack_blocks<4, 3>(layout, batch, memory, edit records)
+    else => @unpack_blocks<4, 4>(layout, batch, memory, edit records)
+  }
+}
+
+simd fn Table.pack_blocks<n, m>(
+  self,
+  layout: Layout,
+  batch: Batch,
+  records: [u8],
+  edit memory: [u8],
+) {
+  require @group_size == m
+
+  edit blocks = memory[layout.slots[@first_run].at..][batch.first * m * vector_size..]
+  var left = batch.blocks
+  while left != 0 {
+    bit = left.trailing_zeros()
+    left = masks.clear_first_set_bit(left)
+    rows = load_records<n>(records.chunk(bit, n * vector_size))
+    edit block = blocks.chunk(bit, m * vector_size)
+    for i in 0..m {
+      vectors.store_halves(edit block, @lows[i], @highs[i], gather(rows, @packing[i]))
+    }
+  }
+}
+
+simd fn Table.unpack_blocks<n, m>(
+  self,
+  layout: Layout,
+  batch: Batch,
+  memory: [u8],
+  edit records: [u8],
+) {
+  require @group_size == m
+
+  blocks = memory[layout.slots[@first_run].at..][batch.first * m * vector_size..]
+  var left = batch.blocks
+  while left != 0 {
+    bit = left.trailing_zeros()
+    left = masks.clear_first_set_bit(left)
+    block = blocks.chunk(bit, m * vector_size)
+    var columns = [zeros; m]
+    for i in 0..m { columns[i] = vectors.load_halves(block, @lows[i], @highs[i]) }
+
+    edit target = records.chunk(bit, n * vector_size)
+    var rows = [zeros; n]
+    for j in 0..n { rows[j] = gather(columns, @unpacking[j]) }
+    if m < n {
+      kept = load_records<n>(target)
+      for j in 0..n {
+        rows[j] = vectors.merge(kept[j], rows[j], unpicked<m>(@unpacking[j]))
+      }
+    }
+
+    for j in 0..n {
+      vectors.store_halves(edit target, j * half_size, (n + j) * half_size, rows[j])
+    }
+  }
+}
+
+inline fn load_records<n>(records: [u8]) -> [Vector; n] {
+  require records.size == n * vector_size
+
+  var rows = [zeros; n]
+  for j in 0..n {
+    rows[j] = vectors.load_halves(records, j * half_size, (n + j) * half_size)
+  }
+
+  rows
+}
+
+inline fn gather<count>(sources: [Vector; count], picks: [Half; max_record_size]) -> Vector {
+  var vector = vectors.pick(sources[0], vectors.load_halves(picks[0], 0, 0))
+  for i in 1..count {
+    picked = vectors.pick(sources[i], vectors.load_halves(picks[i], 0, 0))
+    for k in 0..vector_size { vector[k] |= picked[k] }
+  }
+
+  vector
+}
+
+// Returns picks that skip just the bytes that all of these skip.
+inline fn unpicked<count>(picks: [Half; max_record_size]) -> Vector {
+  var vector = [skip; vector_size]
+  for i in 0..count {
+    both = vectors.load_halves(picks[i], 0, 0)
+    for k in 0..vector_size { vector[k] &= both[k] }
+  }
+
+  vector
+}
