@@ -1,8 +1,8 @@
 // Holds an array of records as blocks, and tracks which of them have changed.
 
-import masks
-import ./convert/runs { Batch, lane_count, word_blocks }
+import ./convert/runs { Batch, Layout, lane_count, word_blocks }
 import ./scalars { Scalar }
+import ./changes
 import ./plan { Column, Plan, RawColumn }
 import ./store { Store }
 
@@ -57,14 +57,12 @@ pub fn Lanes.load(edit self, records: [u8]) fails PartialRecord {
   block_count = @record_count.ceil_div(lane_count)
   @store = replace(edit @store, Store.empty()).resized(@plan, block_count)
 
-  for word in 0..@store.word_count {
+  for word in 0..@store.marks.word_count {
     batch = @all_in(word)
-    @plan.whole.pack(
-      @store.layout,
-      batch,
-      records[@offset_of(batch.first)..],
-      edit @store.bytes[..],
-    )
+    source = records[@offset_of(batch.first)..]
+    for converter in @plan.whole_converters() {
+      converter.pack(@store.layout, batch, source, edit @store.bytes[..])
+    }
   }
 }
 
@@ -74,9 +72,12 @@ pub fn Lanes.to_records(self) -> List<u8> {
   tested claim result.size == @record_count * @plan.record_size
 
   var records = List.filled(@record_count * @plan.record_size, u8(0))
-  for word in 0..@store.word_count {
+  for word in 0..@store.marks.word_count {
     batch = @all_in(word)
-    @plan.whole.unpack(@store.layout, batch, @store.bytes, edit records[@offset_of(batch.first)..])
+    edit target = records[@offset_of(batch.first)..]
+    for converter in @plan.whole_converters() {
+      converter.unpack(@store.layout, batch, @store.bytes, edit target)
+    }
   }
 
   records
@@ -90,7 +91,7 @@ fn Lanes.all_in(self, word: Size) -> Batch {
 
 // Brings the array that was loaded up to date, and returns how many blocks had changed. In each of
 // those, it only alters the bytes of the groups that changed.
-pub fn Lanes.write_back(edit self, edit records: [u8]) -> ignorable Size fails SizeMismatch {
+pub simd fn Lanes.write_back(edit self, edit records: [u8]) -> ignorable Size fails SizeMismatch {
   tested claim fails == (records.size != @record_count * @plan.record_size)
   tested claim if fails { records == old records and identical(self, old self) }
 
@@ -102,79 +103,20 @@ pub fn Lanes.write_back(edit self, edit records: [u8]) -> ignorable Size fails S
   expected = @record_count * @plan.record_size
   if records.size != expected { fail SizeMismatch { expected, found: records.size } }
 
-  var count: Size = 0
-  for word in 0..@store.word_count {
-    changed = @changed_in(word)
-    if changed == 0 { continue }
-
-    count += changed.count_ones()
-    @write_changes(word, edit records[@offset_of(word * word_blocks)..])
-  }
-
-  @store.marks.fill(0)
-  count
-}
-
-// Where every group that loops write has changed, it's quicker to unpack them together.
-fn Lanes.write_changes(self, word: Size, edit records: [u8]) {
-  first = word * word_blocks
-  var together = u64.max_value(), written = 0
-  for i, group in @plan.groups {
-    if group.is_written {
-      together &= @store.marks_of(i, word)
-      written += 1
-    }
-  }
-
-  if written < 2 { together = 0 }
-  if together != 0 {
-    @plan.written.unpack(
-      @store.layout,
-      Batch { first, blocks: together },
-      @store.bytes,
-      edit records,
-    )
-  }
-
-  for i, group in @plan.groups {
-    blocks = @store.marks_of(i, word) & ~(if group.is_written { together } else { 0 })
-    if blocks != 0 {
-      @plan.converters[i].unpack(@store.layout, Batch { first, blocks }, @store.bytes, edit records)
-    }
-  }
+  changes.write_back(@plan, edit @store, edit records)
 }
 
 // Returns the blocks that `write_back` would write, in order.
 pub fn Lanes.changed_blocks(self) -> List<Size> {
   tested claim every block: Size { result.has(block) == @has_changed(block) }
 
-  var blocks = List<Size>()
-  for word in 0..@store.word_count {
-    var changed = @changed_in(word)
-    while changed != 0 {
-      blocks.push(word * word_blocks + changed.trailing_zeros())
-      changed = masks.clear_first_set_bit(changed)
-    }
-  }
-
-  blocks
+  @store.marks.list()
 }
 
-spec fn Lanes.has_changed(self, block: Int) -> Bool {
-  0 <= block < word_blocks * @store.word_count and any group in 0..@plan.groups.size {
-    (@store.marks_of(group, block / word_blocks) >> (block % word_blocks)) & 1 == 1
-  }
-}
+spec fn Lanes.has_changed(self, block: Int) -> Bool { @store.marks.has(block) }
 
 // The block that a byte of the array belongs to.
 spec fn Lanes.block_at(self, at: Int) -> Int { at / (lane_count * @plan.record_size) }
-
-// Returns the marks of 64 blocks, for all the groups together.
-fn Lanes.changed_in(self, word: Size) -> u64 {
-  var changed: u64 = 0
-  for group in 0..@plan.groups.size { changed |= @store.marks_of(group, word) }
-  changed
-}
 
 pub inline fn Lanes.block_count(self) -> Size { @store.layout.block_count }
 

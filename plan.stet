@@ -12,10 +12,12 @@ pub type Plan {
   pub readonly groups: List<Group>,
   // Where each field is, in the order that the caller listed them.
   internal readonly places: List<Place>,
-  // These convert all of a record, the groups that loops write, and each group by itself.
-  internal readonly whole: Converter,
-  internal readonly written: Converter,
+  // One for each group.
   internal readonly converters: List<Converter>,
+  // Converts all the groups in one pass. It's empty if the groups' own converters are as quick.
+  whole: List<Converter>,
+  // Converts the groups that loops write in one pass, since they often change together.
+  internal readonly written: Joint?,
 } where record_size > 0
 
 // Fields whose blocks are stored together.
@@ -25,11 +27,11 @@ pub type Group {
   // False for the group that has the unused fields, and the bytes that are in no field.
   pub readonly is_used: Bool,
   pub readonly block_size: Size = 0,
-  // Whether a loop writes any of the fields.
-  internal readonly is_written: Bool = false,
   internal readonly runs: List<Run> = [],
 }
   claim @block_size % vector_size == 0 and every run in @runs { run.at % vector_size == 0 }
+
+internal data Joint { groups: List<Size>, converter: Converter }
 
 internal data Place { name: Text, group: Size, run: Run }
 
@@ -89,7 +91,6 @@ pub fn Plan.new(record_size: Size, fields: [Field], loops: [Loop]) -> Plan fails
 
     group = position(group_labels, labels[i])
     groups[group].fields.push(field.name)
-    if loops.any(pass => pass.writes.has(field.name)) { groups[group].is_written = true }
     places.push(Place {
       name: field.name,
       group,
@@ -102,12 +103,9 @@ pub fn Plan.new(record_size: Size, fields: [Field], loops: [Loop]) -> Plan fails
   }
 
   Plan {
-    whole: Converter(record_size, groups.map(group => group.runs)),
-    written: Converter(
-      record_size,
-      groups.filter(group => group.is_written).map(group => group.runs),
-    ),
-    converters: groups.map(group => Converter(record_size, [group.runs])),
+    converters: groups.map(group => Converter(record_size, group.runs)),
+    whole: if join(record_size, groups, _ => true) is some(all) { [all.converter] } else { [] },
+    written: join(record_size, groups, group => group.is_written_by(loops)),
     record_size,
     groups,
     places,
@@ -128,6 +126,28 @@ pub fn Plan.column<T: Scalar>(self, name: Str) -> Column<T> fails ColumnError {
 
 fn position(group_labels: [Int?], label: Int?) -> Size {
   group_labels.find(label) else panic("every label has a group")
+}
+
+fn join(record_size: Size, groups: [Group], is_member: fn(Group) -> Bool) -> Joint? {
+  var members = List<Size>()
+  for i, group in groups {
+    if is_member(group) { members.push(i) }
+  }
+
+  if members.size < 2 or converter.is_by_group(record_size) { return none }
+  Joint {
+    converter: Converter(record_size, members.flat_map(i => groups[i].runs)),
+    groups: members,
+  }
+}
+
+// Returns converters that move every byte of a record once.
+internal fn Plan.whole_converters(self) -> [Converter] {
+  if @whole.is_empty() { @converters } else { @whole }
+}
+
+fn Group.is_written_by(self, loops: [Loop]) -> Bool {
+  loops.any(pass => @fields.any(name => pass.writes.has(name)))
 }
 
 fn Group.add_run(edit self, number: Size, offset: Size, size: Size) -> Run {

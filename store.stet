@@ -4,43 +4,40 @@
 // each load, and let the compiler drop the guards from those calls.
 
 import ./convert/runs { Layout, Slot, lane_count, word_blocks }
+import ./marks { Marks }
 import ./plan { Plan }
 
 pub type Store {
   pub readonly layout: Layout = Layout { block_count: 0, size: 0, slots: [] },
   // How many of the layout's slots are fields. The rest are gaps.
   field_count: Size = 0,
-  // The number of words of marks that each group has.
-  pub readonly word_count: Size = 0,
   pub bytes: List<u8> = [],
-  pub marks: List<u64> = [],
+  pub marks: Marks = Marks.empty(),
 }
   where layout.size <= bytes.size
     and field_count <= layout.slots.size
-    and layout.block_count <= word_blocks * word_count
-    and every slot in layout.slots { slot.first_word + word_count <= marks.size }
+    and layout.block_count <= word_blocks * marks.word_count
+    and every slot in layout.slots { slot.group < marks.group_count }
 
 pub fn Store.empty() -> Store { Store {} }
 
 // Returns a store with no marks, in the same memory. Its bytes are left for the caller to fill.
 pub fn Store.resized(take self, plan: Plan, block_count: Size) -> Store {
-  word_count = block_count.ceil_div(word_blocks)
   Store { layout, bytes, marks, .. } = take self
   size = block_count * lane_count * plan.record_size
-  slots = lay_out(take layout.slots, plan, block_count, word_count)
+  slots = lay_out(take layout.slots, plan, block_count)
 
   // allow(slow-guard): it looks at each run once, as laying them out does.
   Store {
     // allow(slow-guard): so does this.
     layout: Layout { block_count, size, slots },
     field_count: if block_count == 0 { 0 } else { plan.places.size },
-    word_count,
     bytes: with_room(bytes, size),
-    marks: cleared(marks, plan.groups.size * word_count),
+    marks: marks.reset(plan.groups.size, block_count),
   }
 }
 
-fn lay_out(take slots: List<Slot>, plan: Plan, block_count: Size, word_count: Size) -> List<Slot> {
+fn lay_out(take slots: List<Slot>, plan: Plan, block_count: Size) -> List<Slot> {
   slots.clear()
   if block_count == 0 { return slots }
 
@@ -48,7 +45,7 @@ fn lay_out(take slots: List<Slot>, plan: Plan, block_count: Size, word_count: Si
     size: 0,
     at: 0,
     stride: 0,
-    first_word: 0,
+    group: 0,
   })
 
   var start = 0
@@ -58,7 +55,7 @@ fn lay_out(take slots: List<Slot>, plan: Plan, block_count: Size, word_count: Si
         size: run.size,
         at: start + run.at,
         stride: group.block_size,
-        first_word: i * word_count,
+        group: i,
       }
     }
 
@@ -80,12 +77,6 @@ fn with_room(take bytes: List<u8>, size: Size) -> List<u8> {
   List.filled(max(size, aligned_capacity), 0)
 }
 
-fn cleared(take marks: List<u64>, size: Size) -> List<u64> {
-  marks.clear()
-  marks.grow_to(size, 0)
-  marks
-}
-
 pub inline fn Store.run(self, field: Size, block: Int) -> edit [u8] {
   require 0 <= block < @layout.block_count
 
@@ -97,12 +88,5 @@ pub inline fn Store.run(self, field: Size, block: Int) -> edit [u8] {
 pub inline fn Store.mark(edit self, field: Size, block: Int) {
   require 0 <= block < @layout.block_count
 
-  word = @layout.slots[..@field_count][field].first_word + (block >> 6)
-  bit = u64(1) << (block & 63)
-
-  // A loop often sets several fields of a group. Each would wait for the last one's store.
-  if @marks[word] & bit == 0 { @marks[word] |= bit }
+  @marks.add(@layout.slots[..@field_count][field].group, block)
 }
-
-// Returns the marks of 64 blocks, for one group.
-pub fn Store.marks_of(self, group: Size, word: Size) -> u64 { @marks[group * @word_count + word] }

@@ -44,12 +44,12 @@ fn in_one_group(runs: [Run]) -> List<Run> {
 fn expect_plain_answers(record_size: Size, given: [Run], block_count: Size, edit rng: random.Rng) {
   runs = in_one_group(given)
   stride = 32 * runs.sum(run => run.size)
-  slots = runs.map(run => Slot { size: run.size, at: run.at, stride, first_word: 0 })
+  slots = runs.map(run => Slot { size: run.size, at: run.at, stride, group: 0 })
 
   // allow(slow-guard): it's only a test.
   layout = Layout { block_count, size: max(block_count, 1) * stride, slots }
   batch = Batch { first: 0, blocks: (u64(1) << block_count) - 1 }
-  converter = Converter(record_size, [runs])
+  converter = Converter(record_size, runs)
 
   records = samples.noise(edit rng, block_count * 32 * record_size)
   expected_blocks = plain_pack(record_size, runs, records)
@@ -59,7 +59,7 @@ fn expect_plain_answers(record_size: Size, given: [Run], block_count: Size, edit
 
   var target = samples.noise(edit rng, records.size)
   var expected_target = copy target
-  converter.unpack(layout, batch, blocks, edit target)
+  if block_count > 0 { converter.unpack(layout, batch, blocks, edit target) }
   plain_unpack(record_size, runs, blocks, edit expected_target)
   expect target == expected_target
 }
@@ -73,6 +73,10 @@ test "any group, and any whole record, is converted as the plain versions do it"
   }
 
   expect_plain_answers(sample.record_size, groups.flat_map(group => group.runs), 2, edit rng)
+}
+
+fn steps_of(record_size: Size, runs: [Run]) -> List<Step> {
+  if Converter(record_size, runs).method is :stepped(steps) { steps } else { [] }
 }
 
 fn run_at(offset: Size, size: Size) -> Run { Run { number: 0, offset, size, at: 0 } }
@@ -104,7 +108,7 @@ test "like fields at each alignment, with and without holes, up to the record's 
 
 test "like fields in a large record are transposed, and not copied" {
   size = each(1, 2, 4, 8)
-  steps = Converter(35, [evenly_spaced(3, size, size, 32 / size)]).steps
+  steps = steps_of(35, evenly_spaced(3, size, size, 32 / size))
   expect steps.size == 2 and steps.all(step => step is :transposed(_))
 }
 
@@ -121,7 +125,7 @@ test "every way to cut up a small record, with all of the fields or every other 
       offset = end
     }
 
-    expect Converter(size, [in_one_group(all)]).steps.is_empty() == (size <= 4)
+    expect (Converter(size, in_one_group(all)).method is :shuffled(_)) == (size <= 4)
     expect_plain_answers(size, all, 5, edit rng)
     expect_plain_answers(size, others, 5, edit rng)
   }
@@ -133,7 +137,7 @@ test "the overlapping windows of small records don't undo one another" {
   offset = each(0, 1)
   for record_size in offset + 6 * size..16 {
     runs = evenly_spaced(offset, size, size, (record_size - offset) / size)
-    expect Converter(record_size, [runs]).steps is [:transposed(_)]
+    expect steps_of(record_size, runs) is [:transposed(_)]
     expect_plain_answers(record_size, runs, 3, edit rng)
   }
 }

@@ -14,8 +14,8 @@ pub data Run { number: Size, offset: Size, size: Size, at: Size }
 pub fn Run.end(self) -> Int { @at + lane_count * @size }
 
 // A run of the first block is `at` bytes into the memory, and `stride` further on for each block
-// after that. Its group's marks start at the word `first_word`.
-pub data Slot { size: Size, at: Size, stride: Size, first_word: Size }
+// after that.
+pub data Slot { size: Size, at: Size, stride: Size, group: Size }
 
 // Where each run of `block_count` blocks is, in `size` bytes of memory.
 pub data Layout { block_count: Size, size: Size, slots: List<Slot> }

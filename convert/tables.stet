@@ -4,6 +4,7 @@
 // high halves. The group's runs fill m vectors in the same way. Each vector on one side is then
 // picked out of all those on the other, and the picks stay in registers.
 
+import hint
 import masks
 import ./runs { Batch, Layout, Run, lane_count, vector_size }
 import ./vectors { Vector, half_size, skip, zeros }
@@ -121,28 +122,54 @@ simd fn Table.unpack_blocks<n, m>(
   while left != 0 {
     bit = left.trailing_zeros()
     left = masks.clear_first_set_bit(left)
-    block = blocks.chunk(bit, m * vector_size)
-    var columns = [zeros; m]
-    for i in 0..m { columns[i] = vectors.load_halves(block, @lows[i], @highs[i]) }
+    @unpack_block<n, m>(
+      blocks.chunk(bit, m * vector_size),
+      edit records.chunk(bit, n * vector_size),
+    )
+  }
+}
 
-    edit target = records.chunk(bit, n * vector_size)
-    var rows = [zeros; n]
-    for j in 0..n { rows[j] = gather(columns, @unpacking[j]) }
-    if m < n {
-      kept = load_records<n>(target)
-      for j in 0..n {
-        rows[j] = vectors.merge(kept[j], rows[j], unpicked<m>(@unpacking[j]))
-      }
-    }
+pub inline fn Table.block_in(self, layout: Layout, block: Size, memory: [u8]) -> [u8] {
+  slot = layout.slots[@first_run]
+  memory[slot.at + block * slot.stride..]
+}
 
+pub simd fn Table.unpack_one(self, block: [u8], edit records: [u8]) {
+  hint.no_inline()
+  match (@record_size, @group_size) {
+    (1, _) => @unpack_block<1, 1>(block, edit records)
+    (2, 1) => @unpack_block<2, 1>(block, edit records)
+    (2, _) => @unpack_block<2, 2>(block, edit records)
+    (3, 1) => @unpack_block<3, 1>(block, edit records)
+    (3, 2) => @unpack_block<3, 2>(block, edit records)
+    (3, _) => @unpack_block<3, 3>(block, edit records)
+    (_, 1) => @unpack_block<4, 1>(block, edit records)
+    (_, 2) => @unpack_block<4, 2>(block, edit records)
+    (_, 3) => @unpack_block<4, 3>(block, edit records)
+    else => @unpack_block<4, 4>(block, edit records)
+  }
+}
+
+inline fn Table.unpack_block<n, m>(self, block: [u8], edit records: [u8]) {
+  require @group_size == m, block.size >= m * vector_size, records.size >= n * vector_size
+
+  var columns = [zeros; m], rows = [zeros; n]
+  for i in 0..m { columns[i] = vectors.load_halves(block, @lows[i], @highs[i]) }
+  for j in 0..n { rows[j] = gather(columns, @unpacking[j]) }
+  if m < n {
+    kept = load_records<n>(records)
     for j in 0..n {
-      vectors.store_halves(edit target, j * half_size, (n + j) * half_size, rows[j])
+      rows[j] = vectors.merge(kept[j], rows[j], unpicked<m>(@unpacking[j]))
     }
+  }
+
+  for j in 0..n {
+    vectors.store_halves(edit records, j * half_size, (n + j) * half_size, rows[j])
   }
 }
 
 inline fn load_records<n>(records: [u8]) -> [Vector; n] {
-  require records.size == n * vector_size
+  require records.size >= n * vector_size
 
   var rows = [zeros; n]
   for j in 0..n {
@@ -153,9 +180,9 @@ inline fn load_records<n>(records: [u8]) -> [Vector; n] {
 }
 
 inline fn gather<count>(sources: [Vector; count], picks: [Half; max_record_size]) -> Vector {
-  var vector = vectors.pick(sources[0], vectors.load_halves(picks[0], 0, 0))
+  var vector = vectors.pick(sources[0], vectors.doubled(picks[0]))
   for i in 1..count {
-    picked = vectors.pick(sources[i], vectors.load_halves(picks[i], 0, 0))
+    picked = vectors.pick(sources[i], vectors.doubled(picks[i]))
     for k in 0..vector_size { vector[k] |= picked[k] }
   }
 
@@ -166,7 +193,7 @@ inline fn gather<count>(sources: [Vector; count], picks: [Half; max_record_size]
 inline fn unpicked<count>(picks: [Half; max_record_size]) -> Vector {
   var vector = [skip; vector_size]
   for i in 0..count {
-    both = vectors.load_halves(picks[i], 0, 0)
+    both = vectors.doubled(picks[i])
     for k in 0..vector_size { vector[k] &= both[k] }
   }
 

@@ -1,7 +1,7 @@
 // Compares the package, as its users see it, with a plain array of records.
 
 import random { Rng }
-import recordlanes { Field, Group, Lanes, Plan }
+import recordlanes { Field, Group, Lanes, Loop, Plan }
 import ../samples { Sample, noise }
 
 // An edit's numbers pick a field and a block.
@@ -88,4 +88,36 @@ test "any steps leave the same records as they would in a plain array" (
 
   expect lanes.to_records() == model.records
   write_back(edit lanes, edit model, edit rng)
+}
+
+// Changes about one block in `rarity`, in some of the fields.
+fn expect_scattered_changes(sample: Sample, count: Size, rarity: Size, edit rng: Rng) {
+  var model = Model { sample, records: noise(edit rng, count * sample.record_size) }
+  var lanes = Lanes(Plan(sample.record_size, sample.fields, sample.loops), model.records)
+  for block in 0..lanes.block_count() {
+    if rng.below(rarity) > 0 and block < lanes.block_count() - 1 { continue }
+    for field in sample.fields {
+      if rng.below(4) > 0 { overwrite(edit lanes, edit model, field, block, edit rng) }
+    }
+  }
+
+  write_back(edit lanes, edit model, edit rng)
+  expect lanes.changed_blocks() == [] and lanes.to_records() == model.records
+}
+
+fn two_fields(size: Size, loops: [Loop]) -> Sample {
+  fields = [Field { name: "a", offset: 0, size: 1 }, Field { name: "b", offset: 1, size }]
+  Sample { record_size: 1 + size, fields, loops }
+}
+
+test "scattered changes to more than 64 blocks are written back" {
+  var rng = random.new(1)
+  loops: List<Loop> =
+    each([Loop { writes: ["a", "b"] }], [Loop { writes: ["a"] }, Loop { writes: ["b"] }])
+  expect_scattered_changes(two_fields(each(2, 4), loops), 32 * 200 + 7, each(2, 25), edit rng)
+}
+
+test "scattered changes to more than 64 words of marks are written back" {
+  var rng = random.new(1)
+  expect_scattered_changes(two_fields(1, []), 32 * 64 * 66, 40, edit rng)
 }

@@ -1,0 +1,55 @@
+// Tracks which groups of which blocks have changed.
+
+import masks
+import ./convert/runs { word_blocks }
+
+// For each 64 blocks, `words` has a word for each group.
+pub type Marks {
+  pub readonly group_count: Size = 0,
+  pub readonly word_count: Size = 0,
+  pub words: List<u64> = [],
+} where words.size == word_count * group_count
+
+pub fn Marks.empty() -> Marks { Marks {} }
+
+// Returns marks that are all clear, in the same memory.
+pub fn Marks.reset(take self, group_count: Size, block_count: Size) -> Marks {
+  word_count = block_count.ceil_div(word_blocks)
+  var words = take @words
+  words.clear()
+  words.grow_to(word_count * group_count, 0)
+  Marks { group_count, word_count, words }
+}
+
+pub inline fn Marks.add(edit self, group: Size, block: Size) {
+  require group < @group_count, block < word_blocks * @word_count
+
+  at = (block >> 6) * @group_count + group
+  bit = u64(1) << (block & 63)
+
+  // A loop often sets several fields of a group. Each would wait for the last one's store.
+  if @words[at] & bit == 0 { @words[at] |= bit }
+}
+
+pub spec fn Marks.has(self, block: Int) -> Bool {
+  0 <= block < word_blocks * @word_count and any group in 0..@group_count {
+    (@words[block / word_blocks * @group_count + group] >> (block % word_blocks)) & 1 == 1
+  }
+}
+
+// Returns the blocks that have a mark in any group, in order.
+pub fn Marks.list(self) -> List<Size> {
+  tested claim every block: Size { result.has(block) == @has(block) }
+
+  var blocks = List<Size>()
+  for word in 0..@word_count {
+    var changed: u64 = 0
+    for marks in @words.chunk(word, @group_count) { changed |= marks }
+    while changed != 0 {
+      blocks.push(word * word_blocks + changed.trailing_zeros())
+      changed = masks.clear_first_set_bit(changed)
+    }
+  }
+
+  blocks
+}
