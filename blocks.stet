@@ -3,6 +3,7 @@
 import ./convert/runs { Batch, Layout, lane_count, word_blocks }
 import ./scalars { Scalar }
 import ./changes
+import ./loading
 import ./plan { Column, Plan, RawColumn }
 import ./store { Store }
 
@@ -56,14 +57,7 @@ pub fn Lanes.load(edit self, records: [u8]) fails PartialRecord {
   @record_count = records.size / @plan.record_size
   block_count = @record_count.ceil_div(lane_count)
   @store = replace(edit @store, Store.empty()).resized(@plan, block_count)
-
-  for word in 0..@store.marks.word_count {
-    batch = @all_in(word)
-    source = records[@offset_of(batch.first)..]
-    for converter in @plan.whole_converters() {
-      converter.pack(@store.layout, batch, source, edit @store.bytes[..])
-    }
-  }
+  loading.pack(@plan, @store.layout, records, edit @store.bytes[..])
 }
 
 // Returns all the records as they are now.
@@ -72,21 +66,8 @@ pub fn Lanes.to_records(self) -> List<u8> {
   tested claim result.size == @record_count * @plan.record_size
 
   var records = List.filled(@record_count * @plan.record_size, u8(0))
-  for word in 0..@store.marks.word_count {
-    batch = @all_in(word)
-    edit target = records[@offset_of(batch.first)..]
-    for converter in @plan.whole_converters() {
-      converter.unpack(@store.layout, batch, @store.bytes, edit target)
-    }
-  }
-
+  loading.unpack(@plan, @store.layout, @store.bytes, edit records[..])
   records
-}
-
-// Returns all the blocks that a word of marks is for.
-fn Lanes.all_in(self, word: Size) -> Batch {
-  first = word * word_blocks
-  Batch { first, blocks: u64.max_value() >> max(0, first + word_blocks - @block_count()) }
 }
 
 // Brings the array that was loaded up to date, and returns how many blocks had changed. In each of

@@ -1,7 +1,7 @@
 // Lays each group's fields out in a block.
 
 import ./convert/converter { Converter }
-import ./convert/runs { Run, vector_size }
+import ./convert/runs { Layout, Run, Slot, lane_count, vector_size }
 import ./description { Field, Loop, PlanError, have_same_loops, is_used }
 import ./grouping
 import ./scalars { Scalar }
@@ -139,6 +139,38 @@ fn join(record_size: Size, groups: [Group], is_member: fn(Group) -> Bool) -> Joi
     converter: Converter(record_size, members.flat_map(i => groups[i].runs)),
     groups: members,
   }
+}
+
+// Returns how many blocks it takes to hold `size` bytes of records.
+internal fn Plan.blocks_in(self, size: Size) -> Size { size.ceil_div(lane_count * @record_size) }
+
+// Puts all of each group's blocks together, and the groups one after another.
+internal fn Plan.layout(self, block_count: Size) -> Layout {
+  @lay_out(0, @groups.size, block_count)
+}
+
+// Lays out one group by itself.
+internal fn Plan.group_layout(self, group: Size, block_count: Size) -> Layout {
+  @lay_out(group, group + 1, block_count)
+}
+
+// The runs of the groups before `first`, and from `end` on, get empty slots.
+fn Plan.lay_out(self, first: Size, end: Size, block_count: Size) -> Layout {
+  if block_count == 0 { return Layout { block_count, size: 0, slots: [] } }
+
+  run_count = @groups.sum(group => group.runs.size)
+  var slots = List.filled(run_count, Slot { size: 0, at: 0, stride: 0, group: 0 }), size = 0
+  for group in first..end {
+    stride = @groups[group].block_size
+    for run in @groups[group].runs {
+      slots[run.number] = Slot { size: run.size, at: size + run.at, stride, group }
+    }
+
+    size += block_count * stride
+  }
+
+  // allow(slow-guard): it looks at each run once, as laying them out does.
+  Layout { block_count, size, slots }
 }
 
 // Returns converters that move every byte of a record once.

@@ -24,45 +24,15 @@ pub fn Store.empty() -> Store { Store {} }
 // Returns a store with no marks, in the same memory. Its bytes are left for the caller to fill.
 pub fn Store.resized(take self, plan: Plan, block_count: Size) -> Store {
   Store { layout, bytes, marks, .. } = take self
-  size = block_count * lane_count * plan.record_size
-  slots = lay_out(take layout.slots, plan, block_count)
+  fitting = if layout.block_count == block_count { layout } else { plan.layout(block_count) }
 
   // allow(slow-guard): it looks at each run once, as laying them out does.
   Store {
-    // allow(slow-guard): so does this.
-    layout: Layout { block_count, size, slots },
     field_count: if block_count == 0 { 0 } else { plan.places.size },
-    bytes: with_room(bytes, size),
+    bytes: with_room(bytes, fitting.size),
     marks: marks.reset(plan.groups.size, block_count),
+    layout: fitting,
   }
-}
-
-fn lay_out(take slots: List<Slot>, plan: Plan, block_count: Size) -> List<Slot> {
-  slots.clear()
-  if block_count == 0 { return slots }
-
-  slots.grow_to(plan.groups.sum(group => group.runs.size), Slot {
-    size: 0,
-    at: 0,
-    stride: 0,
-    group: 0,
-  })
-
-  var start = 0
-  for i, group in plan.groups {
-    for run in group.runs {
-      slots[run.number] = Slot {
-        size: run.size,
-        at: start + run.at,
-        stride: group.block_size,
-        group: i,
-      }
-    }
-
-    start += block_count * group.block_size
-  }
-
-  slots
 }
 
 // The runtime starts a list of this capacity on a cache line, but may not start a smaller one

@@ -1,0 +1,21 @@
+import random
+import ./samples
+
+// Small parts make a small array take the path of a large one, with several waves.
+test "converting in parts gives the same blocks and records as doing it at once" (seed: u64) {
+  var rng = random.new(seed)
+  sample = samples.any_sample(edit rng)
+  plan = Plan(sample.record_size, sample.fields, sample.loops)
+  records = samples.noise(edit rng, rng.below(2 + 20_000 / sample.record_size) * sample.record_size)
+  layout = plan.layout(plan.blocks_in(records.size))
+  part_blocks = [1, 2, 3, 70][rng.below(4)]
+
+  var expected = samples.noise(edit rng, layout.size), memory = samples.noise(edit rng, layout.size)
+  pack_from(plan.whole_converters(), layout, 0, records, edit expected[..])
+  pack_in_parts(plan, layout, part_blocks, records, edit memory[..])
+  expect memory == expected
+
+  var target = samples.noise(edit rng, records.size)
+  unpack_in_parts(plan, layout, part_blocks, memory, edit target[..])
+  expect target == records
+}
