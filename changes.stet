@@ -2,10 +2,23 @@
 
 import hint
 import masks
+import parallel
 import ./convert/converter { Converter }
 import ./convert/runs { Batch, Layout, lane_count, word_blocks }
+import ./loading { parallel_bytes }
 import ./plan { Plan }
 import ./store { Store }
+
+// About how many bytes of records a core looks after at a time.
+const part_bytes = 512 << 10
+
+// Finding a block in memory takes about as long as converting this many bytes.
+const miss_bytes = 512
+
+// The processor prefetches by itself where more of 64 blocks have changed, or further into a block.
+const max_prefetched_blocks = 8
+const max_prefetched_bytes = 2048
+const line_size = 64
 
 // Returns how many blocks had changed.
 pub inline fn write_back(plan: Plan, edit store: Store, edit records: [u8]) -> Int {
@@ -18,7 +31,81 @@ pub inline fn write_back(plan: Plan, edit store: Store, edit records: [u8]) -> I
     return blocks.count_ones()
   }
 
-  write_part(plan, store.layout, store.bytes, 0, edit store.marks.words[..], edit records)
+  edit marks = store.marks.words[..]
+  if records.size >= parallel_bytes and is_worth_sharing(plan, marks) {
+    part_words = plan.blocks_in(part_bytes).ceil_div(word_blocks)
+    write_in_parts(plan, store.layout, store.bytes, part_words, edit marks, edit records)
+  } else {
+    write_part(plan, store.layout, store.bytes, 0, edit marks, edit records)
+  }
+}
+
+simd fn is_worth_sharing(plan: Plan, marks: [u64]) -> Bool {
+  hint.no_inline()
+  enough = (parallel_bytes / 4).ceil_div(lane_count * plan.record_size + miss_bytes)
+  var count = 0
+  for word in marks {
+    count += word.count_ones()
+    if count >= enough { return true }
+  }
+
+  false
+}
+
+// Each part has `part_words` words of marks for each group.
+fn write_in_parts(
+  plan: Plan,
+  layout: Layout,
+  memory: [u8],
+  part_words: Size,
+  edit marks: [u64],
+  edit records: [u8],
+) -> Int {
+  hint.no_inline()
+  part_blocks = part_words * word_blocks
+  marks_size = part_words * plan.groups.size
+  records_size = part_blocks * lane_count * plan.record_size
+  var counts = List.filled(marks.size.ceil_div(marks_size), 0)
+  parallel.each_index(counts.size, i => {
+    edit part_marks = marks.chunk_up_to(i, marks_size)
+    edit part = records.chunk_up_to(i, records_size)
+    prefetch(plan, layout, memory, i * part_blocks, part_marks, part)
+    counts[i] = write_part(plan, layout, memory, i * part_blocks, edit part_marks, edit part)
+  })
+
+  counts.sum()
+}
+
+// Asks for all of a part's scattered blocks at once, so that their cache misses overlap.
+simd fn prefetch(
+  plan: Plan,
+  layout: Layout,
+  memory: [u8],
+  first: Size,
+  marks: [u64],
+  records: [u8],
+) {
+  block_size = lane_count * plan.record_size
+  for i, group in plan.groups {
+    start = layout.slots[group.runs[0].number].at + first * group.block_size
+    for word in 0..marks.size / plan.groups.size {
+      var left = marks[word * plan.groups.size + i]
+      if left.count_ones() > max_prefetched_blocks { continue }
+
+      while left != 0 {
+        block = word * word_blocks + left.trailing_zeros()
+        left = masks.clear_first_set_bit(left)
+        prefetch_bytes(memory, start + block * group.block_size, group.block_size)
+        prefetch_bytes(records, block * block_size, block_size)
+      }
+    }
+  }
+}
+
+inline fn prefetch_bytes(bytes: [u8], start: Int, size: Size) {
+  end = start + min(size, max_prefetched_bytes)
+  for at in start..end by line_size { bytes.prefetch(at) }
+  bytes.prefetch(end - 1)
 }
 
 // The marks and the records start at the block `first`.
