@@ -1,6 +1,6 @@
 // Holds an array of records as blocks, and tracks which of them have changed.
 
-import ./convert/runs { Batch, Layout, lane_count, word_blocks }
+import ./convert/runs { Batch, Layout, lane_count, line_size, prefetch_distance, word_blocks }
 import ./scalars { Scalar }
 import ./changes
 import ./loading
@@ -121,6 +121,8 @@ pub inline fn Lanes.get<T: Scalar>(self, column: Column<T>, block: Int) -> [T; l
 
   run = @bytes(column.raw, block)
   if run.size != lane_count * T.width { panic(wrong_column) }
+
+  for at in 0..lane_count * T.width by line_size { run.prefetch(prefetch_distance + at) }
 
   var row = [T.zero; lane_count]
   for lane in 0..lane_count { row[lane] = T.load(run, lane * T.width) }

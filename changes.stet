@@ -4,7 +4,7 @@ import hint
 import masks
 import parallel
 import ./convert/converter { Converter }
-import ./convert/runs { Batch, Layout, lane_count, word_blocks }
+import ./convert/runs { Batch, Layout, lane_count, line_size, word_blocks }
 import ./loading { parallel_bytes }
 import ./plan { Plan }
 import ./store { Store }
@@ -18,7 +18,6 @@ const miss_bytes = 512
 // The processor prefetches by itself where more of 64 blocks have changed, or further into a block.
 const max_prefetched_blocks = 8
 const max_prefetched_bytes = 2048
-const line_size = 64
 
 // Returns how many blocks had changed.
 pub inline fn write_back(plan: Plan, edit store: Store, edit records: [u8]) -> Int {

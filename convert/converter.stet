@@ -3,7 +3,7 @@
 import hint
 import masks
 import ./copies
-import ./runs { Batch, Layout, Run, lane_count }
+import ./runs { Batch, Layout, Run, lane_count, line_size, prefetch_distance }
 import ./tables { Table }
 import ./tiles { Tile }
 
@@ -46,6 +46,7 @@ pub simd fn Converter.pack(self, layout: Layout, batch: Batch, records: [u8], ed
     left = masks.clear_first_set_bit(left)
     rest = records[bit * @block_size..]
     if rest.size >= @block_size {
+      for at in 0..@block_size by line_size { rest.prefetch(prefetch_distance + at) }
       @pack_block(layout, batch.first + bit, rest, edit memory)
     } else {
       @pack_block(layout, batch.first + bit, @padded(rest), edit memory)

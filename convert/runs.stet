@@ -7,6 +7,12 @@ pub const lane_count = 32
 // The bytes in an AVX2 vector.
 pub const vector_size = 32
 
+pub const line_size = 64
+
+// Loops that go through memory in order prefetch this many bytes ahead, which is into the next
+// page. The processor's own prefetching stops at the end of each page.
+pub const prefetch_distance = 4096
+
 // The `size` bytes at `offset` in each record are stored side by side, from `at` in a block of
 // their group. Runs are numbered as their fields were listed, and then come the record's gaps.
 pub data Run { number: Size, offset: Size, size: Size, at: Size }

@@ -6,7 +6,7 @@
 
 import hint
 import masks
-import ./runs { Batch, Layout, Run, lane_count, vector_size }
+import ./runs { Batch, Layout, Run, lane_count, line_size, prefetch_distance, vector_size }
 import ./vectors { Vector, half_size, skip, zeros }
 
 // A table has n times m picks, and AVX2 has 16 registers.
@@ -100,7 +100,10 @@ simd fn Table.pack_blocks<n, m>(
   while left != 0 {
     bit = left.trailing_zeros()
     left = masks.clear_first_set_bit(left)
-    rows = load_records<n>(records.chunk(bit, n * vector_size))
+    source = records.chunk(bit, n * vector_size)
+    for at in 0..n * vector_size by line_size { source.prefetch(prefetch_distance + at) }
+
+    rows = load_records<n>(source)
     edit block = blocks.chunk(bit, m * vector_size)
     for i in 0..m {
       vectors.store_halves(edit block, @lows[i], @highs[i], gather(rows, @packing[i]))
