@@ -65,9 +65,7 @@ pub fn Lanes.to_records(self) -> List<u8> {
   // Spare lanes never become records.
   tested claim result.size == @record_count * @plan.record_size
 
-  var records = List.filled(@record_count * @plan.record_size, u8(0))
-  loading.unpack(@plan, @store.layout, @store.bytes, edit records[..])
-  records
+  loading.unpack(@plan, @store.layout, @store.bytes, @record_count * @plan.record_size)
 }
 
 // Brings the array that was loaded up to date, and returns how many blocks had changed. In each of

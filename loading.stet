@@ -1,7 +1,7 @@
 // Converts a whole array, in either direction. A large one is shared among the cores.
 
 import ./convert/converter { Converter }
-import ./convert/runs { Batch, Layout, lane_count, word_blocks }
+import ./convert/runs { Batch, Layout, lane_count, pass_bytes, word_blocks }
 import ./plan { Plan }
 
 // A smaller array is likely to be in the caller's own cache, and is quickest to convert there.
@@ -76,13 +76,31 @@ fn pack_from(
   })
 }
 
-// Writes all of the layout's blocks to their records.
-pub inline fn unpack(plan: Plan, layout: Layout, memory: [u8], edit records: [u8]) {
-  if records.size < parallel_bytes {
-    unpack_from(plan.whole_converters(), layout, 0, memory, edit records)
-  } else {
-    unpack_in_parts(plan, layout, plan.blocks_in(huge_page_size), memory, edit records)
+// Returns the `size` bytes of records that the layout's blocks hold.
+pub fn unpack(plan: Plan, layout: Layout, memory: [u8], size: Size) -> List<u8> {
+  if size >= parallel_bytes {
+    var records = List.filled(size, u8(0))
+    unpack_in_parts(plan, layout, plan.blocks_in(huge_page_size), memory, edit records[..])
+    return records
   }
+
+  // A list's new bytes have to be zeroed. Doing that a pass at a time leaves them in the nearest
+  // cache.
+  block_size = lane_count * plan.record_size
+  block_count = plan.blocks_in(size)
+  pass_blocks = (pass_bytes / block_size).clamp(1, word_blocks)
+  var records = List<u8>()
+  records.reserve_exact(size)
+  for first in 0..block_count by pass_blocks {
+    count = min(pass_blocks, block_count - first)
+    batch = Batch { first, blocks: u64.max_value() >> (word_blocks - count) }
+    records.grow_to(min((first + count) * block_size, size), 0)
+    for converter in plan.whole_converters() {
+      converter.unpack(layout, batch, memory, edit records[first * block_size..])
+    }
+  }
+
+  records
 }
 
 fn unpack_in_parts(

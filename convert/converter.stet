@@ -2,19 +2,23 @@
 
 import hint
 import masks
-import ./copies
-import ./runs { Batch, Layout, Run, lane_count, line_size, prefetch_distance }
+import ./copies { Copier }
+import ./runs { Batch, Layout, Run, lane_count, pass_bytes, word_blocks }
 import ./tables { Table }
 import ./tiles { Tile }
 
 // `block_size` is the size of a block's records.
-pub type Converter { pub readonly block_size: Size, method: Method }
+// Each step is run on `pass_blocks` blocks before the next.
+pub type Converter {
+  pub readonly block_size: Size,
+  pass_blocks: PassBlocks = word_blocks,
+  method: Method,
+}
+
+type PassBlocks = Int where 1 <= it <= word_blocks
 
 type Method = shuffled(Box<Table>) | stepped(List<Step>)
 type Step = transposed(Tile) | copied(Copier)
-
-// Loading a table into registers only pays if there are this many blocks.
-const min_table_blocks = 3
 
 // Returns whether the runs of a converter for such records have to be one group.
 pub fn is_by_group(record_size: Size) -> Bool { record_size <= tables.max_record_size }
@@ -29,28 +33,43 @@ pub fn Converter.new(record_size: Size, runs: [Run]) -> Converter {
   covering = tiles.cover(record_size, runs, is_whole)
   left =
     runs.filter(run => not tiles.fits(run)).map(run => Step.copied(Copier { record_size, run }))
-  Converter { block_size, method: :stepped(covering.map(Step.transposed) + left) }
+  steps = covering.map(Step.transposed) + left
+  pass_blocks = if steps.size == 1 {
+    word_blocks
+  } else {
+    (pass_bytes / block_size).clamp(1, word_blocks)
+  }
+
+  Converter { block_size, pass_blocks, method: :stepped(steps) }
 }
 
 // Fills blocks from their records, and any spare lanes with zeros.
 pub simd fn Converter.pack(self, layout: Layout, batch: Batch, records: [u8], edit memory: [u8]) {
-  var left = batch.blocks
-  if @method is :shuffled(shuffles) and left.count_ones() >= min_table_blocks {
-    whole = @whole_blocks(batch, records.size)
-    shuffles.pack(layout, whole, records, edit memory)
-    left ^= whole.blocks
+  whole = @whole_blocks(batch, records.size)
+  @pack_whole(layout, whole, records, edit memory)
+  if whole.blocks != batch.blocks {
+    last = batch.blocks.bit_width() - 1
+    padded = @padded(records[last * @block_size..])
+    @pack_whole(layout, Batch { first: batch.first + last, blocks: 1 }, padded, edit memory)
   }
+}
 
+simd fn Converter.pack_whole(self, layout: Layout, batch: Batch, records: [u8], edit memory: [u8]) {
+  match @method {
+    :shuffled(shuffles) => shuffles.pack(layout, batch, records, edit memory)
+    :stepped(steps) => @each_pass(batch, pass => {
+      for step in steps { step.pack(layout, pass, records, edit memory) }
+    })
+  }
+}
+
+inline fn Converter.each_pass(self, batch: Batch, visit: fn(Batch)) {
+  window = u64.max_value() >> (word_blocks - @pass_blocks)
+  var left = batch.blocks
   while left != 0 {
-    bit = left.trailing_zeros()
-    left = masks.clear_first_set_bit(left)
-    rest = records[bit * @block_size..]
-    if rest.size >= @block_size {
-      for at in 0..@block_size by line_size { rest.prefetch(prefetch_distance + at) }
-      @pack_block(layout, batch.first + bit, rest, edit memory)
-    } else {
-      @pack_block(layout, batch.first + bit, @padded(rest), edit memory)
-    }
+    blocks = left & (window <<% left.trailing_zeros())
+    left ^= blocks
+    visit(Batch { ..batch, blocks })
   }
 }
 
@@ -77,17 +96,17 @@ simd fn Converter.unpack_many(
   memory: [u8],
   edit records: [u8],
 ) {
-  var left = batch.blocks
-  if @method is :shuffled(shuffles) and left.count_ones() >= min_table_blocks {
-    whole = @whole_blocks(batch, records.size)
-    shuffles.unpack(layout, whole, memory, edit records)
-    left ^= whole.blocks
+  whole = @whole_blocks(batch, records.size)
+  match @method {
+    :shuffled(shuffles) => shuffles.unpack(layout, whole, memory, edit records)
+    :stepped(steps) => @each_pass(whole, pass => {
+      for step in steps { step.unpack(layout, pass, memory, edit records) }
+    })
   }
 
-  while left != 0 {
-    bit = left.trailing_zeros()
-    left = masks.clear_first_set_bit(left)
-    @unpack_one(layout, batch.first + bit, memory, edit records[bit * @block_size..])
+  if whole.blocks != batch.blocks {
+    last = batch.blocks.bit_width() - 1
+    @unpack_last(layout, batch.first + last, memory, edit records[last * @block_size..])
   }
 }
 
@@ -135,20 +154,6 @@ fn Converter.padded(self, rest: [u8]) -> List<u8> {
   records
 }
 
-inline fn Converter.pack_block(
-  self,
-  layout: Layout,
-  block: Size,
-  records: [u8],
-  edit memory: [u8],
-) {
-  match @method {
-    :shuffled(shuffles) =>
-      shuffles.pack(layout, Batch { first: block, blocks: 1 }, records, edit memory)
-    :stepped(steps) => for step in steps { step.pack(layout, block, records, edit memory) }
-  }
-}
-
 inline fn Converter.unpack_block(
   self,
   layout: Layout,
@@ -159,7 +164,7 @@ inline fn Converter.unpack_block(
   match @method {
     :shuffled(shuffles) =>
       shuffles.unpack_one(shuffles.block_in(layout, block, memory), edit records)
-    :stepped([step]) => step.unpack(layout, block, memory, edit records)
+    :stepped([step]) => step.unpack_one(layout, block, memory, edit records)
     :stepped(steps) => unpack_steps(steps, layout, block, memory, edit records)
   }
 }
@@ -167,41 +172,45 @@ inline fn Converter.unpack_block(
 // Keeping this loop out of its callers spares them from saving registers for it.
 simd fn unpack_steps(steps: [Step], layout: Layout, block: Size, memory: [u8], edit records: [u8]) {
   hint.no_inline()
-  for step in steps { step.unpack(layout, block, memory, edit records) }
+  for step in steps { step.unpack_one(layout, block, memory, edit records) }
 }
 
-simd fn Step.pack(self, layout: Layout, block: Size, records: [u8], edit memory: [u8]) {
-  require block < layout.block_count, layout.size <= memory.size
-
-  hint.no_inline()
+inline fn Step.pack(self, layout: Layout, batch: Batch, records: [u8], edit memory: [u8]) {
   match self {
     :transposed(tile) => match tile.width {
-      16 => tile.pack<16>(records, layout, block, edit memory)
-      8 => tile.pack<8>(records, layout, block, edit memory)
-      4 => tile.pack<4>(records, layout, block, edit memory)
-      2 => tile.pack<2>(records, layout, block, edit memory)
-      else => tile.pack<1>(records, layout, block, edit memory)
+      16 => tile.pack<16>(layout, batch, records, edit memory)
+      8 => tile.pack<8>(layout, batch, records, edit memory)
+      4 => tile.pack<4>(layout, batch, records, edit memory)
+      2 => tile.pack<2>(layout, batch, records, edit memory)
+      else => tile.pack<1>(layout, batch, records, edit memory)
     }
-    :copied(copier) =>
-      copies.pack(copier.run, copier.record_size, records, layout, block, edit memory)
+    :copied(copier) => copier.pack(layout, batch, records, edit memory)
   }
 }
 
-simd fn Step.unpack(self, layout: Layout, block: Size, memory: [u8], edit records: [u8]) {
-  require block < layout.block_count, layout.size <= memory.size
-
-  hint.no_inline()
+inline fn Step.unpack(self, layout: Layout, batch: Batch, memory: [u8], edit records: [u8]) {
   match self {
     :transposed(tile) => match tile.width {
-      16 => tile.unpack<16>(layout, block, memory, edit records)
-      8 => tile.unpack<8>(layout, block, memory, edit records)
-      4 => tile.unpack<4>(layout, block, memory, edit records)
-      2 => tile.unpack<2>(layout, block, memory, edit records)
-      else => tile.unpack<1>(layout, block, memory, edit records)
+      16 => tile.unpack<16>(layout, batch, memory, edit records)
+      8 => tile.unpack<8>(layout, batch, memory, edit records)
+      4 => tile.unpack<4>(layout, batch, memory, edit records)
+      2 => tile.unpack<2>(layout, batch, memory, edit records)
+      else => tile.unpack<1>(layout, batch, memory, edit records)
     }
-    :copied(copier) =>
-      copies.unpack(copier.run, copier.record_size, layout, block, memory, edit records)
+    :copied(copier) => copier.unpack(layout, batch, memory, edit records)
   }
 }
 
-type Copier { record_size: Size, run: Run }
+inline fn Step.unpack_one(self, layout: Layout, block: Size, memory: [u8], edit records: [u8]) {
+  match self {
+    :transposed(tile) => match tile.width {
+      16 => tile.unpack_one<16>(layout, block, memory, edit records)
+      8 => tile.unpack_one<8>(layout, block, memory, edit records)
+      4 => tile.unpack_one<4>(layout, block, memory, edit records)
+      2 => tile.unpack_one<2>(layout, block, memory, edit records)
+      else => tile.unpack_one<1>(layout, block, memory, edit records)
+    }
+    :copied(copier) =>
+      copier.unpack(layout, Batch { first: block, blocks: 1 }, memory, edit records)
+  }
+}

@@ -1,44 +1,37 @@
 // Converts one run a record at a time. This works for a field of any size.
 
-import ./runs { Layout, Run, lane_count }
+import hint
+import ./runs { Batch, Layout, Run, lane_count, line_size, pass_bytes }
 
-pub inline fn pack(
-  run: Run,
-  stride: Size,
-  records: [u8],
-  layout: Layout,
-  block: Size,
-  edit memory: [u8],
-) {
-  slot = layout.slots[run.number]
-  copy_lanes(
-    run.size,
-    records[run.offset..],
-    stride,
-    edit memory[slot.at + block * slot.stride..],
-    run.size,
-  )
+pub data Copier { record_size: Size, run: Run }
+
+pub simd fn Copier.pack(self, layout: Layout, batch: Batch, records: [u8], edit memory: [u8]) {
+  hint.no_inline()
+  slot = layout.slots[@run.number]
+  block_size = lane_count * @record_size
+  ahead = max(pass_bytes, block_size) + lane_count * @run.offset
+  batch.each(bit => {
+    source = records.chunk(bit, block_size)
+    for at in 0..min(lane_count * @run.size, pass_bytes) by line_size {
+      source.prefetch(ahead + at)
+    }
+
+    edit run = memory[slot.at + (batch.first + bit) * slot.stride..]
+    copy_lanes(@run.size, source[@run.offset..], @record_size, edit run, @run.size)
+  })
 }
 
-pub inline fn unpack(
-  run: Run,
-  stride: Size,
-  layout: Layout,
-  block: Size,
-  memory: [u8],
-  edit records: [u8],
-) {
-  slot = layout.slots[run.number]
-  copy_lanes(
-    run.size,
-    memory[slot.at + block * slot.stride..],
-    run.size,
-    edit records[run.offset..],
-    stride,
-  )
+pub simd fn Copier.unpack(self, layout: Layout, batch: Batch, memory: [u8], edit records: [u8]) {
+  hint.no_inline()
+  slot = layout.slots[@run.number]
+  batch.each(bit => {
+    run = memory[slot.at + (batch.first + bit) * slot.stride..]
+    edit target = records.chunk(bit, lane_count * @record_size)
+    copy_lanes(@run.size, run, @run.size, edit target[@run.offset..], @record_size)
+  })
 }
 
-fn copy_lanes(
+inline fn copy_lanes(
   size: Size,
   source: [u8],
   source_stride: Size,

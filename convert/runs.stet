@@ -1,5 +1,7 @@
 // The shape of a block, which the plan and the converters share.
 
+import masks
+
 // The number of records in a block. With 32, the run of a field of any size is a whole number of
 // vectors, so every run is aligned with no padding between them.
 pub const lane_count = 32
@@ -35,3 +37,17 @@ pub const word_blocks = 64
 // Some blocks to convert. Bit i of `blocks` stands for the block `first + i` of a layout, and for
 // the i-th 32 of the records that come with the batch.
 pub data Batch { first: Size, blocks: u64 }
+
+// Calls `visit` with the number of each of the batch's bits.
+pub inline fn Batch.each(self, visit: fn(Size)) {
+  var left = @blocks
+  while left != 0 {
+    bit = left.trailing_zeros()
+    left = masks.clear_first_set_bit(left)
+    visit(bit)
+  }
+}
+
+// A converter of several steps runs each on about this many bytes of records before the next, so
+// that they stay in the nearest cache.
+pub const pass_bytes = 12 << 10

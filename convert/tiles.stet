@@ -5,7 +5,8 @@
 // halves. One shuffle sorts each window's fields, largest first, which aligns them. The windows are
 // then cut in two, again and again, until each piece is a field.
 
-import ./runs { Layout, Run, lane_count, vector_size }
+import hint
+import ./runs { Batch, Layout, Run, Slot, lane_count, line_size, pass_bytes, vector_size }
 import ./vectors { Vector, half_size, skip, zeros }
 
 const half_lanes = lane_count / 2
@@ -18,10 +19,10 @@ pub type Tile {
   // Where the windows of records 0 and 16 are, among a block's records.
   low: Size,
   high: Size,
-  // How many of a window's bytes are the tile's.
-  used: Size,
   // For each place in a sorted window where a field starts, the number of its run.
-  numbers: [Size; half_size],
+  numbers: [Size?; half_size],
+  // Whether the fields are in order to begin with, so that the two shuffles do nothing.
+  is_sorted: Bool,
   sorting: Vector,
   unsorting: Vector,
   // Whether unpacking has to keep the other bytes of the windows.
@@ -64,7 +65,8 @@ fn Tile.of(record_size: Size, members: [Run], free_from: Int) -> Tile {
   high = min(members[0].offset, record_size - width)
   low = max(high, 0)
 
-  var numbers = [Size(0); half_size], sorting = [skip; vector_size], unsorting = [skip; vector_size]
+  var numbers: [Size?; half_size] = [none; half_size]
+  var sorting = [skip; vector_size], unsorting = [skip; vector_size]
   var used = 0
   for run in members.sorted_by(member => -member.size) {
     numbers[used] = run.number
@@ -86,34 +88,85 @@ fn Tile.of(record_size: Size, members: [Run], free_from: Int) -> Tile {
     block_size: lane_count * record_size,
     low,
     high: half_lanes * record_size + high,
-    used,
     numbers,
+    is_sorted: sorting == vectors.in_order,
     sorting,
     unsorting,
     keeps_holes,
   }
 }
 
-// Fills the tile's runs in a block from that block's records.
-pub inline fn Tile.pack<n>(self, records: [u8], layout: Layout, block: Size, edit memory: [u8]) {
-  require block < layout.block_count, layout.size <= memory.size
-  require @width == n, @block_size <= records.size
-
-  var rows = @load_windows<n>(records)
-  if n > 1 {
-    for i in 0..n { rows[i] = vectors.pick(rows[i], @sorting) }
+// The slot of the run that starts at each place in a sorted window. The others are empty.
+type Placed<n> { block_count: Size, size: Size, slots: [Slot; n] }
+  where every slot in slots {
+    slot.size == 0 or slot.at + (block_count - 1) * slot.stride + lane_count * slot.size <= size
   }
 
-  @store_runs<n, n, 0>(rows, layout, block, edit memory)
+inline fn Tile.placed<n>(self, layout: Layout) -> Placed<n> {
+  var slots = [Slot { size: 0, at: 0, stride: 0, group: 0 }; n]
+  for place in 0..n {
+    invariant every slot in slots {
+      slot.size == 0
+        or slot.at + (layout.block_count - 1) * slot.stride + lane_count * slot.size <= layout.size
+    }
+
+    if @numbers[place] is some(number) { slots[place] = layout.slots[number] }
+  }
+
+  Placed { block_count: layout.block_count, size: layout.size, slots }
 }
 
-// Writes the tile's runs in a block to that block's records.
-pub inline fn Tile.unpack<n>(self, layout: Layout, block: Size, memory: [u8], edit records: [u8]) {
+// Fills the tile's runs in some blocks from their records.
+pub simd fn Tile.pack<n>(self, layout: Layout, batch: Batch, records: [u8], edit memory: [u8]) {
+  require @width == n, layout.size <= memory.size
+
+  hint.no_inline()
+  placed = @placed<n>(layout)
+  ahead = max(pass_bytes, @block_size) + lane_count * @low
+  batch.each(bit => {
+    source = records.chunk(bit, @block_size)
+    for at in 0..n * lane_count by line_size { source.prefetch(ahead + at) }
+
+    var rows = @load_windows<n>(source)
+    if n > 1 and not @is_sorted {
+      for i in 0..n { rows[i] = vectors.pick(rows[i], @sorting) }
+    }
+
+    store_runs<n, n, 0>(placed, rows, batch.first + bit, edit memory)
+  })
+}
+
+// Writes the tile's runs in some blocks to their records.
+pub simd fn Tile.unpack<n>(self, layout: Layout, batch: Batch, memory: [u8], edit records: [u8]) {
+  require @width == n, layout.size <= memory.size
+
+  hint.no_inline()
+  placed = @placed<n>(layout)
+  batch.each(bit => {
+    rows = load_runs<in_loop, n, n, 0>(placed, batch.first + bit, memory)
+    @store_sorted<n>(rows, edit records.chunk(bit, @block_size))
+  })
+}
+
+// Like `unpack`, for one block whose records start `records`.
+pub simd fn Tile.unpack_one<n>(
+  self,
+  layout: Layout,
+  block: Size,
+  memory: [u8],
+  edit records: [u8],
+) {
+  require @width == n, @block_size <= records.size
   require block < layout.block_count, layout.size <= memory.size
+
+  hint.no_inline()
+  @store_sorted<n>(load_runs<alone, n, n, 0>(@placed<n>(layout), block, memory), edit records)
+}
+
+inline fn Tile.store_sorted<n>(self, take rows: [Vector; n], edit records: [u8]) {
   require @width == n, @block_size <= records.size
 
-  var rows = @load_runs<n, n, 0>(layout, block, memory)
-  if n > 1 {
+  if n > 1 and not @is_sorted {
     for i in 0..n { rows[i] = vectors.pick(rows[i], @unsorting) }
   }
 
@@ -177,49 +230,53 @@ inline fn Tile.store_windows<n>(self, rows: [Vector; n], edit records: [u8]) {
 
 // The rows have the n bytes from `place` of each sorted window. A recursive function can't be
 // `inline`, but `width` gives each instance a single caller, so the compiler inlines it anyway.
-fn Tile.store_runs<width, n, place>(
-  self,
+fn store_runs<width, n, place>(
+  placed: Placed<width>,
   rows: [Vector; n],
-  layout: Layout,
   block: Size,
   edit memory: [u8],
 ) {
-  require block < layout.block_count, layout.size <= memory.size
+  require block < placed.block_count, placed.size <= memory.size
 
-  if n < half_size {
-    if place > 0 and place >= @used { return }
-    slot = layout.slots[@numbers[place]]
-    if slot.size == n {
-      store_run<n>(rows, edit memory, slot.at + block * slot.stride)
-      return
-    }
+  slot = placed.slots[place]
+  if n < half_size and slot.size == n {
+    store_run<n>(rows, edit memory, slot.at + block * slot.stride)
+    return
   }
 
   if n > 1 {
+    if place > 0 and slot.size == 0 { return }
+
     var front = [zeros; n / 2], back = [zeros; n / 2]
     for i in 0..n / 2 {
-      front[i] = vectors.alternates<n / 2, 0>(rows[2 * i], rows[2 * i + 1])
-      back[i] = vectors.alternates<n / 2, 1>(rows[2 * i], rows[2 * i + 1])
+      (front[i], back[i]) = vectors.deal<n / 2>(rows[2 * i], rows[2 * i + 1])
     }
 
-    @store_runs<width, n / 2, place>(front, layout, block, edit memory)
-    @store_runs<width, n / 2, place + n / 2>(back, layout, block, edit memory)
+    store_runs<width, n / 2, place>(placed, front, block, edit memory)
+    store_runs<width, n / 2, place + n / 2>(placed, back, block, edit memory)
   }
 }
 
-fn Tile.load_runs<width, n, place>(self, layout: Layout, block: Size, memory: [u8]) -> [Vector; n] {
-  require block < layout.block_count, layout.size <= memory.size
+// `caller` is one of these, and does nothing but keep each instance to a single caller.
+const in_loop = 0
+const alone = 1
+
+fn load_runs<caller, width, n, place>(
+  placed: Placed<width>,
+  block: Size,
+  memory: [u8],
+) -> [Vector; n] {
+  require block < placed.block_count, placed.size <= memory.size
+
+  slot = placed.slots[place]
+  if n < half_size and slot.size == n { return load_run<n>(memory, slot.at + block * slot.stride) }
 
   var rows = [zeros; n]
-  if n < half_size {
-    if place > 0 and place >= @used { return rows }
-    slot = layout.slots[@numbers[place]]
-    if slot.size == n { return load_run<n>(memory, slot.at + block * slot.stride) }
-  }
-
   if n > 1 {
-    front = @load_runs<width, n / 2, place>(layout, block, memory)
-    back = @load_runs<width, n / 2, place + n / 2>(layout, block, memory)
+    if place > 0 and slot.size == 0 { return rows }
+
+    front = load_runs<caller, width, n / 2, place>(placed, block, memory)
+    back = load_runs<caller, width, n / 2, place + n / 2>(placed, block, memory)
     for i in 0..n / 2 {
       rows[2 * i] = vectors.interleave<n / 2, 0>(front[i], back[i])
       rows[2 * i + 1] = vectors.interleave<n / 2, 1>(front[i], back[i])
@@ -253,6 +310,8 @@ inline fn store_run<n>(rows: [Vector; n], edit memory: [u8], at: Int) {
 
 inline fn load_run<n>(memory: [u8], at: Int) -> [Vector; n] {
   require 0 <= at <= memory.size - n * vector_size
+
+  if n == 1 { return [vectors.load(memory, at); n] }
 
   var rows = [zeros; n]
   for i in 0..n {

@@ -1,5 +1,6 @@
 // The vector operations that the converters use. With AVX2, each is one to three instructions.
 
+import arrays
 import ./runs { vector_size }
 
 // AVX2 shuffles each half of a vector separately.
@@ -9,8 +10,19 @@ pub type Vector = [u8; vector_size]
 
 pub const zeros: Vector = [0; vector_size]
 
+// Picks that leave a vector as it is.
+pub const in_order: Vector = arrays.filled_by(k => u8(k % half_size))
+
 // In a mask, this says that a byte isn't wanted.
 pub const skip: u8 = 0x80
+
+pub inline fn load(bytes: [u8], at: Int) -> Vector {
+  require 0 <= at <= bytes.size - vector_size
+
+  var vector = zeros
+  for k in 0..vector_size { vector[k] = bytes[at + k] }
+  vector
+}
 
 pub inline fn store(edit bytes: [u8], at: Int, vector: Vector) {
   require 0 <= at <= bytes.size - vector_size
@@ -74,9 +86,31 @@ pub inline fn halves<side>(a: Vector, b: Vector) -> Vector {
   vector
 }
 
+// Returns the even and the odd items of `width` bytes, from each half of a and then of b.
+pub inline fn deal<width>(a: Vector, b: Vector) -> (Vector, Vector) {
+  if width >= 4 {
+    return (alternates<width, 0>(a, b), alternates<width, 1>(a, b))
+  }
+
+  // Small items have no instruction of their own, but the two results can share this step.
+  dealt_a = evens_first<width>(a)
+  dealt_b = evens_first<width>(b)
+  (alternates<8, 0>(dealt_a, dealt_b), alternates<8, 1>(dealt_a, dealt_b))
+}
+
+inline fn evens_first<width>(source: Vector) -> Vector {
+  var vector = zeros
+  for k in 0..vector_size {
+    vector[k] =
+      source[k / half_size * half_size + (k % 8 / width * 2 + k / 8 % 2) * width + k % width]
+  }
+
+  vector
+}
+
 // In each half, takes every other item of `width` bytes from a, and then from b. It starts with the
 // item `side`, which is 0 or 1.
-pub inline fn alternates<width, side>(a: Vector, b: Vector) -> Vector {
+inline fn alternates<width, side>(a: Vector, b: Vector) -> Vector {
   var vector = zeros
   for k in 0..vector_size {
     source = k / half_size * half_size + (k % 8 / width * 2 + side) * width + k % width
@@ -87,7 +121,7 @@ pub inline fn alternates<width, side>(a: Vector, b: Vector) -> Vector {
 }
 
 // In each half, takes items of `width` bytes from a and b in turn. Those are the first 8 bytes of
-// each if `side` is 0, and the last 8 if it's 1. This undoes `alternates`.
+// each if `side` is 0, and the last 8 if it's 1. This undoes `deal`.
 pub inline fn interleave<width, side>(a: Vector, b: Vector) -> Vector {
   var vector = zeros
   for k in 0..vector_size {
