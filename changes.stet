@@ -185,52 +185,72 @@ simd fn write_groups(
   edit records: [u8],
 ) -> Int {
   hint.no_inline()
-  var count = 0, block = 0
-  for at in 0..marks.size by plan.converters.size {
-    edit words = marks[at..at + plan.converters.size]
-    var changed: u64 = 0, marked = 0
-    for word in words {
-      changed |= word
-      marked += word.count_ones()
+  group_count = plan.converters.size
+  var count = 0, at = 0
+  while at < marks.size {
+    decreases marks.size - at
+
+    if marks[at] == 0 {
+      at += 1
+      continue
     }
 
-    if changed != 0 {
-      edit target = records[block * lane_count * plan.record_size..]
-      if marked > changed.count_ones() {
-        write_together(plan, layout, memory, first + block, edit words, edit target)
-      }
+    block = at / group_count * word_blocks
+    group = at % group_count
+    end = at - group + group_count
+    var next = at + 1
+    while next < end and marks[next] == 0 { next += 1 }
 
-      for group in 0..words.size {
-        if words[group] == 0 { continue }
-
-        batch = Batch { first: first + block, blocks: replace(edit words[group], 0) }
-        plan.converters[group].unpack(layout, batch, memory, edit target)
-      }
-
-      count += changed.count_ones()
+    edit target = records[block * lane_count * plan.record_size..]
+    if next == end {
+      batch = Batch { first: first + block, blocks: replace(edit marks[at], 0) }
+      count += batch.blocks.count_ones()
+      plan.converters[group].unpack(layout, batch, memory, edit target)
+    } else {
+      count += write_several(
+        plan,
+        layout,
+        memory,
+        first + block,
+        edit marks[at - group..end],
+        edit target,
+      )
     }
 
-    block += word_blocks
+    at = end
   }
 
   count
 }
 
-// Writes those of 64 blocks in which every group that loops write has changed.
-fn write_together(
+// Writes 64 blocks that have marks in several groups, given a word of marks for each group.
+simd fn write_several(
   plan: Plan,
   layout: Layout,
   memory: [u8],
   first: Size,
   edit words: [u64],
   edit records: [u8],
-) {
+) -> Int {
   hint.no_inline()
-  joint = plan.written else return
-  var blocks = u64.max_value()
-  for group in joint.groups { blocks &= words[group] }
-  if blocks == 0 { return }
+  var changed: u64 = 0
+  if plan.written is some(joint) {
+    changed = u64.max_value()
+    for group in joint.groups { changed &= words[group] }
+    for group in joint.groups { words[group] ^= changed }
+    if changed != 0 {
+      joint.converter.unpack(layout, Batch { first, blocks: changed }, memory, edit records)
+    }
+  }
 
-  joint.converter.unpack(layout, Batch { first, blocks }, memory, edit records)
-  for group in joint.groups { words[group] ^= blocks }
+  for group in 0..words.size {
+    blocks = replace(edit words[group], 0)
+    if blocks != 0 {
+      plan.converters[group].unpack(layout, Batch { first, blocks }, memory, edit records)
+    }
+
+    changed |= blocks
+  }
+
+  changed.count_ones()
 }
