@@ -170,6 +170,18 @@ inline fn Tile.store_sorted<n>(self, take rows: [Vector; n], edit records: [u8])
     for i in 0..n { rows[i] = vectors.pick(rows[i], @unsorting) }
   }
 
+  // Wide windows that don't overlap can be merged a row at a time, which saves spilling registers.
+  if n == half_size and @keeps_holes and @record_size >= n {
+    for i in 0..n {
+      low = @low + i * @record_size
+      high = @high + i * @record_size
+      kept = vectors.load_halves(records, low, high)
+      vectors.store_halves(edit records, low, high, vectors.merge(kept, rows[i], @unsorting))
+    }
+
+    return
+  }
+
   if n > 2 and @keeps_holes {
     kept = @load_windows<n>(records)
     for i in 0..n { rows[i] = vectors.merge(kept[i], rows[i], @unsorting) }
@@ -219,9 +231,14 @@ inline fn Tile.store_windows<n>(self, rows: [Vector; n], edit records: [u8]) {
 
   edit high = records[@high..][..(half_lanes - 1) * stride + n]
   for i in reverse 0..n {
-    row = vectors.halves<1>(rows[i], rows[i])
+    // For several windows, it's quicker to move the high half down once than to reach into it for
+    // each.
+    row = if n == half_size { rows[i] } else { vectors.halves<1>(rows[i], rows[i]) }
+    start = if n == half_size { half_size } else { 0 }
     for j in reverse 0..half_size / n {
-      for k in 0..n { high[(i * half_size / n + j) * stride + k] = row[j * n + k] }
+      for k in 0..n {
+        high[(i * half_size / n + j) * stride + k] = row[start + j * n + k]
+      }
     }
   }
 
