@@ -20,16 +20,27 @@ const max_prefetched_blocks = 8
 const max_prefetched_bytes = 2048
 
 // Returns how many blocks had changed.
-pub inline fn write_back(plan: Plan, edit store: Store, edit records: [u8]) -> Int {
-  // With one group and up to 64 blocks, setting up a loop would take longer than the work.
-  if store.marks.words.size == 1 {
-    blocks = replace(edit store.marks.words[0], 0)
+pub inline fn write_back(plan: Plan, edit store: Store, edit records: [u8]) -> Size {
+  // With up to 64 blocks, of which one group has changed, setting up loops would take longer than
+  // the work.
+  if store.marks.word_count == 1 and store.marks.only_group() is some(group) {
+    blocks = replace(edit store.marks.words[group], 0)
     if blocks == 0 { return 0 }
 
-    plan.converters[0].unpack(store.layout, Batch { first: 0, blocks }, store.bytes, edit records)
+    plan.converters[group].unpack(
+      store.layout,
+      Batch { first: 0, blocks },
+      store.bytes,
+      edit records,
+    )
     return blocks.count_ones()
   }
 
+  write_all(plan, edit store, edit records)
+}
+
+simd fn write_all(plan: Plan, edit store: Store, edit records: [u8]) -> Size {
+  hint.no_inline()
   edit marks = store.marks.words[..]
   if records.size >= parallel_bytes and is_worth_sharing(plan, marks) {
     part_words = plan.blocks_in(part_bytes).ceil_div(word_blocks)

@@ -31,6 +31,18 @@ pub inline fn Marks.add(edit self, group: Size, block: Size) {
   if @words[at] & bit == 0 { @words[at] |= bit }
 }
 
+// Returns a group such that no other has marks in the first 64 blocks, if there is one.
+pub inline fn Marks.only_group(self) -> Size? {
+  require @word_count == 1
+
+  if @words.size == 1 { return 0 }
+
+  var first: Size = 0, last = @words.size - 1
+  while first < last and @words[first] == 0 { first += 1 }
+  while first < last and @words[last] == 0 { last -= 1 }
+  if first == last { some(first) } else { none }
+}
+
 pub spec fn Marks.has(self, block: Int) -> Bool {
   0 <= block < word_blocks * @word_count and any group in 0..@group_count {
     (@words[block / word_blocks * @group_count + group] >> (block % word_blocks)) & 1 == 1

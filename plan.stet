@@ -33,7 +33,7 @@ pub type Group {
 
 internal data Joint { groups: List<Size>, converter: Converter }
 
-internal data Place { name: Text, group: Size, run: Run }
+internal data Place { group: Size, run: Run }
 
 // Refers to a field of any size. It works with any plan that was given the same list of fields.
 pub type RawColumn { internal readonly field: Size }
@@ -91,11 +91,7 @@ pub fn Plan.new(record_size: Size, fields: [Field], loops: [Loop]) -> Plan fails
 
     group = position(group_labels, labels[i])
     groups[group].fields.push(field.name)
-    places.push(Place {
-      name: field.name,
-      group,
-      run: groups[group].add_run(i, field.offset, field.size),
-    })
+    places.push(Place { group, run: groups[group].add_run(i, field.offset, field.size) })
   }
 
   for i, (offset, size) in gaps {
@@ -113,9 +109,13 @@ pub fn Plan.new(record_size: Size, fields: [Field], loops: [Loop]) -> Plan fails
 }
 
 pub fn Plan.raw_column(self, name: Str) -> RawColumn fails ColumnError {
-  RawColumn {
-    field: @places.find_where(place => place.name == name) else fail :unknown_field(name),
+  for group in @groups {
+    for i, field in group.fields {
+      if field == name { return RawColumn { field: group.runs[i].number } }
+    }
   }
+
+  fail :unknown_field(name)
 }
 
 pub fn Plan.column<T: Scalar>(self, name: Str) -> Column<T> fails ColumnError {

@@ -12,8 +12,7 @@ import ./vectors { Vector, half_size, skip, zeros }
 // A table has n times m picks, and AVX2 has 16 registers.
 pub const max_record_size = 4
 
-type Half = [u8; half_size]
-type Picks = [[Half; max_record_size]; max_record_size]
+type Picks = [[Vector; max_record_size]; max_record_size]
 
 pub type Table {
   // These are n and m.
@@ -36,7 +35,7 @@ pub type Table {
 pub fn Table.new(record_size: Size, runs: [Run]) -> Table {
   require record_size <= max_record_size
 
-  var packing: Picks = [[[skip; half_size]; max_record_size]; max_record_size]
+  var packing: Picks = [[[skip; vector_size]; max_record_size]; max_record_size]
   var unpacking = packing, lows = [u8(0); max_record_size], highs = lows
   for run in runs {
     for part in 0..run.size {
@@ -46,8 +45,10 @@ pub fn Table.new(record_size: Size, runs: [Run]) -> Table {
       for k in 0..half_size {
         in_run = part * half_size + k
         in_records = in_run / run.size * record_size + run.offset + in_run % run.size
-        packing[i][in_records / half_size][k] = u8(in_records % half_size)
-        unpacking[in_records / half_size][i][in_records % half_size] = u8(k)
+        for half in [0, half_size] {
+          packing[i][in_records / half_size][half + k] = u8(in_records % half_size)
+          unpacking[in_records / half_size][i][half + in_records % half_size] = u8(k)
+        }
       }
     }
   }
@@ -182,10 +183,10 @@ inline fn load_records<n>(records: [u8]) -> [Vector; n] {
   rows
 }
 
-inline fn gather<count>(sources: [Vector; count], picks: [Half; max_record_size]) -> Vector {
-  var vector = vectors.pick(sources[0], vectors.doubled(picks[0]))
+inline fn gather<count>(sources: [Vector; count], picks: [Vector; max_record_size]) -> Vector {
+  var vector = vectors.pick(sources[0], picks[0])
   for i in 1..count {
-    picked = vectors.pick(sources[i], vectors.doubled(picks[i]))
+    picked = vectors.pick(sources[i], picks[i])
     for k in 0..vector_size { vector[k] |= picked[k] }
   }
 
@@ -193,11 +194,10 @@ inline fn gather<count>(sources: [Vector; count], picks: [Half; max_record_size]
 }
 
 // Returns picks that skip just the bytes that all of these skip.
-inline fn unpicked<count>(picks: [Half; max_record_size]) -> Vector {
+inline fn unpicked<count>(picks: [Vector; max_record_size]) -> Vector {
   var vector = [skip; vector_size]
   for i in 0..count {
-    both = vectors.doubled(picks[i])
-    for k in 0..vector_size { vector[k] &= both[k] }
+    for k in 0..vector_size { vector[k] &= picks[i][k] }
   }
 
   vector

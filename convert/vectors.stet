@@ -46,12 +46,6 @@ pub inline fn store_halves(edit bytes: [u8], low: Int, high: Int, vector: Vector
   for k in 0..half_size { bytes[high + k] = vector[half_size + k] }
 }
 
-pub inline fn doubled(half: [u8; half_size]) -> Vector {
-  var vector = zeros
-  for k in 0..vector_size { vector[k] = half[k % half_size] }
-  vector
-}
-
 // Fills in the zeros that `picks` left in `picked`, from `kept`. That's quicker than a blend.
 pub inline fn merge(kept: Vector, picked: Vector, picks: Vector) -> Vector {
   var holes = zeros, vector = zeros
