@@ -54,12 +54,18 @@ simd fn is_worth_sharing(plan: Plan, marks: [u64]) -> Bool {
   hint.no_inline()
   enough = (parallel_bytes / 4).ceil_div(lane_count * plan.record_size + miss_bytes)
   var count = 0
-  for word in marks {
-    count += word.count_ones()
+  for words in marks.chunks(64) {
+    if not is_clear(words) { count += words.sum(word => word.count_ones()) }
     if count >= enough { return true }
   }
 
   false
+}
+
+inline fn is_clear(words: [u64]) -> Bool {
+  var marked: u64 = 0
+  for word in words { marked |= word }
+  marked == 0
 }
 
 // Each part has `part_words` words of marks for each group.
@@ -202,7 +208,7 @@ simd fn write_groups(
     decreases marks.size - at
 
     if marks[at] == 0 {
-      at += 1
+      at += if at < marks.size - 32 and is_clear(marks[at..at + 32]) { 32 } else { 1 }
       continue
     }
 
