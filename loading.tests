@@ -13,7 +13,12 @@ test "converting in parts gives the same blocks and records as doing it at once"
   var expected = samples.noise(edit rng, layout.size), memory = samples.noise(edit rng, layout.size)
   pack_from(plan.whole_converters(), layout, 0, records, edit expected[..])
   pack_in_parts(plan, layout, part_blocks, records, edit memory[..])
-  expect memory == expected
+  for slot in layout.slots {
+    for block in 0..layout.block_count {
+      at = slot.at + block * slot.stride
+      expect memory[at..at + 32 * slot.size] == expected[at..at + 32 * slot.size]
+    }
+  }
 
   var target = samples.noise(edit rng, records.size)
   unpack_in_parts(plan, layout, part_blocks, memory, edit target[..])

@@ -1,7 +1,7 @@
 // Lays each group's fields out in a block.
 
 import ./convert/converter { Converter }
-import ./convert/runs { Layout, Run, Slot, lane_count, vector_size }
+import ./convert/runs { Layout, Run, Slot, lane_count, line_size, vector_size }
 import ./description { Field, Loop, PlanError, have_same_loops, is_used }
 import ./grouping
 import ./scalars { Scalar }
@@ -144,7 +144,8 @@ fn join(record_size: Size, groups: [Group], is_member: fn(Group) -> Bool) -> Joi
 // Returns how many blocks it takes to hold `size` bytes of records.
 internal fn Plan.blocks_in(self, size: Size) -> Size { size.ceil_div(lane_count * @record_size) }
 
-// Puts all of each group's blocks together, and the groups one after another.
+// Puts all of each group's blocks together, and the groups one after another, each on a new cache
+// line.
 internal fn Plan.layout(self, block_count: Size) -> Layout {
   @lay_out(0, @groups.size, block_count)
 }
@@ -161,6 +162,7 @@ fn Plan.lay_out(self, first: Size, end: Size, block_count: Size) -> Layout {
   run_count = @groups.sum(group => group.runs.size)
   var slots = List.filled(run_count, Slot { size: 0, at: 0, stride: 0, group: 0 }), size = 0
   for group in first..end {
+    size = size.round_up(line_size)
     stride = @groups[group].block_size
     for run in @groups[group].runs {
       slots[run.number] = Slot { size: run.size, at: size + run.at, stride, group }

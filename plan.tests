@@ -66,3 +66,24 @@ test "a column needs a field of its type's size" {
   expect plan.column<u16>("x") fails :wrong_size("x")
   expect plan.raw_column("y") fails :unknown_field("y")
 }
+
+test "a layout keeps the groups apart, and starts each on a cache line" (seed: u64) {
+  var rng = random.new(seed)
+  sample = samples.any_sample(edit rng)
+  plan = Plan(sample.record_size, sample.fields, sample.loops)
+  layout = plan.layout(1 + rng.below(9))
+
+  var end = 0
+  for i, group in plan.groups {
+    start = layout.slots[group.runs[0].number].at
+    expect end <= start < end + 64 and start % 64 == 0
+    for run in group.runs {
+      expected = Slot { size: run.size, at: start + run.at, stride: group.block_size, group: i }
+      expect layout.slots[run.number] == expected
+    }
+
+    end = start + layout.block_count * group.block_size
+  }
+
+  expect layout.size == end
+}
