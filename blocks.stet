@@ -1,6 +1,6 @@
 // Holds an array of records as blocks, and tracks which of them have changed.
 
-import ./convert/runs { Batch, Layout, lane_count, line_size, prefetch_distance, word_blocks }
+import ./convert/runs { lane_count, line_size, prefetch_distance }
 import ./scalars { Scalar }
 import ./changes
 import ./loading
@@ -10,11 +10,9 @@ import ./store { Store }
 const wrong_column = "the column should be from a plan with the same fields"
 
 // An array of records, stored as its plan says. Record `n` is lane `n % 32` of block `n / 32`.
-pub type Lanes {
-  pub readonly plan: Plan,
-  pub readonly record_count: Size = 0,
-  store: Store = Store.empty(),
-}
+pub type Lanes { pub readonly plan: Plan, pub readonly record_count: Size = 0, store: Store }
+  claim @store.marks.group_count == @plan.groups.size
+  claim @store.layout.block_count == @record_count.ceil_div(lane_count)
 
 // The input ends partway through a record.
 pub data PartialRecord { extra_bytes: Size }
@@ -33,19 +31,19 @@ SizeMismatch is Shown {
 }
 
 pub fn Lanes.new(take plan: Plan, records: [u8]) -> Lanes fails PartialRecord {
-  tested claim if succeeds {
+  claim if succeeds {
     result.record_count * result.plan.record_size == records.size
   }
 
-  var lanes = Lanes { plan }
+  var lanes = Lanes { store: Store.empty(plan.groups.size), plan }
   lanes.load(records)
   lanes
 }
 
 // Replaces all the records, and reuses the memory. Changes that weren't written back are dropped.
 pub fn Lanes.load(edit self, records: [u8]) fails PartialRecord {
-  tested claim fails == (records.size % @plan.record_size != 0)
-  tested claim if succeeds {
+  claim fails == (records.size % @plan.record_size != 0)
+  claim if succeeds {
     @record_count * @plan.record_size == records.size
   } else {
     identical(self, old self)
@@ -56,14 +54,14 @@ pub fn Lanes.load(edit self, records: [u8]) fails PartialRecord {
 
   @record_count = records.size / @plan.record_size
   block_count = @record_count.ceil_div(lane_count)
-  @store = replace(edit @store, Store.empty()).resized(@plan, block_count)
+  @store = replace(edit @store, Store.empty(0)).resized(@plan, block_count)
   loading.pack(@plan, @store.layout, records, edit @store.bytes[..])
 }
 
 // Returns all the records as they are now.
 pub fn Lanes.to_records(self) -> List<u8> {
   // Spare lanes never become records.
-  tested claim result.size == @record_count * @plan.record_size
+  claim result.size == @record_count * @plan.record_size
 
   loading.unpack(@plan, @store.layout, @store.bytes, @record_count * @plan.record_size)
 }
@@ -71,8 +69,8 @@ pub fn Lanes.to_records(self) -> List<u8> {
 // Brings the array that was loaded up to date, and returns how many blocks had changed. In each of
 // those, it only alters the bytes of the groups that changed.
 pub simd fn Lanes.write_back(edit self, edit records: [u8]) -> ignorable Size fails SizeMismatch {
-  tested claim fails == (records.size != @record_count * @plan.record_size)
-  tested claim if fails { records == old records and identical(self, old self) }
+  claim fails == (records.size != @record_count * @plan.record_size)
+  claim if fails { records == old records and identical(self, old self) }
 
   // The records of a block that hasn't changed are left as they were.
   tested claim every at in 0..records.size {
@@ -87,7 +85,7 @@ pub simd fn Lanes.write_back(edit self, edit records: [u8]) -> ignorable Size fa
 
 // Returns the blocks that `write_back` would write, in order.
 pub fn Lanes.changed_blocks(self) -> List<Size> {
-  tested claim every block: Size { result.has(block) == @has_changed(block) }
+  claim every block: Size { result.has(block) == @has_changed(block) }
 
   @store.marks.list()
 }
@@ -130,8 +128,8 @@ pub inline fn Lanes.get<T: Scalar>(self, column: Column<T>, block: Int) -> [T; l
 // Replaces one field of a block, and marks the block as changed.
 pub inline fn Lanes.set<T: Scalar>(edit self, column: Column<T>, block: Int, row: [T; lane_count]) {
   require 0 <= block < @block_count()
-  tested claim @record_count == old @record_count
-  tested claim every other: Int {
+  claim @record_count == old @record_count
+  claim every other: Int {
     @has_changed(other) == (other == block or (old self).has_changed(other))
   }
 

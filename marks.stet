@@ -1,16 +1,15 @@
 // Tracks which groups of which blocks have changed.
 
-import masks
 import ./convert/runs { word_blocks }
 
 // For each 64 blocks, `words` has a word for each group.
 pub type Marks {
-  pub readonly group_count: Size = 0,
+  pub readonly group_count: Size,
   pub readonly word_count: Size = 0,
   pub words: List<u64> = [],
 } where words.size == word_count * group_count
 
-pub fn Marks.empty() -> Marks { Marks {} }
+pub fn Marks.empty(group_count: Size) -> Marks { Marks { group_count } }
 
 // Returns marks that are all clear, in the same memory.
 pub fn Marks.reset(take self, group_count: Size, block_count: Size) -> Marks {
@@ -51,17 +50,58 @@ pub spec fn Marks.has(self, block: Int) -> Bool {
 
 // Returns the blocks that have a mark in any group, in order.
 pub fn Marks.list(self) -> List<Size> {
-  tested claim every block: Size { result.has(block) == @has(block) }
+  claim every block: Size { result.has(block) == @has(block) }
 
   var blocks = List<Size>()
   for word in 0..@word_count {
-    var changed: u64 = 0
-    for marks in @words.chunk(word, @group_count) { changed |= marks }
-    while changed != 0 {
-      blocks.push(word * word_blocks + changed.trailing_zeros())
-      changed = masks.clear_first_set_bit(changed)
+    invariant every block: Size {
+      blocks.has(block) == (block < word * word_blocks and @has(block))
+    }
+
+    changed = @in_any_group(word)
+    var bit: Size = 0
+    while bit < word_blocks {
+      invariant bit <= word_blocks
+      invariant every block: Size {
+        blocks.has(block) == (block < word * word_blocks + bit and @has(block))
+      }
+
+      bit = next_set_bit(changed, bit)
+      if bit == word_blocks { break }
+
+      blocks.push(word * word_blocks + bit)
+      bit += 1
     }
   }
 
   blocks
+}
+
+// Returns 64 if no bit from `start` on is set.
+fn next_set_bit(word: u64, start: Size) -> Size {
+  require start < 64
+  claim start <= result <= 64
+  claim if result < 64 { (word >> result) & 1 == 1 }
+  claim every bit in 0..64 {
+    if start <= bit < result { (word >> bit) & 1 == 0 }
+  }
+
+  (word & (u64.max_value() <<% start)).trailing_zeros()
+}
+
+fn Marks.in_any_group(self, word: Size) -> u64 {
+  require word < @word_count
+  claim every bit in 0..word_blocks { ((result >> bit) & 1 == 1) == @has(word * word_blocks + bit) }
+
+  var changed: u64 = 0
+  for done in 0..@group_count {
+    invariant every bit in 0..word_blocks {
+      ((changed >> bit) & 1 == 1)
+        == any group in 0..done { (@words[word * @group_count + group] >> bit) & 1 == 1 }
+    }
+
+    changed |= @words[word * @group_count + done]
+  }
+
+  changed
 }

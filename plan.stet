@@ -18,7 +18,11 @@ pub type Plan {
   whole: List<Converter>,
   // Converts the groups that loops write in one pass, since they often change together.
   internal readonly written: Joint?,
-} where record_size > 0
+}
+  where record_size > 0
+    and converters.size == groups.size
+    and (every each in converters { each.block_size == lane_count * record_size })
+    and (if written is some(joint) { joint.converter.block_size == lane_count * record_size })
 
 // Fields whose blocks are stored together.
 pub type Group {
@@ -31,7 +35,8 @@ pub type Group {
 }
   claim @block_size % vector_size == 0 and every run in @runs { run.at % vector_size == 0 }
 
-internal data Joint { groups: List<Size>, converter: Converter }
+// Several groups, and one converter for all of their runs.
+internal data Joint { groups: List<Size>, converter: Converter } where groups.size > 1
 
 internal data Place { group: Size, run: Run }
 
@@ -98,6 +103,7 @@ pub fn Plan.new(record_size: Size, fields: [Field], loops: [Loop]) -> Plan fails
     _ = groups[position(group_labels, none)].add_run(fields.size + i, offset, size)
   }
 
+  // allow(slow-guard): it looks at each converter once, as making them does.
   Plan {
     converters: groups.map(group => Converter(record_size, group.runs)),
     whole: if join(record_size, groups, _ => true) is some(all) { [all.converter] } else { [] },

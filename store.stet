@@ -12,14 +12,14 @@ pub type Store {
   // How many of the layout's slots are fields. The rest are gaps.
   field_count: Size = 0,
   pub bytes: List<u8> = [],
-  pub marks: Marks = Marks.empty(),
+  pub marks: Marks,
 }
   where layout.size <= bytes.size
     and field_count <= layout.slots.size
     and layout.block_count <= word_blocks * marks.word_count
     and every slot in layout.slots { slot.group < marks.group_count }
 
-pub fn Store.empty() -> Store { Store {} }
+pub fn Store.empty(group_count: Size) -> Store { Store { marks: Marks.empty(group_count) } }
 
 // Returns a store with no marks, in the same memory. Its bytes are left for the caller to fill.
 pub fn Store.resized(take self, plan: Plan, block_count: Size) -> Store {

@@ -7,18 +7,28 @@ import ./runs { Batch, Layout, Run, lane_count, pass_bytes, word_blocks }
 import ./tables { Table }
 import ./tiles { Tile }
 
-// `block_size` is the size of a block's records.
-// Each step is run on `pass_blocks` blocks before the next.
 pub type Converter {
+  // The size of a block's records.
   pub readonly block_size: Size,
+  // Each step is run on this many blocks before the next.
   pass_blocks: PassBlocks = word_blocks,
   method: Method,
-}
+} where method.is_for(block_size)
 
 type PassBlocks = Int where 1 <= it <= word_blocks
 
 type Method = shuffled(Box<Table>) | stepped(List<Step>)
 type Step = transposed(Tile) | copied(Copier)
+
+fn Method.is_for(self, block_size: Size) -> Bool {
+  match self {
+    :shuffled(shuffles) => lane_count * shuffles.record_size == block_size
+    :stepped(steps) => steps.all(step => match step {
+      :transposed(tile) => tile.block_size == block_size
+      :copied(copier) => lane_count * copier.record_size == block_size
+    })
+  }
+}
 
 // Returns whether the runs of a converter for such records have to be one group.
 pub fn is_by_group(record_size: Size) -> Bool { record_size <= tables.max_record_size }
@@ -40,6 +50,7 @@ pub fn Converter.new(record_size: Size, runs: [Run]) -> Converter {
     (pass_bytes / block_size).clamp(1, word_blocks)
   }
 
+  // allow(slow-guard): it looks at each step once, as making them does.
   Converter { block_size, pass_blocks, method: :stepped(steps) }
 }
 
@@ -81,6 +92,8 @@ pub inline fn Converter.unpack(
   memory: [u8],
   edit records: [u8],
 ) {
+  require batch.blocks != 0
+
   if masks.clear_first_set_bit(batch.blocks) == 0 {
     bit = batch.blocks.trailing_zeros()
     @unpack_one(layout, batch.first + bit, memory, edit records[bit * @block_size..])
@@ -125,6 +138,8 @@ pub inline fn Converter.unpack_one(
   }
 }
 
+// The last block has too few records, so this works on a copy of them. A tiny one fits on the
+// stack.
 simd fn Converter.unpack_last(self, layout: Layout, block: Size, memory: [u8], edit rest: [u8]) {
   hint.no_inline()
   if @method is :shuffled(shuffles) {

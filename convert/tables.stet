@@ -5,7 +5,6 @@
 // picked out of all those on the other, and the picks stay in registers.
 
 import hint
-import masks
 import ./runs { Batch, Layout, Run, lane_count, line_size, prefetch_distance, vector_size }
 import ./vectors { Vector, half_size, skip, zeros }
 
@@ -16,7 +15,7 @@ type Picks = [[Vector; max_record_size]; max_record_size]
 
 pub type Table {
   // These are n and m.
-  record_size: Size,
+  pub readonly record_size: Size where it <= max_record_size,
   group_size: Size,
   // The number of the run that starts the group's block.
   first_run: Size,
@@ -97,10 +96,7 @@ simd fn Table.pack_blocks<n, m>(
   require @group_size == m
 
   edit blocks = memory[layout.slots[@first_run].at..][batch.first * m * vector_size..]
-  var left = batch.blocks
-  while left != 0 {
-    bit = left.trailing_zeros()
-    left = masks.clear_first_set_bit(left)
+  batch.each(bit => {
     source = records.chunk(bit, n * vector_size)
     for at in 0..n * vector_size by line_size { source.prefetch(prefetch_distance + at) }
 
@@ -109,7 +105,7 @@ simd fn Table.pack_blocks<n, m>(
     for i in 0..m {
       vectors.store_halves(edit block, @lows[i], @highs[i], gather(rows, @packing[i]))
     }
-  }
+  })
 }
 
 simd fn Table.unpack_blocks<n, m>(
@@ -122,22 +118,21 @@ simd fn Table.unpack_blocks<n, m>(
   require @group_size == m
 
   blocks = memory[layout.slots[@first_run].at..][batch.first * m * vector_size..]
-  var left = batch.blocks
-  while left != 0 {
-    bit = left.trailing_zeros()
-    left = masks.clear_first_set_bit(left)
+  batch.each(bit => {
     @unpack_block<n, m>(
       blocks.chunk(bit, m * vector_size),
       edit records.chunk(bit, n * vector_size),
     )
-  }
+  })
 }
 
+// Returns the memory from the start of the group's block on.
 pub inline fn Table.block_in(self, layout: Layout, block: Size, memory: [u8]) -> [u8] {
   slot = layout.slots[@first_run]
   memory[slot.at + block * slot.stride..]
 }
 
+// Like `unpack`, for one block. This doesn't load the picks into registers first.
 pub simd fn Table.unpack_one(self, block: [u8], edit records: [u8]) {
   hint.no_inline()
   match (@record_size, @group_size) {

@@ -15,7 +15,7 @@ pub type Tile {
   pub readonly width: Size,
   record_size: Size,
   // The size of a block's records.
-  block_size: Size,
+  pub readonly block_size: Size,
   // Where the windows of records 0 and 16 are, among a block's records.
   low: Size,
   high: Size,
