@@ -1,0 +1,54 @@
+// Does a job on arrays that are large enough to be shared among the cores, which `stet test` alone
+// never does, and compares the records with a plain array's.
+
+import random { Rng }
+import recordlanes { Field, Lanes, Loop, Plan, lane_count }
+
+const array_bytes = 9_000_000
+
+fn noise(size: Size, edit rng: Rng) -> List<u8> {
+  var bytes = List<u8>()
+  while bytes.size < size { bytes.put_le64(rng.next()) }
+  bytes.truncate(size)
+  bytes
+}
+
+// Each loop writes the fields at some positions in `sizes`.
+fn check(sizes: [Size], loops: [List<Int>], edit rng: Rng) {
+  fields =
+    List.filled_by(sizes.size, i => Field { name: "{i}", offset: sizes[..i].sum(), size: sizes[i] })
+  plan = Plan(sizes.sum(), fields, loops.map(used => Loop { writes: used.map(i => "{i}") }))
+  var records = noise((array_bytes / plan.record_size) * plan.record_size, edit rng)
+  var expected = copy records, lanes = Lanes(plan, records)
+  if lanes.to_records() != expected { panic("the round trip changed the records") }
+
+  for rarity in [1, 20, 5000] {
+    var changed = 0
+    for block in 0..lanes.block_count() {
+      if rng.below(rarity) > 0 and block < lanes.block_count() - 1 { continue }
+
+      changed += 1
+      for used in loops[rng.below(loops.size)..] {
+        field = fields[used[rng.below(used.size)]]
+        lane = rng.below(lanes.records_in(block))
+        lanes.edit_bytes(plan.raw_column(field.name), block)[lane * field.size] ^= 0x5a
+        expected[(block * lane_count + lane) * plan.record_size + field.offset] ^= 0x5a
+      }
+    }
+
+    if lanes.write_back(edit records) != changed { panic("the wrong number of blocks was written") }
+    if records != expected { panic("writing back gave the wrong records") }
+  }
+
+  if lanes.to_records() != expected { panic("the lanes have the wrong records") }
+}
+
+fn main() {
+  var rng = random.new(1)
+  check([1, 1, 1], [[0, 1, 2]], edit rng)
+  check([1, 2, 1], [[0], [1]], edit rng)
+  check([4, 4, 4, 2, 1, 1, 1, 1, 2, 8, 2, 2, 2], [[0, 1, 2], [3, 5]], edit rng)
+  check([8, 4, 4, 4, 4, 4, 4, 1, 1, 1, 1, 12], [[1, 2, 3, 4, 5, 6], [7, 8, 9, 10]], edit rng)
+  check([3, 5000, 2], [[0], [2]], edit rng)
+  check([1; 20], List.filled_by(20, i => [i]), edit rng)
+}
