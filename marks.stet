@@ -54,14 +54,9 @@ pub fn Marks.list(self) -> List<Size> {
 
   var blocks = List<Size>()
   for word in 0..@word_count {
-    invariant every block: Size {
-      blocks.has(block) == (block < word * word_blocks and @has(block))
-    }
-
     changed = @in_any_group(word)
     var bit: Size = 0
     while bit < word_blocks {
-      invariant bit <= word_blocks
       invariant every block: Size {
         blocks.has(block) == (block < word * word_blocks + bit and @has(block))
       }

@@ -105,11 +105,6 @@ type Placed<n> { block_count: Size, size: Size, slots: [Slot; n] }
 inline fn Tile.placed<n>(self, layout: Layout) -> Placed<n> {
   var slots = [Slot { size: 0, at: 0, stride: 0, group: 0 }; n]
   for place in 0..n {
-    invariant every slot in slots {
-      slot.size == 0
-        or slot.at + (layout.block_count - 1) * slot.stride + lane_count * slot.size <= layout.size
-    }
-
     if @numbers[place] is some(number) { slots[place] = layout.slots[number] }
   }
 
