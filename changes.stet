@@ -21,19 +21,20 @@ const max_prefetched_bytes = 2048
 
 // Returns how many blocks had changed.
 pub inline fn write_back(plan: Plan, edit store: Store, edit records: [u8]) -> Size {
-  // With up to 64 blocks, of which one group has changed, setting up loops would take longer than
-  // the work.
+  // If just one group of one block has changed, setting up loops would take longer than the work.
   if store.marks.word_count == 1 and store.marks.only_group() is some(group) {
-    blocks = replace(edit store.marks.words[group], 0)
-    if blocks == 0 { return 0 }
-
-    plan.converters[group].unpack(
-      store.layout,
-      Batch { first: 0, blocks },
-      store.bytes,
-      edit records,
-    )
-    return blocks.count_ones()
+    edit word = store.marks.words[group]
+    if word.is_power_of_two() {
+      block = replace(edit word, 0).trailing_zeros()
+      converter = plan.converters[group]
+      converter.unpack_one(
+        store.layout,
+        block,
+        store.bytes,
+        edit records[block * converter.block_size..],
+      )
+      return 1
+    }
   }
 
   write_all(plan, edit store, edit records)

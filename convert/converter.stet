@@ -56,6 +56,8 @@ pub fn Converter.new(record_size: Size, runs: [Run]) -> Converter {
 
 // Fills blocks from their records, and any spare lanes with zeros.
 pub simd fn Converter.pack(self, layout: Layout, batch: Batch, records: [u8], edit memory: [u8]) {
+  require layout.size <= memory.size, @reaches(batch, records.size)
+
   whole = @whole_blocks(batch, records.size)
   @pack_whole(layout, whole, records, edit memory)
   if whole.blocks != batch.blocks {
@@ -92,7 +94,7 @@ pub inline fn Converter.unpack(
   memory: [u8],
   edit records: [u8],
 ) {
-  require batch.blocks != 0
+  require batch.blocks != 0, layout.size <= memory.size, @reaches(batch, records.size)
 
   if masks.clear_first_set_bit(batch.blocks) == 0 {
     bit = batch.blocks.trailing_zeros()
@@ -152,6 +154,11 @@ simd fn Converter.unpack_last(self, layout: Layout, block: Size, memory: [u8], e
     @unpack_block(layout, block, memory, edit padded)
     rest.copy_from(padded[..rest.size])
   }
+}
+
+// Returns whether the records go at least as far as the batch's last block.
+fn Converter.reaches(self, batch: Batch, records_size: Size) -> Bool {
+  (batch.blocks.bit_width() - 1) * @block_size < records_size
 }
 
 // Leaves out the batch's last block, if the records end partway through that.
