@@ -5,7 +5,7 @@
   say yes, where the loops' frequencies make that cheaper, since "how often" has no other use.
 - **Is a block "changed" if it's given the values that it had?** We say yes. Nothing is compared.
 - **Aligned to what?** We chose 32 bytes, which is an AVX2 vector. Stet can't ask for an address,
-  so that's counted from the start of a group's memory.
+  so that's counted from the start of the memory that the groups share.
 
 ## Rules that must always hold
 1. I get back every byte of every record, even padding and fields that no loop uses.
@@ -21,6 +21,7 @@
 - Changing an unused field also writes back its block's padding, with the values that were loaded.
 - Groups, and the runs in each, are in the order that their fields were listed. Padding comes last.
 - Spare lanes are zero after a load, and then keep whatever is put in them.
+- `load` keeps the memory of the largest array that the lanes have held.
 - `load` drops changes that weren't written back. `to_records` includes them, and leaves them marked.
 - `write_back` checks only the array's size, so it can't tell one array from another of that size.
 - A record has 1 to 2^51 bytes, since a block of 32 has to fit in a list. An array may be empty.

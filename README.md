@@ -74,28 +74,46 @@ their own. Two used groups are then merged, best pair first, while that lowers a
 loops' cost. Each time a loop runs, it pays for each group that it uses: 2 bytes a record for
 following it, the group's size for reading it, and that size again if it writes there.
 
-Every block and run starts a multiple of 32 bytes into its group's memory. The address of that memory
-is up to Stet's runtime. On x86-64 Linux we've seen it start on a cache line, but nothing promises it.
+The groups share one stretch of memory. Each starts a multiple of 64 bytes into it, and every block and
+run a multiple of 32. The address of that memory is up to Stet's runtime. On x86-64 Linux we've seen it
+start on a cache line, but nothing promises it.
 
 ## Speed
-Neighboring fields of 1, 2, 4 or 8 bytes are transposed together (convert/tiles.stet), and records
-under 16 bytes mostly go through tables of byte shuffles (convert/tables.stet). In a larger record, a
-field of another size, or one with no like neighbor in its group, is copied (convert/copies.stet).
+Make a plan once, since it holds the converters, and use `load` to reuse the memory of lanes that you
+have. Neighboring fields of 1, 2, 4 and 8 bytes are transposed together, whatever groups they're in
+(convert/tiles.stet). Records of up to 4 bytes go through tables of byte shuffles (convert/tables.stet).
+In a larger record, a field of another size is copied (convert/copies.stet).
 
-These are GB of records a second, over several runs on one core of a shared 2 GHz Xeon. Copying the same
-array unchanged ran at about 25 in the cache, and 5 in memory.
+An array of 2 MiB or more is loaded, copied out and written back on all the cores, with the same
+results (loading.stet, changes.stet). `STET_CORES` limits them. A load of more than 16 groups stays on
+one core, and so does a write-back of few blocks. Your own loops run where you call them.
+
+bench/job.stet does a caller's whole job on 256 MiB of records. It loads them, runs each loop three
+times, writes back, changes and writes back 1% of the blocks 100 times, and takes a fresh copy. These
+are its times in ms, on four cores of a shared 2 GHz Xeon. They vary that much with the machine's load.
+
+| Record | One array | Pieces of 256 KiB | Arrays of 1,000 records |
+|-|-:|-:|-:|
+| 34-byte lidar points | 95 to 205 | 70 to 115 | 95 to 165 |
+| 48-byte particles | 100 to 200 | 70 to 130 | 90 to 160 |
+| 3-byte pixels | 185 to 290 | 110 to 205 | 225 to 460 |
+
+These are GB of records a second. Copying the same array unchanged on one core ran at about 34 in the
+cache, and 6 in memory.
 
 | Record | Load, 512 KiB | Write back, 512 KiB | Load, 256 MiB | Write back, 256 MiB |
 |-|-:|-:|-:|-:|
-| 3 x u8 | 7 to 11 | 5 to 9 | 3.2 | 2.7 |
-| 16 x u8 | 9 to 16 | 7 to 15 | 4.2 | 4.5 |
-| 8 x F32 | 10 to 15 | 8 to 15 | 3.6 | 3.2 |
-| 48 mixed bytes in three groups | 6 to 11 | 4 to 8 | 3.5 | 2.7 |
+| 3 x u8 | 17 to 26 | 12 to 17 | 21 | 19 |
+| 16 x u8 | 10 to 15 | 18 to 24 | 20 | 19 |
+| 8 x F32 | 20 to 25 | 14 to 20 | 18 | 16 |
+| 48 mixed bytes in three groups | 11 to 16 | 7 to 10 | 13 | 12 |
 
-Writing back a hundredth of the blocks takes about 1% to 10% of the time that all of them do. `x += dx` over
-32-byte records runs 4 to 10 times as fast on lanes as on the records, and takes 1.3 to 3.3 times as long
-as on bare lists of floats. To measure these yourself:
+Writing back a hundredth of the blocks takes about 1% to 3% of the time that all of them do. `x += dx` over
+32-byte records runs 7 to 15 times as fast on lanes as on the records, and takes 1 to 1.5 times as long
+as on bare lists of floats. Lanes take as much memory as their records, with a bit for each group of
+each block, and a few KB besides. To measure the times yourself:
 
+    stet build bench/job.stet -o tmp/job && tmp/job 256 3
     stet build bench/main.stet -o tmp/bench && tmp/bench 512
     stet build bench/loops.stet -o tmp/loops && tmp/loops
 
@@ -103,11 +121,11 @@ as on bare lists of floats. To measure these yourself:
 Proved, for calls that return:
 - Fields that exactly the same loops use are assigned to the same group, and no group is assigned
   both a used field and an unused one.
-- The size of each block, and the place of each run in it, are multiples of 32 bytes.
+- The size of each block, and the place of each run in it, are multiples of 32 bytes. Where the
+  groups start in memory is only tested.
 - `load` counts exactly the records that it's given, `set` doesn't change that count, and `to_records`
   returns that many. That the bytes of spare lanes stay out of the real records is only tested.
-- `set` marks its own block and no other, and `write_back` leaves the records of every unmarked block
-  as they were. That it delivers the marked ones is only tested.
+- `set` marks its own block and no other, and `changed_blocks` lists just the marked ones.
 - `load` refuses just the arrays that end in a partial record, and `write_back` just those of the
   wrong size. A refusal changes nothing.
 
@@ -116,6 +134,8 @@ The claims about `set` are checked for F32.
 Only tested:
 - Converting in and back preserves every byte. The shuffles are compared with plain versions that move
   a byte at a time, and the whole package with a plain array, on generated layouts and edits.
+- `write_back` delivers the marked blocks, and leaves the records of every other block as they were.
+- Sharing an array among the cores doesn't change any result (test/large.stet).
 - Which groups are merged, the names that `plan.groups` lists, and which descriptions are refused.
 
 Checked at run time: indexes and sums that the compiler can't prove safe. A block number that's out of
