@@ -1,6 +1,5 @@
 // Writes the marked blocks back to their records, and clears their marks.
 
-import hint
 import masks
 import parallel
 import ./convert/converter { Converter }
@@ -41,7 +40,6 @@ pub inline fn write_back(plan: Plan, edit store: Store, edit records: [u8]) -> S
 }
 
 simd fn write_all(plan: Plan, edit store: Store, edit records: [u8]) -> Size {
-  hint.no_inline()
   edit marks = store.marks.words[..]
   if records.size >= parallel_bytes and is_worth_sharing(plan, marks) {
     part_words = plan.blocks_in(part_bytes).ceil_div(word_blocks)
@@ -52,7 +50,6 @@ simd fn write_all(plan: Plan, edit store: Store, edit records: [u8]) -> Size {
 }
 
 simd fn is_worth_sharing(plan: Plan, marks: [u64]) -> Bool {
-  hint.no_inline()
   enough = (parallel_bytes / 4).ceil_div(lane_count * plan.record_size + miss_bytes)
   var count = 0
   for words in marks.chunks(64) {
@@ -78,7 +75,6 @@ fn write_in_parts(
   edit marks: [u64],
   edit records: [u8],
 ) -> Int {
-  hint.no_inline()
   part_blocks = part_words * word_blocks
   marks_size = part_words * plan.groups.size
   records_size = part_blocks * lane_count * plan.record_size
@@ -152,7 +148,6 @@ simd fn write_one_group(
   edit marks: [u64],
   edit records: [u8],
 ) -> Int {
-  hint.no_inline()
   var count = 0
   for start in 0..marks.size by 64 {
     var waiting = nonzero_words(marks[start..].first_items(64))
@@ -202,7 +197,6 @@ simd fn write_groups(
   edit marks: [u64],
   edit records: [u8],
 ) -> Int {
-  hint.no_inline()
   group_count = plan.converters.size
   var count = 0, at = 0
   while at < marks.size {
@@ -250,7 +244,6 @@ simd fn write_several(
   edit words: [u64],
   edit records: [u8],
 ) -> Int {
-  hint.no_inline()
   var changed: u64 = 0
   if plan.written is some(joint) {
     changed = u64.max_value()

@@ -1,6 +1,5 @@
 // Moves some of a record's runs between records and blocks.
 
-import hint
 import masks
 import ./copies { Copier }
 import ./runs { Batch, Layout, Run, lane_count, pass_bytes, word_blocks }
@@ -143,7 +142,6 @@ pub inline fn Converter.unpack_one(
 // The last block has too few records, so this works on a copy of them. A tiny one fits on the
 // stack.
 simd fn Converter.unpack_last(self, layout: Layout, block: Size, memory: [u8], edit rest: [u8]) {
-  hint.no_inline()
   if @method is :shuffled(shuffles) {
     var padded = [u8(0); tables.max_record_size * lane_count]
     padded[..rest.size].copy_from(rest)
@@ -191,9 +189,7 @@ inline fn Converter.unpack_block(
   }
 }
 
-// Keeping this loop out of its callers spares them from saving registers for it.
 simd fn unpack_steps(steps: [Step], layout: Layout, block: Size, memory: [u8], edit records: [u8]) {
-  hint.no_inline()
   for step in steps { step.unpack_one(layout, block, memory, edit records) }
 }
 

@@ -1,12 +1,10 @@
 // Converts one run a record at a time. This works for a field of any size.
 
-import hint
 import ./runs { Batch, Layout, Run, lane_count, line_size, pass_bytes }
 
 pub data Copier { record_size: Size, run: Run }
 
 pub simd fn Copier.pack(self, layout: Layout, batch: Batch, records: [u8], edit memory: [u8]) {
-  hint.no_inline()
   slot = layout.slots[@run.number]
   block_size = lane_count * @record_size
   ahead = max(pass_bytes, block_size) + lane_count * @run.offset
@@ -22,7 +20,6 @@ pub simd fn Copier.pack(self, layout: Layout, batch: Batch, records: [u8], edit 
 }
 
 pub simd fn Copier.unpack(self, layout: Layout, batch: Batch, memory: [u8], edit records: [u8]) {
-  hint.no_inline()
   slot = layout.slots[@run.number]
   batch.each(bit => {
     run = memory[slot.at + (batch.first + bit) * slot.stride..]

@@ -4,7 +4,6 @@
 // high halves. The group's runs fill m vectors in the same way. Each vector on one side is then
 // picked out of all those on the other, and the picks stay in registers.
 
-import hint
 import ./runs { Batch, Layout, Run, lane_count, line_size, prefetch_distance, vector_size }
 import ./vectors { Vector, half_size, skip, zeros }
 
@@ -134,7 +133,6 @@ pub inline fn Table.block_in(self, layout: Layout, block: Size, memory: [u8]) ->
 
 // Like `unpack`, for one block. This doesn't load the picks into registers first.
 pub simd fn Table.unpack_one(self, block: [u8], edit records: [u8]) {
-  hint.no_inline()
   match (@record_size, @group_size) {
     (1, _) => @unpack_block<1, 1>(block, edit records)
     (2, 1) => @unpack_block<2, 1>(block, edit records)

@@ -5,7 +5,6 @@
 // halves. One shuffle sorts each window's fields, largest first, which aligns them. The windows are
 // then cut in two, again and again, until each piece is a field.
 
-import hint
 import ./runs { Batch, Layout, Run, Slot, lane_count, line_size, pass_bytes, vector_size }
 import ./vectors { Vector, half_size, skip, zeros }
 
@@ -89,11 +88,18 @@ fn Tile.of(record_size: Size, members: [Run], free_from: Int) -> Tile {
     low,
     high: half_lanes * record_size + high,
     numbers,
-    is_sorted: sorting == vectors.in_order,
+    is_sorted: sorting == unmoved(),
     sorting,
     unsorting,
     keeps_holes,
   }
+}
+
+// Returns the picks that leave a vector as it is.
+fn unmoved() -> Vector {
+  var picks = zeros
+  for k in 0..vector_size { picks[k] = u8(k % half_size) }
+  picks
 }
 
 // The slot of the run that starts at each place in a sorted window. The others are empty.
@@ -115,7 +121,6 @@ inline fn Tile.placed<n>(self, layout: Layout) -> Placed<n> {
 pub simd fn Tile.pack<n>(self, layout: Layout, batch: Batch, records: [u8], edit memory: [u8]) {
   require @width == n, layout.size <= memory.size
 
-  hint.no_inline()
   placed = @placed<n>(layout)
   ahead = max(pass_bytes, @block_size) + lane_count * @low
   batch.each(bit => {
@@ -135,7 +140,6 @@ pub simd fn Tile.pack<n>(self, layout: Layout, batch: Batch, records: [u8], edit
 pub simd fn Tile.unpack<n>(self, layout: Layout, batch: Batch, memory: [u8], edit records: [u8]) {
   require @width == n, layout.size <= memory.size
 
-  hint.no_inline()
   placed = @placed<n>(layout)
   batch.each(bit => {
     rows = load_runs<in_loop, n, n, 0>(placed, batch.first + bit, memory)
@@ -154,7 +158,6 @@ pub simd fn Tile.unpack_one<n>(
   require @width == n, @block_size <= records.size
   require block < layout.block_count, layout.size <= memory.size
 
-  hint.no_inline()
   @store_sorted<n>(load_runs<alone, n, n, 0>(@placed<n>(layout), block, memory), edit records)
 }
 

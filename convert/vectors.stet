@@ -1,6 +1,5 @@
 // The vector operations that the converters use. With AVX2, each is one to three instructions.
 
-import arrays
 import ./runs { vector_size }
 
 // AVX2 shuffles each half of a vector separately.
@@ -9,9 +8,6 @@ pub const half_size = vector_size / 2
 pub type Vector = [u8; vector_size]
 
 pub const zeros: Vector = [0; vector_size]
-
-// Picks that leave a vector as it is.
-pub const in_order: Vector = arrays.filled_by(k => u8(k % half_size))
 
 // In a mask, this says that a byte isn't wanted.
 pub const skip: u8 = 0x80
