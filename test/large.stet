@@ -13,34 +13,51 @@ fn noise(size: Size, edit rng: Rng) -> List<u8> {
   bytes
 }
 
+// Copies one block's values of every field in the same group as `changed`.
+fn deliver(plan: Plan, fields: [Field], changed: Field, source: [u8], edit target: [u8]) {
+  group = plan.groups.first_where(each => each.fields.has(changed.name)) else panic("no group")
+  for field in fields {
+    if not group.fields.has(field.name) { continue }
+    for at in field.offset..source.size by plan.record_size {
+      target[at..at + field.size].copy_from(source[at..at + field.size])
+    }
+  }
+}
+
 // Each loop writes the fields at some positions in `sizes`.
 fn check(sizes: [Size], loops: [List<Int>], edit rng: Rng) {
   fields =
     List.filled_by(sizes.size, i => Field { name: "{i}", offset: sizes[..i].sum(), size: sizes[i] })
   plan = Plan(sizes.sum(), fields, loops.map(used => Loop { writes: used.map(i => "{i}") }))
   var records = noise((array_bytes / plan.record_size) * plan.record_size, edit rng)
-  var expected = copy records, lanes = Lanes(plan, records)
-  if lanes.to_records() != expected { panic("the round trip changed the records") }
+  var lanes = Lanes(plan, records)
+  if lanes.to_records() != records { panic("the round trip changed the records") }
 
   for rarity in [1, 20, 5000] {
-    var changed = 0
+    // The target is noise, so that even a write of an unchanged value shows.
+    var target = noise(records.size, edit rng)
+    var expected = copy target, changed = 0
     for block in 0..lanes.block_count() {
       if rng.below(rarity) > 0 and block < lanes.block_count() - 1 { continue }
 
       changed += 1
+      start = block * lane_count * plan.record_size
+      end = min(start + lane_count * plan.record_size, records.size)
       for used in loops[rng.below(loops.size)..] {
         field = fields[used[rng.below(used.size)]]
         lane = rng.below(lanes.records_in(block))
         lanes.edit_bytes(plan.raw_column(field.name), block)[lane * field.size] ^= 0x5a
-        expected[(block * lane_count + lane) * plan.record_size + field.offset] ^= 0x5a
+        records[start + lane * plan.record_size + field.offset] ^= 0x5a
+        deliver(plan, fields, field, records[start..end], edit expected[start..end])
       }
     }
 
-    if lanes.write_back(edit records) != changed { panic("the wrong number of blocks was written") }
-    if records != expected { panic("writing back gave the wrong records") }
+    if lanes.write_back(edit target) != changed { panic("the wrong number of blocks was written") }
+    if target != expected { panic("writing back gave the wrong records") }
+    if not lanes.changed_blocks().is_empty() { panic("writing back left a mark") }
   }
 
-  if lanes.to_records() != expected { panic("the lanes have the wrong records") }
+  if lanes.to_records() != records { panic("the lanes have the wrong records") }
 }
 
 fn main() {
