@@ -2,7 +2,9 @@
 
 import masks
 import ./copies { Copier }
-import ./runs { Batch, Layout, Run, lane_count, pass_bytes, word_blocks }
+import ./runs {
+  Batch, Layout, Run, block_ends, differ_only_in, lane_count, pass_bytes, word_blocks,
+}
 import ./tables { Table }
 import ./tiles { Tile }
 
@@ -22,10 +24,14 @@ type Step = transposed(Tile) | copied(Copier)
 fn Method.is_for(self, block_size: Size) -> Bool {
   match self {
     :shuffled(shuffles) => lane_count * shuffles.record_size == block_size
-    :stepped(steps) => steps.all(step => match step {
-      :transposed(tile) => tile.block_size == block_size
-      :copied(copier) => lane_count * copier.record_size == block_size
-    })
+    :stepped(steps) => steps.all(step => step.block_size() == block_size)
+  }
+}
+
+fn Step.block_size(self) -> Int {
+  match self {
+    :transposed(tile) => tile.block_size
+    :copied(copier) => lane_count * copier.record_size
   }
 }
 
@@ -79,6 +85,9 @@ inline fn Converter.each_pass(self, batch: Batch, visit: fn(Batch)) {
   window = u64.max_value() >> (word_blocks - @pass_blocks)
   var left = batch.blocks
   while left != 0 {
+    invariant left & batch.blocks == left
+    decreases left
+
     blocks = left & (window <<% left.trailing_zeros())
     left ^= blocks
     visit(Batch { ..batch, blocks })
@@ -94,10 +103,13 @@ pub inline fn Converter.unpack(
   edit records: [u8],
 ) {
   require batch.blocks != 0, layout.size <= memory.size, @reaches(batch, records.size)
+  claim terminates
+  claim differ_only_in(records, old records, @block_size, 0, batch.blocks)
 
   if masks.clear_first_set_bit(batch.blocks) == 0 {
     bit = batch.blocks.trailing_zeros()
     @unpack_one(layout, batch.first + bit, memory, edit records[bit * @block_size..])
+    proof block_ends(records.size, @block_size, bit)
   } else {
     @unpack_many(layout, batch, memory, edit records)
   }
@@ -110,17 +122,27 @@ simd fn Converter.unpack_many(
   memory: [u8],
   edit records: [u8],
 ) {
+  claim differ_only_in(records, old records, @block_size, 0, batch.blocks)
+
   whole = @whole_blocks(batch, records.size)
   match @method {
     :shuffled(shuffles) => shuffles.unpack(layout, whole, memory, edit records)
     :stepped(steps) => @each_pass(whole, pass => {
-      for step in steps { step.unpack(layout, pass, memory, edit records) }
+      invariant differ_only_in(records, old records, @block_size, 0, batch.blocks)
+
+      for step in steps {
+        invariant differ_only_in(records, old records, @block_size, 0, batch.blocks)
+
+        step.unpack(layout, pass, memory, edit records)
+      }
     })
   }
 
   if whole.blocks != batch.blocks {
     last = batch.blocks.bit_width() - 1
     @unpack_last(layout, batch.first + last, memory, edit records[last * @block_size..])
+    prove records.size < last * @block_size + @block_size and has_bit(batch.blocks, last)
+    proof block_ends(records.size, @block_size, last)
   }
 }
 
@@ -132,8 +154,11 @@ pub inline fn Converter.unpack_one(
   memory: [u8],
   edit rest: [u8],
 ) {
+  claim terminates
+  claim every at in @block_size..rest.size { rest[at] == (old rest)[at] }
+
   if rest.size >= @block_size {
-    @unpack_block(layout, block, memory, edit rest)
+    @unpack_block(layout, block, memory, edit rest[..@block_size])
   } else {
     @unpack_last(layout, block, memory, edit rest)
   }
@@ -207,6 +232,8 @@ inline fn Step.pack(self, layout: Layout, batch: Batch, records: [u8], edit memo
 }
 
 inline fn Step.unpack(self, layout: Layout, batch: Batch, memory: [u8], edit records: [u8]) {
+  claim differ_only_in(records, old records, @block_size(), 0, batch.blocks)
+
   match self {
     :transposed(tile) => match tile.width {
       16 => tile.unpack<16>(layout, batch, memory, edit records)

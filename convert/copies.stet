@@ -1,6 +1,6 @@
 // Converts one run a record at a time. This works for a field of any size.
 
-import ./runs { Batch, Layout, Run, lane_count, line_size, pass_bytes }
+import ./runs { Batch, Layout, Run, block_ends, differ_only_in, lane_count, line_size, pass_bytes }
 
 pub data Copier { record_size: Size, run: Run }
 
@@ -20,8 +20,13 @@ pub simd fn Copier.pack(self, layout: Layout, batch: Batch, records: [u8], edit 
 }
 
 pub simd fn Copier.unpack(self, layout: Layout, batch: Batch, memory: [u8], edit records: [u8]) {
+  claim differ_only_in(records, old records, lane_count * @record_size, 0, batch.blocks)
+
   slot = layout.slots[@run.number]
   batch.each(bit => {
+    invariant differ_only_in(records, old records, lane_count * @record_size, 0, batch.blocks)
+
+    proof block_ends(records.size, lane_count * @record_size, bit)
     run = memory[slot.at + (batch.first + bit) * slot.stride..]
     edit target = records.chunk(bit, lane_count * @record_size)
     copy_lanes(@run.size, run, @run.size, edit target[@run.offset..], @record_size)

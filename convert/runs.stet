@@ -42,9 +42,48 @@ pub data Batch { first: Size, blocks: u64 }
 pub inline fn Batch.each(self, visit: fn(Size)) {
   var left = @blocks
   while left != 0 {
+    invariant left & @blocks == left
+
     bit = left.trailing_zeros()
     left = masks.clear_first_set_bit(left)
     visit(bit)
+  }
+}
+
+// Says that two arrays of records only differ in some of the 64 blocks from `first` on.
+pub spec fn differ_only_in(a: [u8], b: [u8], block_size: Int, first: Int, blocks: u64) -> Bool {
+  a.size == b.size and every at in 0..a.size {
+    a[at] == b[at] or block_size > 0 and has_bit(blocks, at / block_size - first)
+  }
+}
+
+// Takes that from the records of the blocks from `first` on to the whole array.
+pub proof fn differ_from(a: [u8], b: [u8], block_size: Int, first: Int, blocks: u64) {
+  spec start = first * block_size
+
+  require 0 <= first, 0 < block_size, start <= a.size, a.size == b.size
+  require every at in 0..start { a[at] == b[at] }
+  require differ_only_in(a[start..], b[start..], block_size, 0, blocks)
+
+  claim differ_only_in(a, b, block_size, first, blocks)
+
+  prove every at in start..a.size {
+    has_bit(blocks, at / block_size - first) or a[at] == b[at]
+  } by {
+    division_is_unique(at - start, block_size, at / block_size - first, at % block_size)
+    prove a[start..][at - start] == a[at] and b[start..][at - start] == b[at]
+  }
+}
+
+// A byte is in a block just if it's between that block's ends.
+pub proof fn block_ends(size: Int, block_size: Int, block: Int) {
+  claim every at in 0..size {
+    if block_size > 0 {
+      (at / block_size == block) == (block * block_size <= at < block * block_size + block_size)
+    }
+  } by {
+    quotient_bound(at, block_size, block)
+    quotient_bound(at, block_size, block + 1)
   }
 }
 

@@ -4,7 +4,9 @@
 // high halves. The group's runs fill m vectors in the same way. Each vector on one side is then
 // picked out of all those on the other, and the picks stay in registers.
 
-import ./runs { Batch, Layout, Run, lane_count, line_size, prefetch_distance, vector_size }
+import ./runs {
+  Batch, Layout, Run, differ_only_in, lane_count, line_size, prefetch_distance, vector_size,
+}
 import ./vectors { Vector, half_size, skip, zeros }
 
 // A table has n times m picks, and AVX2 has 16 registers.
@@ -14,7 +16,7 @@ type Picks = [[Vector; max_record_size]; max_record_size]
 
 pub type Table {
   // These are n and m.
-  pub readonly record_size: Size where it <= max_record_size,
+  pub readonly record_size: Size where 1 <= it <= max_record_size,
   group_size: Size,
   // The number of the run that starts the group's block.
   first_run: Size,
@@ -71,6 +73,8 @@ pub fn Table.pack(self, layout: Layout, batch: Batch, records: [u8], edit memory
 }
 
 pub fn Table.unpack(self, layout: Layout, batch: Batch, memory: [u8], edit records: [u8]) {
+  claim differ_only_in(records, old records, lane_count * @record_size, 0, batch.blocks)
+
   match (@record_size, @group_size) {
     (1, _) => @unpack_blocks<1, 1>(layout, batch, memory, edit records)
     (2, 1) => @unpack_blocks<2, 1>(layout, batch, memory, edit records)
@@ -115,9 +119,12 @@ simd fn Table.unpack_blocks<n, m>(
   edit records: [u8],
 ) {
   require @group_size == m
+  claim differ_only_in(records, old records, lane_count * n, 0, batch.blocks)
 
   blocks = memory[layout.slots[@first_run].at..][batch.first * m * vector_size..]
   batch.each(bit => {
+    invariant differ_only_in(records, old records, lane_count * n, 0, batch.blocks)
+
     @unpack_block<n, m>(
       blocks.chunk(bit, m * vector_size),
       edit records.chunk(bit, n * vector_size),

@@ -5,7 +5,10 @@
 // halves. One shuffle sorts each window's fields, largest first, which aligns them. The windows are
 // then cut in two, again and again, until each piece is a field.
 
-import ./runs { Batch, Layout, Run, Slot, lane_count, line_size, pass_bytes, vector_size }
+import ./runs {
+  Batch, Layout, Run, Slot, block_ends, differ_only_in, lane_count, line_size, pass_bytes,
+  vector_size,
+}
 import ./vectors { Vector, half_size, skip, zeros }
 
 const half_lanes = lane_count / 2
@@ -139,9 +142,13 @@ pub simd fn Tile.pack<n>(self, layout: Layout, batch: Batch, records: [u8], edit
 // Writes the tile's runs in some blocks to their records.
 pub simd fn Tile.unpack<n>(self, layout: Layout, batch: Batch, memory: [u8], edit records: [u8]) {
   require @width == n, layout.size <= memory.size
+  claim differ_only_in(records, old records, @block_size, 0, batch.blocks)
 
   placed = @placed<n>(layout)
   batch.each(bit => {
+    invariant differ_only_in(records, old records, @block_size, 0, batch.blocks)
+
+    proof block_ends(records.size, @block_size, bit)
     rows = load_runs<in_loop, n, n, 0>(placed, batch.first + bit, memory)
     @store_sorted<n>(rows, edit records.chunk(bit, @block_size))
   })
