@@ -126,6 +126,9 @@ Proved, for calls that return:
 - `load` counts exactly the records that it's given, `set` doesn't change that count, and `to_records`
   returns that many. That the bytes of spare lanes stay out of the real records is only tested.
 - `set` marks its own block and no other, and `changed_blocks` lists just the marked ones.
+- `write_back` leaves the records of every unmarked block as they were, on any number of cores. It
+  returns how many blocks `changed_blocks` listed. Neither it nor `load` leaves a mark.
+- The loops that write a core's share of the blocks always end.
 - `load` refuses just the arrays that end in a partial record, and `write_back` just those of the
   wrong size. A refusal changes nothing.
 
@@ -134,7 +137,7 @@ The claims about `set` are checked for F32.
 Only tested:
 - Converting in and back preserves every byte. The shuffles are compared with plain versions that move
   a byte at a time, and the whole package with a plain array, on generated layouts and edits.
-- `write_back` delivers the marked blocks, and leaves the records of every other block as they were.
+- `write_back` delivers the marked groups, and leaves a marked block's other groups as they were.
 - Sharing an array among the cores doesn't change any result (test/large.stet).
 - Which groups are merged, the names that `plan.groups` lists, and which descriptions are refused.
 

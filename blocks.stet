@@ -32,7 +32,7 @@ SizeMismatch is Shown {
 
 pub fn Lanes.new(take plan: Plan, records: [u8]) -> Lanes fails PartialRecord {
   claim if succeeds {
-    result.record_count * result.plan.record_size == records.size
+    result.record_count * result.plan.record_size == records.size and result.is_unmarked()
   }
 
   var lanes = Lanes { store: Store.empty(plan.groups.size), plan }
@@ -44,7 +44,7 @@ pub fn Lanes.new(take plan: Plan, records: [u8]) -> Lanes fails PartialRecord {
 pub fn Lanes.load(edit self, records: [u8]) fails PartialRecord {
   claim fails == (records.size % @plan.record_size != 0)
   claim if succeeds {
-    @record_count * @plan.record_size == records.size
+    @record_count * @plan.record_size == records.size and @is_unmarked()
   } else {
     identical(self, old self)
   }
@@ -71,9 +71,10 @@ pub fn Lanes.to_records(self) -> List<u8> {
 pub simd fn Lanes.write_back(edit self, edit records: [u8]) -> ignorable Size fails SizeMismatch {
   claim fails == (records.size != @record_count * @plan.record_size)
   claim if fails { records == old records and identical(self, old self) }
+  claim if succeeds { result == (old self).changed_count() and @is_unmarked() }
 
   // The records of a block that hasn't changed are left as they were.
-  tested claim every at in 0..records.size {
+  claim every at in 0..records.size {
     if not (old self).has_changed(@block_at(at)) { records[at] == (old records)[at] }
   }
 
@@ -86,11 +87,19 @@ pub simd fn Lanes.write_back(edit self, edit records: [u8]) -> ignorable Size fa
 // Returns the blocks that `write_back` would write, in order.
 pub fn Lanes.changed_blocks(self) -> List<Size> {
   claim every block: Size { result.has(block) == @has_changed(block) }
+  claim every i in 1..result.size { result[i - 1] < result[i] }
+  claim result.size == @changed_count()
 
   @store.marks.list()
 }
 
 spec fn Lanes.has_changed(self, block: Int) -> Bool { @store.marks.has(block) }
+
+spec fn Lanes.is_unmarked(self) -> Bool {
+  every block: Int { not @has_changed(block) }
+}
+
+spec fn Lanes.changed_count(self) -> Int { @store.marks.count() }
 
 // The block that a byte of the array belongs to.
 spec fn Lanes.block_at(self, at: Int) -> Int { at / (lane_count * @plan.record_size) }

@@ -1,10 +1,15 @@
 // Writes the marked blocks back to their records, and clears their marks.
 
+part proofs/changes
+
 import masks
 import parallel
 import ./convert/converter { Converter }
-import ./convert/runs { Batch, Layout, lane_count, line_size, word_blocks }
+import ./convert/runs {
+  Batch, Layout, block_ends, differ_from, differ_only_in, lane_count, line_size, word_blocks,
+}
 import ./loading { parallel_bytes }
+import ./marks { are_clear, has_mark, is_marked, marked_count, row_has_marks, union }
 import ./plan { Plan }
 import ./store { Store }
 
@@ -20,6 +25,16 @@ const max_prefetched_bytes = 2048
 
 // Returns how many blocks had changed.
 pub inline fn write_back(plan: Plan, edit store: Store, edit records: [u8]) -> Size {
+  proved require store.marks.group_count == plan.groups.size > 0
+  claim are_clear(store.marks.words) and result == (old store).marks.count()
+  claim keeps_unmarked(
+    records,
+    old records,
+    lane_count * plan.record_size,
+    (old store).marks.words,
+    plan.groups.size,
+  )
+
   // If just one group of one block has changed, setting up loops would take longer than the work.
   if store.marks.word_count == 1 and store.marks.only_group() is some(group) {
     edit word = store.marks.words[group]
@@ -32,6 +47,11 @@ pub inline fn write_back(plan: Plan, edit store: Store, edit records: [u8]) -> S
         store.bytes,
         edit records[block * converter.block_size..],
       )
+      proof {
+        block_ends(records.size, converter.block_size, block)
+        one_mark((old store).marks.words, group, block)
+      }
+
       return 1
     }
   }
@@ -40,6 +60,17 @@ pub inline fn write_back(plan: Plan, edit store: Store, edit records: [u8]) -> S
 }
 
 simd fn write_all(plan: Plan, edit store: Store, edit records: [u8]) -> Size {
+  proved require store.marks.group_count == plan.groups.size > 0
+  claim are_clear(store.marks.words) and result == (old store).marks.count()
+  claim keeps_unmarked(
+    records,
+    old records,
+    lane_count * plan.record_size,
+    (old store).marks.words,
+    plan.groups.size,
+  )
+
+  proof index_splits(store.marks.word_count, 0, plan.groups.size)
   edit marks = store.marks.words[..]
   if records.size >= parallel_bytes and is_worth_sharing(plan, marks) {
     part_words = plan.blocks_in(part_bytes).ceil_div(word_blocks)
@@ -61,8 +92,15 @@ simd fn is_worth_sharing(plan: Plan, marks: [u64]) -> Bool {
 }
 
 inline fn is_clear(words: [u64]) -> Bool {
+  claim result == are_clear(words)
+
   var marked: u64 = 0
-  for word in words { marked |= word }
+  for i, word in words {
+    invariant (marked == 0) == every done in 0..i { words[done] == 0 }
+
+    marked |= word
+  }
+
   marked == 0
 }
 
@@ -75,17 +113,52 @@ fn write_in_parts(
   edit marks: [u64],
   edit records: [u8],
 ) -> Int {
+  proved require plan.groups.size > 0 and marks.size % plan.groups.size == 0
+  claim are_clear(marks) and result == count_of(old marks, plan.groups.size)
+  claim keeps_unmarked(
+    records,
+    old records,
+    lane_count * plan.record_size,
+    old marks,
+    plan.groups.size,
+  )
+
   part_blocks = part_words * word_blocks
   marks_size = part_words * plan.groups.size
   records_size = part_blocks * lane_count * plan.record_size
   var counts = List.filled(marks.size.ceil_div(marks_size), 0)
   parallel.each_index(counts.size, i => {
+    invariant every at, word in marks {
+      word == if at < i * marks_size { 0 } else { (old marks)[at] }
+    }
+
+    invariant counts[..i].sum() == marked_count(old marks, plan.groups.size, i * part_words)
+    invariant keeps_unmarked(
+      records,
+      old records,
+      lane_count * plan.record_size,
+      old marks,
+      plan.groups.size,
+    )
+
+    spec before = records
+    proof part_of_marks(old marks, plan.groups.size, part_words, i)
     edit part_marks = marks.chunk_up_to(i, marks_size)
     edit part = records.chunk_up_to(i, records_size)
     prefetch(plan, layout, memory, i * part_blocks, part_marks, part)
     counts[i] = write_part(plan, layout, memory, i * part_blocks, edit part_marks, edit part)
+    proof keeps_unmarked_in_part(
+      records,
+      before,
+      lane_count * plan.record_size,
+      old marks,
+      plan.groups.size,
+      part_words,
+      i,
+    )
   })
 
+  proof count_stops((old marks), plan.groups.size, counts.size * part_words)
   counts.sum()
 }
 
@@ -130,6 +203,17 @@ inline fn write_part(
   edit marks: [u64],
   edit records: [u8],
 ) -> Int {
+  proved require plan.groups.size > 0 and marks.size % plan.groups.size == 0
+  claim terminates
+  claim are_clear(marks) and result == count_of(old marks, plan.groups.size)
+  claim keeps_unmarked(
+    records,
+    old records,
+    lane_count * plan.record_size,
+    old marks,
+    plan.groups.size,
+  )
+
   if plan.converters is [converter] {
     write_one_group(converter, layout, memory, first, edit marks, edit records)
   } else {
@@ -148,44 +232,96 @@ simd fn write_one_group(
   edit marks: [u64],
   edit records: [u8],
 ) -> Int {
+  proved require converter.block_size > 0
+  claim terminates
+  claim are_clear(marks) and result == count_of(old marks, 1)
+  claim keeps_unmarked(records, old records, converter.block_size, old marks, 1)
+
   var count = 0
   for start in 0..marks.size by 64 {
+    invariant every at in 0..min(start, marks.size) { marks[at] == 0 }
+    invariant is_under_way(marks, old marks, count, records, old records, converter.block_size)
+
     var waiting = nonzero_words(marks[start..].first_items(64))
     while waiting != 0 {
+      invariant are_waiting(marks, start, waiting)
+      invariant is_under_way(marks, old marks, count, records, old records, converter.block_size)
+      decreases bit_count(marks)
+
+      spec count_before = count
       var left = replace(edit waiting, 0)
       while left != 0 {
+        invariant are_waiting(marks, start, waiting | left) and waiting & left == 0
+        invariant is_under_way(marks, old marks, count, records, old records, converter.block_size)
+        invariant count > count_before or count == count_before and left != 0
+
+        spec marks_before = marks
+        spec before = records
         i = left.trailing_zeros()
         left = masks.clear_first_set_bit(left)
         edit word = marks[start + i]
-        var block = (start + i) * word_blocks
-        if word.count_ones() > 3 {
-          batch = Batch { first: first + block, blocks: replace(edit word, 0) }
-          converter.unpack(layout, batch, memory, edit records[block * converter.block_size..])
-          count += batch.blocks.count_ones()
-        } else {
-          block += word.trailing_zeros()
-          word = masks.clear_first_set_bit(word)
-          waiting |= u64(word != 0) << i
-          converter.unpack_one(
-            layout,
-            first + block,
-            memory,
-            edit records[block * converter.block_size..],
-          )
-          count += 1
-        }
+        count += write_some(converter, layout, memory, first, start + i, edit word, edit records)
+        waiting |= u64(word != 0) << i
+        proof step_is_under_way(
+          marks,
+          marks_before,
+          old marks,
+          start + i,
+          records,
+          before,
+          converter.block_size,
+        )
       }
     }
+
+    prove every at in 0..min(start + 64, marks.size) { marks[at] == 0 }
   }
 
+  prove are_clear(marks)
+  proof count_of_one_group(old marks)
   count
+}
+
+// Writes all of a word's blocks if it has many, or else its first. Returns how many that was.
+inline fn write_some(
+  converter: Converter,
+  layout: Layout,
+  memory: [u8],
+  first: Size,
+  row: Size,
+  edit word: u64,
+  edit records: [u8],
+) -> Int {
+  proved require word != 0 and converter.block_size > 0
+  claim word & old word == word and result == (old word).count_ones() - word.count_ones() > 0
+  claim differ_only_in(records, old records, converter.block_size, 64 * row, old word)
+
+  var block = row * word_blocks
+  if word.count_ones() > 3 {
+    batch = Batch { first: first + block, blocks: replace(edit word, 0) }
+    converter.unpack(layout, batch, memory, edit records[block * converter.block_size..])
+    proof differ_from(records, old records, converter.block_size, block, batch.blocks)
+    return batch.blocks.count_ones()
+  }
+
+  block += word.trailing_zeros()
+  word = masks.clear_first_set_bit(word)
+  converter.unpack_one(layout, first + block, memory, edit records[block * converter.block_size..])
+  proof block_ends(records.size, converter.block_size, block)
+  1
 }
 
 inline fn nonzero_words(words: [u64]) -> u64 {
   require words.size <= 64
+  claim every k in 0..64 { has_bit(result, k) == (k < words.size and words[k] != 0) }
 
   var found: u64 = 0
-  for i, word in words { found |= u64(word != 0) << i }
+  for i, word in words {
+    invariant every k in 0..64 { has_bit(found, k) == (k < i and words[k] != 0) }
+
+    found |= u64(word != 0) << i
+  }
+
   found
 }
 
@@ -197,9 +333,37 @@ simd fn write_groups(
   edit marks: [u64],
   edit records: [u8],
 ) -> Int {
+  proved require plan.groups.size > 0 and marks.size % plan.groups.size == 0
+  claim terminates
+  claim are_clear(marks) and result == count_of(old marks, plan.groups.size)
+  claim keeps_unmarked(
+    records,
+    old records,
+    lane_count * plan.record_size,
+    old marks,
+    plan.groups.size,
+  )
+
   group_count = plan.converters.size
   var count = 0, at = 0
+  spec var rows = 0
   while at < marks.size {
+    invariant 0 <= at <= marks.size
+    invariant every i, word in marks {
+      word == if i < at { 0 } else { (old marks)[i] }
+    }
+
+    invariant 0 <= rows
+      and rows * group_count <= at
+      and every i in rows * group_count..at { (old marks)[i] == 0 }
+    invariant count == marked_count(old marks, group_count, rows)
+    invariant keeps_unmarked(
+      records,
+      old records,
+      lane_count * plan.record_size,
+      old marks,
+      group_count,
+    )
     decreases marks.size - at
 
     if marks[at] == 0 {
@@ -211,7 +375,23 @@ simd fn write_groups(
     group = at % group_count
     end = at - group + group_count
     var next = at + 1
-    while next < end and marks[next] == 0 { next += 1 }
+    while next < end and marks[next] == 0 {
+      invariant at < next <= end and every i in at + 1..next { marks[i] == 0 }
+
+      next += 1
+    }
+
+    spec row = at / group_count
+    spec changed = union(old marks, at - group, group_count)
+    spec before = records
+    spec count_before = count
+    proof {
+      row_of_word(marks.size, group_count, rows, at)
+      clear_rows(old marks, group_count, rows, row)
+      prove every i in at - group..end { marks[i] == (old marks)[i] }
+      same_union(marks[at - group..end], 0, old marks, at - group, group_count)
+      if next == end { union_of_one(old marks, at - group, group_count, group) }
+    }
 
     edit target = records[block * lane_count * plan.record_size..]
     if next == end {
@@ -229,7 +409,27 @@ simd fn write_groups(
       )
     }
 
+    prove count == count_before + changed.count_ones()
+    proof {
+      differ_from(records, before, lane_count * plan.record_size, block, changed)
+      keeps_unmarked_row(
+        records,
+        before,
+        lane_count * plan.record_size,
+        old marks,
+        group_count,
+        row,
+        changed,
+      )
+    }
+
+    spec rows = row + 1
     at = end
+  }
+
+  proof {
+    quotient_bound(marks.size, group_count, rows)
+    clear_rows(old marks, group_count, rows, marks.size / group_count)
   }
 
   count
@@ -244,17 +444,56 @@ simd fn write_several(
   edit words: [u64],
   edit records: [u8],
 ) -> Int {
+  spec all = union(old words, 0, (old words).size)
+
+  claim are_clear(words) and result == all.count_ones()
+  claim differ_only_in(records, old records, lane_count * plan.record_size, 0, all)
+
   var changed: u64 = 0
   if plan.written is some(joint) {
     changed = u64.max_value()
-    for group in joint.groups { changed &= words[group] }
-    for group in joint.groups { words[group] ^= changed }
+    for i, group in joint.groups {
+      invariant every done in 0..i {
+        joint.groups[done] < words.size and words[joint.groups[done]] & changed == changed
+      }
+
+      changed &= words[group]
+    }
+
+    prove every bit in 0..64 {
+      if has_bit(changed, bit) { has_bit(words[joint.groups[0]], bit) and has_bit(all, bit) }
+    }
+
+    for group in joint.groups {
+      invariant every i, word in words { word | changed == (old words)[i] | changed }
+
+      words[group] ^= changed
+    }
+
     if changed != 0 {
       joint.converter.unpack(layout, Batch { first, blocks: changed }, memory, edit records)
     }
   }
 
+  spec joined = changed
+  spec rest = words
+  prove every bit in 0..64 {
+    if has_bit(joined, bit) { has_bit(all, bit) }
+  }
+
+  prove every i, word in rest { word | joined == (old words)[i] | joined }
   for group in 0..words.size {
+    invariant every i, word in words {
+      word == if i < group { 0 } else { rest[i] }
+    }
+
+    invariant changed == joined | union(old words, 0, group)
+    invariant differ_only_in(records, old records, lane_count * plan.record_size, 0, all)
+
+    prove every bit in 0..64 {
+      if has_bit(words[group], bit) { has_bit(joined, bit) or has_bit((old words)[group], bit) }
+    }
+
     blocks = replace(edit words[group], 0)
     if blocks != 0 {
       plan.converters[group].unpack(layout, Batch { first, blocks }, memory, edit records)
@@ -263,5 +502,7 @@ simd fn write_several(
     changed |= blocks
   }
 
+  prove every bit in 0..64 { has_bit(changed, bit) == has_bit(all, bit) }
+  prove changed == all
   changed.count_ones()
 }

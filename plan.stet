@@ -21,6 +21,7 @@ pub type Plan {
 }
   where record_size > 0
     and converters.size == groups.size
+    and groups.size > 0
     and (every each in converters { each.block_size == lane_count * record_size })
     and (if written is some(joint) { joint.converter.block_size == lane_count * record_size })
 

@@ -1,0 +1,265 @@
+// The terms and lemmas for the proofs of writing back.
+
+part of changes
+
+// Says that two arrays of records only differ in blocks that have a mark.
+spec fn keeps_unmarked(a: [u8], b: [u8], block_size: Int, marks: [u64], group_count: Int) -> Bool {
+  a.size == b.size and every at in 0..a.size {
+    a[at] == b[at] or block_size > 0 and is_marked(marks, group_count, at / block_size)
+  }
+}
+
+spec fn count_of(marks: [u64], group_count: Int) -> Int {
+  if group_count > 0 { marked_count(marks, group_count, marks.size / group_count) } else { 0 }
+}
+
+spec fn bit_count(marks: [u64]) -> Int { marks.sum(word => word.count_ones()) }
+
+// Some of one group's marks have been cleared and counted, and only marked blocks written.
+spec fn is_under_way(
+  marks: [u64],
+  given: [u64],
+  count: Int,
+  records: [u8],
+  before: [u8],
+  block_size: Int,
+) -> Bool {
+  marks.size == given.size
+    and (every i, word in marks { word & given[i] == word })
+    and count + bit_count(marks) == bit_count(given)
+    and keeps_unmarked(records, before, block_size, given, 1)
+}
+
+// The words before `start` are clear, and `waiting` has a bit for each of the next 64 that isn't.
+spec fn are_waiting(marks: [u64], start: Int, waiting: u64) -> Bool {
+  (every at in 0..min(start, marks.size) { marks[at] == 0 })
+    and every k in 0..64 { has_bit(waiting, k) == ((marks.get(start + k) else 0) != 0) }
+}
+
+proof fn keeps_unmarked_row(
+  a: [u8],
+  b: [u8],
+  block_size: Int,
+  marks: [u64],
+  group_count: Int,
+  row: Int,
+  blocks: u64,
+) {
+  require 0 <= row, differ_only_in(a, b, block_size, 64 * row, blocks)
+  require every bit in 0..64 {
+    if has_bit(blocks, bit) { has_bit(union(marks, row * group_count, group_count), bit) }
+  }
+
+  claim keeps_unmarked(a, b, block_size, marks, group_count)
+
+  row_has_marks(marks, group_count, row)
+}
+
+proof fn step_is_under_way(
+  marks: [u64],
+  last: [u64],
+  given: [u64],
+  row: Int,
+  a: [u8],
+  b: [u8],
+  block_size: Int,
+) {
+  require marks.size == last.size == given.size, 0 <= row < marks.size
+  require every i, word in marks { i == row or word == last[i] }
+  require marks[row] & last[row] == marks[row], every i, word in last { word & given[i] == word }
+  require differ_only_in(a, b, block_size, 64 * row, last[row])
+  claim every i, word in marks { word & given[i] == word }
+  claim bit_count(marks) == bit_count(last) - last[row].count_ones() + marks[row].count_ones()
+  claim keeps_unmarked(a, b, block_size, given, 1)
+
+  prove marks == last.with_item_at(row, marks[row])
+  prove last[row] & given[row] == last[row]
+  prove marks[row] & given[row] == marks[row]
+
+  union_of_one(given, row, 1, 0)
+  keeps_unmarked_row(a, b, block_size, given, 1, row, last[row])
+}
+
+proof fn same_union(a: [u64], a_start: Int, b: [u64], b_start: Int, count: Int) {
+  require every i in 0..count { (a.get(a_start + i) else 0) == (b.get(b_start + i) else 0) }
+  claim union(a, a_start, count) == union(b, b_start, count)
+
+  if count > 0 { same_union(a, a_start, b, b_start, count - 1) }
+}
+
+proof fn union_of_one(words: [u64], start: Int, count: Int, only: Int) {
+  require every i in 0..count { i == only or (words.get(start + i) else 0) == 0 }
+  claim union(words, start, count)
+    == if 0 <= only < count { words.get(start + only) else 0 } else { 0 }
+
+  if count > 0 { union_of_one(words, start, count - 1, only) }
+}
+
+proof fn clear_rows(marks: [u64], group_count: Int, first: Int, end: Int) {
+  require 0 <= first <= end, 0 < group_count
+  require every i in first * group_count..end * group_count { (marks.get(i) else 0) == 0 }
+  claim marked_count(marks, group_count, end) == marked_count(marks, group_count, first)
+  decreases end
+
+  if first < end {
+    scaling_keeps_order(first, end - 1, group_count)
+    clear_rows(marks, group_count, first, end - 1)
+    union_of_one(marks, (end - 1) * group_count, group_count, -1)
+  }
+}
+
+proof fn count_stops(marks: [u64], group_count: Int, rows: Int) {
+  require 0 < group_count, marks.size % group_count == 0, marks.size <= rows * group_count
+  claim marked_count(marks, group_count, rows) == count_of(marks, group_count)
+
+  scaling_keeps_order(rows, marks.size / group_count, group_count)
+  clear_rows(marks, group_count, marks.size / group_count, rows)
+}
+
+proof fn count_of_one_group(marks: [u64]) {
+  claim count_of(marks, 1) == bit_count(marks)
+
+  prove every n in 0..marks.size + 1 { marked_count(marks, 1, n) == bit_count(marks[..n]) } by {
+    union_of_one(marks, n - 1, 1, 0)
+  }
+}
+
+proof fn one_mark(marks: [u64], group: Int, block: Int) {
+  require 0 <= group < marks.size, every i, word in marks { i == group or word == 0 }
+  require marks[group] != 0,
+    marks[group] & (marks[group] - 1) == 0,
+    block == marks[group].trailing_zeros()
+  claim marked_count(marks, marks.size, 1) == 1 and is_marked(marks, marks.size, block)
+
+  union_of_one(marks, 0, marks.size, group)
+  prove has_mark(marks, marks.size, group, block)
+}
+
+// The row of the word at `at` is a whole one, and isn't among the first `rows`.
+proof fn row_of_word(size: Int, group_count: Int, rows: Int, at: Int) {
+  require 0 < group_count, size % group_count == 0, 0 <= at < size, rows * group_count <= at
+  claim rows <= at / group_count and at - at % group_count + group_count <= size
+  claim rows * group_count <= at / group_count * group_count == at - at % group_count
+
+  quotient_bound(at, group_count, rows)
+  quotient_bound(at, group_count, size / group_count)
+  scaling_keeps_order(at / group_count, size / group_count, group_count)
+  scaling_keeps_order(rows, at / group_count, group_count)
+}
+
+// What `chunk_up_to` lends.
+spec fn part_of<T: Exact>(items: [T], number: Int, size: Int) -> [T] {
+  start = (number * size).clamp(0, items.size)
+  items[start..(start + size).clamp(start, items.size)]
+}
+
+// A part has the marks of its own rows.
+proof fn part_of_marks(marks: [u64], group_count: Int, part_rows: Int, number: Int) {
+  spec part = part_of(marks, number, part_rows * group_count)
+  spec first = number * part_rows
+
+  require 0 < group_count, 0 <= part_rows, 0 <= number, marks.size % group_count == 0
+
+  claim part.size % group_count == 0
+  claim marked_count(marks, group_count, first + part_rows)
+    == marked_count(marks, group_count, first) + count_of(part, group_count)
+  claim every block: Size {
+    if is_marked(part, group_count, block) { is_marked(marks, group_count, 64 * first + block) }
+  }
+
+  mul_nonnegative(number, part_rows)
+  mul_nonnegative(first, group_count)
+  mul_nonnegative(part_rows, group_count)
+  prove number * (part_rows * group_count) == first * group_count
+  prove every i in 0..part_rows * group_count {
+    (part.get(i) else 0) == (marks.get(first * group_count + i) else 0)
+  }
+
+  prove part.size % group_count == 0 by {
+    index_splits(part_rows, 0, group_count)
+    if first * group_count <= marks.size {
+      division_is_unique(
+        marks.size - first * group_count,
+        group_count,
+        marks.size / group_count - first,
+        0,
+      )
+    }
+  }
+
+  prove every rows in 0..part_rows + 1 {
+    marked_count(marks, group_count, first + rows)
+      == marked_count(marks, group_count, first) + marked_count(part, group_count, rows)
+  } by {
+    if rows > 0 {
+      mul_nonnegative(rows - 1, group_count)
+      mul_monotonic(rows, part_rows, group_count)
+      same_union(
+        part,
+        (rows - 1) * group_count,
+        marks,
+        (first + rows - 1) * group_count,
+        group_count,
+      )
+    }
+  }
+
+  count_stops(part, group_count, part_rows)
+  prove every block: Size {
+    every group in 0..group_count {
+      if has_mark(part, group_count, group, block) {
+        has_mark(marks, group_count, group, 64 * first + block)
+      }
+    }
+  } by {
+    prove (64 * first + block) / 64 == first + block / 64
+      and (64 * first + block) % 64 == block % 64
+    multiply_both_sides((64 * first + block) / 64, first + block / 64, group_count)
+  }
+}
+
+proof fn keeps_unmarked_in_part(
+  a: [u8],
+  b: [u8],
+  block_size: Int,
+  marks: [u64],
+  group_count: Int,
+  part_rows: Int,
+  number: Int,
+) {
+  spec size = part_rows * 64 * block_size
+  spec start = number * size
+  spec part = part_of(marks, number, part_rows * group_count)
+
+  require 0 < group_count, 0 <= part_rows, 0 <= number, marks.size % group_count == 0
+  require 0 < block_size, a.size == b.size, a.size <= 1 << 56
+  require every at in 0..a.size { start <= at < start + size or a[at] == b[at] }
+  require keeps_unmarked(
+    part_of(a, number, size),
+    part_of(b, number, size),
+    block_size,
+    part,
+    group_count,
+  )
+
+  claim keeps_unmarked(a, b, block_size, marks, group_count)
+
+  part_of_marks(marks, group_count, part_rows, number)
+  mul_nonnegative(part_rows * 64, block_size)
+  mul_nonnegative(number, size)
+  prove start == 64 * (number * part_rows) * block_size
+  prove every at in 0..a.size {
+    if a[at] != b[at] { is_marked(marks, group_count, at / block_size) }
+  } by {
+    division_is_unique(
+      at - start,
+      block_size,
+      at / block_size - 64 * (number * part_rows),
+      at % block_size,
+    )
+    prove part_of(a, number, size)[at - start] == a[at]
+      and part_of(b, number, size)[at - start] == b[at]
+    prove is_marked(part, group_count, (at - start) / block_size)
+    prove 0 <= (at - start) / block_size <= at
+  }
+}
