@@ -121,8 +121,8 @@ each block, and a few KB besides. To measure the times yourself:
 Proved, for calls that return:
 - Fields that exactly the same loops use are assigned to the same group, and no group is assigned
   both a used field and an unused one.
-- The size of each block, and the place of each run in it, are multiples of 32 bytes. Where the
-  groups start in memory is only tested.
+- In any lanes, each field is in the group and at the place that the plan gave it. Its group starts a
+  multiple of 64 bytes into the memory, and its run a multiple of 32. No two fields' runs overlap.
 - `load` counts exactly the records that it's given, `set` doesn't change that count, and `to_records`
   returns that many. That the bytes of spare lanes stay out of the real records is only tested.
 - `set` marks its own block and no other, and `changed_blocks` lists just the marked ones.

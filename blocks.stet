@@ -13,6 +13,9 @@ const wrong_column = "the column should be from a plan with the same fields"
 pub type Lanes { pub readonly plan: Plan, pub readonly record_count: Size = 0, store: Store }
   claim @store.marks.group_count == @plan.groups.size
   claim @store.layout.block_count == @record_count.ceil_div(lane_count)
+  // Each field is where the plan put it, in an aligned run that shares no byte with another.
+  claim @plan.is_laid_out_in(@store.layout)
+  claim @store.layout.block_count == 0 or @store.field_count == @plan.places.size
 
 // The input ends partway through a record.
 pub data PartialRecord { extra_bytes: Size }

@@ -1,7 +1,9 @@
 // Lays each group's fields out in a block.
 
+part proofs/plan
+
 import ./convert/converter { Converter }
-import ./convert/runs { Layout, Run, Slot, lane_count, line_size, vector_size }
+import ./convert/runs { Layout, Run, Slot, are_apart, lane_count, line_size, vector_size }
 import ./description { Field, Loop, PlanError, have_same_loops, is_used }
 import ./grouping
 import ./scalars { Scalar }
@@ -24,6 +26,7 @@ pub type Plan {
     and groups.size > 0
     and (every each in converters { each.block_size == lane_count * record_size })
     and (if written is some(joint) { joint.converter.block_size == lane_count * record_size })
+  claim are_numbered(@groups) and are_placed(@places, @groups)
 
 // Fields whose blocks are stored together.
 pub type Group {
@@ -35,6 +38,10 @@ pub type Group {
   internal readonly runs: List<Run> = [],
 }
   claim @block_size % vector_size == 0 and every run in @runs { run.at % vector_size == 0 }
+  // The runs are in the block, and don't overlap.
+  claim every j, run in @runs {
+    run.end() <= @block_size and every i in 0..j { @runs[i].end() <= run.at }
+  }
 
 // Several groups, and one converter for all of their runs.
 internal data Joint { groups: List<Size>, converter: Converter } where groups.size > 1
@@ -61,6 +68,13 @@ ColumnError is Shown {
 pub fn Plan.new(record_size: Size, fields: [Field], loops: [Loop]) -> Plan fails PlanError {
   claim if succeeds {
     result.record_size == record_size and result.places.size == fields.size
+  }
+
+  // Each field's run is for that field's bytes.
+  claim if succeeds {
+    every i, field in fields {
+      result.places[i].run.offset == field.offset and result.places[i].run.size == field.size
+    }
   }
 
   // Fields that exactly the same loops use share a group.
@@ -94,14 +108,29 @@ pub fn Plan.new(record_size: Size, fields: [Field], loops: [Loop]) -> Plan fails
   var places = List<Place>()
   for i, field in fields {
     invariant every done in 0..i { group_labels.find(labels[done]) == places[done].group }
+    invariant places.size == i and are_placed(places, groups) and are_numbered(groups)
+    invariant are_below(groups, i)
+    invariant every done in 0..i {
+      places[done].run.offset == fields[done].offset and places[done].run.size == fields[done].size
+    }
 
     group = position(group_labels, labels[i])
+    spec before = groups
+    spec earlier = places
     groups[group].fields.push(field.name)
     places.push(Place { group, run: groups[group].add_run(i, field.offset, field.size) })
+    proof adding_keeps_numbers(before, groups, group, places[i].run, earlier)
   }
 
   for i, (offset, size) in gaps {
-    _ = groups[position(group_labels, none)].add_run(fields.size + i, offset, size)
+    invariant are_placed(places, groups)
+      and are_numbered(groups)
+      and are_below(groups, fields.size + i)
+
+    spec before = groups
+    group = position(group_labels, none)
+    _run = groups[group].add_run(fields.size + i, offset, size)
+    proof adding_keeps_numbers(before, groups, group, _run, places)
   }
 
   // allow(slow-guard): it looks at each converter once, as making them does.
@@ -154,7 +183,36 @@ internal fn Plan.blocks_in(self, size: Size) -> Size { size.ceil_div(lane_count 
 // Puts all of each group's blocks together, and the groups one after another, each on a new cache
 // line.
 internal fn Plan.layout(self, block_count: Size) -> Layout {
+  claim result.block_count == block_count and @is_laid_out_in(result)
+
   @lay_out(0, @groups.size, block_count)
+}
+
+// Says that a layout has each field where the plan put it, and that no two runs share a byte.
+internal spec fn Plan.is_laid_out_in(self, layout: Layout) -> Bool {
+  layout.block_count == 0
+    or (@places.size <= layout.slots.size
+      and (every i, place in @places {
+        is_slot_for(layout.slots[i], place.run, place.group, @groups)
+      })
+      and every i in 0..@places.size {
+        every j in 0..@places.size {
+          i == j or are_apart(layout.slots[i], layout.slots[j], layout.block_count)
+        }
+      })
+}
+
+// A slot's group starts on a cache line, and its run is at the plan's place in each block.
+spec fn is_slot_for(slot: Slot, run: Run, group: Int, groups: [Group]) -> Bool {
+  0 <= group < groups.size
+    and slot.group == group
+    and slot.size == run.size
+    and slot.stride == groups[group].block_size
+    and slot.at >= run.at
+    and (slot.at - run.at) % line_size == 0
+    and slot.at % vector_size == 0
+    and slot.stride % vector_size == 0
+    and lane_count * slot.size <= slot.stride
 }
 
 // Lays out one group by itself.
@@ -164,18 +222,39 @@ internal fn Plan.group_layout(self, group: Size, block_count: Size) -> Layout {
 
 // The runs of the groups before `first`, and from `end` on, get empty slots.
 fn Plan.lay_out(self, first: Size, end: Size, block_count: Size) -> Layout {
+  claim result.block_count == block_count
+  claim if first == 0 and end == @groups.size { @is_laid_out_in(result) }
+
   if block_count == 0 { return Layout { block_count, size: 0, slots: [] } }
 
   run_count = @groups.sum(group => group.runs.size)
   var slots = List.filled(run_count, Slot { size: 0, at: 0, stride: 0, group: 0 }), size = 0
+  spec var starts: [Int] = List.filled(first, 0)
   for group in first..end {
+    invariant starts.size == group and size >= 0
+    invariant are_in_turn(@groups, starts, first, block_count, size)
+    invariant every done in first..group {
+      has_slots(slots, @groups, done, starts[done], @groups[done].runs.size)
+    }
+
     size = size.round_up(line_size)
     stride = @groups[group].block_size
-    for run in @groups[group].runs {
+    for i, run in @groups[group].runs {
+      invariant every done in first..group {
+        has_slots(slots, @groups, done, starts[done], @groups[done].runs.size)
+      }
+
+      invariant has_slots(slots, @groups, group, size, i)
+
       slots[run.number] = Slot { size: run.size, at: size + run.at, stride, group }
     }
 
+    spec starts = starts + [size]
     size += block_count * stride
+  }
+
+  proof if first == 0 and end == @groups.size {
+    places_have_slots(@places, @groups, slots, starts, block_count, size)
   }
 
   // allow(slow-guard): it looks at each run once, as laying them out does.
@@ -192,6 +271,9 @@ fn Group.is_written_by(self, loops: [Loop]) -> Bool {
 }
 
 fn Group.add_run(edit self, number: Size, offset: Size, size: Size) -> Run {
+  claim result.number == number and result.offset == offset and result.size == size
+  claim @runs == old @runs + [result] and @is_used == old @is_used
+
   run = Run { number, offset, size, at: @block_size }
   @runs.push(run)
   @block_size = run.end()

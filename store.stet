@@ -10,7 +10,7 @@ import ./plan { Plan }
 pub type Store {
   pub readonly layout: Layout = Layout { block_count: 0, size: 0, slots: [] },
   // How many of the layout's slots are fields. The rest are gaps.
-  field_count: Size = 0,
+  pub readonly field_count: Size = 0,
   pub bytes: List<u8> = [],
   pub marks: Marks,
 }
@@ -23,6 +23,9 @@ pub fn Store.empty(group_count: Size) -> Store { Store { marks: Marks.empty(grou
 
 // Returns a store with no marks, in the same memory. Its bytes are left for the caller to fill.
 pub fn Store.resized(take self, plan: Plan, block_count: Size) -> Store {
+  proved require plan.is_laid_out_in(@layout)
+  claim plan.is_laid_out_in(result.layout)
+
   Store { layout, bytes, marks, .. } = take self
   fitting = if layout.block_count == block_count { layout } else { plan.layout(block_count) }
 

@@ -31,6 +31,20 @@ pub data Layout { block_count: Size, size: Size, slots: List<Slot> }
     slot.at + (block_count - 1) * slot.stride + lane_count * slot.size <= size
   }
 
+// Where a slot's run starts in some block.
+pub spec fn Slot.start(self, block: Int) -> Int { @at + block * @stride }
+
+// Says that two slots' runs share no byte, whichever blocks they're in.
+pub spec fn are_apart(a: Slot, b: Slot, block_count: Int) -> Bool {
+  opaque
+  every i in 0..block_count {
+    every j in 0..block_count {
+      a.start(i) + lane_count * a.size <= b.start(j)
+        or b.start(j) + lane_count * b.size <= a.start(i)
+    }
+  }
+}
+
 // The number of blocks that one word has a bit for.
 pub const word_blocks = 64
 

@@ -1,0 +1,138 @@
+// The terms and lemmas for the proofs of a plan's layouts.
+
+part of plan
+
+// No two runs have the same number.
+spec fn are_numbered(groups: [Group]) -> Bool {
+  every g, a in groups {
+    every h, b in groups {
+      every i, first in a.runs {
+        every j, second in b.runs { first.number != second.number or g == h and i == j }
+      }
+    }
+  }
+}
+
+spec fn are_below(groups: [Group], limit: Int) -> Bool {
+  every group in groups {
+    every run in group.runs { run.number < limit }
+  }
+}
+
+// Each field's place has the run with that field's number.
+spec fn are_placed(places: [Place], groups: [Group]) -> Bool {
+  every i, place in places {
+    place.run.number == i and place.group < groups.size and groups[place.group].runs.has(place.run)
+  }
+}
+
+proof fn adding_keeps_numbers(
+  before: [Group],
+  groups: [Group],
+  group: Int,
+  run: Run,
+  places: [Place],
+) {
+  require groups.size == before.size, 0 <= group < groups.size
+  require every g in 0..groups.size { g == group or identical(groups[g].runs, before[g].runs) }
+  require identical(groups[group].runs, before[group].runs + [run])
+  require are_numbered(before), are_below(before, run.number), are_placed(places, before)
+  claim are_numbered(groups), are_below(groups, run.number + 1), are_placed(places, groups)
+}
+
+// The first `count` of a group's runs have their slots, for a group that's at `start`.
+spec fn has_slots(slots: [Slot], groups: [Group], group: Int, start: Int, count: Int) -> Bool {
+  0 <= group < groups.size and every i, run in groups[group].runs {
+    if i < count {
+      run.number < slots.size
+        and slots[run.number].size == run.size
+        and slots[run.number].at == start + run.at
+        and slots[run.number].stride == groups[group].block_size
+        and slots[run.number].group == group
+    }
+  }
+}
+
+// The groups from `first` on start on cache lines, one after another, within `size` bytes.
+spec fn are_in_turn(
+  groups: [Group],
+  starts: [Int],
+  first: Int,
+  block_count: Int,
+  size: Int,
+) -> Bool {
+  0 <= first and every g in first..starts.size {
+    g < groups.size
+      and starts[g] >= 0
+      and starts[g] % line_size == 0
+      and starts[g] + block_count * groups[g].block_size <= size
+      and every h in g + 1..starts.size {
+        starts[g] + block_count * groups[g].block_size <= starts[h]
+      }
+  }
+}
+
+proof fn places_have_slots(
+  places: [Place],
+  groups: [Group],
+  slots: [Slot],
+  starts: [Int],
+  block_count: Int,
+  size: Int,
+) {
+  require are_placed(places, groups), starts.size == groups.size
+  require are_in_turn(groups, starts, 0, block_count, size)
+  require every g, group in groups { has_slots(slots, groups, g, starts[g], group.runs.size) }
+  claim places.size <= slots.size
+  claim every i, place in places { is_slot_for(slots[i], place.run, place.group, groups) }
+  claim every i in 0..places.size {
+    every j in 0..places.size { i == j or are_apart(slots[i], slots[j], block_count) }
+  }
+
+  prove every i, place in places {
+    i < slots.size
+      and is_slot_for(slots[i], place.run, place.group, groups)
+      and slots[i].at == starts[place.group] + place.run.at
+      and place.run.end() <= slots[i].stride
+  } by {
+    prove has_slots(slots, groups, place.group, starts[place.group], groups[place.group].runs.size)
+  }
+
+  if places.size > 0 { prove places[places.size - 1].group < groups.size }
+  prove every i in 0..places.size {
+    every j in 0..places.size {
+      if i != j { are_apart(slots[i], slots[j], block_count) }
+    }
+  } by {
+    a = places[i]
+    b = places[j]
+    if a.group == b.group { prove a.run.end() <= b.run.at or b.run.end() <= a.run.at }
+
+    slots_are_apart(slots[i], starts[a.group], slots[j], starts[b.group], block_count)
+  }
+}
+
+// Two runs are apart if their groups are, or if they have different parts of one group's blocks.
+proof fn slots_are_apart(a: Slot, a_start: Int, b: Slot, b_start: Int, block_count: Int) {
+  require a_start <= a.at, a.at + lane_count * a.size <= a_start + a.stride
+  require b_start <= b.at, b.at + lane_count * b.size <= b_start + b.stride
+  require a_start + block_count * a.stride <= b_start
+    or b_start + block_count * b.stride <= a_start
+    or (a_start == b_start
+      and a.stride == b.stride
+      and (a.at + lane_count * a.size <= b.at or b.at + lane_count * b.size <= a.at))
+  claim are_apart(a, b, block_count)
+
+  prove every i in 0..block_count {
+    every j in 0..block_count {
+      a.start(i) + lane_count * a.size <= b.start(j)
+        or b.start(j) + lane_count * b.size <= a.start(i)
+    }
+  } by {
+    scaling_keeps_order(i, block_count, a.stride)
+    scaling_keeps_order(j, block_count, b.stride)
+    scaling_keeps_order(i, j, a.stride)
+  }
+
+  unfold are_apart(a, b, block_count)
+}
