@@ -125,14 +125,15 @@ Proved, for calls that return:
   multiple of 64 bytes into the memory, and its run a multiple of 32. No two fields' runs overlap.
 - `load` counts exactly the records that it's given, `set` doesn't change that count, and `to_records`
   returns that many. That the bytes of spare lanes stay out of the real records is only tested.
-- `set` marks its own block and no other, and `changed_blocks` lists just the marked ones.
+- `get` returns what was `set`, for all ten types, and `bytes` lends what was written through
+  `edit_bytes`. Every other field and block keeps its values (proved.stet).
+- `set` and `edit_bytes` mark their field's group in their own block, and nothing else.
+  `changed_blocks` lists just the marked blocks, once each and in order.
 - `write_back` leaves the records of every unmarked block as they were, on any number of cores. It
   returns how many blocks `changed_blocks` listed. Neither it nor `load` leaves a mark.
 - The loops that write a core's share of the blocks always end.
 - `load` refuses just the arrays that end in a partial record, and `write_back` just those of the
   wrong size. A refusal changes nothing.
-
-The claims about `set` are checked for F32.
 
 Only tested:
 - Converting in and back preserves every byte. The shuffles are compared with plain versions that move

@@ -1,6 +1,6 @@
 // Holds an array of records as blocks, and tracks which of them have changed.
 
-import ./convert/runs { lane_count, line_size, prefetch_distance }
+import ./convert/runs { are_apart, lane_count, line_size, prefetch_distance }
 import ./scalars { Scalar }
 import ./changes
 import ./loading
@@ -104,6 +104,64 @@ spec fn Lanes.is_unmarked(self) -> Bool {
 
 spec fn Lanes.changed_count(self) -> Int { @store.marks.count() }
 
+// Says that there's just one more mark than before: for the column's group, in the block.
+pub spec fn Lanes.adds_mark(self, before: Lanes, column: RawColumn, block: Int) -> Bool {
+  column.field < @plan.places.size and every g: Int {
+    every b: Int {
+      @store.marks.has_in(g, b)
+        == (g == @plan.places[column.field].group and b == block or before.store.marks.has_in(g, b))
+    }
+  }
+}
+
+// The bytes of one field of a block.
+pub spec fn Lanes.run(self, field: Int, block: Int) -> [u8] {
+  slot = @store.layout.slots.get(field) else return []
+  start = slot.start(block)
+  end = start + lane_count * slot.size
+  if 0 <= start and end <= @store.bytes.size { @store.bytes[start..end] } else { [] }
+}
+
+// Says that every other field, and every other block, has the values that it had before.
+pub spec fn Lanes.keeps_other_runs(self, before: Lanes, column: RawColumn, block: Int) -> Bool {
+  every field in 0..@plan.places.size {
+    every b in 0..@store.layout.block_count {
+      field == column.field and b == block or @run(field, b) == before.run(field, b)
+    }
+  }
+}
+
+pub proof fn editing_keeps_other_runs(lanes: Lanes, before: Lanes, column: RawColumn, block: Int) {
+  spec layout = lanes.store.layout
+
+  require 0 <= block < layout.block_count, column.field < lanes.plan.places.size
+  require identical(layout, before.store.layout), lanes.store.bytes.size == before.store.bytes.size
+  require every at, byte in lanes.store.bytes {
+    0 <= at - layout.slots[column.field].start(block) < lane_count * layout.slots[column.field].size
+      or byte == before.store.bytes[at]
+  }
+
+  claim lanes.keeps_other_runs(before, column, block)
+
+  prove every field in 0..lanes.plan.places.size {
+    every b in 0..layout.block_count {
+      if field != column.field or b != block { lanes.run(field, b) == before.run(field, b) }
+    }
+  } by {
+    edited = layout.slots[column.field]
+    slot = layout.slots[field]
+    if field == column.field {
+      scaling_keeps_order(b, block, slot.stride)
+    } else {
+      prove are_apart(slot, edited, layout.block_count)
+      unfold are_apart(slot, edited, layout.block_count)
+    }
+
+    prove slot.start(b) + lane_count * slot.size <= edited.start(block)
+      or edited.start(block) + lane_count * edited.size <= slot.start(b)
+  }
+}
+
 // The block that a byte of the array belongs to.
 spec fn Lanes.block_at(self, at: Int) -> Int { at / (lane_count * @plan.record_size) }
 
@@ -126,6 +184,9 @@ pub fn Lanes.offset_of(self, block: Int) -> Size {
 // Returns one field of a block, with an item for each lane.
 pub inline fn Lanes.get<T: Scalar>(self, column: Column<T>, block: Int) -> [T; lane_count] {
   require 0 <= block < @block_count()
+  claim every lane in 0..lane_count {
+    identical(result[lane], T.load(@run(column.raw.field, block), lane * T.width))
+  }
 
   run = @bytes(column.raw, block)
   if run.size != lane_count * T.width { panic(wrong_column) }
@@ -145,8 +206,22 @@ pub inline fn Lanes.set<T: Scalar>(edit self, column: Column<T>, block: Int, row
     @has_changed(other) == (other == block or (old self).has_changed(other))
   }
 
+  claim @adds_mark(old self, column.raw, block)
+  claim @keeps_other_runs(old self, column.raw, block)
+  claim every lane in 0..lane_count {
+    identical(T.load(@run(column.raw.field, block), lane * T.width), row[lane])
+  }
+
   edit run = @edit_bytes(column.raw, block)
   if run.size != lane_count * T.width { panic(wrong_column) }
+
+  store_row(row, edit run)
+  proof editing_keeps_other_runs(self, old self, column.raw, block)
+}
+
+inline fn store_row<T: Scalar>(row: [T; lane_count], edit run: [u8]) {
+  require run.size == lane_count * T.width
+  claim every lane in 0..lane_count { identical(T.load(run, lane * T.width), row[lane]) }
 
   for lane in 0..lane_count { row[lane].store(edit run, lane * T.width) }
 }
@@ -154,6 +229,8 @@ pub inline fn Lanes.set<T: Scalar>(edit self, column: Column<T>, block: Int, row
 // Lends one field of a block, which has each lane's bytes in turn.
 pub inline fn Lanes.bytes(self, column: RawColumn, block: Int) -> [u8] {
   require 0 <= block < @block_count()
+  claim result == @run(column.field, block)
+  claim result.size == lane_count * @plan.places[column.field].run.size
 
   @store.run(column.field, block)
 }

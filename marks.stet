@@ -24,12 +24,18 @@ pub fn Marks.reset(take self, group_count: Size, block_count: Size) -> Marks {
 
 pub inline fn Marks.add(edit self, group: Size, block: Size) {
   require group < @group_count, block < word_blocks * @word_count
+  claim every g: Int {
+    every b: Int {
+      @has_in(g, b) == (g == group and b == block or (old self).has_in(g, b))
+    }
+  }
 
   at = (block >> 6) * @group_count + group
   bit = u64(1) << (block & 63)
 
   // A loop often sets several fields of a group. Each would wait for the last one's store.
   if @words[at] & bit == 0 { @words[at] |= bit }
+  proof setting_one_bit(old @words, @words, @group_count, group, block)
 }
 
 // Returns a group such that no other has marks in the first 64 blocks, if there is one.
@@ -48,6 +54,10 @@ pub inline fn Marks.only_group(self) -> Size? {
 }
 
 pub spec fn Marks.has(self, block: Int) -> Bool { is_marked(@words, @group_count, block) }
+
+pub spec fn Marks.has_in(self, group: Int, block: Int) -> Bool {
+  has_mark(@words, @group_count, group, block)
+}
 
 // How many blocks have a mark.
 pub spec fn Marks.count(self) -> Int { marked_count(@words, @group_count, @word_count) }
@@ -197,5 +207,23 @@ proof fn past_the_end(words: [u64], group_count: Int, rows: Int) {
     if block >= 64 * rows { not is_marked(words, group_count, block) }
   } by {
     scaling_keeps_order(rows, block / 64, group_count)
+  }
+}
+
+proof fn setting_one_bit(before: [u64], words: [u64], group_count: Int, group: Int, block: Int) {
+  spec at = block / 64 * group_count + group
+
+  require 0 <= group < group_count, 0 <= block, 0 <= at < words.size, before.size == words.size
+  require every i, word in words { i == at or word == before[i] }
+  require words[at] == before[at] | (u64(1) << (block % 64))
+
+  claim every g: Int {
+    every b: Int {
+      has_mark(words, group_count, g, b)
+        == (g == group and b == block or has_mark(before, group_count, g, b))
+    }
+  } by {
+    scaling_keeps_order(b / 64, block / 64, group_count)
+    set_bit_if(before[at], block % 64, true)
   }
 }
