@@ -124,7 +124,7 @@ Proved, for calls that return:
 - In any lanes, each field is in the group and at the place that the plan gave it. Its group starts a
   multiple of 64 bytes into the memory, and its run a multiple of 32. No two fields' runs overlap.
 - `load` counts exactly the records that it's given, `set` doesn't change that count, and `to_records`
-  returns that many. That the bytes of spare lanes stay out of the real records is only tested.
+  returns that many.
 - `get` returns what was `set`, for all ten types, and `bytes` lends what was written through
   `edit_bytes`. Every other field and block keeps its values (proved.stet).
 - `set` and `edit_bytes` mark their field's group in their own block, and nothing else.
@@ -135,10 +135,13 @@ Proved, for calls that return:
 - `load` refuses just the arrays that end in a partial record, and `write_back` just those of the
   wrong size. A refusal changes nothing.
 
-Only tested:
-- Converting in and back preserves every byte. The shuffles are compared with plain versions that move
-  a byte at a time, and the whole package with a plain array, on generated layouts and edits.
+Only tested, since the proofs stop at which blocks a converter writes, and don't say which bytes it
+moves where:
+- Converting in and back preserves every byte, and the bytes of spare lanes stay out of real records.
 - `write_back` delivers the marked groups, and leaves a marked block's other groups as they were.
+- Those are tried on every way to cut a record of up to 11 bytes into a group and gaps, and on many
+  for up to 32 (test/layouts.stet). On generated layouts and edits, the shuffles are compared with plain
+  versions that move a byte at a time, and the whole package with a plain array.
 - Sharing an array among the cores doesn't change any result (test/large.stet).
 - Which groups are merged, the names that `plan.groups` lists, and which descriptions are refused.
 
