@@ -121,6 +121,8 @@ each block, and a few KB besides. To measure the times yourself:
 Proved, for calls that return:
 - Fields that exactly the same loops use are assigned to the same group, and no group is assigned
   both a used field and an unused one.
+- A plan has a run for every byte of a record, even padding, and each field's run is for that
+  field's bytes. Fields that overlap or leave the record are refused.
 - In any lanes, each field is in the group and at the place that the plan gave it. Its group starts a
   multiple of 64 bytes into the memory, and its run a multiple of 32. No two fields' runs overlap.
 - `load` counts exactly the records that it's given, `set` doesn't change that count, and `to_records`
@@ -143,7 +145,8 @@ moves where:
   for up to 32 (test/layouts.stet). On generated layouts and edits, the shuffles are compared with plain
   versions that move a byte at a time, and the whole package with a plain array.
 - Sharing an array among the cores doesn't change any result (test/large.stet).
-- Which groups are merged, the names that `plan.groups` lists, and which descriptions are refused.
+- Which groups are merged, the names that `plan.groups` lists, finding a column by its name, and
+  the other reasons to refuse a description.
 
 Checked at run time: indexes and sums that the compiler can't prove safe. A block number that's out of
 range panics.

@@ -45,7 +45,23 @@ pub spec fn have_same_loops(a: Field, b: Field, loops: [Loop]) -> Bool {
   }
 }
 
+pub spec fn Field.covers(self, at: Int) -> Bool { @offset <= at < @offset + @size }
+
+// Each field is inside the record, and no byte is in two of them.
+pub spec fn are_disjoint(record_size: Int, fields: [Field]) -> Bool {
+  (every field in fields { field.size > 0 and field.offset + field.size <= record_size })
+    and every j in 0..fields.size {
+      every i in 0..j { are_separate(fields[i], fields[j]) }
+    }
+}
+
+pub spec fn are_separate(a: Field, b: Field) -> Bool {
+  a.offset + a.size <= b.offset or b.offset + b.size <= a.offset
+}
+
 pub fn validate(record_size: Size, fields: [Field], loops: [Loop]) fails PlanError {
+  claim if succeeds { are_disjoint(record_size, fields) }
+
   if record_size == 0 { fail :empty_record }
   if Size.of(record_size * lane_count) is none { fail :record_too_large }
 
@@ -59,13 +75,19 @@ pub fn validate(record_size: Size, fields: [Field], loops: [Loop]) fails PlanErr
   // A byte that was in two fields would be stored twice, and one copy would undo edits to the
   // other.
   in_order = fields.sorted_by(field => field.offset)
+  proof permutation_has_same_items(in_order, fields)
   for i in 1..in_order.size {
+    invariant every j in 0..min(i, in_order.size) {
+      every k in 0..j { in_order[k].offset + in_order[k].size <= in_order[j].offset }
+    }
+
     before = in_order[i - 1]
     if before.offset + before.size > in_order[i].offset {
       fail :overlap(before.name, in_order[i].name)
     }
   }
 
+  proof permutation_all_pairs(in_order, fields, (a, b) => are_separate(a, b))
   for pass in loops {
     for name in pass.reads + pass.writes {
       if not names.has(name) { fail :unknown_field(name) }

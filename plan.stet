@@ -4,7 +4,7 @@ part proofs/plan
 
 import ./convert/converter { Converter }
 import ./convert/runs { Layout, Run, Slot, are_apart, lane_count, line_size, vector_size }
-import ./description { Field, Loop, PlanError, have_same_loops, is_used }
+import ./description { Field, Loop, PlanError, are_disjoint, have_same_loops, is_used }
 import ./grouping
 import ./scalars { Scalar }
 
@@ -70,11 +70,18 @@ pub fn Plan.new(record_size: Size, fields: [Field], loops: [Loop]) -> Plan fails
     result.record_size == record_size and result.places.size == fields.size
   }
 
+  claim if succeeds { are_disjoint(record_size, fields) }
+
   // Each field's run is for that field's bytes.
   claim if succeeds {
     every i, field in fields {
       result.places[i].run.offset == field.offset and result.places[i].run.size == field.size
     }
+  }
+
+  // Every byte of a record is stored, even one that's in no field.
+  claim if succeeds {
+    every at in 0..record_size { is_stored(result.groups, at) }
   }
 
   // Fields that exactly the same loops use share a group.
@@ -111,6 +118,12 @@ pub fn Plan.new(record_size: Size, fields: [Field], loops: [Loop]) -> Plan fails
     invariant places.size == i and are_placed(places, groups) and are_numbered(groups)
     invariant are_below(groups, i)
     invariant every done in 0..i {
+      every at in 0..record_size {
+        if fields[done].covers(at) { is_stored(groups, at) }
+      }
+    }
+
+    invariant every done in 0..i {
       places[done].run.offset == fields[done].offset and places[done].run.size == fields[done].size
     }
 
@@ -120,17 +133,30 @@ pub fn Plan.new(record_size: Size, fields: [Field], loops: [Loop]) -> Plan fails
     groups[group].fields.push(field.name)
     places.push(Place { group, run: groups[group].add_run(i, field.offset, field.size) })
     proof adding_keeps_numbers(before, groups, group, places[i].run, earlier)
+    proof adding_stores_more(before, groups, group, places[i].run, record_size)
   }
 
   for i, (offset, size) in gaps {
     invariant are_placed(places, groups)
       and are_numbered(groups)
       and are_below(groups, fields.size + i)
+    invariant every field in fields {
+      every at in 0..record_size {
+        if field.covers(at) { is_stored(groups, at) }
+      }
+    }
+
+    invariant every done in 0..i {
+      every at in 0..record_size {
+        if gaps[done].0 <= at < gaps[done].0 + gaps[done].1 { is_stored(groups, at) }
+      }
+    }
 
     spec before = groups
     group = position(group_labels, none)
     _run = groups[group].add_run(fields.size + i, offset, size)
     proof adding_keeps_numbers(before, groups, group, _run, places)
+    proof adding_stores_more(before, groups, group, _run, record_size)
   }
 
   // allow(slow-guard): it looks at each converter once, as making them does.
@@ -141,6 +167,13 @@ pub fn Plan.new(record_size: Size, fields: [Field], loops: [Loop]) -> Plan fails
     record_size,
     groups,
     places,
+  }
+}
+
+// Says that some group has a run for a byte of the record.
+spec fn is_stored(groups: [Group], at: Int) -> Bool {
+  any group in groups {
+    any run in group.runs { run.offset <= at < run.offset + run.size }
   }
 }
 
@@ -282,12 +315,31 @@ fn Group.add_run(edit self, number: Size, offset: Size, size: Size) -> Run {
 
 // Returns the offset and size of each stretch of a record that's in no field.
 fn find_gaps(record_size: Size, fields: [Field]) -> List<(Size, Size)> {
+  claim every at in 0..record_size { is_in_field(fields, at) or is_in_gap(result, at) }
+
   var gaps = List<(Size, Size)>(), end: Size = 0
-  for field in fields.sorted_by(each => each.offset) {
+  in_order = fields.sorted_by(each => each.offset)
+  proof permutation_has_same_items(in_order, fields)
+  for field in in_order {
+    invariant every at in 0..end { is_in_field(fields, at) or is_in_gap(gaps, at) }
+
+    spec before = gaps
     if field.offset > end { gaps.push((end, field.offset - end)) }
+    prove every at in 0..end {
+      if is_in_gap(before, at) { is_in_gap(gaps, at) }
+    }
+
+    prove every at in end..field.offset { is_in_gap(gaps, at) }
+    prove every at in field.offset..field.offset + field.size { is_in_field(fields, at) }
     end = field.offset + field.size
   }
 
+  spec before = gaps
   if record_size > end { gaps.push((end, record_size - end)) }
+  prove every at in 0..end {
+    if is_in_gap(before, at) { is_in_gap(gaps, at) }
+  }
+
+  prove every at in end..record_size { is_in_gap(gaps, at) }
   gaps
 }

@@ -40,6 +40,34 @@ proof fn adding_keeps_numbers(
   claim are_numbered(groups), are_below(groups, run.number + 1), are_placed(places, groups)
 }
 
+spec fn is_in_field(fields: [Field], at: Int) -> Bool {
+  any field in fields { field.covers(at) }
+}
+
+spec fn is_in_gap(gaps: [(Size, Size)], at: Int) -> Bool {
+  any gap in gaps { gap.0 <= at < gap.0 + gap.1 }
+}
+
+proof fn adding_stores_more(
+  before: [Group],
+  groups: [Group],
+  group: Int,
+  run: Run,
+  record_size: Int,
+) {
+  require groups.size == before.size, 0 <= group < groups.size
+  require every g in 0..groups.size { g == group or identical(groups[g].runs, before[g].runs) }
+  require identical(groups[group].runs, before[group].runs + [run])
+  claim every at in 0..record_size {
+    if is_stored(before, at) or run.offset <= at < run.offset + run.size { is_stored(groups, at) }
+  }
+
+  prove groups[group].runs[before[group].runs.size] == run
+  prove every g, each in before {
+    every i, kept in each.runs { groups[g].runs[i] == kept }
+  }
+}
+
 // The first `count` of a group's runs have their slots, for a group that's at `start`.
 spec fn has_slots(slots: [Slot], groups: [Group], group: Int, start: Int, count: Int) -> Bool {
   0 <= group < groups.size and every i, run in groups[group].runs {
