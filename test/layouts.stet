@@ -68,14 +68,16 @@ fn check_all(
   edit fields: List<Field>,
   noise: Noise,
 ) {
-  if offset == end {
+  decreases end - offset
+
+  if offset >= end {
     check(record_size, fields, noise)
     return
   }
 
   check_all(record_size, offset + 1, end, sizes, edit fields, noise)
   for size in sizes {
-    if offset + size > end { continue }
+    if size == 0 or offset + size > end { continue }
     fields.push(Field { name: "{offset}", offset, size })
     check_all(record_size, offset + size, end, sizes, edit fields, noise)
     _ = fields.pop()
