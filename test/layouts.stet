@@ -68,7 +68,7 @@ fn check_all(
   edit fields: List<Field>,
   noise: Noise,
 ) {
-  decreases end - offset
+  max_depth 40
 
   if offset >= end {
     check(record_size, fields, noise)
