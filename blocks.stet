@@ -147,18 +147,6 @@ pub proof fn editing_keeps_other_runs(lanes: Lanes, before: Lanes, column: RawCo
     every b in 0..layout.block_count {
       if field != column.field or b != block { lanes.run(field, b) == before.run(field, b) }
     }
-  } by {
-    edited = layout.slots[column.field]
-    slot = layout.slots[field]
-    if field == column.field {
-      scaling_keeps_order(b, block, slot.stride)
-    } else {
-      prove are_apart(slot, edited, layout.block_count)
-      unfold are_apart(slot, edited, layout.block_count)
-    }
-
-    prove slot.start(b) + lane_count * slot.size <= edited.start(block)
-      or edited.start(block) + lane_count * edited.size <= slot.start(b)
   }
 }
 

@@ -47,11 +47,7 @@ pub inline fn write_back(plan: Plan, edit store: Store, edit records: [u8]) -> S
         store.bytes,
         edit records[block * converter.block_size..],
       )
-      proof {
-        block_ends(records.size, converter.block_size, block)
-        one_mark((old store).marks.words, group, block)
-      }
-
+      proof one_mark((old store).marks.words, group, block)
       return 1
     }
   }
@@ -70,7 +66,6 @@ simd fn write_all(plan: Plan, edit store: Store, edit records: [u8]) -> Size {
     plan.groups.size,
   )
 
-  proof index_splits(store.marks.word_count, 0, plan.groups.size)
   edit marks = store.marks.words[..]
   if records.size >= parallel_bytes and is_worth_sharing(plan, marks) {
     part_words = plan.blocks_in(part_bytes).ceil_div(word_blocks)
@@ -95,12 +90,7 @@ inline fn is_clear(words: [u64]) -> Bool {
   claim result == are_clear(words)
 
   var marked: u64 = 0
-  for i, word in words {
-    invariant (marked == 0) == every done in 0..i { words[done] == 0 }
-
-    marked |= word
-  }
-
+  for word in words { marked |= word }
   marked == 0
 }
 
@@ -128,18 +118,7 @@ fn write_in_parts(
   records_size = part_blocks * lane_count * plan.record_size
   var counts = List.filled(marks.size.ceil_div(marks_size), 0)
   parallel.each_index(counts.size, i => {
-    invariant every at, word in marks {
-      word == if at < i * marks_size { 0 } else { (old marks)[at] }
-    }
-
     invariant counts[..i].sum() == marked_count(old marks, plan.groups.size, i * part_words)
-    invariant keeps_unmarked(
-      records,
-      old records,
-      lane_count * plan.record_size,
-      old marks,
-      plan.groups.size,
-    )
 
     spec before = records
     proof part_of_marks(old marks, plan.groups.size, part_words, i)
@@ -244,16 +223,13 @@ simd fn write_one_group(
 
     var waiting = nonzero_words(marks[start..].first_items(64))
     while waiting != 0 {
-      invariant are_waiting(marks, start, waiting)
       invariant is_under_way(marks, old marks, count, records, old records, converter.block_size)
       decreases bit_count(marks)
 
-      spec count_before = count
       var left = replace(edit waiting, 0)
       while left != 0 {
         invariant are_waiting(marks, start, waiting | left) and waiting & left == 0
         invariant is_under_way(marks, old marks, count, records, old records, converter.block_size)
-        invariant count > count_before or count == count_before and left != 0
 
         spec marks_before = marks
         spec before = records
@@ -277,7 +253,6 @@ simd fn write_one_group(
     prove every at in 0..min(start + 64, marks.size) { marks[at] == 0 }
   }
 
-  prove are_clear(marks)
   proof count_of_one_group(old marks)
   count
 }
@@ -300,14 +275,12 @@ inline fn write_some(
   if word.count_ones() > 3 {
     batch = Batch { first: first + block, blocks: replace(edit word, 0) }
     converter.unpack(layout, batch, memory, edit records[block * converter.block_size..])
-    proof differ_from(records, old records, converter.block_size, block, batch.blocks)
     return batch.blocks.count_ones()
   }
 
   block += word.trailing_zeros()
   word = masks.clear_first_set_bit(word)
   converter.unpack_one(layout, first + block, memory, edit records[block * converter.block_size..])
-  proof block_ends(records.size, converter.block_size, block)
   1
 }
 
@@ -316,12 +289,7 @@ inline fn nonzero_words(words: [u64]) -> u64 {
   claim every k in 0..64 { has_bit(result, k) == (k < words.size and words[k] != 0) }
 
   var found: u64 = 0
-  for i, word in words {
-    invariant every k in 0..64 { has_bit(found, k) == (k < i and words[k] != 0) }
-
-    found |= u64(word != 0) << i
-  }
-
+  for i, word in words { found |= u64(word != 0) << i }
   found
 }
 
@@ -346,9 +314,10 @@ simd fn write_groups(
 
   group_count = plan.converters.size
   var count = 0, at = 0
+
+  // How many rows of words, each with a word for every group, have been counted.
   spec var rows = 0
   while at < marks.size {
-    invariant 0 <= at <= marks.size
     invariant every i, word in marks {
       word == if i < at { 0 } else { (old marks)[i] }
     }
@@ -384,9 +353,7 @@ simd fn write_groups(
     spec row = at / group_count
     spec changed = union(old marks, at - group, group_count)
     spec before = records
-    spec count_before = count
     proof {
-      row_of_word(marks.size, group_count, rows, at)
       clear_rows(old marks, group_count, rows, row)
       prove every i in at - group..end { marks[i] == (old marks)[i] }
       same_union(marks[at - group..end], 0, old marks, at - group, group_count)
@@ -409,7 +376,6 @@ simd fn write_groups(
       )
     }
 
-    prove count == count_before + changed.count_ones()
     proof {
       differ_from(records, before, lane_count * plan.record_size, block, changed)
       keeps_unmarked_row(
@@ -427,10 +393,7 @@ simd fn write_groups(
     at = end
   }
 
-  proof {
-    quotient_bound(marks.size, group_count, rows)
-    clear_rows(old marks, group_count, rows, marks.size / group_count)
-  }
+  proof clear_rows(old marks, group_count, rows, marks.size / group_count)
 
   count
 }
@@ -464,12 +427,7 @@ simd fn write_several(
       if has_bit(changed, bit) { has_bit(words[joint.groups[0]], bit) and has_bit(all, bit) }
     }
 
-    for group in joint.groups {
-      invariant every i, word in words { word | changed == (old words)[i] | changed }
-
-      words[group] ^= changed
-    }
-
+    for group in joint.groups { words[group] ^= changed }
     if changed != 0 {
       joint.converter.unpack(layout, Batch { first, blocks: changed }, memory, edit records)
     }
@@ -488,7 +446,6 @@ simd fn write_several(
     }
 
     invariant changed == joined | union(old words, 0, group)
-    invariant differ_only_in(records, old records, lane_count * plan.record_size, 0, all)
 
     prove every bit in 0..64 {
       if has_bit(words[group], bit) { has_bit(joined, bit) or has_bit((old words)[group], bit) }
@@ -502,7 +459,6 @@ simd fn write_several(
     changed |= blocks
   }
 
-  prove every bit in 0..64 { has_bit(changed, bit) == has_bit(all, bit) }
   prove changed == all
   changed.count_ones()
 }

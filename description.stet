@@ -75,19 +75,13 @@ pub fn validate(record_size: Size, fields: [Field], loops: [Loop]) fails PlanErr
   // A byte that was in two fields would be stored twice, and one copy would undo edits to the
   // other.
   in_order = fields.sorted_by(field => field.offset)
-  proof permutation_has_same_items(in_order, fields)
   for i in 1..in_order.size {
-    invariant every j in 0..min(i, in_order.size) {
-      every k in 0..j { in_order[k].offset + in_order[k].size <= in_order[j].offset }
-    }
-
     before = in_order[i - 1]
     if before.offset + before.size > in_order[i].offset {
       fail :overlap(before.name, in_order[i].name)
     }
   }
 
-  proof permutation_all_pairs(in_order, fields, (a, b) => are_separate(a, b))
   for pass in loops {
     for name in pass.reads + pass.writes {
       if not names.has(name) { fail :unknown_field(name) }

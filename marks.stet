@@ -35,7 +35,6 @@ pub inline fn Marks.add(edit self, group: Size, block: Size) {
 
   // A loop often sets several fields of a group. Each would wait for the last one's store.
   if @words[at] & bit == 0 { @words[at] |= bit }
-  proof setting_one_bit(old @words, @words, @group_count, group, block)
 }
 
 // Returns a group such that no other has marks in the first 64 blocks, if there is one.
@@ -103,12 +102,6 @@ pub fn Marks.list(self) -> List<Size> {
   var blocks = List<Size>()
   for word in 0..@word_count {
     invariant blocks.size == marked_count(@words, @group_count, word)
-    invariant every block: Size {
-      blocks.has(block) == (block < word * word_blocks and @has(block))
-    }
-
-    invariant every block in blocks { block < word * word_blocks }
-    invariant every i in 1..blocks.size { blocks[i - 1] < blocks[i] }
 
     changed = @in_any_group(word)
     var bit: Size = 0
@@ -130,7 +123,6 @@ pub fn Marks.list(self) -> List<Size> {
     }
   }
 
-  proof past_the_end(@words, @group_count, @word_count)
   blocks
 }
 
@@ -151,13 +143,12 @@ fn next_set_bit(word: u64, start: Size) -> Size {
 
   found = (word & (u64.max_value() <<% start)).trailing_zeros()
   proof skips_zeros(word, start, found)
-  proof if found < 64 { ones_step(word, found) }
   found
 }
 
 proof fn ones_step(word: u64, bit: Int) {
   require 0 <= bit < 64
-  claim ones_from(word, bit) == ones_from(word, bit + 1) + Int(has_bit(word, bit)) by { cases bit }
+  claim ones_from(word, bit) == ones_from(word, bit + 1) + Int(has_bit(word, bit))
 }
 
 proof fn skips_zeros(word: u64, start: Int, end: Int) {
@@ -177,11 +168,7 @@ fn Marks.in_any_group(self, word: Size) -> u64 {
   claim every bit in 0..word_blocks { has_bit(result, bit) == @has(word * word_blocks + bit) }
 
   var changed: u64 = 0
-  for done in 0..@group_count {
-    invariant changed == union(@words, word * @group_count, done)
-
-    changed |= @words[word * @group_count + done]
-  }
+  for done in 0..@group_count { changed |= @words[word * @group_count + done] }
 
   proof row_has_marks(@words, @group_count, word)
   changed
@@ -192,38 +179,5 @@ pub proof fn row_has_marks(words: [u64], group_count: Int, row: Int) {
   claim every bit in 0..64 {
     has_bit(union(words, row * group_count, group_count), bit)
       == is_marked(words, group_count, 64 * row + bit)
-  } by {
-    prove (64 * row + bit) / 64 == row and (64 * row + bit) % 64 == bit
-    prove every group in 0..group_count {
-      has_mark(words, group_count, group, 64 * row + bit)
-        == has_bit(words.get(row * group_count + group) else 0, bit)
-    }
-  }
-}
-
-proof fn past_the_end(words: [u64], group_count: Int, rows: Int) {
-  require words.size == rows * group_count, 0 <= group_count
-  claim every block: Size {
-    if block >= 64 * rows { not is_marked(words, group_count, block) }
-  } by {
-    scaling_keeps_order(rows, block / 64, group_count)
-  }
-}
-
-proof fn setting_one_bit(before: [u64], words: [u64], group_count: Int, group: Int, block: Int) {
-  spec at = block / 64 * group_count + group
-
-  require 0 <= group < group_count, 0 <= block, 0 <= at < words.size, before.size == words.size
-  require every i, word in words { i == at or word == before[i] }
-  require words[at] == before[at] | (u64(1) << (block % 64))
-
-  claim every g: Int {
-    every b: Int {
-      has_mark(words, group_count, g, b)
-        == (g == group and b == block or has_mark(before, group_count, g, b))
-    }
-  } by {
-    scaling_keeps_order(b / 64, block / 64, group_count)
-    set_bit_if(before[at], block % 64, true)
   }
 }

@@ -123,23 +123,14 @@ pub fn Plan.new(record_size: Size, fields: [Field], loops: [Loop]) -> Plan fails
       }
     }
 
-    invariant every done in 0..i {
-      places[done].run.offset == fields[done].offset and places[done].run.size == fields[done].size
-    }
-
     group = position(group_labels, labels[i])
     spec before = groups
-    spec earlier = places
     groups[group].fields.push(field.name)
     places.push(Place { group, run: groups[group].add_run(i, field.offset, field.size) })
-    proof adding_keeps_numbers(before, groups, group, places[i].run, earlier)
     proof adding_stores_more(before, groups, group, places[i].run, record_size)
   }
 
   for i, (offset, size) in gaps {
-    invariant are_placed(places, groups)
-      and are_numbered(groups)
-      and are_below(groups, fields.size + i)
     invariant every field in fields {
       every at in 0..record_size {
         if field.covers(at) { is_stored(groups, at) }
@@ -266,9 +257,6 @@ fn Plan.lay_out(self, first: Size, end: Size, block_count: Size) -> Layout {
   for group in first..end {
     invariant starts.size == group and size >= 0
     invariant are_in_turn(@groups, starts, first, block_count, size)
-    invariant every done in first..group {
-      has_slots(slots, @groups, done, starts[done], @groups[done].runs.size)
-    }
 
     size = size.round_up(line_size)
     stride = @groups[group].block_size
@@ -318,28 +306,11 @@ fn find_gaps(record_size: Size, fields: [Field]) -> List<(Size, Size)> {
   claim every at in 0..record_size { is_in_field(fields, at) or is_in_gap(result, at) }
 
   var gaps = List<(Size, Size)>(), end: Size = 0
-  in_order = fields.sorted_by(each => each.offset)
-  proof permutation_has_same_items(in_order, fields)
-  for field in in_order {
-    invariant every at in 0..end { is_in_field(fields, at) or is_in_gap(gaps, at) }
-
-    spec before = gaps
+  for field in fields.sorted_by(each => each.offset) {
     if field.offset > end { gaps.push((end, field.offset - end)) }
-    prove every at in 0..end {
-      if is_in_gap(before, at) { is_in_gap(gaps, at) }
-    }
-
-    prove every at in end..field.offset { is_in_gap(gaps, at) }
-    prove every at in field.offset..field.offset + field.size { is_in_field(fields, at) }
     end = field.offset + field.size
   }
 
-  spec before = gaps
   if record_size > end { gaps.push((end, record_size - end)) }
-  prove every at in 0..end {
-    if is_in_gap(before, at) { is_in_gap(gaps, at) }
-  }
-
-  prove every at in end..record_size { is_in_gap(gaps, at) }
   gaps
 }

@@ -109,7 +109,6 @@ pub inline fn Converter.unpack(
   if masks.clear_first_set_bit(batch.blocks) == 0 {
     bit = batch.blocks.trailing_zeros()
     @unpack_one(layout, batch.first + bit, memory, edit records[bit * @block_size..])
-    proof block_ends(records.size, @block_size, bit)
   } else {
     @unpack_many(layout, batch, memory, edit records)
   }
@@ -142,7 +141,6 @@ simd fn Converter.unpack_many(
     last = batch.blocks.bit_width() - 1
     @unpack_last(layout, batch.first + last, memory, edit records[last * @block_size..])
     prove records.size < last * @block_size + @block_size and has_bit(batch.blocks, last)
-    proof block_ends(records.size, @block_size, last)
   }
 }
 

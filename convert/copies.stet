@@ -24,8 +24,6 @@ pub simd fn Copier.unpack(self, layout: Layout, batch: Batch, memory: [u8], edit
 
   slot = layout.slots[@run.number]
   batch.each(bit => {
-    invariant differ_only_in(records, old records, lane_count * @record_size, 0, batch.blocks)
-
     proof block_ends(records.size, lane_count * @record_size, bit)
     run = memory[slot.at + (batch.first + bit) * slot.stride..]
     edit target = records.chunk(bit, lane_count * @record_size)

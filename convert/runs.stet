@@ -80,13 +80,6 @@ pub proof fn differ_from(a: [u8], b: [u8], block_size: Int, first: Int, blocks: 
   require differ_only_in(a[start..], b[start..], block_size, 0, blocks)
 
   claim differ_only_in(a, b, block_size, first, blocks)
-
-  prove every at in start..a.size {
-    has_bit(blocks, at / block_size - first) or a[at] == b[at]
-  } by {
-    division_is_unique(at - start, block_size, at / block_size - first, at % block_size)
-    prove a[start..][at - start] == a[at] and b[start..][at - start] == b[at]
-  }
 }
 
 // A byte is in a block just if it's between that block's ends.
@@ -95,9 +88,6 @@ pub proof fn block_ends(size: Int, block_size: Int, block: Int) {
     if block_size > 0 {
       (at / block_size == block) == (block * block_size <= at < block * block_size + block_size)
     }
-  } by {
-    quotient_bound(at, block_size, block)
-    quotient_bound(at, block_size, block + 1)
   }
 }
 

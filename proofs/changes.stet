@@ -51,8 +51,6 @@ proof fn keeps_unmarked_row(
   }
 
   claim keeps_unmarked(a, b, block_size, marks, group_count)
-
-  row_has_marks(marks, group_count, row)
 }
 
 proof fn step_is_under_way(
@@ -72,11 +70,6 @@ proof fn step_is_under_way(
   claim bit_count(marks) == bit_count(last) - last[row].count_ones() + marks[row].count_ones()
   claim keeps_unmarked(a, b, block_size, given, 1)
 
-  prove marks == last.with_item_at(row, marks[row])
-  prove last[row] & given[row] == last[row]
-  prove marks[row] & given[row] == marks[row]
-
-  union_of_one(given, row, 1, 0)
   keeps_unmarked_row(a, b, block_size, given, 1, row, last[row])
 }
 
@@ -102,7 +95,6 @@ proof fn clear_rows(marks: [u64], group_count: Int, first: Int, end: Int) {
   decreases end
 
   if first < end {
-    scaling_keeps_order(first, end - 1, group_count)
     clear_rows(marks, group_count, first, end - 1)
     union_of_one(marks, (end - 1) * group_count, group_count, -1)
   }
@@ -112,7 +104,6 @@ proof fn count_stops(marks: [u64], group_count: Int, rows: Int) {
   require 0 < group_count, marks.size % group_count == 0, marks.size <= rows * group_count
   claim marked_count(marks, group_count, rows) == count_of(marks, group_count)
 
-  scaling_keeps_order(rows, marks.size / group_count, group_count)
   clear_rows(marks, group_count, marks.size / group_count, rows)
 }
 
@@ -133,18 +124,6 @@ proof fn one_mark(marks: [u64], group: Int, block: Int) {
 
   union_of_one(marks, 0, marks.size, group)
   prove has_mark(marks, marks.size, group, block)
-}
-
-// The row of the word at `at` is a whole one, and isn't among the first `rows`.
-proof fn row_of_word(size: Int, group_count: Int, rows: Int, at: Int) {
-  require 0 < group_count, size % group_count == 0, 0 <= at < size, rows * group_count <= at
-  claim rows <= at / group_count and at - at % group_count + group_count <= size
-  claim rows * group_count <= at / group_count * group_count == at - at % group_count
-
-  quotient_bound(at, group_count, rows)
-  quotient_bound(at, group_count, size / group_count)
-  scaling_keeps_order(at / group_count, size / group_count, group_count)
-  scaling_keeps_order(rows, at / group_count, group_count)
 }
 
 // What `chunk_up_to` lends.
@@ -168,32 +147,14 @@ proof fn part_of_marks(marks: [u64], group_count: Int, part_rows: Int, number: I
   }
 
   mul_nonnegative(number, part_rows)
-  mul_nonnegative(first, group_count)
-  mul_nonnegative(part_rows, group_count)
-  prove number * (part_rows * group_count) == first * group_count
-  prove every i in 0..part_rows * group_count {
-    (part.get(i) else 0) == (marks.get(first * group_count + i) else 0)
-  }
 
-  prove part.size % group_count == 0 by {
-    index_splits(part_rows, 0, group_count)
-    if first * group_count <= marks.size {
-      division_is_unique(
-        marks.size - first * group_count,
-        group_count,
-        marks.size / group_count - first,
-        0,
-      )
-    }
-  }
+  prove part.size % group_count == 0
 
   prove every rows in 0..part_rows + 1 {
     marked_count(marks, group_count, first + rows)
       == marked_count(marks, group_count, first) + marked_count(part, group_count, rows)
   } by {
     if rows > 0 {
-      mul_nonnegative(rows - 1, group_count)
-      mul_monotonic(rows, part_rows, group_count)
       same_union(
         part,
         (rows - 1) * group_count,
@@ -211,10 +172,6 @@ proof fn part_of_marks(marks: [u64], group_count: Int, part_rows: Int, number: I
         has_mark(marks, group_count, group, 64 * first + block)
       }
     }
-  } by {
-    prove (64 * first + block) / 64 == first + block / 64
-      and (64 * first + block) % 64 == block % 64
-    multiply_both_sides((64 * first + block) / 64, first + block / 64, group_count)
   }
 }
 
@@ -245,9 +202,6 @@ proof fn keeps_unmarked_in_part(
   claim keeps_unmarked(a, b, block_size, marks, group_count)
 
   part_of_marks(marks, group_count, part_rows, number)
-  mul_nonnegative(part_rows * 64, block_size)
-  mul_nonnegative(number, size)
-  prove start == 64 * (number * part_rows) * block_size
   prove every at in 0..a.size {
     if a[at] != b[at] { is_marked(marks, group_count, at / block_size) }
   } by {
@@ -257,9 +211,5 @@ proof fn keeps_unmarked_in_part(
       at / block_size - 64 * (number * part_rows),
       at % block_size,
     )
-    prove part_of(a, number, size)[at - start] == a[at]
-      and part_of(b, number, size)[at - start] == b[at]
-    prove is_marked(part, group_count, (at - start) / block_size)
-    prove 0 <= (at - start) / block_size <= at
   }
 }

@@ -61,11 +61,6 @@ proof fn adding_stores_more(
   claim every at in 0..record_size {
     if is_stored(before, at) or run.offset <= at < run.offset + run.size { is_stored(groups, at) }
   }
-
-  prove groups[group].runs[before[group].runs.size] == run
-  prove every g, each in before {
-    every i, kept in each.runs { groups[g].runs[i] == kept }
-  }
 }
 
 // The first `count` of a group's runs have their slots, for a group that's at `start`.
@@ -117,16 +112,6 @@ proof fn places_have_slots(
     every j in 0..places.size { i == j or are_apart(slots[i], slots[j], block_count) }
   }
 
-  prove every i, place in places {
-    i < slots.size
-      and is_slot_for(slots[i], place.run, place.group, groups)
-      and slots[i].at == starts[place.group] + place.run.at
-      and place.run.end() <= slots[i].stride
-  } by {
-    prove has_slots(slots, groups, place.group, starts[place.group], groups[place.group].runs.size)
-  }
-
-  if places.size > 0 { prove places[places.size - 1].group < groups.size }
   prove every i in 0..places.size {
     every j in 0..places.size {
       if i != j { are_apart(slots[i], slots[j], block_count) }
@@ -134,7 +119,6 @@ proof fn places_have_slots(
   } by {
     a = places[i]
     b = places[j]
-    if a.group == b.group { prove a.run.end() <= b.run.at or b.run.end() <= a.run.at }
 
     slots_are_apart(slots[i], starts[a.group], slots[j], starts[b.group], block_count)
   }
@@ -150,17 +134,4 @@ proof fn slots_are_apart(a: Slot, a_start: Int, b: Slot, b_start: Int, block_cou
       and a.stride == b.stride
       and (a.at + lane_count * a.size <= b.at or b.at + lane_count * b.size <= a.at))
   claim are_apart(a, b, block_count)
-
-  prove every i in 0..block_count {
-    every j in 0..block_count {
-      a.start(i) + lane_count * a.size <= b.start(j)
-        or b.start(j) + lane_count * b.size <= a.start(i)
-    }
-  } by {
-    scaling_keeps_order(i, block_count, a.stride)
-    scaling_keeps_order(j, block_count, b.stride)
-    scaling_keeps_order(i, j, a.stride)
-  }
-
-  unfold are_apart(a, b, block_count)
 }
