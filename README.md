@@ -133,7 +133,9 @@ Proved, for calls that return:
   `changed_blocks` lists just the marked blocks, once each and in order.
 - `write_back` leaves the records of every unmarked block as they were, on any number of cores. It
   returns how many blocks `changed_blocks` listed. Neither it nor `load` leaves a mark.
-- The loops that write a core's share of the blocks always end.
+- The loops that write a core's share of the blocks always end, and give each marked group of each
+  block to that group's converter, or to the joint one that lists it. That the shares, or the
+  shortcut for a single mark, pass every mark on to a converter is only tested.
 - `load` refuses just the arrays that end in a partial record, and `write_back` just those of the
   wrong size. A refusal changes nothing.
 

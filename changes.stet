@@ -173,7 +173,8 @@ inline fn prefetch_bytes(bytes: [u8], start: Int, size: Size) {
   bytes.prefetch(end - 1)
 }
 
-// The marks and the records start at the block `first`.
+// The marks and the records start at the block `first`. No caller claims `were_written`, since a
+// proof can't follow the calls that a parallel loop makes.
 inline fn write_part(
   plan: Plan,
   layout: Layout,
@@ -185,6 +186,7 @@ inline fn write_part(
   proved require plan.groups.size > 0 and marks.size % plan.groups.size == 0
   claim terminates
   claim are_clear(marks) and result == count_of(old marks, plan.groups.size)
+  claim were_written(plan, old marks, marks.size, first)
   claim keeps_unmarked(
     records,
     old records,
@@ -214,22 +216,26 @@ simd fn write_one_group(
   proved require converter.block_size > 0
   claim terminates
   claim are_clear(marks) and result == count_of(old marks, 1)
+  claim cleared_were_unpacked(converter, marks, old marks, first)
   claim keeps_unmarked(records, old records, converter.block_size, old marks, 1)
 
   var count = 0
   for start in 0..marks.size by 64 {
     invariant every at in 0..min(start, marks.size) { marks[at] == 0 }
     invariant is_under_way(marks, old marks, count, records, old records, converter.block_size)
+    invariant cleared_were_unpacked(converter, marks, old marks, first)
 
     var waiting = nonzero_words(marks[start..].first_items(64))
     while waiting != 0 {
       invariant is_under_way(marks, old marks, count, records, old records, converter.block_size)
+      invariant cleared_were_unpacked(converter, marks, old marks, first)
       decreases bit_count(marks)
 
       var left = replace(edit waiting, 0)
       while left != 0 {
         invariant are_waiting(marks, start, waiting | left) and waiting & left == 0
         invariant is_under_way(marks, old marks, count, records, old records, converter.block_size)
+        invariant cleared_were_unpacked(converter, marks, old marks, first)
 
         spec marks_before = marks
         spec before = records
@@ -270,6 +276,11 @@ inline fn write_some(
   proved require word != 0 and converter.block_size > 0
   claim word & old word == word and result == (old word).count_ones() - word.count_ones() > 0
   claim differ_only_in(records, old records, converter.block_size, 64 * row, old word)
+  claim every bit in 0..64 {
+    if has_bit(old word, bit) and not has_bit(word, bit) {
+      was_unpacked(converter, first + 64 * row + bit)
+    }
+  }
 
   var block = row * word_blocks
   if word.count_ones() > 3 {
@@ -304,6 +315,7 @@ simd fn write_groups(
   proved require plan.groups.size > 0 and marks.size % plan.groups.size == 0
   claim terminates
   claim are_clear(marks) and result == count_of(old marks, plan.groups.size)
+  claim were_written(plan, old marks, marks.size, first)
   claim keeps_unmarked(
     records,
     old records,
@@ -333,6 +345,7 @@ simd fn write_groups(
       old marks,
       group_count,
     )
+    invariant were_written(plan, old marks, at, first)
     decreases marks.size - at
 
     if marks[at] == 0 {
@@ -389,6 +402,22 @@ simd fn write_groups(
       )
     }
 
+    prove every g in 0..group_count {
+      every bit in 0..64 {
+        if has_bit((old marks)[at - group + g], bit) { was_written(plan, g, first + block + bit) }
+      }
+    }
+
+    prove every i in at..end {
+      every bit in 0..64 {
+        if has_bit((old marks)[i], bit) {
+          was_written(plan, i % group_count, first + i / group_count * 64 + bit)
+        }
+      }
+    } by {
+      division_is_unique(i, group_count, row, i - at + group)
+    }
+
     spec rows = row + 1
     at = end
   }
@@ -409,7 +438,14 @@ simd fn write_several(
 ) -> Int {
   spec all = union(old words, 0, (old words).size)
 
+  proved require words.size == plan.converters.size
   claim are_clear(words) and result == all.count_ones()
+  claim every group, word in old words {
+    every bit in 0..64 {
+      if has_bit(word, bit) { was_written(plan, group, first + bit) }
+    }
+  }
+
   claim differ_only_in(records, old records, lane_count * plan.record_size, 0, all)
 
   var changed: u64 = 0
@@ -427,7 +463,15 @@ simd fn write_several(
       if has_bit(changed, bit) { has_bit(words[joint.groups[0]], bit) and has_bit(all, bit) }
     }
 
-    for group in joint.groups { words[group] ^= changed }
+    for group in joint.groups {
+      invariant every g, word in words {
+        word | changed == (old words)[g] | changed
+          and (joint.groups.has(g) or word == (old words)[g])
+      }
+
+      words[group] ^= changed
+    }
+
     if changed != 0 {
       joint.converter.unpack(layout, Batch { first, blocks: changed }, memory, edit records)
     }
@@ -443,6 +487,12 @@ simd fn write_several(
   for group in 0..words.size {
     invariant every i, word in words {
       word == if i < group { 0 } else { rest[i] }
+    }
+
+    invariant every g, word in old words {
+      every bit in 0..64 {
+        if has_bit(word, bit) and not has_bit(words[g], bit) { was_written(plan, g, first + bit) }
+      }
     }
 
     invariant changed == joined | union(old words, 0, group)

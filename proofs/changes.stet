@@ -9,6 +9,36 @@ spec fn keeps_unmarked(a: [u8], b: [u8], block_size: Int, marks: [u64], group_co
   }
 }
 
+// Says that a converter has been run on a block.
+spec fn was_unpacked(converter: Converter, block: Int) -> Bool {
+  (any Converter.unpack_one(used, _, number, _, _) returned _ {
+    identical(used, converter) and number == block
+  })
+    or any Converter.unpack(used, _, batch, _, _) returned _ {
+      identical(used, converter) and has_bit(batch.blocks, block - batch.first)
+    }
+}
+
+// Says that a block has been given to a group's own converter, or to a joint one that includes it.
+spec fn was_written(plan: Plan, group: Int, block: Int) -> Bool {
+  0 <= group < plan.converters.size
+    and (was_unpacked(plan.converters[group], block)
+      or plan.written is some(joint)
+        and joint.groups.has(group)
+        and was_unpacked(joint.converter, block))
+}
+
+// Says that of every mark in the first `count` words. Those start at the block `first`.
+spec fn were_written(plan: Plan, marks: [u64], count: Int, first: Int) -> Bool {
+  every at in 0..min(count, marks.size) {
+    every bit in 0..64 {
+      if has_bit(marks[at], bit) {
+        was_written(plan, at % plan.groups.size, first + at / plan.groups.size * 64 + bit)
+      }
+    }
+  }
+}
+
 spec fn count_of(marks: [u64], group_count: Int) -> Int {
   if group_count > 0 { marked_count(marks, group_count, marks.size / group_count) } else { 0 }
 }
@@ -28,6 +58,21 @@ spec fn is_under_way(
     and (every i, word in marks { word & given[i] == word })
     and count + bit_count(marks) == bit_count(given)
     and keeps_unmarked(records, before, block_size, given, 1)
+}
+
+spec fn cleared_were_unpacked(
+  converter: Converter,
+  marks: [u64],
+  given: [u64],
+  first: Int,
+) -> Bool {
+  marks.size == given.size and every row, word in given {
+    every bit in 0..64 {
+      if has_bit(word, bit) and not has_bit(marks[row], bit) {
+        was_unpacked(converter, first + 64 * row + bit)
+      }
+    }
+  }
 }
 
 // The words before `start` are clear, and `waiting` has a bit for each of the next 64 that isn't.
