@@ -25,7 +25,7 @@ const max_prefetched_bytes = 2048
 
 // Returns how many blocks had changed.
 pub inline fn write_back(plan: Plan, edit store: Store, edit records: [u8]) -> Size {
-  proved require store.marks.group_count == plan.groups.size > 0
+  require store.marks.group_count == plan.groups.size
   claim are_clear(store.marks.words) and result == (old store).marks.count()
   claim keeps_unmarked(
     records,

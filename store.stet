@@ -23,8 +23,7 @@ pub fn Store.empty(group_count: Size) -> Store { Store { marks: Marks.empty(grou
 
 // Returns a store with no marks, in the same memory. Its bytes are left for the caller to fill.
 pub fn Store.resized(take self, plan: Plan, block_count: Size) -> Store {
-  proved require plan.is_laid_out_in(@layout)
-  claim plan.is_laid_out_in(result.layout)
+  claim if plan.is_laid_out_in(@layout) { plan.is_laid_out_in(result.layout) }
 
   Store { layout, bytes, marks, .. } = take self
   fitting = if layout.block_count == block_count { layout } else { plan.layout(block_count) }
