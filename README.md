@@ -136,6 +136,7 @@ Proved, for calls that return:
 - The loops that write a core's share of the blocks always end, and give each marked group of each
   block to that group's converter, or to the joint one that lists it. That the shares, or the
   shortcut for a single mark, pass every mark on to a converter is only tested.
+- A converter always ends, in either direction.
 - `load` refuses just the arrays that end in a partial record, and `write_back` just those of the
   wrong size. A refusal changes nothing.
 
@@ -146,6 +147,7 @@ moves where:
 - Those are tried on every way to cut a record of up to 11 bytes into a group and gaps, and on many
   for up to 32 (test/layouts.stet). On generated layouts and edits, the shuffles are compared with plain
   versions that move a byte at a time, and the whole package with a plain array.
+- The runs of padding overlap no others, and each converter is made from its own group's runs.
 - Sharing an array among the cores doesn't change any result (test/large.stet).
 - Which groups are merged, the names that `plan.groups` lists, finding a column by its name, and
   the other reasons to refuse a description.

@@ -1,6 +1,8 @@
 // Holds an array of records as blocks, and tracks which of them have changed.
 
-import ./convert/runs { are_apart, lane_count, line_size, prefetch_distance }
+part proofs/blocks
+
+import ./convert/runs { lane_count, line_size, prefetch_distance }
 import ./scalars { Scalar }
 import ./changes
 import ./loading
@@ -127,25 +129,6 @@ pub spec fn Lanes.keeps_other_runs(self, before: Lanes, column: RawColumn, block
   every field in 0..@plan.places.size {
     every b in 0..@store.layout.block_count {
       field == column.field and b == block or @run(field, b) == before.run(field, b)
-    }
-  }
-}
-
-pub proof fn editing_keeps_other_runs(lanes: Lanes, before: Lanes, column: RawColumn, block: Int) {
-  spec layout = lanes.store.layout
-
-  require 0 <= block < layout.block_count, column.field < lanes.plan.places.size
-  require identical(layout, before.store.layout), lanes.store.bytes.size == before.store.bytes.size
-  require every at, byte in lanes.store.bytes {
-    0 <= at - layout.slots[column.field].start(block) < lane_count * layout.slots[column.field].size
-      or byte == before.store.bytes[at]
-  }
-
-  claim lanes.keeps_other_runs(before, column, block)
-
-  prove every field in 0..lanes.plan.places.size {
-    every b in 0..layout.block_count {
-      if field != column.field or b != block { lanes.run(field, b) == before.run(field, b) }
     }
   }
 }

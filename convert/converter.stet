@@ -62,6 +62,7 @@ pub fn Converter.new(record_size: Size, runs: [Run]) -> Converter {
 // Fills blocks from their records, and any spare lanes with zeros.
 pub simd fn Converter.pack(self, layout: Layout, batch: Batch, records: [u8], edit memory: [u8]) {
   require layout.size <= memory.size, @reaches(batch, records.size)
+  claim terminates
 
   whole = @whole_blocks(batch, records.size)
   @pack_whole(layout, whole, records, edit memory)
