@@ -140,13 +140,16 @@ Proved, for calls that return:
 - `load` refuses just the arrays that end in a partial record, and `write_back` just those of the
   wrong size. A refusal changes nothing.
 
-Only tested, since the proofs stop at which blocks a converter writes, and don't say which bytes it
-moves where:
+The proofs stop at the converters. They say which blocks of the records a converter may write, but not
+which bytes it moves where. So these are only tested:
 - Converting in and back preserves every byte, and the bytes of spare lanes stay out of real records.
-- `write_back` delivers the marked groups, and leaves a marked block's other groups as they were.
-- Those are tried on every way to cut a record of up to 11 bytes into a group and gaps, and on many
-  for up to 32 (test/layouts.stet). On generated layouts and edits, the shuffles are compared with plain
-  versions that move a byte at a time, and the whole package with a plain array.
+- `write_back` delivers the right bytes, and leaves a marked block's other groups as they were.
+
+test/layouts.stet tries those on every way to cut a record of up to 11 bytes into one group and gaps,
+and on many for up to 32 bytes. On generated layouts and edits, the shuffles are compared with plain
+versions that move a byte at a time, and the whole package with a plain array.
+
+These are only tested too:
 - The runs of padding overlap no others, and each converter is made from its own group's runs.
 - Sharing an array among the cores doesn't change any result (test/large.stet).
 - Which groups are merged, the names that `plan.groups` lists, finding a column by its name, and
