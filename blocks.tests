@@ -67,6 +67,21 @@ test "each type of number is stored with its low byte first" {
   expect_stored_as(-1.5, [0, 0, 0, 0, 0, 0, 0xf8, 0xbf])
 }
 
+test "changing one record's float leaves the NaNs of its neighbors as they were" {
+  // A number, an opaque color that a point cloud stores as a float, and x86's own NaN.
+  var records = List<u8>()
+  for word in [F32(1).bits(), 0xffff_8040, 0xffc0_0000] { records.put_le32(word) }
+  expected = concat([F32(2).bits().le_bytes(), records[4..]])
+
+  var lanes = Lanes(Plan(4, [Field { name: "x", offset: 0, size: 4 }], []), records)
+  x = lanes.plan.column<F32>("x")
+  var row = lanes.get(x, 0)
+  row[0] = 2.0
+  lanes.set(x, 0, row)
+  lanes.write_back(edit records)
+  expect records == expected
+}
+
 test "spare lanes never become records, and a load zeroes them" {
   var lanes = Lanes(small_plan(), "abcdef")
   b = lanes.plan.column<u8>("b")
