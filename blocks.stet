@@ -183,6 +183,8 @@ pub inline fn Lanes.set<T: Scalar>(edit self, column: Column<T>, block: Int, row
     identical(T.load(@run(column.raw.field, block), lane * T.width), row[lane])
   }
 
+  claim keeps_unchanged(@run(column.raw.field, block), (old self).run(column.raw.field, block), row)
+
   edit run = @edit_bytes(column.raw, block)
   if run.size != lane_count * T.width { panic(wrong_column) }
 
@@ -193,8 +195,17 @@ pub inline fn Lanes.set<T: Scalar>(edit self, column: Column<T>, block: Int, row
 inline fn store_row<T: Scalar>(row: [T; lane_count], edit run: [u8]) {
   require run.size == lane_count * T.width
   claim every lane in 0..lane_count { identical(T.load(run, lane * T.width), row[lane]) }
+  claim keeps_unchanged(run, old run, row)
 
   for lane in 0..lane_count { row[lane].store(edit run, lane * T.width) }
+}
+
+// Says that each lane whose value was already the row's has the bytes that it had.
+spec fn keeps_unchanged<T: Scalar>(run: [u8], before: [u8], row: [T; lane_count]) -> Bool {
+  run.size == before.size == lane_count * T.width and every at in 0..run.size {
+    lane = at / T.width
+    if identical(T.load(before, lane * T.width), row[lane]) { run[at] == before[at] }
+  }
 }
 
 // Lends one field of a block, which has each lane's bytes in turn.
