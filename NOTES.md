@@ -8,7 +8,7 @@
   so that's counted from the start of the memory that the groups share.
 
 ## Rules that must always hold
-1. I get back every byte of every record, even padding and fields that no loop uses.
+1. I get back every byte that I didn't change, even padding, unused fields and the bits of a NaN.
 2. Fields that exactly the same loops use are in the same group.
 3. A field that no loop uses is never in a group with one that a loop uses.
 4. Whatever I put in the last block's spare lanes, it never becomes a record or part of one.

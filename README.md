@@ -64,8 +64,8 @@ demo/main.stet has several loops, one of which changes only a few blocks. To try
 
 - The last block may have spare lanes. You can write anything there, but leave them out of a sum or a
   minimum, with `records_in`.
-- Stet has only one NaN, so a NaN that you `set` as a float loses its payload. Converting never
-  alters one, and nor does a column of u32 or u64.
+- Stet has only one NaN. A lane that holds a NaN keeps its bits if you `set` it to NaN, but a NaN that
+  you move elsewhere doesn't take its sign or payload along. For that, use a column of u32 or u64.
 - Use a column only with plans that were given the same list of fields. Their loops may differ.
 
 ## How fields are grouped
@@ -129,6 +129,7 @@ Proved, for calls that return:
   returns that many.
 - `get` returns what was `set`, for all ten types, and `bytes` lends what was written through
   `edit_bytes`. Every other field and block keeps its values (proved.stet).
+- A lane that's `set` to the value that it had keeps its bytes, even if it's a NaN.
 - `set` and `edit_bytes` mark their field's group in their own block, and nothing else.
   `changed_blocks` lists just the marked blocks, once each and in order.
 - `write_back` leaves the records of every unmarked block as they were, on any number of cores. It

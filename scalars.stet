@@ -1,5 +1,7 @@
 // The types that a field can be read as. They're all stored with the low byte first.
 
+// `load` has to return what was stored, and storing the value that's already there has to change no
+// byte.
 pub trait Scalar: Plain {
   const width: Int
   const zero: Self
@@ -63,16 +65,26 @@ pub Int is Scalar {
   inline fn store(self, edit bytes: [u8], at: Int) { bytes.store_le64(at, u64.wrap(self)) }
 }
 
+// Stet has only one NaN, but a record's may have any sign and payload. So a NaN isn't stored over
+// another.
 pub F32 is Scalar {
   width = 4
   zero = 0.0
   inline fn load(bytes: [u8], at: Int) -> F32 { F32.from_bits(bytes.load_le32(at)) }
-  inline fn store(self, edit bytes: [u8], at: Int) { bytes.store_le32(at, @bits()) }
+  inline fn store(self, edit bytes: [u8], at: Int) {
+    before = bytes.load_le32(at)
+    stays_nan = @is_nan() and F32.from_bits(before).is_nan()
+    bytes.store_le32(at, if stays_nan { before } else { @bits() })
+  }
 }
 
 pub F64 is Scalar {
   width = 8
   zero = 0.0
   inline fn load(bytes: [u8], at: Int) -> F64 { F64.from_bits(bytes.load_le64(at)) }
-  inline fn store(self, edit bytes: [u8], at: Int) { bytes.store_le64(at, @bits()) }
+  inline fn store(self, edit bytes: [u8], at: Int) {
+    before = bytes.load_le64(at)
+    stays_nan = @is_nan() and F64.from_bits(before).is_nan()
+    bytes.store_le64(at, if stays_nan { before } else { @bits() })
+  }
 }
