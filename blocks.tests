@@ -1,4 +1,6 @@
 import random
+import sim
+import tasks
 import ./description { Field, Loop }
 import ./samples
 
@@ -96,6 +98,23 @@ test "a column still finds its field when the loops have changed" {
   plan = small_plan()
   regrouped = Plan(3, small_fields, [Loop { reads: ["a", "b"] }])
   expect Lanes(regrouped, "abc").get(plan.column<u8>("b"), 0)[0] == 'b'
+}
+
+// Returns none if `f` panics.
+fn unless_panic<E: Copy>(f: concurrent fn() -> List<u8> fails E) -> List<u8>? fails E {
+  sim.allow_panics(1)
+  some(tasks.isolated(f)) catch tasks.StopReport(_) { none }
+}
+
+test "a column of a plan that lists its fields in another order is refused" {
+  a = Plan(3, small_fields.reversed(), []).column<u8>("a")
+  records = unless_panic(() => {
+    var lanes = Lanes(small_plan(), "abc")
+    lanes.set(a, 0, [u8('!'); 32])
+    lanes.to_records()
+  })
+
+  expect records is none
 }
 
 test "writing back alters only the changed group of the changed block" {
