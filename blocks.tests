@@ -117,6 +117,42 @@ test "a column of a plan that lists its fields in another order is refused" {
   expect records is none
 }
 
+type Call = get | set | bytes | edit_bytes
+
+// Some fields of one byte, in any order. Each is at the offset of its name in "abc".
+fn any_fields(edit rng: random.Rng) -> List<Field> {
+  var fields = List.filled_by(3, i => Field { name: "abc"[i..=i], offset: i, size: 1 })
+  rng.shuffle(edit fields)
+  fields.truncate(1 + rng.below(3))
+  fields
+}
+
+test "a column reaches the field that it was made for, or is refused" (seed: u64, call: Call) {
+  var rng = random.new(seed)
+  theirs = any_fields(edit rng)
+  ours = any_fields(edit rng)
+  position = rng.below(theirs.size)
+  name = theirs[position].name
+  column = Plan(3, theirs, []).column<u8>(name)
+
+  // The bytes that the call read or overwrote.
+  reached = unless_panic(() => {
+    var lanes = Lanes(Plan(3, ours, [Loop { writes: [ours[0].name] }]), "abc")
+    match call {
+      :get => return [lanes.get(column, 0)[0]]
+      :bytes => return [lanes.bytes(column.raw, 0)[0]]
+      :set => lanes.set(column, 0, [u8('!'); 32])
+      :edit_bytes => lanes.edit_bytes(column.raw, 0).fill('!')
+    }
+
+    records = lanes.to_records()
+    "abc".bytes.filter(byte => not records.has(byte))
+  })
+
+  is_ours = ours.get(position)?.name == name
+  expect reached == if is_ours { some(copy name.bytes) } else { none }
+}
+
 test "writing back alters only the changed group of the changed block" {
   var lanes = Lanes(small_plan(), "abc".repeat(100))
   lanes.set(lanes.plan.column<u8>("b"), 1, [u8('!'); 32])
