@@ -67,6 +67,7 @@ demo/main.stet has several loops, one of which changes only a few blocks. To try
 - Stet has only one NaN. A lane that holds a NaN keeps its bits if you `set` it to NaN, but a NaN that
   you move elsewhere doesn't take its sign or payload along. For that, use a column of u32 or u64.
 - Use a column only with plans that were given the same list of fields. Their loops may differ.
+  If the lanes' list has another name in the column's place, the call panics.
 
 ## How fields are grouped
 Fields that exactly the same loops use start as one group. Unused fields and padding get a group of
@@ -109,7 +110,7 @@ cache, and 6 in memory.
 | 48 mixed bytes in three groups | 11 to 16 | 7 to 10 | 13 | 12 |
 
 Writing back a hundredth of the blocks takes about 1% to 3% of the time that all of them do. `x += dx` over
-32-byte records runs 7 to 15 times as fast on lanes as on the records, and takes 1 to 1.5 times as long
+32-byte records runs 7 to 15 times as fast on lanes as on the records, and takes 1 to 2 times as long
 as on bare lists of floats. Lanes take as much memory as their records, with a bit for each group of
 each block, and a few KB besides. To measure the times yourself:
 
@@ -157,4 +158,4 @@ These are only tested too:
   the other reasons to refuse a description.
 
 Checked at run time: indexes and sums that the compiler can't prove safe. A block number that's out of
-range panics.
+range panics. So does a column that was made for another field, which is told by a 64-bit hash of its name.

@@ -17,7 +17,6 @@ pub type Lanes { pub readonly plan: Plan, pub readonly record_count: Size = 0, s
   claim @store.layout.block_count == @record_count.ceil_div(lane_count)
   // Each field is where the plan put it, in an aligned run that shares no byte with another.
   claim @plan.is_laid_out_in(@store.layout)
-  claim @store.layout.block_count == 0 or @store.field_count == @plan.places.size
 
 // The input ends partway through a record.
 pub data PartialRecord { extra_bytes: Size }
@@ -214,6 +213,7 @@ pub inline fn Lanes.bytes(self, column: RawColumn, block: Int) -> [u8] {
   claim result == @run(column.field, block)
   claim result.size == lane_count * @plan.places[column.field].run.size
 
+  if not @plan.has_column(column) { panic(wrong_column) }
   @store.run(column.field, block)
 }
 
@@ -221,6 +221,7 @@ pub inline fn Lanes.bytes(self, column: RawColumn, block: Int) -> [u8] {
 pub inline fn Lanes.edit_bytes(edit self, column: RawColumn, block: Int) -> edit [u8] {
   require 0 <= block < @block_count()
 
+  if not @plan.has_column(column) { panic(wrong_column) }
   @store.mark(column.field, block)
   @store.run(column.field, block)
 }

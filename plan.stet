@@ -2,6 +2,7 @@
 
 part proofs/plan
 
+import fnv
 import ./convert/converter { Converter }
 import ./convert/runs { Layout, Run, Slot, are_apart, lane_count, line_size, vector_size }
 import ./description { Field, Loop, PlanError, are_disjoint, have_same_loops, is_used }
@@ -46,10 +47,14 @@ pub type Group {
 // Several groups, and one converter for all of their runs.
 internal data Joint { groups: List<Size>, converter: Converter } where groups.size > 1
 
-internal data Place { group: Size, run: Run }
+internal data Place { group: Size, run: Run, name_hash: u64 }
 
 // Refers to a field of any size. It works with any plan that was given the same list of fields.
-pub type RawColumn { internal readonly field: Size }
+pub type RawColumn {
+  internal readonly field: Size,
+  // Each use of the column checks this, so the name itself would be too slow to compare.
+  name_hash: u64,
+}
 
 // Refers to a field that's read and written as a T.
 pub type Column<T> { pub readonly raw: RawColumn }
@@ -126,8 +131,9 @@ pub fn Plan.new(record_size: Size, fields: [Field], loops: [Loop]) -> Plan fails
     group = position(group_labels, labels[i])
     spec before = groups
     groups[group].fields.push(field.name)
-    places.push(Place { group, run: groups[group].add_run(i, field.offset, field.size) })
-    proof adding_stores_more(before, groups, group, places[i].run, record_size)
+    run = groups[group].add_run(i, field.offset, field.size)
+    places.push(Place { group, run, name_hash: fnv.hash_64(field.name) })
+    proof adding_stores_more(before, groups, group, run, record_size)
   }
 
   for i, (offset, size) in gaps {
@@ -171,7 +177,9 @@ spec fn is_stored(groups: [Group], at: Int) -> Bool {
 pub fn Plan.raw_column(self, name: Str) -> RawColumn fails ColumnError {
   for group in @groups {
     for i, field in group.fields {
-      if field == name { return RawColumn { field: group.runs[i].number } }
+      if field == name {
+        return RawColumn { field: group.runs[i].number, name_hash: fnv.hash_64(name) }
+      }
     }
   }
 
@@ -182,6 +190,11 @@ pub fn Plan.column<T: Scalar>(self, name: Str) -> Column<T> fails ColumnError {
   raw = @raw_column(name)
   if @places[raw.field].run.size != T.width { fail :wrong_size(name) }
   Column { raw }
+}
+
+// Returns whether the field in a column's position has the name that the column was made for.
+internal inline fn Plan.has_column(self, column: RawColumn) -> Bool {
+  column.field < @places.size and @places[column.field].name_hash == column.name_hash
 }
 
 fn position(group_labels: [Int?], label: Int?) -> Size {

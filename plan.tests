@@ -16,7 +16,8 @@ test "each group's fields follow one another, and gaps go with the unused fields
   expect plan.groups.map(group => group.fields.join(" ")) == ["id", "x y", "heat"]
   expect plan.groups.map(group => group.is_used) == [false, true, true]
   expect plan.groups.map(group => group.block_size) == [224, 256, 32]
-  expect plan.places[3] == Place { group: 1, run: Run { number: 3, offset: 9, size: 4, at: 128 } }
+  expect plan.places[3].group == 1
+  expect plan.places[3].run == Run { number: 3, offset: 9, size: 4, at: 128 }
 }
 
 test "a record can be as large as a block's size allows" {

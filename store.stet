@@ -9,13 +9,10 @@ import ./plan { Plan }
 
 pub type Store {
   pub readonly layout: Layout = Layout { block_count: 0, size: 0, slots: [] },
-  // How many of the layout's slots are fields. The rest are gaps.
-  pub readonly field_count: Size = 0,
   pub bytes: List<u8> = [],
   pub marks: Marks,
 }
   where layout.size <= bytes.size
-    and field_count <= layout.slots.size
     and layout.block_count <= word_blocks * marks.word_count
     and every slot in layout.slots { slot.group < marks.group_count }
 
@@ -30,7 +27,6 @@ pub fn Store.resized(take self, plan: Plan, block_count: Size) -> Store {
 
   // allow(slow-guard): it looks at each run once, as laying them out does.
   Store {
-    field_count: if block_count == 0 { 0 } else { plan.places.size },
     bytes: with_room(bytes, fitting.size),
     marks: marks.reset(plan.groups.size, block_count),
     layout: fitting,
@@ -52,7 +48,7 @@ fn with_room(take bytes: List<u8>, size: Size) -> List<u8> {
 pub inline fn Store.run(self, field: Size, block: Int) -> edit [u8] {
   require 0 <= block < @layout.block_count
 
-  slot = @layout.slots[..@field_count][field]
+  slot = @layout.slots[field]
   at = slot.at + block * slot.stride
   @bytes[at..at + lane_count * slot.size]
 }
@@ -60,5 +56,5 @@ pub inline fn Store.run(self, field: Size, block: Int) -> edit [u8] {
 pub inline fn Store.mark(edit self, field: Size, block: Int) {
   require 0 <= block < @layout.block_count
 
-  @marks.add(@layout.slots[..@field_count][field].group, block)
+  @marks.add(@layout.slots[field].group, block)
 }
