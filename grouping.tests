@@ -1,3 +1,5 @@
+import random
+
 // Fields named a, b, c and so on, one after another.
 fn fields_of(sizes: [Size]) -> List<Field> {
   List.filled_by(sizes.size, i => Field {
@@ -87,4 +89,55 @@ test "the same loops mean the same group, and unused fields get none" (
       }
     }
   }
+}
+
+// The README's estimate of what the loops pay for one group.
+fn plain_cost(group: [Field], loops: [Loop]) -> Int {
+  size = group.sum(field => field.size)
+  loops.sum(pass => {
+    if not group.any(field => pass.uses_field(field.name)) { return 0 }
+    writes = group.any(field => pass.writes.has(field.name))
+    pass.runs * (2 + size + if writes { size } else { 0 })
+  })
+}
+
+// Tries every pair afresh for each merge. A merged group goes last, and the first best pair wins.
+fn plain_groups(fields: [Field], loops: [Loop]) -> List<List<Field>> {
+  var alike = Map<List<Bool>, List<Field>>()
+  for field in fields {
+    users = loops.map(pass => pass.uses_field(field.name))
+    if users.has(true) { alike.get_or_insert(users, []).push(field) }
+  }
+
+  var found = alike.values()
+  loop {
+    var best = 0, pair = (0, 0)
+    for i, a in found {
+      for j in i + 1..found.size {
+        b = found[j]
+        saving = plain_cost(a, loops) + plain_cost(b, loops) - plain_cost(a + b, loops)
+        if saving > best { (best, pair) = (saving, (i, j)) }
+      }
+    }
+
+    if best == 0 { return found }
+    second = found.remove(pair.1)
+    first = found.remove(pair.0)
+    found.push(first + second)
+  }
+}
+
+// Few sizes and few numbers of runs make for many ties.
+test "the groups are those that a plain search for the best pair gives" (seed: u64) {
+  var rng = random.new(seed)
+  fields = fields_of(List.filled_by(8, _ => Size(1 + rng.below(2))))
+  loops = List.filled_by(1 + rng.below(6), _ => Loop {
+    reads: fields.filter(_ => rng.below(2) == 0).map(field => field.name),
+    writes: fields.filter(_ => rng.below(6) == 0).map(field => field.name),
+    runs: [0, 1, 1, 2, 10][rng.below(5)],
+  })
+
+  expected = plain_groups(fields, loops).map(group => group.map(field => field.name).sorted())
+  expect groups(fields.map(field => field.size), loops)
+    == expected.map(names => names.join("")).sorted().join(" ")
 }
