@@ -85,6 +85,9 @@ have. Neighboring fields of 1, 2, 4 and 8 bytes are transposed together, whateve
 (convert/tiles.stet). Records of up to 4 bytes go through tables of byte shuffles (convert/tables.stet).
 In a larger record, a field of another size is copied (convert/copies.stet).
 
+Planning compares every pair of fields that different loops use. A table of 4,000 columns with a loop
+for each takes a few seconds (test/wide.stet).
+
 An array of 2 MiB or more is loaded, copied out and written back on all the cores, with the same
 results (loading.stet, changes.stet). `STET_CORES` limits them. A load of more than 16 groups stays on
 one core, and so does a write-back of few blocks. Your own loops run where you call them.

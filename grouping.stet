@@ -19,9 +19,20 @@ table Access | trips: Int {
 
 // `size` is in bytes for each record, and `accesses` has an item for each loop. Costs are floats
 // because they're only compared, and their products could overflow an integer.
-type Cluster { size: F64, accesses: List<Access> }
+type Cluster {
+  size: F64,
+  accesses: List<Access>,
+  // The numbers of the loops that use it.
+  users: List<Size>,
+  // How many times each of its bytes is moved, in all the runs of those loops.
+  trips: F64,
+}
 
 type Merge { saving: F64, first: Int, second: Int } where first < second
+
+// For each cluster that hasn't been retired, the merges with later ones that would save something.
+// Retiring a cluster drops all of its own at once.
+type Offers = Map<Int, Heap<Merge>>
 
 // Returns a label for each field. Fields with the same label go in one group, and those that no
 // loop uses have none.
@@ -46,37 +57,32 @@ pub fn label_fields(fields: [Field], loops: [Loop]) -> List<Int?> {
     if not users[i].has(true) { continue }
     alone = Cluster.of(field, loops)
     clusters[users[i]] = if clusters.get(users[i]) is some(others) {
-      others.merged(alone)
+      others.merged(alone, loops)
     } else {
       alone
     }
   }
 
   merged_into = merge_clusters(clusters.values(), loops)
-  keys = clusters.keys()
-  users.map(key => keys.find(key).map(cluster => merged_into[cluster]))
+  users.map(key => clusters.position(key).map(cluster => merged_into[cluster]))
 }
 
 // Returns a number for each cluster, which is the same for those that should be merged.
 fn merge_clusters(take clusters: List<Cluster>, loops: [Loop]) -> List<Int> {
   // A merge adds a new cluster and retires two, so a saving never has to be worked out again.
   var labels = List.filled_by(clusters.size, i => i)
-  var live = Set<Int>(), merges = Heap<Merge>()
-  for i in 0..clusters.size {
-    offer_merges(clusters, i, live, loops, edit merges)
-    live.add(i)
-  }
+  var offers = Offers()
+  for i in 0..clusters.size { offer_merges(clusters, i, loops, edit offers) }
 
   // Each merge leaves one cluster fewer.
   for _ in 1..labels.size {
-    Merge { first, second, .. } = best_merge(edit merges, live) else break
-    _ = live.swap_remove(first)
-    _ = live.swap_remove(second)
+    Merge { first, second, .. } = best_merge(edit offers) else break
+    _ = offers.swap_remove(first)
+    _ = offers.swap_remove(second)
 
     merged = clusters.size
-    clusters.push(clusters[first].merged(clusters[second]))
-    offer_merges(clusters, merged, live, loops, edit merges)
-    live.add(merged)
+    clusters.push(clusters[first].merged(clusters[second], loops))
+    offer_merges(clusters, merged, loops, edit offers)
     for edit label in labels {
       if label == first or label == second { label = merged }
     }
@@ -85,29 +91,32 @@ fn merge_clusters(take clusters: List<Cluster>, loops: [Loop]) -> List<Int> {
   labels
 }
 
-// Drops the offers for clusters that have been retired since.
-fn best_merge(edit merges: Heap<Merge>, live: Set<Int>) -> Merge? {
-  while merges.pop(is_better) is some(merge) {
-    decreases merges.size
+// Drops the offers for clusters that have been retired since, as they come up.
+fn best_merge(edit offers: Offers) -> Merge? {
+  var best: Merge? = none
+  live = Set.of(offers.keys())
+  for _, edit merges in offers {
+    while merges.peek() is some(merge) and not live.has(merge.second) {
+      decreases merges.size
 
-    if live.has(merge.first) and live.has(merge.second) { return merge }
+      merges.pop(is_better)
+    }
+
+    merge = merges.peek() else continue
+    if best is some(other) and is_better(other, merge) { continue }
+    best = merge
   }
 
-  none
+  best
 }
 
-fn offer_merges(
-  clusters: [Cluster],
-  second: Int,
-  others: Set<Int>,
-  loops: [Loop],
-  edit merges: Heap<Merge>,
-) {
-  for first in others {
-    apart = clusters[first].cost(loops) + clusters[second].cost(loops)
-    saving = apart - clusters[first].merged(clusters[second]).cost(loops)
+fn offer_merges(clusters: [Cluster], second: Int, loops: [Loop], edit offers: Offers) {
+  for first, edit merges in offers {
+    saving = saving_of(clusters[first], clusters[second], loops)
     if saving > 0.0 { merges.push(Merge { saving, first, second }, is_better) }
   }
+
+  offers[second] = Heap()
 }
 
 // Ties go to the earlier clusters, so that the grouping doesn't depend on how the heap works.
@@ -115,8 +124,19 @@ fn is_better(a: Merge, b: Merge) -> Bool {
   if a.saving != b.saving { a.saving > b.saving } else { (a.first, a.second) < (b.first, b.second) }
 }
 
+fn Cluster.new(size: F64, take accesses: List<Access>, loops: [Loop]) -> Cluster {
+  var users = List<Size>(), trips = 0.0
+  for i, pass in loops {
+    if accesses[i] is :ignores { continue }
+    users.push(i)
+    trips += F64(pass.runs) * F64(accesses[i].trips)
+  }
+
+  Cluster { size, accesses, users, trips }
+}
+
 fn Cluster.of(field: Field, loops: [Loop]) -> Cluster {
-  Cluster { size: F64(field.size), accesses: loops.map(pass => access(pass, field)) }
+  Cluster(F64(field.size), loops.map(pass => access(pass, field)), loops)
 }
 
 fn access(pass: Loop, field: Field) -> Access {
@@ -124,21 +144,30 @@ fn access(pass: Loop, field: Field) -> Access {
   if pass.reads.has(field.name) { :reads } else { :ignores }
 }
 
-fn Cluster.merged(self, other: Cluster) -> Cluster {
+fn Cluster.merged(self, other: Cluster, loops: [Loop]) -> Cluster {
   accesses = List.filled_by(@accesses.size, i => {
     if @accesses[i].trips > other.accesses[i].trips { @accesses[i] } else { other.accesses[i] }
   })
 
-  Cluster { size: @size + other.size, accesses }
+  Cluster(@size + other.size, accesses, loops)
 }
 
-// A loop that uses any of a cluster's fields pays for all of them.
-fn Cluster.cost(self, loops: [Loop]) -> F64 {
-  var total = 0.0
-  for i, pass in loops {
-    if @accesses[i] is :ignores { continue }
-    total += F64(pass.runs) * (stream_cost + @size * F64(@accesses[i].trips))
+// Returns how much a merge would lower the loops' cost. Every pair of clusters comes here, so it
+// only looks at the loops of the one that has fewer.
+fn saving_of(a: Cluster, b: Cluster, loops: [Loop]) -> F64 {
+  // A loop that uses any of a cluster's fields pays for all of them, so each would go on the
+  // other's trips.
+  var saving = -(a.size * b.trips + b.size * a.trips)
+
+  // But a loop that uses both would follow one group fewer, and make the trips that they share
+  // once.
+  fewer = if a.users.size < b.users.size { a.users[..] } else { b.users[..] }
+  for i in fewer {
+    shared = min(a.accesses[i].trips, b.accesses[i].trips)
+    if shared > 0 {
+      saving += F64(loops[i].runs) * (stream_cost + (a.size + b.size) * F64(shared))
+    }
   }
 
-  total
+  saving
 }

@@ -33,9 +33,9 @@ fn main() {
   everything = Loop { writes: fields.map(field => field.name), runs: 100 }
   for shape in Shape.all {
     Console.print(shape.name)
-    loops = shape.loops(edit rng) + [everything]
+    loops = shape.loops(edit rng) + [copy everything]
     _ = tasks.isolated(
-      limits: tasks.Limits { cpu: :total(40s) },
+      limits: tasks.Limits { cpu: :total(80s) },
       () => Plan(4 * column_count, fields, loops).groups.size,
     )
   }
