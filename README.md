@@ -86,7 +86,7 @@ have. Neighboring fields of 1, 2, 4 and 8 bytes are transposed together, whateve
 In a larger record, a field of another size is copied (convert/copies.stet).
 
 Planning compares every pair of fields that different loops use. A table of 4,000 columns with a loop
-for each takes a few seconds (test/wide.stet).
+for each takes a few seconds, and up to a few hundred MB (test/wide.stet).
 
 An array of 2 MiB or more is loaded, copied out and written back on all the cores, with the same
 results (loading.stet, changes.stet). `STET_CORES` limits them. A load of more than 16 groups stays on
@@ -114,15 +114,18 @@ cache, and 6 in memory.
 
 Writing back a hundredth of the blocks takes about 1% to 3% of the time that all of them do. `x += dx` over
 32-byte records runs 7 to 15 times as fast on lanes as on the records, and takes 1 to 2 times as long
-as on bare lists of floats. Lanes take as much memory as their records, with a bit for each group of
-each block, and a few KB besides. To measure the times yourself:
+as on bare lists of floats. To measure the times yourself:
 
     stet build bench/job.stet -o tmp/job && tmp/job 256 3
     stet build bench/main.stet -o tmp/bench && tmp/bench 512
     stet build bench/loops.stet -o tmp/loops && tmp/loops
 
+Lanes take as much memory as their records, rounded up to a whole block, with a bit for each group of
+each block, and a few KB besides. Converting a last block that isn't full briefly takes another block.
+So one record of 25 MB takes 1.6 GB.
+
 ## What's proved, and what's tested
-Proved, for calls that return:
+Proved, for calls that don't panic:
 - Fields that exactly the same loops use are assigned to the same group, and no group is assigned
   both a used field and an unused one.
 - A plan has a run for every byte of a record, even padding, and each field's run is for that
@@ -131,9 +134,9 @@ Proved, for calls that return:
   multiple of 64 bytes into the memory, and its run a multiple of 32. No two fields' runs overlap.
 - `load` counts exactly the records that it's given, `set` doesn't change that count, and `to_records`
   returns that many.
-- `get` returns what was `set`, for all ten types, and `bytes` lends what was written through
-  `edit_bytes`. Every other field and block keeps its values (proved.stet).
-- A lane that's `set` to the value that it had keeps its bytes, even if it's a NaN.
+- `get` returns what was `set`, and `bytes` lends what was written through `edit_bytes`. Every other
+  field and block keeps its bytes, and so does a lane that's `set` to the value that it had, even a
+  NaN. That's for the ten types above (proved.stet), and not for a `Scalar` of your own.
 - `set` and `edit_bytes` mark their field's group in their own block, and nothing else.
   `changed_blocks` lists just the marked blocks, once each and in order.
 - `write_back` leaves the records of every unmarked block as they were, on any number of cores. It
@@ -147,6 +150,7 @@ Proved, for calls that return:
 
 The proofs stop at the converters. They say which blocks of the records a converter may write, but not
 which bytes it moves where. So these are only tested:
+- `load` puts each record's values in that record's lane, and zeros in the spare lanes.
 - Converting in and back preserves every byte, and the bytes of spare lanes stay out of real records.
 - `write_back` delivers the right bytes, and leaves a marked block's other groups as they were.
 
@@ -157,8 +161,9 @@ versions that move a byte at a time, and the whole package with a plain array.
 These are only tested too:
 - The runs of padding overlap no others, and each converter is made from its own group's runs.
 - Sharing an array among the cores doesn't change any result (test/large.stet).
-- Which groups are merged, the names that `plan.groups` lists, finding a column by its name, and
-  the other reasons to refuse a description.
+- A good description is accepted, and the other kinds of bad one are refused.
+- Which groups are merged, the names that `plan.groups` lists, and finding a column by its name.
+- What `records_in` and `offset_of` return.
 
 Checked at run time: indexes and sums that the compiler can't prove safe. A block number that's out of
-range panics. So does a column that was made for another field, which is told by a 64-bit hash of its name.
+range panics. So does a column that was made for another field, going by a 64-bit hash of its name.

@@ -64,7 +64,7 @@ pub fn Lanes.load(edit self, records: [u8]) fails PartialRecord {
 
 // Returns all the records as they are now.
 pub fn Lanes.to_records(self) -> List<u8> {
-  // Spare lanes never become records.
+  // Spare lanes add no records.
   claim result.size == @record_count * @plan.record_size
 
   loading.unpack(@plan, @store.layout, @store.bytes, @record_count * @plan.record_size)
