@@ -62,6 +62,10 @@ demo/main.stet has several loops, one of which changes only a few blocks. To try
 | `changed_blocks()`, `offset_of(block)` | Say what `write_back` would write and where, so that you can save just those parts of a file. |
 | `to_records()` | Returns all the records in a new array. |
 
+- **`load` drops any changes that weren't written back,** and doesn't tell you.
+- **`write_back` checks only the array's size.** Given another array of that size, it writes there and
+  clears its marks, so the real one never gets the changes. And if you edit a record in the array
+  itself, writing back its group and block undoes that edit.
 - The last block may have spare lanes. You can write anything there, but leave them out of a sum or a
   minimum, with `records_in`.
 - Stet has only one NaN. A lane that holds a NaN keeps its bits if you `set` it to NaN, but a NaN that
