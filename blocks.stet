@@ -14,7 +14,7 @@ const wrong_column = "the column should be from a plan with the same fields"
 // An array of records, stored as its plan says. Record `n` is lane `n % 32` of block `n / 32`.
 pub type Lanes { pub readonly plan: Plan, pub readonly record_count: Size = 0, store: Store }
   claim @store.marks.group_count == @plan.groups.size
-  claim @store.layout.block_count == @record_count.ceil_div(lane_count)
+  claim @store.block_count == @record_count.ceil_div(lane_count)
   // Each field is where the plan put it, in an aligned run that shares no byte with another.
   claim @plan.is_laid_out_in(@store.layout)
 
@@ -58,7 +58,7 @@ pub fn Lanes.load(edit self, records: [u8]) fails PartialRecord {
 
   @record_count = records.size / @plan.record_size
   block_count = @record_count.ceil_div(lane_count)
-  @store = replace(edit @store, Store.empty(0)).resized(@plan, block_count)
+  @store = replace(edit @store, Store.empty(0)).reset(@plan, block_count)
   loading.pack(@plan, @store.layout, records, edit @store.bytes[..])
 }
 
@@ -135,7 +135,7 @@ pub spec fn Lanes.keeps_other_runs(self, before: Lanes, column: RawColumn, block
 // The block that a byte of the array belongs to.
 spec fn Lanes.block_at(self, at: Int) -> Int { at / (lane_count * @plan.record_size) }
 
-pub inline fn Lanes.block_count(self) -> Size { @store.layout.block_count }
+pub inline fn Lanes.block_count(self) -> Size { @store.block_count }
 
 // Returns how many of a block's lanes are records. The rest are spare, and are zero after a load.
 pub fn Lanes.records_in(self, block: Int) -> Size {
