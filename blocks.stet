@@ -1,6 +1,6 @@
 // Holds an array of records as blocks, and tracks which of them have changed.
 
-part proofs/blocks
+part proofs/blocks, resizing
 
 import ./convert/runs { lane_count, line_size, prefetch_distance }
 import ./scalars { Scalar }
@@ -27,7 +27,7 @@ PartialRecord is Shown {
   }
 }
 
-// The array to write back to isn't as many bytes as the one that was loaded.
+// The array to write back to isn't as many bytes as the records are now.
 pub data SizeMismatch { expected: Size, found: Size }
 
 SizeMismatch is Shown {
@@ -71,7 +71,8 @@ pub fn Lanes.to_records(self) -> List<u8> {
 }
 
 // Brings the array that was loaded up to date, and returns how many blocks had changed. In each of
-// those, it only alters the bytes of the groups that changed.
+// those, it only alters the bytes of the groups that changed. If records were added or removed,
+// first extend or cut the array at its end, to their size.
 pub simd fn Lanes.write_back(edit self, edit records: [u8]) -> ignorable Size fails SizeMismatch {
   claim fails == (records.size != @record_count * @plan.record_size)
   claim if fails { records == old records and identical(self, old self) }
@@ -137,7 +138,8 @@ spec fn Lanes.block_at(self, at: Int) -> Int { at / (lane_count * @plan.record_s
 
 pub inline fn Lanes.block_count(self) -> Size { @store.block_count }
 
-// Returns how many of a block's lanes are records. The rest are spare, and are zero after a load.
+// Returns how many of a block's lanes are records. The rest are spare, and are zero after a load,
+// or a call that adds or removes a record.
 pub fn Lanes.records_in(self, block: Int) -> Size {
   require 0 <= block < @block_count()
 

@@ -64,7 +64,7 @@ fn touch_pages(edit memory: [u8]) {
 }
 
 // The records start at the block `first`.
-fn pack_from(
+pub fn pack_from(
   converters: [Converter],
   layout: Layout,
   first: Size,

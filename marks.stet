@@ -22,6 +22,27 @@ pub fn Marks.reset(take self, group_count: Size, block_count: Size) -> Marks {
   Marks { group_count, word_count, words }
 }
 
+// Returns the marks of the first `block_count` blocks, in the same memory.
+pub fn Marks.resized(take self, block_count: Size) -> Marks {
+  word_count = block_count.ceil_div(word_blocks)
+  var words = take @words
+  words.truncate(word_count * @group_count)
+  words.grow_to(word_count * @group_count, 0)
+
+  kept = u64.max_value() >> (word_count * word_blocks - block_count)
+  for edit word in words.last_items(@group_count) { word &= kept }
+  Marks { group_count: @group_count, word_count, words }
+}
+
+// Marks every group of the blocks from `first` up to `end`.
+pub fn Marks.add_blocks(edit self, first: Size, end: Size) {
+  require end <= word_blocks * @word_count
+
+  for block in first..end {
+    for group in 0..@group_count { @add(group, block) }
+  }
+}
+
 pub inline fn Marks.add(edit self, group: Size, block: Size) {
   require group < @group_count, block < word_blocks * @word_count
   claim every g: Int {

@@ -37,6 +37,36 @@ pub fn Store.reset(take self, plan: Plan, block_count: Size) -> Store {
   }
 }
 
+// Returns a store whose blocks keep their bytes and marks. Any new ones are left for the caller to
+// fill.
+pub fn Store.resized(take self, plan: Plan, block_count: Size) -> Store {
+  var bytes = take @bytes, layout = take @layout
+  if block_count > layout.block_count {
+    // Growing by half makes this rare, and leaves the memory well under twice the records'.
+    wider = plan.layout(max(block_count, layout.block_count + layout.block_count / 2))
+    size = max(wider.size, aligned_capacity)
+    bytes.reserve_exact(max(size - bytes.size, 0))
+    bytes.grow_to(size, 0)
+    if @block_count > 0 {
+      spread_groups(plan, layout, wider, @block_count, edit bytes[..])
+    }
+
+    layout = wider
+  }
+
+  // allow(slow-guard): it looks at each run once, as moving a record does.
+  Store { block_count, layout, bytes, marks: (take @marks).resized(block_count) }
+}
+
+// Moves each group's blocks up to their place in a wider layout. The last group goes first, so that
+// none lands on one that has yet to move.
+fn spread_groups(plan: Plan, from: Layout, to: Layout, block_count: Size, edit bytes: [u8]) {
+  for group in reverse plan.groups {
+    first = group.runs[0].number
+    bytes.copy_items(from.slots[first].at, to.slots[first].at, block_count * group.block_size)
+  }
+}
+
 // The runtime starts a list of this capacity on a cache line, but may not start a smaller one
 // there.
 const aligned_capacity = 4096
@@ -61,4 +91,30 @@ pub inline fn Store.mark(edit self, field: Size, block: Int) {
   require 0 <= block < @block_count
 
   @marks.add(@layout.slots[field].group, block)
+}
+
+// Copies a few records into the lanes from record `first` on.
+pub fn Store.put_records(edit self, plan: Plan, first: Size, records: [u8]) {
+  require first + records.size / plan.record_size <= lane_count * @block_count
+
+  for i in 0..records.size / plan.record_size {
+    record = records.chunk(i, plan.record_size)
+    for group in plan.groups {
+      for run in group.runs {
+        at = @layout.slots[run.number].lane_start(first + i)
+        @bytes[at..at + run.size].copy_from(record[run.offset..][..run.size])
+      }
+    }
+  }
+}
+
+// Zeroes the lanes from record `first` to the end of its block, unless it starts one.
+pub fn Store.clear_spare_lanes(edit self, first: Size) {
+  require first <= lane_count * @block_count
+
+  count = first.round_up(lane_count) - first
+  if count == 0 { return }
+  for slot in @layout.slots {
+    @bytes[slot.lane_start(first)..][..count * slot.size].fill(0)
+  }
 }

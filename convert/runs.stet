@@ -34,6 +34,11 @@ pub data Layout { block_count: Size, size: Size, slots: List<Slot> }
 // Where a slot's run starts in some block.
 pub spec fn Slot.start(self, block: Int) -> Int { @at + block * @stride }
 
+// Where a record's lane of a slot's run starts.
+pub fn Slot.lane_start(self, record: Size) -> Int {
+  @at + record / lane_count * @stride + record % lane_count * @size
+}
+
 // Says that two slots' runs share no byte, whichever blocks they're in.
 pub spec fn are_apart(a: Slot, b: Slot, block_count: Int) -> Bool {
   opaque

@@ -5,14 +5,22 @@ import recordlanes { Field, Group, Lanes, Loop, Plan }
 import ../samples { Sample, noise }
 
 // An edit's numbers pick a field and a block.
-type Step = overwrite(u8, u8) | write_back | load(u8)
+type Step = overwrite(u8, u8) | write_back | load(u8) | append(u8)
 
-// `edits` has the field and block of each change that hasn't been written back.
-type Model { sample: Sample, records: List<u8>, edits: List<(Text, Int)> = [] }
+type Model {
+  sample: Sample,
+  records: List<u8>,
+  // The field and block of each change that hasn't been written back.
+  edits: List<(Text, Int)> = [],
+  // The blocks that have received a record since then.
+  received: List<Int> = [],
+}
+
+fn Model.count(self) -> Int { @records.size / @sample.record_size }
 
 fn Model.records_of(self, block: Int) -> List<Int> {
   first = 32 * block
-  List.filled_by(min(32, @records.size / @sample.record_size - first), lane => first + lane)
+  List.filled_by(min(32, @count() - first), lane => first + lane)
 }
 
 fn Model.start(self, record: Int, field: Field) -> Int {
@@ -55,11 +63,41 @@ fn write_back(edit lanes: Lanes, edit model: Model, edit rng: Rng) {
     }
   }
 
-  blocks = Set.of(model.edits.map(each => each.1)).keys().sorted()
+  block_size = 32 * model.sample.record_size
+  for block in model.received {
+    expected.chunk_up_to(block, block_size).copy_from(model.records.chunk_up_to(block, block_size))
+  }
+
+  blocks = Set.of(model.edits.map(each => each.1) + model.received).keys().sorted()
   expect lanes.changed_blocks().map(Int) == blocks
   expect lanes.write_back(edit target) == blocks.size
   expect target == expected
   model.edits.clear()
+  model.received.clear()
+}
+
+// Checks what a call that added or removed a record has left.
+fn expect_resized(lanes: Lanes, model: Model) {
+  block_count = model.count().ceil_div(32)
+  expect lanes.record_count == model.count() and lanes.block_count() == block_count
+  expect lanes.offset_of(block_count) == model.records.size and lanes.to_records() == model.records
+  if block_count == 0 { return }
+
+  last = block_count - 1
+  used = model.records_of(last).size
+  expect lanes.records_in(last) == used
+  for field in model.sample.fields {
+    spare = lanes.bytes(lanes.plan.raw_column(field.name), last)[used * field.size..]
+    expect spare.all(byte => byte == 0)
+  }
+}
+
+fn append(edit lanes: Lanes, edit model: Model, count: Size, edit rng: Rng) {
+  records = noise(edit rng, count * model.sample.record_size)
+  for record in model.count()..model.count() + count { model.received.push_unique(record / 32) }
+  model.records.extend(records)
+  lanes.append(records)
+  if count > 0 { expect_resized(lanes, model) }
 }
 
 test "any steps leave the same records as they would in a plain array" (
@@ -83,6 +121,7 @@ test "any steps leave the same records as they would in a plain array" (
         model = Model { sample, records: noise(edit rng, Int(count) * sample.record_size) }
         lanes.load(model.records)
       }
+      :append(count) => append(edit lanes, edit model, count, edit rng)
     }
   }
 
