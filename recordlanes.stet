@@ -20,6 +20,7 @@ pub trait Scalar = scalars.Scalar
 pub type Lanes = blocks.Lanes
 pub type PartialRecord = blocks.PartialRecord
 pub type SizeMismatch = blocks.SizeMismatch
+pub type NoSuchRecord = blocks.NoSuchRecord
 
 // The number of records in a block.
 pub const lane_count = runs.lane_count

@@ -2,6 +2,13 @@
 
 part of blocks
 
+// A number that was given for removal isn't a record's.
+pub data NoSuchRecord { number: Int }
+
+NoSuchRecord is Shown {
+  fn text(self) -> Text { "there's no record number {@number}" }
+}
+
 // Adds records after the last one, and marks every group of the blocks that receive them.
 pub fn Lanes.append(edit self, records: [u8]) fails PartialRecord {
   extra_bytes = records.size % @plan.record_size
@@ -24,6 +31,37 @@ pub fn Lanes.append(edit self, records: [u8]) fails PartialRecord {
   )
 
   @store.marks.add_blocks(first / lane_count, @block_count())
+}
+
+// Removes the records with these numbers, and returns how many that was. The rest close up in their
+// order, which marks every group of the blocks that they move to.
+pub fn Lanes.remove_in_order(edit self, numbers: [Int]) -> ignorable Size fails NoSuchRecord {
+  holes = find_holes(numbers, @record_count)
+  if holes.is_empty() { return 0 }
+
+  // The records between two holes move down by the number of holes before them.
+  for i, hole in holes {
+    end = holes.get(i + 1) else @record_count
+    @store.move_records(hole + 1, hole - i, end - hole - 1)
+  }
+
+  @resize(@record_count - holes.size)
+  if holes[0] < @record_count {
+    @store.marks.add_blocks(holes[0] / lane_count, @block_count())
+  }
+
+  holes.size
+}
+
+// Returns the numbers in order, and once each.
+fn find_holes(numbers: [Int], record_count: Size) -> List<Int> fails NoSuchRecord {
+  for number in numbers {
+    if not (0 <= number < record_count) { fail NoSuchRecord { number } }
+  }
+
+  var holes = numbers.sorted()
+  holes.dedup()
+  holes
 }
 
 // Drops records from the end, or makes room for the caller to add some. The spare lanes become

@@ -108,6 +108,24 @@ pub fn Store.put_records(edit self, plan: Plan, first: Size, records: [u8]) {
   }
 }
 
+// Copies `count` records down to the lanes from record `to` on. The two stretches may overlap.
+pub fn Store.move_records(edit self, from: Size, to: Size, count: Size) {
+  require to <= from, from + count <= lane_count * @block_count
+
+  var done: Size = 0
+  while done < count {
+    // Each piece stays within one block on both sides, so it's one stretch of each run.
+    source = from + done
+    target = to + done
+    piece = min(count - done, lane_count - max(source % lane_count, target % lane_count))
+    for slot in @layout.slots {
+      @bytes.copy_items(slot.lane_start(source), slot.lane_start(target), piece * slot.size)
+    }
+
+    done += piece
+  }
+}
+
 // Zeroes the lanes from record `first` to the end of its block, unless it starts one.
 pub fn Store.clear_spare_lanes(edit self, first: Size) {
   require first <= lane_count * @block_count

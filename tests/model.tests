@@ -5,7 +5,10 @@ import recordlanes { Field, Group, Lanes, Loop, Plan }
 import ../samples { Sample, noise }
 
 // An edit's numbers pick a field and a block.
-type Step = overwrite(u8, u8) | write_back | load(u8) | append(u8)
+type Step = overwrite(u8, u8) | write_back | load(u8) | append(u8) | remove_in_order(Pick)
+
+// Which records to remove.
+type Pick = few | half | tail | stretch | all
 
 type Model {
   sample: Sample,
@@ -100,6 +103,41 @@ fn append(edit lanes: Lanes, edit model: Model, count: Size, edit rng: Rng) {
   if count > 0 { expect_resized(lanes, model) }
 }
 
+// Returns some records' numbers, in any order and with some repeats.
+fn Pick.numbers(self, count: Size, edit rng: Rng) -> List<Int> {
+  if count == 0 { return [] }
+
+  everything = List.filled_by(count, i => i)
+  var numbers: List<Int> = match self {
+    :few => List.filled_by(rng.below(4), _ => rng.below(count))
+    :half => everything.filter(_ => rng.below(2) == 0)
+    :tail => everything.last_items(rng.below(70)).list()
+    :stretch => everything[rng.below(count)..].first_items(rng.below(70)).list()
+    :all => everything
+  }
+
+  numbers.append(numbers.filter(_ => rng.below(8) == 0))
+  rng.shuffle(edit numbers)
+  numbers
+}
+
+// `order` has the old number of each record that remains.
+fn Model.rearrange(edit self, order: [Int]) {
+  @records = order.flat_map(record => @records.chunk(record, @sample.record_size).list())
+  @edits.retain(each => 32 * each.1 < order.size)
+  @received.retain(block => 32 * block < order.size)
+  for now, before in order {
+    if now != before { @received.push_unique(now / 32) }
+  }
+}
+
+fn remove_in_order(edit lanes: Lanes, edit model: Model, numbers: [Int]) {
+  gone = Set.of(numbers)
+  model.rearrange(List.filled_by(model.count(), i => i).filter(record => not gone.has(record)))
+  expect lanes.remove_in_order(numbers) == gone.size
+  if gone.size > 0 { expect_resized(lanes, model) }
+}
+
 test "any steps leave the same records as they would in a plain array" (
   seed: u64,
   steps: List<Step>,
@@ -122,6 +160,8 @@ test "any steps leave the same records as they would in a plain array" (
         lanes.load(model.records)
       }
       :append(count) => append(edit lanes, edit model, count, edit rng)
+      :remove_in_order(pick) =>
+        remove_in_order(edit lanes, edit model, pick.numbers(model.count(), edit rng))
     }
   }
 

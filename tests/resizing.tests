@@ -1,6 +1,7 @@
 // Examples of adding and removing records.
 
-import recordlanes { Field, Lanes, Loop, PartialRecord, Plan, SizeMismatch }
+import arrays
+import recordlanes { Field, Lanes, Loop, NoSuchRecord, PartialRecord, Plan, SizeMismatch }
 
 // Each record has `a` in two bytes, `b` in one, and a byte of padding.
 fn numbered(first: Int, end: Int) -> List<u8> {
@@ -67,4 +68,71 @@ test "appending nothing, or being refused, leaves even the spare lanes alone" {
   expect lanes.append(filler(5)) fails PartialRecord { extra_bytes: 1 }
   expect lanes.changed_blocks() == [] and lanes.to_records() == array
   expect lanes.get(lanes.plan.column<u16>("a"), 0)[30..] == [999, 999]
+}
+
+test "removing in order closes up the rest, and counts a repeat once" {
+  var lanes = loaded(100)
+  expect lanes.remove_in_order([70, 40, 70]) == 2
+  expect lanes.to_records() == numbered(0, 40) + numbered(41, 70) + numbered(71, 100)
+  expect lanes.changed_blocks() == [1, 2, 3]
+  expect lanes.get(lanes.plan.column<u16>("a"), 3)[..2] == [98, 99] and are_zero_from(lanes, 3, 2)
+}
+
+test "removing from the end changes no block, and a block that's gone isn't listed" {
+  var lanes = loaded(70)
+  a = lanes.plan.column<u16>("a")
+  for block in [0, 2] {
+    lanes.set(a, block, arrays.map(lanes.get(a, block), value => value + 1))
+  }
+
+  expect lanes.remove_in_order(List.filled_by(10, i => 60 + i)) == 10
+  expect lanes.record_count == 60 and lanes.block_count() == 2 and lanes.changed_blocks() == [0]
+  expect lanes.remove_in_order([5, 61, 60]) fails NoSuchRecord { number: 61 }
+  expect lanes.record_count == 60 and lanes.get(a, 0)[5] == 6
+
+  var array = filler(240), expected = filler(240)
+  for k in 0..32 { expected.store_le16(4 * k, u16(k + 1)) }
+  expect lanes.write_back(edit array) == 1
+  expect array == expected
+}
+
+test "a record can take a removed one's number, and all of them can go" {
+  var lanes = loaded(33), array = numbered(0, 33)
+  lanes.remove_in_order([32])
+  lanes.append(numbered(77, 78))
+  expect lanes.changed_blocks() == [1]
+  lanes.write_back(edit array)
+  expect array == numbered(0, 32) + numbered(77, 78)
+
+  expect lanes.remove_in_order(List.filled_by(33, i => i)) == 33
+  array.clear()
+  expect lanes.block_count() == 0 and lanes.write_back(edit array) == 0
+
+  lanes.append(numbered(5, 6))
+  expect lanes.to_records() == numbered(5, 6)
+}
+
+test "removing nothing, or being refused, leaves even the spare lanes alone" {
+  var lanes = loaded(30), array = numbered(0, 30)
+  set_lanes(edit lanes, 0, 30, 999, 9)
+  lanes.write_back(edit array)
+
+  expect lanes.remove_in_order([]) == 0
+  bad = each(30, 31, 32, -1, Int.min_value(), Int.max_value())
+  expect lanes.remove_in_order([0, bad, -2, 40]) fails NoSuchRecord { number } and number == bad
+  expect lanes.changed_blocks() == [] and lanes.to_records() == array
+  expect lanes.get(lanes.plan.column<u16>("a"), 0)[30..] == [999, 999]
+}
+
+fn floats(words: [u32]) -> Lanes {
+  var lanes =
+    Lanes(Plan(4, [Field { name: "x", offset: 0, size: 4 }], [Loop { writes: ["x"] }]), [])
+  for word in words { lanes.append(word.le_bytes()) }
+  lanes
+}
+
+test "a NaN that's added or moved keeps its bits" {
+  var lanes = floats([0x3f80_0000, 0xffff_8040, 0x7fa0_0001])
+  lanes.remove_in_order([0])
+  expect lanes.to_records() == [0x40, 0x80, 0xff, 0xff, 0x01, 0x00, 0xa0, 0x7f]
 }
