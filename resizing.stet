@@ -53,6 +53,30 @@ pub fn Lanes.remove_in_order(edit self, numbers: [Int]) -> ignorable Size fails 
   holes.size
 }
 
+// Like `remove_in_order`, but moves as few records as it can. Those past the new end fill the holes
+// before it, the lowest into the lowest.
+pub fn Lanes.remove_by_filling(edit self, numbers: [Int]) -> ignorable Size fails NoSuchRecord {
+  holes = find_holes(numbers, @record_count)
+  if holes.is_empty() { return 0 }
+
+  remaining = @record_count - holes.size
+  var filled: Size = 0, next_gone = holes.partition_point(hole => hole < remaining)
+  for record in remaining..@record_count {
+    if holes.get(next_gone) == record {
+      next_gone += 1
+      continue
+    }
+
+    hole = holes[filled]
+    @store.move_records(record, hole, 1)
+    @store.marks.add_blocks(hole / lane_count, hole / lane_count + 1)
+    filled += 1
+  }
+
+  @resize(remaining)
+  holes.size
+}
+
 // Returns the numbers in order, and once each.
 fn find_holes(numbers: [Int], record_count: Size) -> List<Int> fails NoSuchRecord {
   for number in numbers {

@@ -5,7 +5,13 @@ import recordlanes { Field, Group, Lanes, Loop, Plan }
 import ../samples { Sample, noise }
 
 // An edit's numbers pick a field and a block.
-type Step = overwrite(u8, u8) | write_back | load(u8) | append(u8) | remove_in_order(Pick)
+type Step =
+  | overwrite(u8, u8)
+  | write_back
+  | load(u8)
+  | append(u8)
+  | remove_in_order(Pick)
+  | remove_by_filling(Pick)
 
 // Which records to remove.
 type Pick = few | half | tail | stretch | all
@@ -138,6 +144,20 @@ fn remove_in_order(edit lanes: Lanes, edit model: Model, numbers: [Int]) {
   if gone.size > 0 { expect_resized(lanes, model) }
 }
 
+fn remove_by_filling(edit lanes: Lanes, edit model: Model, numbers: [Int]) {
+  gone = Set.of(numbers)
+  everything = List.filled_by(model.count(), i => i)
+  var order = everything[..everything.size - gone.size].list()
+  holes = order.filter(record => gone.has(record))
+  for i, record in everything[order.size..].filter(each => not gone.has(each)) {
+    order[holes[i]] = record
+  }
+
+  model.rearrange(order)
+  expect lanes.remove_by_filling(numbers) == gone.size
+  if gone.size > 0 { expect_resized(lanes, model) }
+}
+
 test "any steps leave the same records as they would in a plain array" (
   seed: u64,
   steps: List<Step>,
@@ -162,6 +182,8 @@ test "any steps leave the same records as they would in a plain array" (
       :append(count) => append(edit lanes, edit model, count, edit rng)
       :remove_in_order(pick) =>
         remove_in_order(edit lanes, edit model, pick.numbers(model.count(), edit rng))
+      :remove_by_filling(pick) =>
+        remove_by_filling(edit lanes, edit model, pick.numbers(model.count(), edit rng))
     }
   }
 

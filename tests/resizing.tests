@@ -78,16 +78,45 @@ test "removing in order closes up the rest, and counts a repeat once" {
   expect lanes.get(lanes.plan.column<u16>("a"), 3)[..2] == [98, 99] and are_zero_from(lanes, 3, 2)
 }
 
+test "removing by filling moves the last records into the holes, with their changes" {
+  var lanes = loaded(100), array = numbered(0, 100)
+  var expected =
+    concat([numbered(0, 3), numbered(97, 98), numbered(4, 40), numbered(99, 100), numbered(41, 97)])
+  is_edited = each(true, false)
+  if is_edited {
+    lanes.edit_bytes(lanes.plan.raw_column("a"), 3).store_le16(2 * 3, 500)
+    expected.store_le16(4 * 40, 500)
+  }
+
+  expect lanes.remove_by_filling([98, 3, 40]) == 3
+  expect lanes.record_count == 97 and lanes.to_records() == expected
+  expect lanes.changed_blocks() == if is_edited { [0, 1, 3] } else { [0, 1] }
+
+  array.truncate(388)
+  lanes.write_back(edit array)
+  expect array == expected
+}
+
+type Way = in_order | by_filling
+
+fn Way.remove(self, edit lanes: Lanes, numbers: [Int]) -> ignorable Size {
+  match self {
+    :in_order => lanes.remove_in_order(numbers)
+    :by_filling => lanes.remove_by_filling(numbers)
+  }
+}
+
 test "removing from the end changes no block, and a block that's gone isn't listed" {
+  way = each(Way.all)
   var lanes = loaded(70)
   a = lanes.plan.column<u16>("a")
   for block in [0, 2] {
     lanes.set(a, block, arrays.map(lanes.get(a, block), value => value + 1))
   }
 
-  expect lanes.remove_in_order(List.filled_by(10, i => 60 + i)) == 10
+  expect way.remove(edit lanes, List.filled_by(10, i => 60 + i)) == 10
   expect lanes.record_count == 60 and lanes.block_count() == 2 and lanes.changed_blocks() == [0]
-  expect lanes.remove_in_order([5, 61, 60]) fails NoSuchRecord { number: 61 }
+  expect way.remove(edit lanes, [5, 61, 60]) fails NoSuchRecord { number: 61 }
   expect lanes.record_count == 60 and lanes.get(a, 0)[5] == 6
 
   var array = filler(240), expected = filler(240)
@@ -97,14 +126,15 @@ test "removing from the end changes no block, and a block that's gone isn't list
 }
 
 test "a record can take a removed one's number, and all of them can go" {
+  way = each(Way.all)
   var lanes = loaded(33), array = numbered(0, 33)
-  lanes.remove_in_order([32])
+  way.remove(edit lanes, [32])
   lanes.append(numbered(77, 78))
   expect lanes.changed_blocks() == [1]
   lanes.write_back(edit array)
   expect array == numbered(0, 32) + numbered(77, 78)
 
-  expect lanes.remove_in_order(List.filled_by(33, i => i)) == 33
+  expect way.remove(edit lanes, List.filled_by(33, i => i)) == 33
   array.clear()
   expect lanes.block_count() == 0 and lanes.write_back(edit array) == 0
 
@@ -113,13 +143,14 @@ test "a record can take a removed one's number, and all of them can go" {
 }
 
 test "removing nothing, or being refused, leaves even the spare lanes alone" {
+  way = each(Way.all)
   var lanes = loaded(30), array = numbered(0, 30)
   set_lanes(edit lanes, 0, 30, 999, 9)
   lanes.write_back(edit array)
 
-  expect lanes.remove_in_order([]) == 0
+  expect way.remove(edit lanes, []) == 0
   bad = each(30, 31, 32, -1, Int.min_value(), Int.max_value())
-  expect lanes.remove_in_order([0, bad, -2, 40]) fails NoSuchRecord { number } and number == bad
+  expect way.remove(edit lanes, [0, bad, -2, 40]) fails NoSuchRecord { number } and number == bad
   expect lanes.changed_blocks() == [] and lanes.to_records() == array
   expect lanes.get(lanes.plan.column<u16>("a"), 0)[30..] == [999, 999]
 }
@@ -133,6 +164,10 @@ fn floats(words: [u32]) -> Lanes {
 
 test "a NaN that's added or moved keeps its bits" {
   var lanes = floats([0x3f80_0000, 0xffff_8040, 0x7fa0_0001])
+  var other = copy lanes
   lanes.remove_in_order([0])
   expect lanes.to_records() == [0x40, 0x80, 0xff, 0xff, 0x01, 0x00, 0xa0, 0x7f]
+
+  other.remove_by_filling([0])
+  expect other.to_records() == [0x01, 0x00, 0xa0, 0x7f, 0x40, 0x80, 0xff, 0xff]
 }
