@@ -58,6 +58,41 @@ fn check(sizes: [Size], loops: [List<Int>], edit rng: Rng) {
   }
 
   if lanes.to_records() != records { panic("the lanes have the wrong records") }
+  check_resizing(edit lanes, records, edit rng)
+}
+
+// Grows the lanes beyond their memory, and shrinks them again in both ways.
+fn check_resizing(edit lanes: Lanes, take records: List<u8>, edit rng: Rng) {
+  size = lanes.plan.record_size
+  var array = copy records
+  added = noise((lanes.record_count / 3) * size, edit rng)
+  lanes.append(added)
+  records.extend(added)
+  catch_up(edit lanes, edit array, records, edit rng)
+
+  var numbers = List<Int>(), kept = List<u8>()
+  for number in 0..lanes.record_count {
+    if rng.below(3) == 0 { numbers.push(number) } else { kept.extend(records.chunk(number, size)) }
+  }
+
+  lanes.remove_in_order(numbers)
+  catch_up(edit lanes, edit array, kept, edit rng)
+
+  // These holes are all before the new end, so the last records fill them in turn.
+  holes = List.filled_by(lanes.record_count / 100, i => 97 * i)
+  tail = kept.split_off(kept.size - holes.size * size)
+  for i, hole in holes { kept.chunk(hole, size).copy_from(tail.chunk(i, size)) }
+  lanes.remove_by_filling(holes)
+  catch_up(edit lanes, edit array, kept, edit rng)
+}
+
+fn catch_up(edit lanes: Lanes, edit array: List<u8>, expected: [u8], edit rng: Rng) {
+  if lanes.to_records() != expected { panic("resizing left the wrong records") }
+
+  array.truncate(expected.size)
+  array.append(noise(expected.size - array.size, edit rng))
+  lanes.write_back(edit array)
+  if array != expected { panic("writing back after resizing gave the wrong records") }
 }
 
 fn main() {

@@ -14,7 +14,7 @@ type Step =
   | remove_by_filling(Pick)
 
 // Which records to remove.
-type Pick = few | half | tail | stretch | all
+type Pick = few | half | tail | stretch | everything
 
 type Model {
   sample: Sample,
@@ -119,7 +119,7 @@ fn Pick.numbers(self, count: Size, edit rng: Rng) -> List<Int> {
     :half => everything.filter(_ => rng.below(2) == 0)
     :tail => everything.last_items(rng.below(70)).list()
     :stretch => everything[rng.below(count)..].first_items(rng.below(70)).list()
-    :all => everything
+    :everything => everything
   }
 
   numbers.append(numbers.filter(_ => rng.below(8) == 0))
@@ -221,4 +221,63 @@ test "scattered changes to more than 64 blocks are written back" {
 test "scattered changes to more than 64 words of marks are written back" {
   var rng = random.new(1)
   expect_scattered_changes(two_fields(1, []), 32 * 64 * 66, 40, edit rng)
+}
+
+fn cut_or_extend(edit array: List<u8>, size: Size, edit rng: Rng) {
+  array.truncate(size)
+  array.append(noise(edit rng, size - array.size))
+}
+
+// This knows nothing of which blocks should be marked. A word of marks is for 2,048 records, so
+// these arrays grow and shrink across a few words.
+test "my own array catches up with the lanes, whenever I cut or extend it" (seed: u64) {
+  var rng = random.new(seed)
+  loops: List<Loop> = [Loop { writes: ["a"] }, Loop { writes: ["b"] }]
+  sample = two_fields(1 + rng.below(5), loops[..rng.below(3)])
+  var array = noise(edit rng, rng.below(5000) * sample.record_size)
+  var lanes = Lanes(Plan(sample.record_size, sample.fields, sample.loops), array)
+
+  for _ in 0..10 {
+    pick = Pick.all[rng.below(Pick.all.size)]
+    match rng.below(4) {
+      0 => lanes.append(noise(edit rng, rng.below([40, 5000][rng.below(2)]) * sample.record_size))
+      1 => lanes.remove_in_order(pick.numbers(lanes.record_count, edit rng))
+      2 => lanes.remove_by_filling(pick.numbers(lanes.record_count, edit rng))
+      else => for block in 0..lanes.block_count() {
+        if rng.below(3) > 0 { continue }
+        edit run = lanes.edit_bytes(lanes.plan.raw_column(sample.fields[rng.below(2)].name), block)
+        run.copy_from(noise(edit rng, run.size))
+      }
+    }
+
+    expect lanes.changed_blocks().all(block => block < lanes.block_count())
+    choice = rng.below(3)
+    if choice > 0 {
+      cut_or_extend(edit array, lanes.offset_of(lanes.block_count()), edit rng)
+    }
+
+    if choice > 1 {
+      lanes.write_back(edit array)
+      expect array == lanes.to_records()
+    }
+  }
+
+  cut_or_extend(edit array, lanes.offset_of(lanes.block_count()), edit rng)
+  lanes.write_back(edit array)
+  expect array == lanes.to_records()
+}
+
+test "changes stay pending as the lanes shrink and grow across a word of marks" {
+  var rng = random.new(1)
+  sample = two_fields(4, [Loop { writes: ["a"] }, Loop { writes: ["b"] }])
+  var model = Model { sample, records: noise(edit rng, 32 * 66 * sample.record_size) }
+  var lanes = Lanes(Plan(sample.record_size, sample.fields, sample.loops), model.records)
+  for block in 61..66 {
+    overwrite(edit lanes, edit model, sample.fields[block % 2], block, edit rng)
+  }
+
+  remaining = each(32 * 63, 32 * 64 - 1, 32 * 64, 32 * 64 + 1)
+  remove_by_filling(edit lanes, edit model, List.filled_by(32 * 66 - remaining, i => remaining + i))
+  append(edit lanes, edit model, each(0, 1, 200), edit rng)
+  write_back(edit lanes, edit model, edit rng)
 }
