@@ -1,6 +1,6 @@
 // Holds an array of records as blocks, and tracks which of them have changed.
 
-part proofs/blocks, resizing
+part resizing, proofs/blocks, proofs/resizing
 
 import ./convert/runs { lane_count, line_size, prefetch_distance }
 import ./scalars { Scalar }
@@ -15,6 +15,12 @@ const wrong_column = "the column should be from a plan with the same fields"
 pub type Lanes { pub readonly plan: Plan, pub readonly record_count: Size = 0, store: Store }
   claim @store.marks.group_count == @plan.groups.size
   claim @store.block_count == @record_count.ceil_div(lane_count)
+  // A block that's gone has no marks.
+  claim every group: Int {
+    every block: Int {
+      if @store.marks.has_in(group, block) { block < @store.block_count }
+    }
+  }
   // Each field is where the plan put it, in an aligned run that shares no byte with another.
   claim @plan.is_laid_out_in(@store.layout)
 

@@ -24,6 +24,11 @@ pub fn Marks.reset(take self, group_count: Size, block_count: Size) -> Marks {
 
 // Returns the marks of the first `block_count` blocks, in the same memory.
 pub fn Marks.resized(take self, block_count: Size) -> Marks {
+  claim result.group_count == @group_count
+  claim every g: Int {
+    every b: Int { result.has_in(g, b) == (b < block_count and @has_in(g, b)) }
+  }
+
   word_count = block_count.ceil_div(word_blocks)
   var words = take @words
   words.truncate(word_count * @group_count)
@@ -37,6 +42,11 @@ pub fn Marks.resized(take self, block_count: Size) -> Marks {
 // Marks every group of the blocks from `first` up to `end`.
 pub fn Marks.add_blocks(edit self, first: Size, end: Size) {
   require end <= word_blocks * @word_count
+  claim every g: Int {
+    every b: Int {
+      @has_in(g, b) == (0 <= g < @group_count and first <= b < end or (old self).has_in(g, b))
+    }
+  }
 
   for block in first..end {
     for group in 0..@group_count { @add(group, block) }

@@ -11,6 +11,19 @@ NoSuchRecord is Shown {
 
 // Adds records after the last one, and marks every group of the blocks that receive them.
 pub fn Lanes.append(edit self, records: [u8]) fails PartialRecord {
+  claim fails == (records.size % @plan.record_size != 0)
+  claim if fails or records.is_empty() { identical(self, old self) }
+  claim if succeeds {
+    @record_count == old @record_count + records.size / @plan.record_size
+  }
+
+  // Just the blocks that receive a record gain marks.
+  claim if succeeds and not records.is_empty() {
+    every block: Int {
+      @marks_follow(old self, block, block >= old @record_count / lane_count)
+    }
+  }
+
   extra_bytes = records.size % @plan.record_size
   if extra_bytes != 0 { fail PartialRecord { extra_bytes } }
   if records.is_empty() { return }
@@ -36,6 +49,23 @@ pub fn Lanes.append(edit self, records: [u8]) fails PartialRecord {
 // Removes the records with these numbers, and returns how many that was. The rest close up in their
 // order, which marks every group of the blocks that they move to.
 pub fn Lanes.remove_in_order(edit self, numbers: [Int]) -> ignorable Size fails NoSuchRecord {
+  claim fails == any number in numbers { not (0 <= number < old @record_count) }
+  claim if fails NoSuchRecord { number } { is_first_outside(number, numbers, old @record_count) }
+  claim if fails or numbers.is_empty() { identical(self, old self) }
+  claim if succeeds {
+    result == count_below(numbers, old @record_count)
+      and @record_count == old @record_count - result
+  }
+
+  // Every place from the first hole on receives a record.
+  claim if succeeds {
+    every block: Int {
+      @marks_follow(old self, block, any n in numbers {
+        n < @record_count and n / lane_count <= block
+      })
+    }
+  }
+
   holes = find_holes(numbers, @record_count)
   if holes.is_empty() { return 0 }
 
@@ -56,12 +86,35 @@ pub fn Lanes.remove_in_order(edit self, numbers: [Int]) -> ignorable Size fails 
 // Like `remove_in_order`, but moves as few records as it can. Those past the new end fill the holes
 // before it, the lowest into the lowest.
 pub fn Lanes.remove_by_filling(edit self, numbers: [Int]) -> ignorable Size fails NoSuchRecord {
+  claim fails == any number in numbers { not (0 <= number < old @record_count) }
+  claim if fails NoSuchRecord { number } { is_first_outside(number, numbers, old @record_count) }
+  claim if fails or numbers.is_empty() { identical(self, old self) }
+  claim if succeeds {
+    result == count_below(numbers, old @record_count)
+      and @record_count == old @record_count - result
+  }
+
+  // Only the holes receive a record.
+  claim if succeeds {
+    every block: Int {
+      @marks_follow(old self, block, any n in numbers {
+        n < @record_count and n / lane_count == block
+      })
+    }
+  }
+
   holes = find_holes(numbers, @record_count)
   if holes.is_empty() { return 0 }
 
   remaining = @record_count - holes.size
   var filled: Size = 0, next_gone = holes.partition_point(hole => hole < remaining)
   for record in remaining..@record_count {
+    invariant filled == record - remaining - next_gone + count_below(numbers, remaining)
+    invariant next_gone == count_below(numbers, record)
+    invariant every block: Int {
+      @marks_follow(old self, block, any i in 0..filled { holes[i] / lane_count == block })
+    }
+
     if holes.get(next_gone) == record {
       next_gone += 1
       continue
@@ -79,18 +132,26 @@ pub fn Lanes.remove_by_filling(edit self, numbers: [Int]) -> ignorable Size fail
 
 // Returns the numbers in order, and once each.
 fn find_holes(numbers: [Int], record_count: Size) -> List<Int> fails NoSuchRecord {
+  claim fails == any number in numbers { not (0 <= number < record_count) }
+  claim if fails NoSuchRecord { number } { is_first_outside(number, numbers, record_count) }
+  claim if succeeds { are_holes(result, numbers, record_count) }
+
   for number in numbers {
     if not (0 <= number < record_count) { fail NoSuchRecord { number } }
   }
 
   var holes = numbers.sorted()
   holes.dedup()
+  proof counts_holes(holes, numbers, record_count)
   holes
 }
 
 // Drops records from the end, or makes room for the caller to add some. The spare lanes become
 // zero.
 fn Lanes.resize(edit self, record_count: Size) {
+  claim @record_count == record_count and identical(@plan, old @plan)
+  claim every block: Int { @marks_follow(old self, block, false) }
+
   @record_count = record_count
   block_count = record_count.ceil_div(lane_count)
   if block_count != @store.block_count {
