@@ -225,18 +225,24 @@ internal fn Plan.layout(self, block_count: Size) -> Layout {
   @lay_out(0, @groups.size, block_count)
 }
 
-// Says that a layout has each field where the plan put it, and that no two runs share a byte.
+// Says that a layout has each field and gap where the plan put it, and that no two runs share a
+// byte.
 internal spec fn Plan.is_laid_out_in(self, layout: Layout) -> Bool {
   layout.block_count == 0
     or (@places.size <= layout.slots.size
       and (every i, place in @places {
         is_slot_for(layout.slots[i], place.run, place.group, @groups)
       })
-      and every i in 0..@places.size {
-        every j in 0..@places.size {
-          i == j or are_apart(layout.slots[i], layout.slots[j], layout.block_count)
-        }
-      })
+      and have_slots(@groups, layout.slots)
+      and layout.has_separate_runs())
+}
+
+spec fn have_slots(groups: [Group], slots: [Slot]) -> Bool {
+  every g, group in groups {
+    every run in group.runs {
+      run.number < slots.size and is_slot_for(slots[run.number], run, g, groups)
+    }
+  }
 }
 
 // A slot's group starts on a cache line, and its run is at the plan's place in each block.
@@ -270,6 +276,7 @@ fn Plan.lay_out(self, first: Size, end: Size, block_count: Size) -> Layout {
   for group in first..end {
     invariant starts.size == group and size >= 0
     invariant are_in_turn(@groups, starts, first, block_count, size)
+    invariant are_runs_or_empty(slots, @groups)
 
     size = size.round_up(line_size)
     stride = @groups[group].block_size
@@ -279,6 +286,7 @@ fn Plan.lay_out(self, first: Size, end: Size, block_count: Size) -> Layout {
       }
 
       invariant has_slots(slots, @groups, group, size, i)
+      invariant are_runs_or_empty(slots, @groups)
 
       slots[run.number] = Slot { size: run.size, at: size + run.at, stride, group }
     }
@@ -288,7 +296,7 @@ fn Plan.lay_out(self, first: Size, end: Size, block_count: Size) -> Layout {
   }
 
   proof if first == 0 and end == @groups.size {
-    places_have_slots(@places, @groups, slots, starts, block_count, size)
+    runs_have_slots(@places, @groups, slots, starts, block_count, size)
   }
 
   // allow(slow-guard): it looks at each run once, as laying them out does.

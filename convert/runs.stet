@@ -50,6 +50,14 @@ pub spec fn are_apart(a: Slot, b: Slot, block_count: Int) -> Bool {
   }
 }
 
+// Says that no two runs share a byte, even those of one slot.
+pub spec fn Layout.has_separate_runs(self) -> Bool {
+  every i, a in @slots {
+    lane_count * a.size <= a.stride
+      and every j, b in @slots { i == j or are_apart(a, b, @block_count) }
+  }
+}
+
 // The number of blocks that one word has a bit for.
 pub const word_blocks = 64
 

@@ -95,7 +95,17 @@ spec fn are_in_turn(
   }
 }
 
-proof fn places_have_slots(
+spec fn is_empty(slot: Slot) -> Bool { slot.size == 0 and slot.at == 0 and slot.stride == 0 }
+
+spec fn are_runs_or_empty(slots: [Slot], groups: [Group]) -> Bool {
+  every i, slot in slots {
+    is_empty(slot) or any group in groups {
+      any run in group.runs { run.number == i }
+    }
+  }
+}
+
+proof fn runs_have_slots(
   places: [Place],
   groups: [Group],
   slots: [Slot],
@@ -104,23 +114,27 @@ proof fn places_have_slots(
   size: Int,
 ) {
   require are_placed(places, groups), starts.size == groups.size
-  require are_in_turn(groups, starts, 0, block_count, size)
+  require are_in_turn(groups, starts, 0, block_count, size), are_runs_or_empty(slots, groups)
   require every g, group in groups { has_slots(slots, groups, g, starts[g], group.runs.size) }
-  claim places.size <= slots.size
+  claim places.size <= slots.size and have_slots(groups, slots)
   claim every i, place in places { is_slot_for(slots[i], place.run, place.group, groups) }
-  claim every i in 0..places.size {
-    every j in 0..places.size { i == j or are_apart(slots[i], slots[j], block_count) }
+  claim every slot in slots { lane_count * slot.size <= slot.stride }
+  claim every i, a in slots {
+    every j, b in slots { i == j or are_apart(a, b, block_count) }
   }
 
-  prove every i in 0..places.size {
-    every j in 0..places.size {
-      if i != j { are_apart(slots[i], slots[j], block_count) }
+  prove every i, a in slots {
+    every j, b in slots {
+      if i != j and not is_empty(a) and not is_empty(b) { are_apart(a, b, block_count) }
     }
   } by {
-    a = places[i]
-    b = places[j]
+    slots_are_apart(a, starts[a.group], b, starts[b.group], block_count)
+  }
 
-    slots_are_apart(slots[i], starts[a.group], slots[j], starts[b.group], block_count)
+  prove every a in slots {
+    every b in slots {
+      if is_empty(a) or is_empty(b) { are_apart(a, b, block_count) }
+    }
   }
 }
 
