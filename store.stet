@@ -3,7 +3,9 @@
 // A caller's loop comes here for each field of each block. The `where` clauses are checked once for
 // each load, and let the compiler drop the guards from those calls.
 
-import ./convert/runs { Layout, Slot, lane_count, word_blocks }
+part proofs/store
+
+import ./convert/runs { Layout, Slot, are_apart, lane_count, word_blocks }
 import ./marks { Marks }
 import ./plan { Plan }
 
@@ -111,28 +113,86 @@ pub fn Store.put_records(edit self, plan: Plan, first: Size, records: [u8]) {
 // Copies `count` records down to the lanes from record `to` on. The two stretches may overlap.
 pub fn Store.move_records(edit self, from: Size, to: Size, count: Size) {
   require to <= from, from + count <= lane_count * @block_count
+  claim if @layout.has_separate_runs() { @has_moved(old self, from, to, count) }
 
   var done: Size = 0
   while done < count {
-    // Each piece stays within one block on both sides, so it's one stretch of each run.
-    source = from + done
-    target = to + done
-    piece = min(count - done, lane_count - max(source % lane_count, target % lane_count))
-    for slot in @layout.slots {
-      @bytes.copy_items(slot.lane_start(source), slot.lane_start(target), piece * slot.size)
+    invariant done <= count
+    invariant if @layout.has_separate_runs() { @has_moved(old self, from, to, done) }
+
+    piece =
+      min(count - done, lane_count - max((from + done) % lane_count, (to + done) % lane_count))
+    @move_piece(from + done, to + done, piece)
+    done += piece
+  }
+}
+
+// A piece stays within one block on both sides, so it's one stretch of each run.
+inline fn Store.move_piece(edit self, from: Size, to: Size, count: Size) {
+  require to <= from < lane_count * @block_count
+  require from % lane_count + count <= lane_count, to % lane_count + count <= lane_count
+  claim if @layout.has_separate_runs() { @has_moved(old self, from, to, count) }
+
+  for i, slot in @layout.slots {
+    invariant if @layout.has_separate_runs() {
+      every j, each in @layout.slots {
+        every n in 0..lane_count * @block_count {
+          each.lane(@bytes, n)
+            == each.lane(old @bytes, if j < i and to <= n < to + count { n + from - to } else { n })
+        }
+      }
     }
 
-    done += piece
+    spec before = @bytes
+    @bytes.copy_items(slot.lane_start(from), slot.lane_start(to), count * slot.size)
+    proof keeps_other_lanes(@layout, @bytes, before, i, to, count)
+    proof copies_lanes(slot, @bytes, before, from, to, count)
   }
 }
 
 // Zeroes the lanes from record `first` to the end of its block, unless it starts one.
 pub fn Store.clear_spare_lanes(edit self, first: Size) {
   require first <= lane_count * @block_count
+  claim if @layout.has_separate_runs() {
+    every n in 0..first { @has_record(n, old self, n) }
+  }
+
+  claim if @layout.has_separate_runs() { @are_zero(first, first.round_up(lane_count)) }
 
   count = first.round_up(lane_count) - first
   if count == 0 { return }
-  for slot in @layout.slots {
+  for i, slot in @layout.slots {
+    invariant if @layout.has_separate_runs() {
+      every n in 0..first { @has_record(n, old self, n) }
+    }
+
+    invariant if @layout.has_separate_runs() {
+      every j in 0..i {
+        every n in first..first + count { is_zero(@layout.slots[j].lane(@bytes, n)) }
+      }
+    }
+
+    spec before = @bytes
     @bytes[slot.lane_start(first)..][..count * slot.size].fill(0)
+    proof keeps_other_lanes(@layout, @bytes, before, i, first, count)
+    proof zeroes_lanes(slot, @bytes, first, count)
+  }
+}
+
+// Says that record `n` has every byte that record `m` had before, in each field and gap.
+pub spec fn Store.has_record(self, n: Int, before: Store, m: Int) -> Bool {
+  every slot in @layout.slots { slot.lane(@bytes, n) == slot.lane(before.bytes, m) }
+}
+
+// Says that the `count` records from `to` on were those from `from` on, and no other has changed.
+pub spec fn Store.has_moved(self, before: Store, from: Int, to: Int, count: Int) -> Bool {
+  every n in 0..lane_count * @block_count {
+    @has_record(n, before, if to <= n < to + count { n + from - to } else { n })
+  }
+}
+
+pub spec fn Store.are_zero(self, first: Int, end: Int) -> Bool {
+  every slot in @layout.slots {
+    every n in first..end { is_zero(slot.lane(@bytes, n)) }
   }
 }

@@ -39,6 +39,17 @@ pub fn Slot.lane_start(self, record: Size) -> Int {
   @at + record / lane_count * @stride + record % lane_count * @size
 }
 
+// The bytes that a slot has of a record.
+pub spec fn Slot.lane(self, memory: [u8], record: Int) -> [u8] {
+  opaque
+  start = @place(record)
+  if 0 <= start and start + @size <= memory.size { memory[start..start + @size] } else { [] }
+}
+
+pub spec fn Slot.place(self, record: Int) -> Int {
+  @start(record / lane_count) + record % lane_count * @size
+}
+
 // Says that two slots' runs share no byte, whichever blocks they're in.
 pub spec fn are_apart(a: Slot, b: Slot, block_count: Int) -> Bool {
   opaque

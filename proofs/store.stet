@@ -1,0 +1,101 @@
+// The lemmas for the proofs of moving and clearing lanes.
+
+part of store
+
+spec fn is_zero(bytes: [u8]) -> Bool {
+  every byte in bytes { byte == 0 }
+}
+
+// An edit that stays inside some lanes of one run leaves every other lane alone.
+proof fn keeps_other_lanes(layout: Layout, a: [u8], b: [u8], i: Int, first: Int, count: Int) {
+  spec edited = layout.slots[i]
+
+  require 0 <= i < layout.slots.size, 0 <= first < lane_count * layout.block_count
+  require 0 <= count <= lane_count - first % lane_count, a.size == b.size
+  require every at, byte in a {
+    0 <= at - edited.place(first) < count * edited.size or byte == b[at]
+  }
+
+  claim if layout.has_separate_runs() {
+    every j, slot in layout.slots {
+      every n in 0..lane_count * layout.block_count {
+        j == i and first <= n < first + count or slot.lane(a, n) == slot.lane(b, n)
+      }
+    }
+  }
+
+  if layout.has_separate_runs() {
+    prove every j, slot in layout.slots {
+      every n in 0..lane_count * layout.block_count {
+        if j != i or not (first <= n < first + count) { slot.lane(a, n) == slot.lane(b, n) }
+      }
+    } by {
+      if j == i {
+        own_lane_is_outside(slot, n, first, count)
+      } else {
+        other_lane_is_outside(slot, n, edited, first, count, layout.block_count)
+      }
+    }
+  }
+}
+
+spec fn is_outside(slot: Slot, n: Int, edited: Slot, first: Int, count: Int) -> Bool {
+  slot.place(n) + slot.size <= edited.place(first)
+    or edited.place(first) + count * edited.size <= slot.place(n)
+}
+
+proof fn own_lane_is_outside(slot: Slot, n: Int, first: Int, count: Int) {
+  require 0 <= n, 0 <= first, 0 <= count <= lane_count - first % lane_count
+  require lane_count * slot.size <= slot.stride, not (first <= n < first + count)
+  claim is_outside(slot, n, slot, first, count)
+}
+
+proof fn other_lane_is_outside(
+  slot: Slot,
+  n: Int,
+  edited: Slot,
+  first: Int,
+  count: Int,
+  block_count: Int,
+) {
+  require 0 <= n < lane_count * block_count, 0 <= first < lane_count * block_count
+  require 0 <= count <= lane_count - first % lane_count, are_apart(slot, edited, block_count)
+  claim is_outside(slot, n, edited, first, count)
+}
+
+proof fn lanes_follow(slot: Slot, first: Int, n: Int) {
+  require 0 <= first <= n, n - first < lane_count - first % lane_count
+  claim slot.place(n) == slot.place(first) + (n - first) * slot.size
+}
+
+proof fn copies_lanes(slot: Slot, a: [u8], b: [u8], from: Int, to: Int, count: Int) {
+  require 0 <= from, 0 <= to, 0 <= count
+  require from % lane_count + count <= lane_count, to % lane_count + count <= lane_count
+  require 0 <= slot.place(from) <= b.size - count * slot.size,
+    0 <= slot.place(to) <= a.size - count * slot.size
+  require every at in slot.place(to)..slot.place(to) + count * slot.size {
+    a[at] == b[at + slot.place(from) - slot.place(to)]
+  }
+
+  claim every n in to..to + count { slot.lane(a, n) == slot.lane(b, n + from - to) }
+
+  prove every n in to..to + count { slot.lane(a, n) == slot.lane(b, n + from - to) } by {
+    lanes_follow(slot, to, n)
+    lanes_follow(slot, from, n + from - to)
+    prove (n - to) * slot.size + slot.size <= count * slot.size
+  }
+}
+
+proof fn zeroes_lanes(slot: Slot, a: [u8], first: Int, count: Int) {
+  require 0 <= first, 0 <= count <= lane_count - first % lane_count
+  require every at, byte in a {
+    if 0 <= at - slot.place(first) < count * slot.size { byte == 0 }
+  }
+
+  claim every n in first..first + count { is_zero(slot.lane(a, n)) }
+
+  prove every n in first..first + count { is_zero(slot.lane(a, n)) } by {
+    lanes_follow(slot, first, n)
+    prove (n - first) * slot.size + slot.size <= count * slot.size
+  }
+}
