@@ -57,6 +57,11 @@ pub fn Lanes.remove_in_order(edit self, numbers: [Int]) -> ignorable Size fails 
       and @record_count == old @record_count - result
   }
 
+  // Each record that remains moves down by the number that went before it.
+  claim if succeeds { @is_closed_up(old self, numbers, old @record_count) }
+  claim if succeeds { @has_survivors(old self, numbers, @record_count) }
+  claim if succeeds and result > 0 { @has_zero_spare_lanes() }
+
   // Every place from the first hole on receives a record.
   claim if succeeds {
     every block: Int {
@@ -69,10 +74,35 @@ pub fn Lanes.remove_in_order(edit self, numbers: [Int]) -> ignorable Size fails 
   holes = find_holes(numbers, @record_count)
   if holes.is_empty() { return 0 }
 
+  proof every_rank_is_taken(numbers, 0, @record_count)
+
   // The records between two holes move down by the number of holes before them.
   for i, hole in holes {
+    invariant @is_closed_up(old self, numbers, holes.get(i) else @record_count)
+    invariant every n in (holes.get(i) else @record_count)..@record_count {
+      @store.has_record(n, old @store, n)
+    }
+
     end = holes.get(i + 1) else @record_count
+    prove every n in hole + 1..end { count_below(numbers, n) == i + 1 and not numbers.has(n) }
+    prove every n in 0..hole {
+      numbers.has(n) or 0 <= n - count_below(numbers, n) < hole - i
+    } by {
+      kept_are_in_order(numbers, n, hole)
+    }
+
+    spec before = @store
     @store.move_records(hole + 1, hole - i, end - hole - 1)
+    prove every n in 0..hole - i { @store.has_record(n, before, n) }
+    prove @is_closed_up(old self, numbers, hole)
+    prove every n in hole + 1..end { @store.has_record(n - i - 1, before, n) }
+    prove every n in hole + 1..end { @store.has_record(n - i - 1, old @store, n) }
+  }
+
+  prove every n in 0..@record_count {
+    numbers.has(n) or 0 <= n - count_below(numbers, n) < @record_count - holes.size
+  } by {
+    kept_are_in_order(numbers, n, @record_count)
   }
 
   @resize(@record_count - holes.size)
@@ -94,6 +124,18 @@ pub fn Lanes.remove_by_filling(edit self, numbers: [Int]) -> ignorable Size fail
       and @record_count == old @record_count - result
   }
 
+  // A record that remains either stays, or moves to the hole of its own rank.
+  claim if succeeds {
+    every n in 0..@record_count { numbers.has(n) or @store.has_record(n, old @store, n) }
+  }
+
+  claim if succeeds {
+    @is_filled(old self, numbers, @record_count, old @record_count)
+  }
+
+  claim if succeeds { @has_survivors(old self, numbers, @record_count) }
+  claim if succeeds and result > 0 { @has_zero_spare_lanes() }
+
   // Only the holes receive a record.
   claim if succeeds {
     every block: Int {
@@ -111,6 +153,12 @@ pub fn Lanes.remove_by_filling(edit self, numbers: [Int]) -> ignorable Size fail
   for record in remaining..@record_count {
     invariant filled == record - remaining - next_gone + count_below(numbers, remaining)
     invariant next_gone == count_below(numbers, record)
+    invariant every n in 0..@record_count { numbers.has(n) or @store.has_record(n, old @store, n) }
+    invariant every n in remaining..record {
+      rank = rank_from(numbers, remaining, n)
+      numbers.has(n) or 0 <= rank < filled and @store.has_record(holes[rank], old @store, n)
+    }
+
     invariant every block: Int {
       @marks_follow(old self, block, any i in 0..filled { holes[i] / lane_count == block })
     }
@@ -121,12 +169,20 @@ pub fn Lanes.remove_by_filling(edit self, numbers: [Int]) -> ignorable Size fail
     }
 
     hole = holes[filled]
+    proof kept_are_in_order(numbers, record, @record_count)
+    prove not numbers.has(record)
+      and filled == rank_from(numbers, remaining, record)
+      and hole < remaining
+    spec before = @store
     @store.move_records(record, hole, 1)
+    prove every i in 0..filled { @store.has_record(holes[i], before, holes[i]) }
+    prove @store.has_record(hole, old @store, record)
     @store.marks.add_blocks(hole / lane_count, hole / lane_count + 1)
     filled += 1
   }
 
   @resize(remaining)
+  proof fills_every_hole(self, old self, holes, numbers)
   holes.size
 }
 
@@ -151,6 +207,12 @@ fn find_holes(numbers: [Int], record_count: Size) -> List<Int> fails NoSuchRecor
 fn Lanes.resize(edit self, record_count: Size) {
   claim @record_count == record_count and identical(@plan, old @plan)
   claim every block: Int { @marks_follow(old self, block, false) }
+  claim if record_count <= old @record_count {
+    identical(@store.layout, old @store.layout)
+      and every n in 0..record_count { @store.has_record(n, old @store, n) }
+  }
+
+  claim @has_zero_spare_lanes()
 
   @record_count = record_count
   block_count = record_count.ceil_div(lane_count)
