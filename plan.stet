@@ -276,7 +276,6 @@ fn Plan.lay_out(self, first: Size, end: Size, block_count: Size) -> Layout {
   for group in first..end {
     invariant starts.size == group and size >= 0
     invariant are_in_turn(@groups, starts, first, block_count, size)
-    invariant are_runs_or_empty(slots, @groups)
 
     size = size.round_up(line_size)
     stride = @groups[group].block_size

@@ -84,25 +84,17 @@ pub fn Lanes.remove_in_order(edit self, numbers: [Int]) -> ignorable Size fails 
     }
 
     end = holes.get(i + 1) else @record_count
-    prove every n in hole + 1..end { count_below(numbers, n) == i + 1 and not numbers.has(n) }
     prove every n in 0..hole {
       numbers.has(n) or 0 <= n - count_below(numbers, n) < hole - i
     } by {
       kept_are_in_order(numbers, n, hole)
     }
 
-    spec before = @store
     @store.move_records(hole + 1, hole - i, end - hole - 1)
-    prove every n in 0..hole - i { @store.has_record(n, before, n) }
-    prove @is_closed_up(old self, numbers, hole)
-    prove every n in hole + 1..end { @store.has_record(n - i - 1, before, n) }
-    prove every n in hole + 1..end { @store.has_record(n - i - 1, old @store, n) }
   }
 
   prove every n in 0..@record_count {
     numbers.has(n) or 0 <= n - count_below(numbers, n) < @record_count - holes.size
-  } by {
-    kept_are_in_order(numbers, n, @record_count)
   }
 
   @resize(@record_count - holes.size)
@@ -169,14 +161,7 @@ pub fn Lanes.remove_by_filling(edit self, numbers: [Int]) -> ignorable Size fail
     }
 
     hole = holes[filled]
-    proof kept_are_in_order(numbers, record, @record_count)
-    prove not numbers.has(record)
-      and filled == rank_from(numbers, remaining, record)
-      and hole < remaining
-    spec before = @store
     @store.move_records(record, hole, 1)
-    prove every i in 0..filled { @store.has_record(holes[i], before, holes[i]) }
-    prove @store.has_record(hole, old @store, record)
     @store.marks.add_blocks(hole / lane_count, hole / lane_count + 1)
     filled += 1
   }

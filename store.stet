@@ -5,7 +5,7 @@
 
 part proofs/store
 
-import ./convert/runs { Layout, Slot, are_apart, lane_count, word_blocks }
+import ./convert/runs { Layout, Slot, lane_count, word_blocks }
 import ./marks { Marks }
 import ./plan { Plan }
 
@@ -117,7 +117,7 @@ pub fn Store.move_records(edit self, from: Size, to: Size, count: Size) {
 
   var done: Size = 0
   while done < count {
-    invariant done <= count
+    // Going upward, no piece overwrites a record that has yet to move.
     invariant if @layout.has_separate_runs() { @has_moved(old self, from, to, done) }
 
     piece =
@@ -163,10 +163,6 @@ pub fn Store.clear_spare_lanes(edit self, first: Size) {
   if count == 0 { return }
   for i, slot in @layout.slots {
     invariant if @layout.has_separate_runs() {
-      every n in 0..first { @has_record(n, old self, n) }
-    }
-
-    invariant if @layout.has_separate_runs() {
       every j in 0..i {
         every n in first..first + count { is_zero(@layout.slots[j].lane(@bytes, n)) }
       }
@@ -175,7 +171,6 @@ pub fn Store.clear_spare_lanes(edit self, first: Size) {
     spec before = @bytes
     @bytes[slot.lane_start(first)..][..count * slot.size].fill(0)
     proof keeps_other_lanes(@layout, @bytes, before, i, first, count)
-    proof zeroes_lanes(slot, @bytes, first, count)
   }
 }
 

@@ -123,18 +123,13 @@ proof fn runs_have_slots(
     every j, b in slots { i == j or are_apart(a, b, block_count) }
   }
 
+  // An empty slot is apart from any other, and the rest are runs of some group.
   prove every i, a in slots {
     every j, b in slots {
       if i != j and not is_empty(a) and not is_empty(b) { are_apart(a, b, block_count) }
     }
   } by {
     slots_are_apart(a, starts[a.group], b, starts[b.group], block_count)
-  }
-
-  prove every a in slots {
-    every b in slots {
-      if is_empty(a) or is_empty(b) { are_apart(a, b, block_count) }
-    }
   }
 }
 

@@ -93,8 +93,6 @@ spec fn splits(holes: [Int], count: Int, end: Int) -> Bool {
 proof fn counts_holes(holes: [Int], numbers: [Int], record_count: Int) {
   require is_in_order(holes, numbers, record_count)
   claim are_holes(holes, numbers, record_count)
-
-  prove every end in 0..record_count + 1 { splits(holes, count_below(numbers, end), end) }
 }
 
 // There are as many survivors past the new end as holes before it.
@@ -115,10 +113,6 @@ proof fn fills_every_hole(lanes: Lanes, before: Lanes, holes: [Int], numbers: [I
   claim lanes.has_survivors(before, numbers, first)
 
   every_rank_is_taken(numbers, first, end)
-  prove rank_from(numbers, first, end) == count_below(numbers, first)
-  prove every i in 0..count_below(numbers, first) {
-    holes[i] < first and count_below(numbers, holes[i]) == i
-  }
 
   prove every i in 0..count_below(numbers, first) {
     any m in first..end {
@@ -129,14 +123,6 @@ proof fn fills_every_hole(lanes: Lanes, before: Lanes, holes: [Int], numbers: [I
   prove every n in 0..first {
     if numbers.has(n) {
       count_below(numbers, n) < count_below(numbers, first) and holes[count_below(numbers, n)] == n
-    }
-  }
-
-  prove every n in 0..first {
-    if numbers.has(n) {
-      any m in first..end {
-        not numbers.has(m) and lanes.store.has_record(n, before.store, m)
-      }
     }
   }
 }

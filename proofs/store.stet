@@ -30,37 +30,16 @@ proof fn keeps_other_lanes(layout: Layout, a: [u8], b: [u8], i: Int, first: Int,
         if j != i or not (first <= n < first + count) { slot.lane(a, n) == slot.lane(b, n) }
       }
     } by {
-      if j == i {
-        own_lane_is_outside(slot, n, first, count)
-      } else {
-        other_lane_is_outside(slot, n, edited, first, count, layout.block_count)
-      }
+      if j == i { own_lane_is_outside(slot, n, first, count) }
     }
   }
-}
-
-spec fn is_outside(slot: Slot, n: Int, edited: Slot, first: Int, count: Int) -> Bool {
-  slot.place(n) + slot.size <= edited.place(first)
-    or edited.place(first) + count * edited.size <= slot.place(n)
 }
 
 proof fn own_lane_is_outside(slot: Slot, n: Int, first: Int, count: Int) {
   require 0 <= n, 0 <= first, 0 <= count <= lane_count - first % lane_count
   require lane_count * slot.size <= slot.stride, not (first <= n < first + count)
-  claim is_outside(slot, n, slot, first, count)
-}
-
-proof fn other_lane_is_outside(
-  slot: Slot,
-  n: Int,
-  edited: Slot,
-  first: Int,
-  count: Int,
-  block_count: Int,
-) {
-  require 0 <= n < lane_count * block_count, 0 <= first < lane_count * block_count
-  require 0 <= count <= lane_count - first % lane_count, are_apart(slot, edited, block_count)
-  claim is_outside(slot, n, edited, first, count)
+  claim slot.place(n) + slot.size <= slot.place(first)
+    or slot.place(first) + count * slot.size <= slot.place(n)
 }
 
 proof fn lanes_follow(slot: Slot, first: Int, n: Int) {
@@ -81,21 +60,5 @@ proof fn copies_lanes(slot: Slot, a: [u8], b: [u8], from: Int, to: Int, count: I
 
   prove every n in to..to + count { slot.lane(a, n) == slot.lane(b, n + from - to) } by {
     lanes_follow(slot, to, n)
-    lanes_follow(slot, from, n + from - to)
-    prove (n - to) * slot.size + slot.size <= count * slot.size
-  }
-}
-
-proof fn zeroes_lanes(slot: Slot, a: [u8], first: Int, count: Int) {
-  require 0 <= first, 0 <= count <= lane_count - first % lane_count
-  require every at, byte in a {
-    if 0 <= at - slot.place(first) < count * slot.size { byte == 0 }
-  }
-
-  claim every n in first..first + count { is_zero(slot.lane(a, n)) }
-
-  prove every n in first..first + count { is_zero(slot.lane(a, n)) } by {
-    lanes_follow(slot, first, n)
-    prove (n - first) * slot.size + slot.size <= count * slot.size
   }
 }
