@@ -52,6 +52,7 @@ pub fn Lanes.remove_in_order(edit self, numbers: [Int]) -> ignorable Size fails 
   claim fails == any number in numbers { not (0 <= number < old @record_count) }
   claim if fails NoSuchRecord { number } { is_first_outside(number, numbers, old @record_count) }
   claim if fails or numbers.is_empty() { identical(self, old self) }
+  claim identical(@store.layout, old @store.layout)
   claim if succeeds {
     result == count_below(numbers, old @record_count)
       and @record_count == old @record_count - result
@@ -111,6 +112,7 @@ pub fn Lanes.remove_by_filling(edit self, numbers: [Int]) -> ignorable Size fail
   claim fails == any number in numbers { not (0 <= number < old @record_count) }
   claim if fails NoSuchRecord { number } { is_first_outside(number, numbers, old @record_count) }
   claim if fails or numbers.is_empty() { identical(self, old self) }
+  claim identical(@store.layout, old @store.layout)
   claim if succeeds {
     result == count_below(numbers, old @record_count)
       and @record_count == old @record_count - result
