@@ -23,10 +23,7 @@ None.
 - A block is changed even if it's given the values that it had. Nothing is compared.
 - Changing an unused field also writes back its block's padding, with the values that were loaded.
 - Groups, and the runs in each, are in the order that their fields were listed. Padding comes last.
-- Spare lanes are zero after a load, or a call that adds or removes a record. They then keep whatever
-  is put in them.
-- Appending or removing nothing changes nothing, not even a spare lane. Nor does a refused call.
-- A record that moves takes along its changes that weren't written back.
+- Spare lanes keep whatever is put in them, until a load or a call that adds or removes a record.
 - Removing records doesn't clear the changes of a block that remains, even if the changed records went.
 - Neither `load` nor a removal gives memory back. Lanes that grow may keep up to twice the memory of
   the most records that they've held.

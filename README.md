@@ -61,6 +61,9 @@ demo/main.stet has several loops, one of which changes only a few blocks. To try
 | `write_back(edit records)` | Writes the changed groups of the changed blocks, and returns how many blocks that was. |
 | `changed_blocks()`, `offset_of(block)` | Say what `write_back` would write and where, so that you can save just those parts of a file. |
 | `to_records()` | Returns all the records in a new array. |
+| `append(records)` | Adds whole records after the last one. Like `load`, it fails with `PartialRecord`. |
+| `remove_in_order(numbers)` | Removes some records, closes up the rest in their order, and returns how many went. |
+| `remove_by_filling(numbers)` | Does the same, but moves as few as it can. Those past the new end fill the holes, the lowest into the lowest. |
 
 - **`load` drops any changes that weren't written back,** and doesn't tell you.
 - **`write_back` checks only the array's size.** Given another array of that size, it writes there and
@@ -72,6 +75,28 @@ demo/main.stet has several loops, one of which changes only a few blocks. To try
   you move elsewhere doesn't take its sign or payload along. For that, use a column of u32 or u64.
 - Use a column only with plans that were given the same list of fields. Their loops may differ.
   If the lanes' list has another name in the column's place, the call panics.
+
+## Adding and removing records
+```stet
+lanes.remove_by_filling(dead)
+lanes.append(born)
+
+// Cut or extend your array at its end, with any bytes, and then write back as usual.
+size = lanes.offset_of(lanes.block_count())
+records.truncate(size)
+records.grow_to(size, 0)
+lanes.write_back(edit records)
+```
+
+- Records are numbered from 0, as they stand before the call. The numbers can be in any order, and a
+  repeat counts once. If one isn't a record's, the call fails with `NoSuchRecord`, which has the first
+  such `number` in your list.
+- A refused call changes nothing, and nor does adding or removing nothing. After any other, the spare
+  lanes are zero. Your columns still work.
+- A record that's added or moved keeps every byte, and takes along changes that weren't written back.
+- A block that receives a record is changed in all its groups. No other becomes changed, not even one
+  that lost records from its end, so cut or extend a file as you do your array. A block that's gone is
+  no longer listed.
 
 ## How fields are grouped
 Fields that exactly the same loops use start as one group. Unused fields and padding get a group of
@@ -123,10 +148,18 @@ as on bare lists of floats. To measure the times yourself:
     stet build bench/job.stet -o tmp/job && tmp/job 256 3
     stet build bench/main.stet -o tmp/bench && tmp/bench 512
     stet build bench/loops.stet -o tmp/loops && tmp/loops
+    stet build bench/frames.stet -o tmp/frames && tmp/frames
+
+On average, `append` and `remove_by_filling` take time for the records that come or go, and not for
+those that are held. With a million 48-byte particles, 100 deaths and births add 0.02 ms to a frame of
+2.5 ms. `remove_in_order` moves everything after the first hole, which there takes 6 to 7 ms. All three
+run on one core. An `append` that runs out of room, as the first after a load may, makes room for half
+as many records again and moves those that are held.
 
 Lanes take as much memory as their records, rounded up to a whole block, with a bit for each group of
 each block, and a few KB besides. Converting a last block that isn't full briefly takes another block.
-So one record of 25 MB takes 1.6 GB.
+So one record of 25 MB takes 1.6 GB. Lanes that have grown keep up to one and a half times the memory of
+the most blocks that they've held, and may briefly hold the old memory too as they grow.
 
 ## What's proved, and what's tested
 Proved, for calls that don't panic:
@@ -135,7 +168,8 @@ Proved, for calls that don't panic:
 - A plan has a run for every byte of a record, even padding, and each field's run is for that
   field's bytes. Fields that overlap or leave the record are refused.
 - In any lanes, each field is in the group and at the place that the plan gave it. Its group starts a
-  multiple of 64 bytes into the memory, and its run a multiple of 32. No two fields' runs overlap.
+  multiple of 64 bytes into the memory, and its run a multiple of 32. No two runs overlap, even those of
+  padding. That holds after adding and removing too.
 - `load` counts exactly the records that it's given, `set` doesn't change that count, and `to_records`
   returns that many.
 - `get` returns what was `set`, and `bytes` lends what was written through `edit_bytes`. Every other
@@ -151,19 +185,34 @@ Proved, for calls that don't panic:
 - A converter always ends, in either direction.
 - `load` refuses just the arrays that end in a partial record, and `write_back` just those of the
   wrong size. A refusal changes nothing.
+- `append` refuses just the bytes that end in a partial record. A removal refuses just the lists with a
+  number that isn't a record's, and gives the first. A refusal, or an empty list, changes nothing.
+- `append` counts exactly the records that it's given. A removal returns how many different numbers it
+  was given, and lowers the count by that.
+- Each removal puts every remaining record where the table above says, with the bytes that it had in
+  every run, even padding. So no record comes from a spare lane or a removed one. If any record went,
+  the spare lanes are zero.
+- Adding and removing mark every group of just the blocks that receive a record. The blocks that remain
+  keep their marks, and a block that's gone has none.
 
 The proofs stop at the converters. They say which blocks of the records a converter may write, but not
 which bytes it moves where. So these are only tested:
 - `load` puts each record's values in that record's lane, and zeros in the spare lanes.
 - Converting in and back preserves every byte, and the bytes of spare lanes stay out of real records.
 - `write_back` delivers the right bytes, and leaves a marked block's other groups as they were.
+- `append` puts each new record's bytes in its lane, keeps those of the old records, even as the memory
+  grows, and leaves zeros in the spare lanes.
+- After any edits, appends and removals, a cut or extended array that's written back has the lanes'
+  records.
 
-test/layouts.stet tries those on every way to cut a record of up to 11 bytes into one group and gaps,
-and on many for up to 32 bytes. On generated layouts and edits, the shuffles are compared with plain
-versions that move a byte at a time, and the whole package with a plain array.
+test/layouts.stet tries loading and writing back on every way to cut a record of up to 11 bytes into
+one group and gaps, and on many for up to 32 bytes. On generated layouts, edits, appends and removals,
+the shuffles are compared with plain versions that move a byte at a time, and the whole package with a
+plain array.
 
 These are only tested too:
-- The runs of padding overlap no others, and each converter is made from its own group's runs.
+- Each converter is made from its own group's runs.
+- The time and memory of adding and removing one record at a time (test/churn.stet).
 - Sharing an array among the cores doesn't change any result (test/large.stet).
 - A good description is accepted, and the other kinds of bad one are refused.
 - Which groups are merged, the names that `plan.groups` lists, and finding a column by its name.
