@@ -1,6 +1,5 @@
 // Examples of adding and removing records.
 
-import arrays
 import recordlanes { Field, Lanes, Loop, NoSuchRecord, PartialRecord, Plan, SizeMismatch }
 
 // Each record has `a` in two bytes, `b` in one, and a byte of padding.
@@ -111,7 +110,9 @@ test "removing from the end changes no block, and a block that's gone isn't list
   var lanes = loaded(70)
   a = lanes.plan.column<u16>("a")
   for block in [0, 2] {
-    lanes.set(a, block, arrays.map(lanes.get(a, block), value => value + 1))
+    var row = lanes.get(a, block)
+    for lane in 0..32 { row[lane] += 1 }
+    lanes.set(a, block, row)
   }
 
   expect way.remove(edit lanes, List.filled_by(10, i => 60 + i)) == 10
