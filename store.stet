@@ -42,6 +42,8 @@ pub fn Store.reset(take self, plan: Plan, block_count: Size) -> Store {
 // Returns a store whose blocks keep their bytes and marks. Any new ones are left for the caller to
 // fill.
 pub fn Store.resized(take self, plan: Plan, block_count: Size) -> Store {
+  claim if plan.is_laid_out_in(@layout) { plan.is_laid_out_in(result.layout) }
+
   var bytes = take @bytes, layout = take @layout
   if block_count > layout.block_count {
     // Growing by half makes this rare, and leaves the memory well under twice the records'.
