@@ -1,21 +1,27 @@
 # Notes
 
 ## Open questions about the spec
-None.
+1. What should undoing do to a block that has received a record since the last load or write-back? The
+   ticket doesn't say. The array doesn't have that record in that place, so taking its bytes would bring
+   back a removed record or filler, against rules 8 to 11. For now the whole call is refused, with
+   `ReceivedRecord`, until the next load or write-back. Other blocks can still be undone.
 
 ## Rules that must always hold
 1. I get back every byte that I didn't change, even padding, unused fields and the bits of a NaN.
 2. Fields that exactly the same loops use are in the same group.
 3. A field that no loop uses is never in a group with one that a loop uses.
 4. Whatever I put in the last block's spare lanes, it never becomes a record or part of one.
-5. Writing back delivers every change that I made, and touches no block that I didn't change.
-   Adding or moving a record changes the block that receives it, and no other.
+5. Writing back delivers every change that I made and didn't undo, and touches no block that I didn't
+   change. Adding or moving a record changes the block that receives it, and no other.
 6. Each field of a block is one aligned run, with its records in order.
 7. A column never reaches any field but the one that I named.
-8. After any mix of edits, appends, removals and write-backs, cutting or extending my array and writing
-   back leaves exactly the records that the lanes hold.
+8. After any mix of edits, undos, appends, removals and write-backs, cutting or extending my array and
+   writing back leaves exactly the records that the lanes hold.
 9. A record that's added or moved keeps every byte, even padding, unused fields and the bits of a NaN.
 10. Nothing from a spare lane or a removed record ever turns up in a record.
+11. An undone record has every byte that it had before my edits, even the bits of a NaN.
+12. Undoing leaves the values and pending changes of every other block as they were.
+13. A refused call changes nothing.
 
 ## Other rules that a user would notice
 - A loop with `runs: 0` still counts as using its fields.
@@ -23,7 +29,9 @@ None.
 - A block is changed even if it's given the values that it had. Nothing is compared.
 - Changing an unused field also writes back its block's padding, with the values that were loaded.
 - Groups, and the runs in each, are in the order that their fields were listed. Padding comes last.
-- Spare lanes keep whatever is put in them, until a load or a call that adds or removes a record.
+- Spare lanes keep whatever is put in them, until a load, a call that adds or removes a record, or an
+  undo of their block.
+- A block that has received a record can't be undone even if that record has gone again since.
 - Removing records doesn't clear the changes of a block that remains, even if the changed records went.
 - Neither `load` nor a removal gives memory back. Lanes that grow may keep up to twice the memory of
   the most records that they've held.
