@@ -4,6 +4,7 @@ part resizing, proofs/blocks, proofs/resizing
 
 import ./convert/runs { lane_count, line_size, prefetch_distance }
 import ./scalars { Scalar }
+import ./block_set { BlockSet }
 import ./changes
 import ./loading
 import ./plan { Column, Plan, RawColumn }
@@ -12,7 +13,14 @@ import ./store { Store }
 const wrong_column = "the column should be from a plan with the same fields"
 
 // An array of records, stored as its plan says. Record `n` is lane `n % 32` of block `n / 32`.
-pub type Lanes { pub readonly plan: Plan, pub readonly record_count: Size = 0, store: Store }
+pub type Lanes {
+  pub readonly plan: Plan,
+  pub readonly record_count: Size = 0,
+  store: Store,
+  // The blocks that have received a record since the last load or write-back. It may also have
+  // some past the end, since those can only become blocks by receiving one.
+  received: BlockSet = BlockSet.empty(),
+}
   claim @store.marks.group_count == @plan.groups.size
   claim @store.block_count == @record_count.ceil_div(lane_count)
   // A block that's gone has no marks.
@@ -62,6 +70,7 @@ pub fn Lanes.load(edit self, records: [u8]) fails PartialRecord {
   extra_bytes = records.size % @plan.record_size
   if extra_bytes != 0 { fail PartialRecord { extra_bytes } }
 
+  @received.clear()
   @record_count = records.size / @plan.record_size
   block_count = @record_count.ceil_div(lane_count)
   @store = replace(edit @store, Store.empty(0)).reset(@plan, block_count)
@@ -92,6 +101,7 @@ pub simd fn Lanes.write_back(edit self, edit records: [u8]) -> ignorable Size fa
   expected = @record_count * @plan.record_size
   if records.size != expected { fail SizeMismatch { expected, found: records.size } }
 
+  @received.clear()
   changes.write_back(@plan, edit @store, edit records)
 }
 

@@ -194,3 +194,29 @@ test "every length of array comes back, for each way of converting" {
     expect lanes.to_records() == records
   }
 }
+
+fn Lanes.received_blocks(self) -> List<Int> {
+  List.filled_by(@block_count(), block => block).filter(block => @received.has(block))
+}
+
+test "the blocks that received a record are known apart from edited ones, until the array has it" {
+  var lanes = Lanes(small_plan(), List.filled(3 * 32 * 130, u8(1)))
+  for name in ["a", "b"] { lanes.edit_bytes(lanes.plan.raw_column(name), 1).fill(2) }
+  expect lanes.received_blocks() == []
+
+  lanes.remove_by_filling([32 * 64, 32 * 63])
+  expect lanes.received_blocks() == [63, 64]
+  lanes.remove_in_order([32 * 128])
+  lanes.append(List.filled(3 * 4, u8(1)))
+  lanes.remove_by_filling([0])
+  lanes.append(List.filled(3, u8(1)))
+  expect lanes.received_blocks() == [0, 63, 64, 128, 129, 130]
+
+  var array = lanes.to_records()
+  expect lanes.write_back(edit array[1..]) fails SizeMismatch { .. }
+  expect lanes.load(array[1..]) fails PartialRecord { .. }
+  expect lanes.received_blocks() == [0, 63, 64, 128, 129, 130]
+
+  if each(true, false) { lanes.load(array) } else { lanes.write_back(edit array) }
+  expect lanes.received_blocks() == []
+}

@@ -44,6 +44,7 @@ pub fn Lanes.append(edit self, records: [u8]) fails PartialRecord {
   )
 
   @store.marks.add_blocks(first / lane_count, @block_count())
+  @received.add_from(first / lane_count)
 }
 
 // Removes the records with these numbers, and returns how many that was. The rest close up in their
@@ -101,6 +102,7 @@ pub fn Lanes.remove_in_order(edit self, numbers: [Int]) -> ignorable Size fails 
   @resize(@record_count - holes.size)
   if holes[0] < @record_count {
     @store.marks.add_blocks(holes[0] / lane_count, @block_count())
+    @received.add_from(holes[0] / lane_count)
   }
 
   holes.size
@@ -165,6 +167,7 @@ pub fn Lanes.remove_by_filling(edit self, numbers: [Int]) -> ignorable Size fail
     hole = holes[filled]
     @store.move_records(record, hole, 1)
     @store.marks.add_blocks(hole / lane_count, hole / lane_count + 1)
+    @received.add(hole / lane_count)
     filled += 1
   }
 
