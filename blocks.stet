@@ -1,6 +1,6 @@
 // Holds an array of records as blocks, and tracks which of them have changed.
 
-part resizing, proofs/blocks, proofs/resizing
+part resizing, undoing, proofs/blocks, proofs/resizing
 
 import ./convert/runs { lane_count, line_size, prefetch_distance }
 import ./scalars { Scalar }
@@ -41,7 +41,7 @@ PartialRecord is Shown {
   }
 }
 
-// The array to write back to isn't as many bytes as the records are now.
+// The array to write back to, or to undo from, isn't as many bytes as the records are now.
 pub data SizeMismatch { expected: Size, found: Size }
 
 SizeMismatch is Shown {
@@ -155,7 +155,7 @@ spec fn Lanes.block_at(self, at: Int) -> Int { at / (lane_count * @plan.record_s
 pub inline fn Lanes.block_count(self) -> Size { @store.block_count }
 
 // Returns how many of a block's lanes are records. The rest are spare, and are zero after a load,
-// or a call that adds or removes a record.
+// a call that adds or removes a record, or an undo of their block.
 pub fn Lanes.records_in(self, block: Int) -> Size {
   require 0 <= block < @block_count()
 

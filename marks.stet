@@ -68,6 +68,18 @@ pub inline fn Marks.add(edit self, group: Size, block: Size) {
   if @words[at] & bit == 0 { @words[at] |= bit }
 }
 
+// Returns whether there was such a mark.
+pub inline fn Marks.remove(edit self, group: Size, block: Size) -> Bool {
+  require group < @group_count, block < word_blocks * @word_count
+
+  at = (block >> 6) * @group_count + group
+  bit = u64(1) << (block & 63)
+  if @words[at] & bit == 0 { return false }
+
+  @words[at] &= ~bit
+  true
+}
+
 // Returns a group such that no other has marks in the first 64 blocks, if there is one.
 pub inline fn Marks.only_group(self) -> Size? {
   require @word_count == 1

@@ -21,6 +21,8 @@ pub type Lanes = blocks.Lanes
 pub type PartialRecord = blocks.PartialRecord
 pub type SizeMismatch = blocks.SizeMismatch
 pub type NoSuchRecord = blocks.NoSuchRecord
+pub type NoSuchBlock = blocks.NoSuchBlock
+pub type ReceivedRecord = blocks.ReceivedRecord
 
 // The number of records in a block.
 pub const lane_count = runs.lane_count

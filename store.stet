@@ -5,7 +5,7 @@
 
 part proofs/store
 
-import ./convert/runs { Layout, Slot, lane_count, word_blocks }
+import ./convert/runs { Batch, Layout, Slot, lane_count, word_blocks }
 import ./marks { Marks }
 import ./plan { Plan }
 
@@ -95,6 +95,21 @@ pub inline fn Store.mark(edit self, field: Size, block: Int) {
   require 0 <= block < @block_count
 
   @marks.add(@layout.slots[field].group, block)
+}
+
+// Fills a block's marked groups again from its records, which start `rest`, and clears its marks.
+// Returns whether it had any.
+pub fn Store.restore(edit self, plan: Plan, block: Size, rest: [u8]) -> Bool {
+  require block < @block_count
+
+  var was_marked = false
+  for group, converter in plan.converters {
+    if not @marks.remove(group, block) { continue }
+    converter.pack(@layout, Batch { first: block, blocks: 1 }, rest, edit @bytes[..])
+    was_marked = true
+  }
+
+  was_marked
 }
 
 // Copies a few records into the lanes from record `first` on.

@@ -1,20 +1,7 @@
 // Examples of adding and removing records.
 
 import recordlanes { Field, Lanes, Loop, NoSuchRecord, PartialRecord, Plan, SizeMismatch }
-
-// Each record has `a` in two bytes, `b` in one, and a byte of padding.
-fn numbered(first: Int, end: Int) -> List<u8> {
-  var records = List<u8>()
-  for k in first..end { records.extend([u8(k), 0, u8(k + 100), u8(255 - k)]) }
-  records
-}
-
-fn loaded(count: Int) -> Lanes {
-  fields = [Field { name: "a", offset: 0, size: 2 }, Field { name: "b", offset: 2, size: 1 }]
-  Lanes(Plan(4, fields, [Loop { writes: ["a"] }]), numbered(0, count))
-}
-
-fn filler(size: Size) -> List<u8> { List.filled(size, 0xee) }
+import ./examples { are_zero_from, filler, loaded, numbered }
 
 fn set_lanes(edit lanes: Lanes, block: Int, first: Int, a: u16, b: u8) {
   var a_row = lanes.get(lanes.plan.column<u16>("a"), block)
@@ -23,11 +10,6 @@ fn set_lanes(edit lanes: Lanes, block: Int, first: Int, a: u16, b: u8) {
   b_row[first..].fill(b)
   lanes.set(lanes.plan.column<u16>("a"), block, a_row)
   lanes.set(lanes.plan.column<u8>("b"), block, b_row)
-}
-
-fn are_zero_from(lanes: Lanes, block: Int, first: Int) -> Bool {
-  lanes.get(lanes.plan.column<u16>("a"), block)[first..].all(a => a == 0)
-    and lanes.get(lanes.plan.column<u8>("b"), block)[first..].all(b => b == 0)
 }
 
 test "appended records begin in the spare lanes, whatever those held" {
