@@ -1,7 +1,7 @@
 // Compares the package, as its users see it, with a plain array of records.
 
 import random { Rng }
-import recordlanes { Field, Group, Lanes, Loop, Plan }
+import recordlanes { Field, Group, Lanes, Loop, Plan, ReceivedRecord }
 import ../samples { Sample, noise }
 
 // An edit's numbers pick a field and a block.
@@ -12,17 +12,24 @@ type Step =
   | append(u8)
   | remove_in_order(Pick)
   | remove_by_filling(Pick)
+  | undo(Pick)
 
-// Which records to remove.
+// Which records to remove, or blocks to undo.
 type Pick = few | half | tail | stretch | everything
 
 type Model {
   sample: Sample,
   records: List<u8>,
+  // The records as of the last load or write-back.
+  saved: List<u8>,
   // The field and block of each change that hasn't been written back.
   edits: List<(Text, Int)> = [],
   // The blocks that have received a record since then.
   received: List<Int> = [],
+}
+
+fn Model.new(take sample: Sample, take records: List<u8>) -> Model {
+  Model { sample, saved: records, records }
 }
 
 fn Model.count(self) -> Int { @records.size / @sample.record_size }
@@ -57,19 +64,28 @@ fn overwrite(edit lanes: Lanes, edit model: Model, field: Field, block: Int, edi
   model.edits.push((field.name, block))
 }
 
+// Copies the bytes of a block's records that are in the same group as a field.
+fn Model.copy_group(self, plan: Plan, name: Text, block: Int, source: [u8], edit target: [u8]) {
+  group = plan.groups.first_where(each => each.fields.has(name)) else panic("no group")
+  for offset in 0..@sample.record_size {
+    if not @is_in(group, offset) { continue }
+    for record in @records_of(block) {
+      at = record * @sample.record_size + offset
+      target[at] = source[at]
+    }
+  }
+}
+
+fn Model.changed_blocks(self) -> List<Int> {
+  Set.of(@edits.map(each => each.1) + @received).keys().sorted()
+}
+
 // The target is noise, so that even a write of an unchanged value shows.
 fn write_back(edit lanes: Lanes, edit model: Model, edit rng: Rng) {
   var target = noise(edit rng, model.records.size)
   var expected = copy target
   for (name, block) in model.edits {
-    group = lanes.plan.groups.first_where(each => each.fields.has(name)) else panic("no group")
-    for offset in 0..model.sample.record_size {
-      if not model.is_in(group, offset) { continue }
-      for record in model.records_of(block) {
-        at = record * model.sample.record_size + offset
-        expected[at] = model.records[at]
-      }
-    }
+    model.copy_group(lanes.plan, name, block, model.records, edit expected[..])
   }
 
   block_size = 32 * model.sample.record_size
@@ -77,12 +93,52 @@ fn write_back(edit lanes: Lanes, edit model: Model, edit rng: Rng) {
     expected.chunk_up_to(block, block_size).copy_from(model.records.chunk_up_to(block, block_size))
   }
 
-  blocks = Set.of(model.edits.map(each => each.1) + model.received).keys().sorted()
+  blocks = model.changed_blocks()
   expect lanes.changed_blocks().map(Int) == blocks
   expect lanes.write_back(edit target) == blocks.size
   expect target == expected
   model.edits.clear()
   model.received.clear()
+  model.saved = model.records
+}
+
+// Returns the bytes of each field in the last block's spare lanes.
+fn spare_lanes(lanes: Lanes, fields: [Field]) -> List<u8> {
+  if lanes.block_count() == 0 { return [] }
+
+  last = lanes.block_count() - 1
+  fields.flat_map(field => {
+    lanes.bytes(lanes.plan.raw_column(field.name), last)[lanes.records_in(last) * field.size..]
+      .list()
+  })
+}
+
+// The array is noise, apart from the bytes that writing these blocks back would overwrite.
+fn undo(edit lanes: Lanes, edit model: Model, blocks: [Int], edit rng: Rng) {
+  var array = noise(edit rng, model.records.size), spare = spare_lanes(lanes, model.sample.fields)
+  if blocks.first_where(each => model.received.has(each)) is some(first) {
+    expect lanes.undo(array, blocks) fails ReceivedRecord { block } and block == first
+  } else {
+    for (name, block) in model.edits {
+      if blocks.has(block) {
+        model.copy_group(lanes.plan, name, block, model.saved, edit array[..])
+      }
+    }
+
+    undone = model.changed_blocks().filter(block => blocks.has(block))
+    expect lanes.undo(array, blocks) == undone.size
+
+    size = model.sample.record_size
+    for record in undone.flat_map(block => model.records_of(block)) {
+      model.records.chunk(record, size).copy_from(model.saved.chunk(record, size))
+    }
+
+    model.edits.retain(each => not blocks.has(each.1))
+    if undone.has(lanes.block_count() - 1) { spare.fill(0) }
+  }
+
+  expect lanes.changed_blocks().map(Int) == model.changed_blocks()
+  expect lanes.to_records() == model.records and spare_lanes(lanes, model.sample.fields) == spare
 }
 
 // Checks what a call that added or removed a record has left.
@@ -109,7 +165,7 @@ fn append(edit lanes: Lanes, edit model: Model, count: Size, edit rng: Rng) {
   if count > 0 { expect_resized(lanes, model) }
 }
 
-// Returns some records' numbers, in any order and with some repeats.
+// Returns some numbers below `count`, in any order and with some repeats.
 fn Pick.numbers(self, count: Size, edit rng: Rng) -> List<Int> {
   if count == 0 { return [] }
 
@@ -164,7 +220,7 @@ test "any steps leave the same records as they would in a plain array" (
 ) {
   var rng = random.new(seed)
   sample = samples.any_sample(edit rng)
-  var model = Model { sample, records: noise(edit rng, rng.below(160) * sample.record_size) }
+  var model = Model(sample, noise(edit rng, rng.below(160) * sample.record_size))
   var lanes = Lanes(Plan(sample.record_size, sample.fields, sample.loops), model.records)
 
   for step in steps {
@@ -176,7 +232,7 @@ test "any steps leave the same records as they would in a plain array" (
       :write_back => write_back(edit lanes, edit model, edit rng)
       :load(count) => {
         expect lanes.to_records() == model.records
-        model = Model { sample, records: noise(edit rng, Int(count) * sample.record_size) }
+        model = Model(sample, noise(edit rng, Int(count) * sample.record_size))
         lanes.load(model.records)
       }
       :append(count) => append(edit lanes, edit model, count, edit rng)
@@ -184,6 +240,8 @@ test "any steps leave the same records as they would in a plain array" (
         remove_in_order(edit lanes, edit model, pick.numbers(model.count(), edit rng))
       :remove_by_filling(pick) =>
         remove_by_filling(edit lanes, edit model, pick.numbers(model.count(), edit rng))
+      :undo(pick) =>
+        undo(edit lanes, edit model, pick.numbers(lanes.block_count(), edit rng), edit rng)
     }
   }
 
@@ -193,7 +251,7 @@ test "any steps leave the same records as they would in a plain array" (
 
 // Changes about one block in `rarity`, in some of the fields.
 fn expect_scattered_changes(sample: Sample, count: Size, rarity: Size, edit rng: Rng) {
-  var model = Model { sample, records: noise(edit rng, count * sample.record_size) }
+  var model = Model(sample, noise(edit rng, count * sample.record_size))
   var lanes = Lanes(Plan(sample.record_size, sample.fields, sample.loops), model.records)
   for block in 0..lanes.block_count() {
     if rng.below(rarity) > 0 and block < lanes.block_count() - 1 { continue }
@@ -270,7 +328,7 @@ test "my own array catches up with the lanes, whenever I cut or extend it" (seed
 test "changes stay pending as the lanes shrink and grow across a word of marks" {
   var rng = random.new(1)
   sample = two_fields(4, [Loop { writes: ["a"] }, Loop { writes: ["b"] }])
-  var model = Model { sample, records: noise(edit rng, 32 * 66 * sample.record_size) }
+  var model = Model(sample, noise(edit rng, 32 * 66 * sample.record_size))
   var lanes = Lanes(Plan(sample.record_size, sample.fields, sample.loops), model.records)
   for block in 61..66 {
     overwrite(edit lanes, edit model, sample.fields[block % 2], block, edit rng)
@@ -280,4 +338,78 @@ test "changes stay pending as the lanes shrink and grow across a word of marks" 
   remove_by_filling(edit lanes, edit model, List.filled_by(32 * 66 - remaining, i => remaining + i))
   append(edit lanes, edit model, each(0, 1, 200), edit rng)
   write_back(edit lanes, edit model, edit rng)
+}
+
+fn overwrite_some(edit lanes: Lanes, edit model: Model, edit rng: Rng) {
+  for block in 0..lanes.block_count() {
+    for field in copy model.sample.fields {
+      if rng.below(3) == 0 { overwrite(edit lanes, edit model, field, block, edit rng) }
+    }
+  }
+}
+
+// Generated steps seldom undo a block with many edits, or one that has been written back.
+test "edits to any layout can be undone, before and after a write-back" (seed: u64) {
+  var rng = random.new(seed)
+  sample = samples.any_sample(edit rng)
+  var model = Model(sample, noise(edit rng, rng.below(130) * sample.record_size))
+  var lanes = Lanes(Plan(sample.record_size, sample.fields, sample.loops), model.records)
+  for _ in 0..2 {
+    overwrite_some(edit lanes, edit model, edit rng)
+    undo(edit lanes, edit model, Pick.half.numbers(lanes.block_count(), edit rng), edit rng)
+    write_back(edit lanes, edit model, edit rng)
+  }
+}
+
+// This knows nothing of which blocks should be refused. The twin's records come and go as the
+// lanes' do, but it only gets their edits at a write-back.
+test "an undo that isn't refused leaves its block as if I had never edited it" (seed: u64) {
+  var rng = random.new(seed)
+  loops: List<Loop> = [Loop { writes: ["a"] }, Loop { writes: ["b"] }]
+  sample = two_fields(1 + rng.below(5), loops[..rng.below(3)])
+  block_size = 32 * sample.record_size
+  var array = noise(edit rng, rng.below(5000) * sample.record_size)
+  var lanes = Lanes(Plan(sample.record_size, sample.fields, sample.loops), array)
+  var twin = copy lanes
+
+  for _ in 0..6 {
+    for block in 0..lanes.block_count() {
+      edit run = lanes.edit_bytes(lanes.plan.raw_column(sample.fields[rng.below(2)].name), block)
+      run[rng.below(run.size)] ^= 0x5a
+    }
+
+    numbers =
+      [Pick.few, Pick.tail, Pick.stretch][rng.below(3)].numbers(lanes.record_count, edit rng)
+    added = noise(edit rng, rng.below(70) * sample.record_size)
+    match rng.below(3) {
+      0 => {
+        lanes.append(added)
+        twin.append(added)
+      }
+      1 => {
+        lanes.remove_in_order(numbers)
+        twin.remove_in_order(numbers)
+      }
+      else => {
+        lanes.remove_by_filling(numbers)
+        twin.remove_by_filling(numbers)
+      }
+    }
+
+    cut_or_extend(edit array, lanes.offset_of(lanes.block_count()), edit rng)
+    var expected = lanes.to_records()
+    unedited = twin.to_records()
+    for block in 0..lanes.block_count() {
+      if rng.below(4) == 0 { continue }
+      lanes.undo(array, [block]) catch ReceivedRecord(_) { continue }
+      expected.chunk_up_to(block, block_size).copy_from(unedited.chunk_up_to(block, block_size))
+    }
+
+    expect lanes.to_records() == expected
+    if rng.below(3) == 0 {
+      lanes.write_back(edit array)
+      expect array == expected
+      twin.load(array)
+    }
+  }
 }
