@@ -58,7 +58,21 @@ fn check(sizes: [Size], loops: [List<Int>], edit rng: Rng) {
   }
 
   if lanes.to_records() != records { panic("the lanes have the wrong records") }
+  check_undoing(edit lanes, fields, edit rng)
   check_resizing(edit lanes, records, edit rng)
+}
+
+// Changes a field of every block, and undoes them all, the last first.
+fn check_undoing(edit lanes: Lanes, fields: [Field], edit rng: Rng) {
+  records = lanes.to_records()
+  for block in 0..lanes.block_count() {
+    lanes.edit_bytes(lanes.plan.raw_column(fields[rng.below(fields.size)].name), block).fill(0)
+  }
+
+  count = lanes.undo(records, lanes.changed_blocks().reversed())
+  if count != lanes.block_count() { panic("the wrong number of blocks was undone") }
+  if lanes.to_records() != records { panic("undoing left the wrong records") }
+  if not lanes.changed_blocks().is_empty() { panic("undoing left a mark") }
 }
 
 // Grows the lanes beyond their memory, and shrinks them again in both ways.
