@@ -9,15 +9,29 @@ pub type BlockSet {
   // Which words aren't zero, so that clearing a few blocks doesn't take a pass over all of them.
   used: List<Size> = [],
 }
+  claim every at, word in @words { word == 0 or @used.has(at) }
 
 pub fn BlockSet.empty() -> BlockSet { BlockSet {} }
 
+pub spec fn BlockSet.holds(self, block: Int) -> Bool {
+  0 <= block
+    and (block >= @tail or has_bit(@words.get(block / word_blocks) else 0, block % word_blocks))
+}
+
+pub spec fn BlockSet.is_empty(self) -> Bool {
+  every block: Size { not @holds(block) }
+}
+
 pub fn BlockSet.has(self, block: Size) -> Bool {
+  claim result == @holds(block)
+
   word = @words.get(block / word_blocks) else 0
   block >= @tail or (word >> (block % word_blocks)) & 1 == 1
 }
 
 pub inline fn BlockSet.add(edit self, block: Size) {
+  claim every b: Int { @holds(b) == (b == block or (old self).holds(b)) }
+
   at = block / word_blocks
   @words.grow_to(at + 1, 0)
   if @words[at] == 0 { @used.push(at) }
@@ -25,15 +39,23 @@ pub inline fn BlockSet.add(edit self, block: Size) {
 }
 
 // Adds a block, and every one after it.
-pub inline fn BlockSet.add_from(edit self, first: Size) { @tail = min(@tail, first) }
+pub inline fn BlockSet.add_from(edit self, first: Size) {
+  claim every b: Int { @holds(b) == (b >= first or (old self).holds(b)) }
+
+  @tail = min(@tail, first)
+}
 
 // Every write-back comes here, and usually finds no words to clear.
 pub inline fn BlockSet.clear(edit self) {
+  claim @is_empty()
+
   @tail = Int.max_value()
   if not @used.is_empty() { @clear_words() }
 }
 
 fn BlockSet.clear_words(edit self) {
+  claim every word in @words { word == 0 }
+
   for at in @used { @words[at] = 0 }
   @used.clear()
 }

@@ -116,15 +116,16 @@ pub fn Lanes.changed_blocks(self) -> List<Size> {
 
 spec fn Lanes.has_changed(self, block: Int) -> Bool { @store.marks.has(block) }
 
+// Says that no block has changed, or received a record.
 spec fn Lanes.is_unmarked(self) -> Bool {
-  every block: Int { not @has_changed(block) }
+  @received.is_empty() and every block: Int { not @has_changed(block) }
 }
 
 spec fn Lanes.changed_count(self) -> Int { @store.marks.count() }
 
 // Says that there's just one more mark than before: for the column's group, in the block.
 pub spec fn Lanes.adds_mark(self, before: Lanes, column: RawColumn, block: Int) -> Bool {
-  column.field < @plan.places.size and every g: Int {
+  column.field < @plan.places.size and identical(@received, before.received) and every g: Int {
     every b: Int {
       @store.marks.has_in(g, b)
         == (g == @plan.places[column.field].group and b == block or before.store.marks.has_in(g, b))

@@ -2,13 +2,17 @@
 
 part of blocks
 
-// Says that a block keeps its marks, and gains one in every group if it received a record. A block
-// that's gone has none.
+// Says that a block keeps its marks, and gains one in every group if it received a record, which
+// is then remembered. A block that's gone has none.
 spec fn Lanes.marks_follow(self, before: Lanes, block: Int, received: Bool) -> Bool {
-  every group in 0..@plan.groups.size {
-    @store.marks.has_in(group, block)
-      == (0 <= block < @store.block_count and (received or before.store.marks.has_in(group, block)))
-  }
+  is_held = 0 <= block < @store.block_count
+  (if is_held {
+    @received.holds(block) == (received or before.received.holds(block))
+  })
+    and every group in 0..@plan.groups.size {
+      @store.marks.has_in(group, block)
+        == (is_held and (received or before.store.marks.has_in(group, block)))
+    }
 }
 
 spec fn Lanes.has_zero_spare_lanes(self) -> Bool {
