@@ -1,6 +1,6 @@
 // Holds an array of records as blocks, and tracks which of them have changed.
 
-part resizing, undoing, proofs/blocks, proofs/resizing
+part resizing, undoing, proofs/blocks, proofs/resizing, proofs/undoing
 
 import ./convert/runs { lane_count, line_size, prefetch_distance }
 import ./scalars { Scalar }

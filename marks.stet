@@ -71,6 +71,12 @@ pub inline fn Marks.add(edit self, group: Size, block: Size) {
 // Returns whether there was such a mark.
 pub inline fn Marks.remove(edit self, group: Size, block: Size) -> Bool {
   require group < @group_count, block < word_blocks * @word_count
+  claim result == (old self).has_in(group, block)
+  claim every g: Int {
+    every b: Int {
+      @has_in(g, b) == ((g != group or b != block) and (old self).has_in(g, b))
+    }
+  }
 
   at = (block >> 6) * @group_count + group
   bit = u64(1) << (block & 63)

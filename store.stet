@@ -5,6 +5,7 @@
 
 part proofs/store
 
+import ./convert/converter { Converter }
 import ./convert/runs { Batch, Layout, Slot, lane_count, word_blocks }
 import ./marks { Marks }
 import ./plan { Plan }
@@ -101,9 +102,40 @@ pub inline fn Store.mark(edit self, field: Size, block: Int) {
 // Returns whether it had any.
 pub fn Store.restore(edit self, plan: Plan, block: Size, rest: [u8]) -> Bool {
   require block < @block_count
+  proved require @marks.group_count == plan.groups.size
+  claim result == (old self).marks.has(block)
+  claim if not result { identical(self, old self) }
+  claim every g: Int {
+    every b: Int {
+      @marks.has_in(g, b) == (b != block and (old self).marks.has_in(g, b))
+    }
+  }
+
+  // Each marked group is given to its own converter, and nothing else is converted.
+  claim every group in 0..plan.groups.size {
+    if (old self).marks.has_in(group, block) { was_packed(plan.converters[group], block) }
+  }
+
+  claim before Converter.pack(used, _, batch, _, _) {
+    batch.first == block and batch.blocks == 1 and any group in 0..plan.groups.size {
+      identical(used, plan.converters[group]) and (old self).marks.has_in(group, block)
+    }
+  }
 
   var was_marked = false
   for group, converter in plan.converters {
+    invariant was_marked == any g in 0..group { (old self).marks.has_in(g, block) }
+    invariant was_marked or identical(self, old self)
+    invariant every g: Int {
+      every b: Int {
+        @marks.has_in(g, b) == ((b != block or g >= group) and (old self).marks.has_in(g, b))
+      }
+    }
+
+    invariant every g in 0..group {
+      if (old self).marks.has_in(g, block) { was_packed(plan.converters[g], block) }
+    }
+
     if not @marks.remove(group, block) { continue }
     converter.pack(@layout, Batch { first: block, blocks: 1 }, rest, edit @bytes[..])
     was_marked = true

@@ -24,6 +24,28 @@ ReceivedRecord is Shown {
 // Only the bytes that writing the blocks back would overwrite are taken from it.
 pub fn Lanes.undo(edit self, records: [u8], blocks: [Int]) -> ignorable Size
     fails SizeMismatch | NoSuchBlock | ReceivedRecord {
+  spec size = old @record_count * (old @plan).record_size
+  spec end = old @store.block_count
+
+  claim if records.size != size {
+    fails SizeMismatch { expected, found } and expected == size and found == records.size
+  } else if any number in blocks { not (0 <= number < end) } {
+    fails NoSuchBlock { number } and is_first_outside(number, blocks, end)
+  } else if any block in blocks { (old self).received.holds(block) } {
+    fails ReceivedRecord { block } and blocks.has(block) and @received.holds(block)
+  } else {
+    succeeds
+  }
+
+  claim if fails or result == 0 { identical(self, old self) }
+  claim @record_count == old @record_count and identical(@plan, old @plan)
+  claim identical(@store.layout, old @store.layout) and identical(@received, old @received)
+  claim if succeeds {
+    result == (old self).undo_count(blocks, end) and @unmarks(old self, blocks)
+  }
+
+  claim if succeeds and (old self).would_undo(blocks, end - 1) { @has_zero_spare_lanes() }
+
   expected = @record_count * @plan.record_size
   if records.size != expected { fail SizeMismatch { expected, found: records.size } }
 
@@ -36,14 +58,20 @@ pub fn Lanes.undo(edit self, records: [u8], blocks: [Int]) -> ignorable Size
   }
 
   // A repeat finds its block unchanged by then.
-  var count: Size = 0
-  for block in blocks {
+  var count: Size = 0, undid_last = false
+  proof counts_none(self, blocks[..0], end)
+  for i, block in blocks {
+    invariant count == (old self).undo_count(blocks[..i], end) and @unmarks(old self, blocks[..i])
+    invariant count > 0 or identical(self, old self) and not undid_last
+    invariant undid_last == (old self).would_undo(blocks[..i], end - 1)
+
+    proof counts_next(old self, blocks, i, end)
     if not @store.restore(@plan, block, records[@offset_of(block)..]) { continue }
     count += 1
-
-    // An earlier write-back may have left values in the spare lanes of the other groups.
-    if block == @block_count() - 1 { @store.clear_spare_lanes(@record_count) }
+    if block == @block_count() - 1 { undid_last = true }
   }
 
+  // An earlier write-back may have left values in the spare lanes of a group that had no mark.
+  if undid_last { @store.clear_spare_lanes(@record_count) }
   count
 }

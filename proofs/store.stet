@@ -1,9 +1,16 @@
-// The lemmas for the proofs of moving and clearing lanes.
+// The lemmas for the proofs of moving, clearing and restoring lanes.
 
 part of store
 
 spec fn is_zero(bytes: [u8]) -> Bool {
   every byte in bytes { byte == 0 }
+}
+
+// Says that a converter has filled a block.
+spec fn was_packed(converter: Converter, block: Int) -> Bool {
+  any Converter.pack(used, _, batch, _, _) returned _ {
+    identical(used, converter) and has_bit(batch.blocks, block - batch.first)
+  }
 }
 
 // An edit that stays inside some lanes of one run leaves every other lane alone.
