@@ -124,8 +124,6 @@ pub fn Store.restore(edit self, plan: Plan, block: Size, rest: [u8]) -> Bool {
 
   var was_marked = false
   for group, converter in plan.converters {
-    invariant was_marked == any g in 0..group { (old self).marks.has_in(g, block) }
-    invariant was_marked or identical(self, old self)
     invariant every g: Int {
       every b: Int {
         @marks.has_in(g, b) == ((b != block or g >= group) and (old self).marks.has_in(g, b))

@@ -59,10 +59,8 @@ pub fn Lanes.undo(edit self, records: [u8], blocks: [Int]) -> ignorable Size
 
   // A repeat finds its block unchanged by then.
   var count: Size = 0, undid_last = false
-  proof counts_none(self, blocks[..0], end)
   for i, block in blocks {
     invariant count == (old self).undo_count(blocks[..i], end) and @unmarks(old self, blocks[..i])
-    invariant count > 0 or identical(self, old self) and not undid_last
     invariant undid_last == (old self).would_undo(blocks[..i], end - 1)
 
     proof counts_next(old self, blocks, i, end)

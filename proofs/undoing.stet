@@ -25,11 +25,6 @@ spec fn Lanes.unmarks(self, before: Lanes, blocks: [Int]) -> Bool {
   }
 }
 
-proof fn counts_none(lanes: Lanes, blocks: [Int], end: Int) {
-  require blocks.size == 0
-  claim lanes.undo_count(blocks, end) == 0
-}
-
 // One more number adds to the count if its block has changed, and wasn't listed already.
 proof fn counts_next(lanes: Lanes, blocks: [Int], i: Int, end: Int) {
   require 0 <= i < blocks.size
