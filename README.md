@@ -64,6 +64,7 @@ demo/main.stet has several loops, one of which changes only a few blocks. To try
 | `append(records)` | Adds whole records after the last one. Like `load`, it fails with `PartialRecord`. |
 | `remove_in_order(numbers)` | Removes some records, closes up the rest in their order, and returns how many went. |
 | `remove_by_filling(numbers)` | Does the same, but moves as few as it can. Those past the new end fill the holes, the lowest into the lowest. |
+| `undo(records, blocks)` | Takes back the edits in some blocks, from your array, and returns how many blocks were undone. |
 
 - **`load` drops any changes that weren't written back,** and doesn't tell you.
 - **`write_back` checks only the array's size.** Given another array of that size, it writes there and
@@ -97,6 +98,31 @@ lanes.write_back(edit records)
 - A block that receives a record is changed in all its groups. No other becomes changed, not even one
   that lost records from its end, so cut or extend a file as you do your array. A block that's gone is
   no longer listed.
+
+## Undoing edits
+```stet
+lanes.undo(records, [3, 0])                  // Cancel a preview in two blocks.
+lanes.undo(records, lanes.changed_blocks())  // Cancel every edit.
+```
+
+- Each listed block that's changed goes back to the last load or write-back, and is no longer changed.
+  One that isn't changed is left alone. The numbers can be in any order, and a repeat counts once.
+- An undone record has every byte that it had, even the bits of a NaN. If the last block is undone, its
+  spare lanes are zero. Other blocks keep their values and pending changes, and your columns still work.
+- It takes only the bytes that writing those blocks back would overwrite, and never alters the array.
+- **`undo` checks only the array's size,** and trusts it to have the old values. Give it the array that
+  you loaded or last wrote back to, cut or extended if records went or came.
+- **A block that has received a record can't be undone** until the next load or write-back, since your
+  array doesn't have that record in that place. A block that only lost records from its end can be.
+  To be able to cancel a preview anywhere, write back after you add or remove records, and then preview.
+
+A refused call changes nothing. These are checked in order:
+
+| Failure | When |
+|-|-|
+| `SizeMismatch` | The array isn't the size that `write_back` needs, even if the list is empty. |
+| `NoSuchBlock` | A number isn't a block's. It has the first such `number` in your list. |
+| `ReceivedRecord` | A listed block has received a record. It has the first such `block` in your list. |
 
 ## How fields are grouped
 Fields that exactly the same loops use start as one group. Unused fields and padding get a group of
@@ -149,6 +175,7 @@ as on bare lists of floats. To measure the times yourself:
     stet build bench/main.stet -o tmp/bench && tmp/bench 512
     stet build bench/loops.stet -o tmp/loops && tmp/loops
     stet build bench/frames.stet -o tmp/frames && tmp/frames
+    stet build bench/undo.stet -o tmp/undo && tmp/undo 256
 
 On average, `append` and `remove_by_filling` take time for the records that come or go, and not for
 those that are held. With a million 48-byte particles, 100 deaths and births add 0.02 ms to a frame of
@@ -156,10 +183,15 @@ those that are held. With a million 48-byte particles, 100 deaths and births add
 run on one core. An `append` that runs out of room, as the first after a load may, makes room for half
 as many records again and moves those that are held.
 
+`undo` takes time for the blocks that you list, and runs on one core. In 256 MiB of 34-byte points,
+undoing the positions in a scattered hundredth of the blocks takes 1 ms, in a tenth 9 to 11 ms, and in
+all of them 33 to 40 ms. Loading them all again takes 16 to 21 ms, on four cores.
+
 Lanes take as much memory as their records, rounded up to a whole block, with a bit for each group of
 each block, and a few KB besides. Converting a last block that isn't full briefly takes another block.
 So one record of 25 MB takes 1.6 GB. Lanes that have grown keep up to one and a half times the memory of
-the most blocks that they've held, and may briefly hold the old memory too as they grow.
+the most blocks that they've held, and may briefly hold the old memory too as they grow. Filling
+holes takes up to a few more bits for each block, to remember which have received a record.
 
 ## What's proved, and what's tested
 Proved, for calls that don't panic:
@@ -193,7 +225,14 @@ Proved, for calls that don't panic:
   every run, even padding. So no record comes from a spare lane or a removed one. If any record went,
   the spare lanes are zero.
 - Adding and removing mark every group of just the blocks that receive a record. The blocks that remain
-  keep their marks, and a block that's gone has none.
+  keep their marks, and a block that's gone has none. Just those blocks are remembered as having
+  received a record, until a load or a write-back.
+- `undo` refuses just the three cases in its table, in that order, and gives the first number that isn't
+  a block's. A refusal changes nothing, and nor does a list with no changed block.
+- `undo` returns how many different changed blocks it was given. It clears their marks and no others,
+  and keeps the count of records and the place of every run. If it undoes the last block, the spare
+  lanes are zero.
+- To undo a block, each of its marked groups is given to that group's converter, and no other is.
 
 The proofs stop at the converters. They say which blocks of the records a converter may write, but not
 which bytes it moves where. So these are only tested:
@@ -202,21 +241,26 @@ which bytes it moves where. So these are only tested:
 - `write_back` delivers the right bytes, and leaves a marked block's other groups as they were.
 - `append` puts each new record's bytes in its lane, keeps those of the old records, even as the memory
   grows, and leaves zeros in the spare lanes.
-- After any edits, appends and removals, a cut or extended array that's written back has the lanes'
-  records.
+- `undo` gives a record its old bytes, takes no others from the array, and leaves the values of other
+  blocks as they were.
+- After any edits, undos, appends and removals, a cut or extended array that's written back has the
+  lanes' records.
 
 test/layouts.stet tries loading and writing back on every way to cut a record of up to 11 bytes into
-one group and gaps, and on many for up to 32 bytes. On generated layouts, edits, appends and removals,
-the shuffles are compared with plain versions that move a byte at a time, and the whole package with a
-plain array.
+one group and gaps, and on many for up to 32 bytes. On generated layouts, edits, undos, appends and
+removals, the shuffles are compared with plain versions that move a byte at a time, and the whole
+package with a plain array.
 
 These are only tested too:
 - Each converter is made from its own group's runs.
 - The time and memory of adding and removing one record at a time (test/churn.stet).
+- The time of undoing one block at a time (test/previews.stet).
+- That the block in a `ReceivedRecord` is the first such in your list.
 - Sharing an array among the cores doesn't change any result (test/large.stet).
 - A good description is accepted, and the other kinds of bad one are refused.
 - Which groups are merged, the names that `plan.groups` lists, and finding a column by its name.
 - What `records_in` and `offset_of` return.
 
 Checked at run time: indexes and sums that the compiler can't prove safe. A block number that's out of
-range panics. So does a column that was made for another field, going by a 64-bit hash of its name.
+range panics, except in `undo`. So does a column that was made for another field, going by a 64-bit hash
+of its name.
