@@ -194,53 +194,12 @@ the most blocks that they've held, and may briefly hold the old memory too as th
 holes takes up to a few more bits for each block, to remember which have received a record.
 
 ## What's proved, and what's tested
-Proved, for calls that don't panic:
-- Fields that exactly the same loops use are assigned to the same group, and no group is assigned
-  both a used field and an unused one.
-- A plan has a run for every byte of a record, even padding, and each field's run is for that
-  field's bytes. Fields that overlap or leave the record are refused.
-- In any lanes, each field is in the group and at the place that the plan gave it. Its group starts a
-  multiple of 64 bytes into the memory, and its run a multiple of 32. No two runs overlap, even those of
-  padding. That holds after adding and removing too.
-- `load` counts exactly the records that it's given, `set` doesn't change that count, and `to_records`
-  returns that many.
-- `get` returns what was `set`, and `bytes` lends what was written through `edit_bytes`. Every other
-  field and block keeps its bytes, and so does a lane that's `set` to the value that it had, even a
-  NaN. That's for the ten types above (proved.stet), and not for a `Scalar` of your own.
-- `set` and `edit_bytes` mark their field's group in their own block, and nothing else.
-  `changed_blocks` lists just the marked blocks, once each and in order.
-- `write_back` leaves the records of every unmarked block as they were, on any number of cores. It
-  returns how many blocks `changed_blocks` listed. Neither it nor `load` leaves a mark.
-- The loops that write a core's share of the blocks always end, and give each marked group of each
-  block to that group's converter, or to the joint one that lists it. That the shares, or the
-  shortcut for a single mark, pass every mark on to a converter is only tested.
-- A converter always ends, in either direction.
-- `load` refuses just the arrays that end in a partial record, and `write_back` just those of the
-  wrong size. A refusal changes nothing.
-- `append` refuses just the bytes that end in a partial record. A removal refuses just the lists with a
-  number that isn't a record's, and gives the first. A refusal, or an empty list, changes nothing.
-- `append` counts exactly the records that it's given. A removal returns how many different numbers it
-  was given, and lowers the count by that.
-- Each removal puts every remaining record where the table above says, with the bytes that it had in
-  every run, even padding. So no record comes from a spare lane or a removed one. If any record went,
-  the spare lanes are zero.
-- Adding and removing mark every group of just the blocks that receive a record. The blocks that remain
-  keep their marks, and a block that's gone has none. Just those blocks are remembered as having
-  received a record, until a load or a write-back.
-- `undo` refuses just the three cases in its table, in that order, and gives the first number that isn't
-  a block's. A refusal changes nothing, and nor does a list with no changed block.
-- `undo` returns how many different changed blocks it was given. It clears their marks and no others,
-  and keeps the count of records and the place of every run. If it undoes the last block, the spare
-  lanes are zero.
-- To undo a block, each of its marked groups is given to that group's converter, and no other is.
-
-The proofs stop at the converters. They say which blocks of the records a converter may write, but not
-which bytes it moves where. So these are only tested:
-- `load` puts each record's values in that record's lane, and zeros in the spare lanes.
+The proofs cover where fields go, which blocks count as changed, and what's refused. **They don't cover
+copying bytes between your array and the lanes.** So these rules are only tested:
+- `load` and `append` put each record's values in that record's lane, and zeros in the spare lanes.
+  `append` keeps the records that were there, even as the memory grows.
 - Converting in and back preserves every byte, and the bytes of spare lanes stay out of real records.
-- `write_back` delivers the right bytes, and leaves a marked block's other groups as they were.
-- `append` puts each new record's bytes in its lane, keeps those of the old records, even as the memory
-  grows, and leaves zeros in the spare lanes.
+- `write_back` writes every change, with the right bytes, and leaves a block's unchanged groups alone.
 - `undo` gives a record its old bytes, takes no others from the array, and leaves the values of other
   blocks as they were.
 - After any edits, undos, appends and removals, a cut or extended array that's written back has the
@@ -251,15 +210,58 @@ one group and gaps, and on many for up to 32 bytes. On generated layouts, edits,
 removals, the shuffles are compared with plain versions that move a byte at a time, and the whole
 package with a plain array.
 
+The following are proved, for calls that don't panic.
+
+**Plans**
+- Fields that exactly the same loops use share a group. No group has both a used field and an unused one.
+- Every byte of a record has a place in the lanes, even padding, and each field's place is for that
+  field's bytes. Fields that overlap or leave the record are refused.
+- The lanes keep each field where the plan put it, even after adding and removing. Nothing overlaps
+  there. A group starts a multiple of 64 bytes into the memory, and a field's run a multiple of 32.
+
+**Editing**
+- `get` returns what was `set`, and `bytes` lends what was written through `edit_bytes`. Other fields keep
+  their bytes, and so does that field in other blocks. So does a lane that's `set` to the value that it
+  had, even a NaN. That's for the ten types above (proved.stet), and not for a `Scalar` of your own.
+- `set` and `edit_bytes` mark their field's group as changed in their own block, and nowhere else.
+  `changed_blocks` lists just the changed blocks, once each and in order.
+
+**Loading and writing back**
+- `load` counts exactly the records that it's given, `set` doesn't change that count, and `to_records`
+  returns that many.
+- `write_back` never alters the records of an unchanged block, on any number of cores. It returns how
+  many blocks `changed_blocks` listed. After it or a `load`, no block is changed.
+- `load` refuses just the arrays that end in a partial record, and `write_back` just those of the
+  wrong size. A refusal changes nothing.
+
+**Adding and removing**
+- `append` refuses just the bytes that end in a partial record. A removal refuses just the lists with a
+  number that isn't a record's, and gives the first. A refusal, or an empty list, changes nothing.
+- `append` counts exactly the records that it's given. A removal returns how many different numbers it
+  was given, and lowers the count by that.
+- A removal puts each remaining record in the lane that the table of calls says, with all its bytes, even
+  padding. So no record comes from a spare lane or a removed one. If any went, the spare lanes are zero.
+- A block that receives a record is changed in all its groups, and can't be undone until a load or a
+  write-back. Other blocks stay changed or unchanged as they were, and one that's gone isn't listed.
+
+**Undoing**
+- `undo` refuses just the three cases in its table, in that order, and gives the first number that isn't
+  a block's. A refusal changes nothing, and nor does a list with no changed block.
+- It returns how many different changed blocks it was given. Those stop counting as changed, and no
+  others do. The number of records stays the same. If it undoes the last block, the spare lanes are zero.
+
+Some inner steps of writing back and undoing are proved to pass each changed group to the code that copies
+it, and that code is proved to end. No proof says that `write_back` or `undo` takes those steps.
+
 These are only tested too:
-- Each converter is made from its own group's runs.
-- The time and memory of adding and removing one record at a time (test/churn.stet).
-- The time of undoing one block at a time (test/previews.stet).
-- That the block in a `ReceivedRecord` is the first such in your list.
-- Sharing an array among the cores doesn't change any result (test/large.stet).
 - A good description is accepted, and the other kinds of bad one are refused.
 - Which groups are merged, the names that `plan.groups` lists, and finding a column by its name.
+- Editing a field leaves the padding as it was.
 - What `records_in` and `offset_of` return.
+- The block in a `ReceivedRecord` is the first such in your list.
+- Sharing an array among the cores doesn't change any result (test/large.stet).
+- The time and memory of adding and removing one record at a time (test/churn.stet), and the time of
+  undoing one block at a time (test/previews.stet).
 
 Checked at run time: indexes and sums that the compiler can't prove safe. A block number that's out of
 range panics, except in `undo`. So does a column that was made for another field, going by a 64-bit hash
