@@ -1,10 +1,7 @@
 # Notes
 
 ## Open questions about the spec
-1. What should undoing do to a block that has received a record since the last load or write-back? The
-   ticket doesn't say. The array doesn't have that record in that place, so taking its bytes would bring
-   back a removed record or filler, against rules 8 to 11. For now the whole call is refused, with
-   `ReceivedRecord`, until the next load or write-back. Other blocks can still be undone.
+None.
 
 ## Rules that must always hold
 1. I get back every byte that I didn't change, even padding, unused fields and the bits of a NaN.
@@ -22,6 +19,10 @@
 11. An undone record has every byte that it had before my edits, even the bits of a NaN.
 12. Undoing leaves the values and pending changes of every other block as they were.
 13. A refused call changes nothing.
+14. Undoing a block that has received a record since the last load or write-back is refused.
+15. Writing back, undoing and listing the changed blocks take time for the groups and blocks that
+    changed, whether or not the last block is full.
+16. Beyond their records and marks, lanes take at most a few KB and a few dozen bytes a field.
 
 ## Other rules that a user would notice
 - A loop with `runs: 0` still counts as using its fields.
