@@ -1,5 +1,7 @@
 // A set of the numbers below some limit, whose members can be found without a pass over the rest.
 
+import hint
+
 // `words` has a bit for each number. If there are several, `above` says which of them aren't zero.
 pub type BitTree {
   pub readonly limit: Size = 0,
@@ -26,32 +28,36 @@ pub fn BitTree.resized(take self, limit: Size) -> BitTree {
   BitTree { limit, words, above: Box.of(above) }
 }
 
+// A caller's loop comes here for each block, so the lowest level is inline.
 pub inline fn BitTree.add(edit self, number: Size) {
   require number < @limit
 
   at = number >> 6
-  if @words[at] == 0 and edit @above is some(above) { above.add_word(at) }
+  if @words[at] == 0 and edit @above is some(above) {
+    hint.cold_path()
+    above.add_word(at)
+  }
+
   @words[at] |= u64(1) << (number & 63)
 }
 
-pub inline fn BitTree.remove(edit self, number: Size) {
+fn BitTree.add_word(edit self, at: Size) { @add(at) }
+
+pub fn BitTree.remove(edit self, number: Size) {
   require number < @limit
 
   at = number >> 6
   @words[at] &= ~(u64(1) << (number & 63))
-  if @words[at] == 0 and edit @above is some(above) { above.remove_word(at) }
+  if @words[at] == 0 and edit @above is some(above) { above.remove(at) }
 }
 
-pub inline fn BitTree.clear(edit self) {
-  if edit @above is some(above) {
-    above.clear_words(edit @words[..])
-  } else if @words.size == 1 {
-    @words[0] = 0
-  }
+pub fn BitTree.clear(edit self) {
+  @words.fill(0)
+  if edit @above is some(above) { above.clear() }
 }
 
 // Returns the least member from `first` on, or `limit` if there's none.
-pub inline fn BitTree.next(self, first: Size) -> Size {
+pub fn BitTree.next(self, first: Size) -> Size {
   if first >= @limit { return @limit }
 
   at = first >> 6
@@ -59,24 +65,6 @@ pub inline fn BitTree.next(self, first: Size) -> Size {
   if later != 0 { return 64 * at + later.trailing_zeros() }
 
   above = @above else return @limit
-  found = above.next_word(at + 1)
+  found = above.next(at + 1)
   if found == @words.size { @limit } else { 64 * found + @words[found].trailing_zeros() }
-}
-
-// Most calls only need the lowest level, which is inline. They reach the others through these.
-fn BitTree.add_word(edit self, at: Size) { @add(at) }
-
-fn BitTree.remove_word(edit self, at: Size) { @remove(at) }
-
-fn BitTree.next_word(self, first: Size) -> Size { @next(first) }
-
-// Zeroes the words below that aren't zero, and then this set of them.
-fn BitTree.clear_words(edit self, edit below: [u64]) {
-  var at = @next(0)
-  while at < @limit {
-    below[at] = 0
-    at = @next(at + 1)
-  }
-
-  @clear()
 }

@@ -37,9 +37,10 @@ pub inline fn write_back(plan: Plan, edit store: Store, edit records: [u8]) -> S
 
   // If just one group of one block has changed, setting up loops would take longer than the work.
   if store.marks.word_count == 1 and store.marks.only_group() is some(group) {
-    edit word = store.marks.words[group]
+    word = store.marks.words[group]
     if word.is_power_of_two() {
-      block = replace(edit word, 0).trailing_zeros()
+      block = word.trailing_zeros()
+      store.marks.remove(group, block)
       converter = plan.converters[group]
       converter.unpack_one(
         store.layout,
@@ -66,13 +67,32 @@ simd fn write_all(plan: Plan, edit store: Store, edit records: [u8]) -> Size {
     plan.groups.size,
   )
 
-  edit marks = store.marks.words[..]
-  if records.size >= parallel_bytes and is_worth_sharing(plan, marks) {
-    part_words = plan.blocks_in(part_bytes).ceil_div(word_blocks)
-    write_in_parts(plan, store.layout, store.bytes, part_words, edit marks, edit records)
-  } else {
-    write_part(plan, store.layout, store.bytes, 0, edit marks, edit records)
+  if not store.marks.are_dense() { return write_few(plan, edit store, edit records) }
+
+  store.marks.drain((edit marks) => {
+    if records.size >= parallel_bytes and is_worth_sharing(plan, marks) {
+      part_words = plan.blocks_in(part_bytes).ceil_div(word_blocks)
+      write_in_parts(plan, store.layout, store.bytes, part_words, edit marks, edit records)
+    } else {
+      write_part(plan, store.layout, store.bytes, 0, edit marks, edit records)
+    }
+  })
+}
+
+// Goes straight to each word that has marks. The other ways make a pass over all the words.
+simd fn write_few(plan: Plan, edit store: Store, edit records: [u8]) -> Size {
+  count = store.marks.list().size
+  var at = store.marks.next_word(0)
+  while at < store.marks.words.size {
+    batch = Batch { first: at / plan.groups.size * word_blocks, blocks: store.marks.words[at] }
+    converter = plan.converters[at % plan.groups.size]
+    edit target = records[batch.first * converter.block_size..]
+    converter.unpack(store.layout, batch, store.bytes, edit target)
+    at = store.marks.next_word(at + 1)
   }
+
+  store.marks.remove_from(0)
+  count
 }
 
 simd fn is_worth_sharing(plan: Plan, marks: [u64]) -> Bool {

@@ -1,13 +1,21 @@
 // Tracks which groups of which blocks have changed.
 
+import ./bit_tree { BitTree }
 import ./convert/runs { word_blocks }
+
+// Looking at this many words takes about as long as finding one block in memory.
+const dense_words = 64
 
 // For each 64 blocks, `words` has a word for each group.
 pub type Marks {
   pub readonly group_count: Size,
   pub readonly word_count: Size = 0,
-  pub words: List<u64> = [],
+  pub readonly words: List<u64> = [],
+  // Which of the words aren't zero. If there are only a few words, it's left empty.
+  used: BitTree = BitTree.empty(),
 } where words.size == word_count * group_count
+
+inline fn Marks.is_indexed(self) -> Bool { @words.size > dense_words }
 
 pub fn Marks.empty(group_count: Size) -> Marks { Marks { group_count } }
 
@@ -16,10 +24,26 @@ pub fn Marks.reset(take self, group_count: Size, block_count: Size) -> Marks {
   claim are_clear(result.words)
 
   word_count = block_count.ceil_div(word_blocks)
-  var words = take @words
+  var words = take @words, used = take @used
   words.clear()
   words.grow_to(word_count * group_count, 0)
-  Marks { group_count, word_count, words }
+  used.clear()
+  Marks { group_count, word_count, used: index(words, used), words }
+}
+
+// Returns which words aren't zero, given which weren't before some zeros were added or removed.
+fn index(words: [u64], take before: BitTree) -> BitTree {
+  if words.size <= dense_words { return BitTree.empty() }
+
+  was_left_empty = before.limit == 0
+  var used = before.resized(words.size)
+  if was_left_empty {
+    for at in 0..dense_words {
+      if words[at] != 0 { used.add(at) }
+    }
+  }
+
+  used
 }
 
 // Returns the marks of the first `block_count` blocks, in the same memory.
@@ -29,14 +53,26 @@ pub fn Marks.resized(take self, block_count: Size) -> Marks {
     every b: Int { result.has_in(g, b) == (b < block_count and @has_in(g, b)) }
   }
 
+  @remove_from(block_count)
   word_count = block_count.ceil_div(word_blocks)
-  var words = take @words
-  words.truncate(word_count * @group_count)
-  words.grow_to(word_count * @group_count, 0)
+  Marks { group_count, words, used, .. } = take self
+  var kept = take words
+  kept.truncate(word_count * group_count)
+  kept.grow_to(word_count * group_count, 0)
+  Marks { group_count, word_count, used: index(kept, used), words: kept }
+}
 
-  kept = u64.max_value() >> (word_count * word_blocks - block_count)
-  for edit word in words.last_items(@group_count) { word &= kept }
-  Marks { group_count: @group_count, word_count, words }
+// Removes the marks of the blocks from `first` on.
+pub fn Marks.remove_from(edit self, first: Size) {
+  if first >= word_blocks * @word_count { return }
+
+  start = first / word_blocks * @group_count
+  var at = @next_word(start)
+  while at < @words.size {
+    kept = if at < start + @group_count { (u64(1) << (first % word_blocks)) - 1 } else { 0 }
+    @remove_bits(at, ~kept)
+    at = @next_word(at + 1)
+  }
 }
 
 // Marks every group of the blocks from `first` up to `end`.
@@ -65,25 +101,60 @@ pub inline fn Marks.add(edit self, group: Size, block: Size) {
   bit = u64(1) << (block & 63)
 
   // A loop often sets several fields of a group. Each would wait for the last one's store.
-  if @words[at] & bit == 0 { @words[at] |= bit }
+  if @words[at] & bit != 0 { return }
+
+  // Testing whether the word was zero would often be mispredicted.
+  if @is_indexed() { @used.add(at) }
+  @words[at] |= bit
 }
 
-// Returns whether there was such a mark.
-pub inline fn Marks.remove(edit self, group: Size, block: Size) -> Bool {
+pub inline fn Marks.remove(edit self, group: Size, block: Size) {
   require group < @group_count, block < word_blocks * @word_count
-  claim result == (old self).has_in(group, block)
   claim every g: Int {
     every b: Int {
       @has_in(g, b) == ((g != group or b != block) and (old self).has_in(g, b))
     }
   }
 
-  at = (block >> 6) * @group_count + group
-  bit = u64(1) << (block & 63)
-  if @words[at] & bit == 0 { return false }
+  @remove_bits((block >> 6) * @group_count + group, u64(1) << (block & 63))
+}
 
-  @words[at] &= ~bit
-  true
+inline fn Marks.remove_bits(edit self, at: Size, bits: u64) {
+  @words[at] &= ~bits
+  if @is_indexed() and @words[at] == 0 { @used.remove(at) }
+}
+
+// Lends all the words to code that clears them, and returns its result.
+pub inline fn Marks.drain(edit self, clear: fn(edit [u64]) -> Int) -> Int {
+  count = clear(edit @words[..])
+  if @is_indexed() { @used.clear() }
+  count
+}
+
+// Returns the position of the first word from `first` on that isn't zero, or else `words.size`.
+pub inline fn Marks.next_word(self, first: Size) -> Size {
+  require first <= @words.size
+
+  if @is_indexed() { return @used.next(first) }
+
+  var at = first
+  while at < @words.size and @words[at] == 0 { at += 1 }
+  at
+}
+
+// Returns the first group from `first` on that has a mark in the block, or else `group_count`.
+pub inline fn Marks.next_group(self, block: Size, first: Size) -> Size {
+  require block < word_blocks * @word_count
+
+  start = (block >> 6) * @group_count
+  var group = first
+  while group < @group_count {
+    group = @next_word(start + group) - start
+    if group < @group_count and (@words[start + group] >> (block & 63)) & 1 == 1 { return group }
+    group += 1
+  }
+
+  @group_count
 }
 
 // Returns a group such that no other has marks in the first 64 blocks, if there is one.
@@ -95,10 +166,21 @@ pub inline fn Marks.only_group(self) -> Size? {
 
   if @words.size == 1 { return 0 }
 
-  var first: Size = 0, last = @words.size - 1
-  while first < last and @words[first] == 0 { first += 1 }
-  while first < last and @words[last] == 0 { last -= 1 }
-  if first == last { some(first) } else { none }
+  first = @next_word(0)
+  if first < @words.size and @next_word(first + 1) == @words.size { some(first) } else { none }
+}
+
+// Returns whether there are so many marks that a pass over all the words costs little for each.
+pub inline fn Marks.are_dense(self) -> Bool {
+  var count = 1, at = 0
+  while count * dense_words < @words.size {
+    at = @next_word(at)
+    if at == @words.size { return false }
+    count += @words[at].count_ones()
+    at += 1
+  }
+
+  true
 }
 
 pub spec fn Marks.has(self, block: Int) -> Bool { is_marked(@words, @group_count, block) }
@@ -148,8 +230,8 @@ pub fn Marks.list(self) -> List<Size> {
   claim every i in 1..result.size { result[i - 1] < result[i] }
   claim result.size == @count()
 
-  var blocks = List<Size>()
-  for word in 0..@word_count {
+  var blocks = List<Size>(), word = @next_row(0)
+  while word < @word_count {
     invariant blocks.size == marked_count(@words, @group_count, word)
 
     changed = @in_any_group(word)
@@ -170,9 +252,18 @@ pub fn Marks.list(self) -> List<Size> {
       blocks.push(word * word_blocks + bit)
       bit += 1
     }
+
+    word = @next_row(word + 1)
   }
 
   blocks
+}
+
+// A row is the words of 64 blocks. Returns the first from `first` on that has a mark, or else
+// `word_count`.
+fn Marks.next_row(self, first: Size) -> Size {
+  at = @next_word(first * @group_count)
+  if at == @words.size { @word_count } else { at / @group_count }
 }
 
 spec fn ones_from(word: u64, start: Int) -> Int {
@@ -216,8 +307,11 @@ fn Marks.in_any_group(self, word: Size) -> u64 {
   claim result == union(@words, word * @group_count, @group_count)
   claim every bit in 0..word_blocks { has_bit(result, bit) == @has(word * word_blocks + bit) }
 
-  var changed: u64 = 0
-  for done in 0..@group_count { changed |= @words[word * @group_count + done] }
+  var changed: u64 = 0, at = @next_word(word * @group_count)
+  while at < (word + 1) * @group_count {
+    changed |= @words[at]
+    at = @next_word(at + 1)
+  }
 
   proof row_has_marks(@words, @group_count, word)
   changed

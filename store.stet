@@ -122,8 +122,10 @@ pub fn Store.restore(edit self, plan: Plan, block: Size, rest: [u8]) -> Bool {
     }
   }
 
-  var was_marked = false
-  for group, converter in plan.converters {
+  var group = @marks.next_group(block, 0)
+  if group == plan.groups.size { return false }
+
+  while group < plan.groups.size {
     invariant every g: Int {
       every b: Int {
         @marks.has_in(g, b) == ((b != block or g >= group) and (old self).marks.has_in(g, b))
@@ -134,12 +136,12 @@ pub fn Store.restore(edit self, plan: Plan, block: Size, rest: [u8]) -> Bool {
       if (old self).marks.has_in(g, block) { was_packed(plan.converters[g], block) }
     }
 
-    if not @marks.remove(group, block) { continue }
-    converter.pack(@layout, Batch { first: block, blocks: 1 }, rest, edit @bytes[..])
-    was_marked = true
+    @marks.remove(group, block)
+    plan.converters[group].pack(@layout, Batch { first: block, blocks: 1 }, rest, edit @bytes[..])
+    group = @marks.next_group(block, group + 1)
   }
 
-  was_marked
+  true
 }
 
 // Copies a few records into the lanes from record `first` on.

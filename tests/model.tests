@@ -413,3 +413,20 @@ test "an undo that isn't refused leaves its block as if I had never edited it" (
     }
   }
 }
+
+// With so few marks, writing back goes straight to each.
+test "a few changes among many groups are written back and undone" (seed: u64) {
+  var rng = random.new(seed)
+  fields = List.filled_by(200, i => Field { name: "{i}", offset: i, size: 1 })
+  loops = fields.map(field => Loop { writes: [field.name] })
+  var model = Model(Sample { record_size: 200, fields, loops }, noise(edit rng, 200 * 70))
+  var lanes = Lanes(Plan(200, fields, loops), model.records)
+  for _ in 0..3 {
+    for _ in 0..rng.below(4) {
+      overwrite(edit lanes, edit model, fields[rng.below(200)], rng.below(3), edit rng)
+    }
+
+    undo(edit lanes, edit model, [rng.below(3)], edit rng)
+    write_back(edit lanes, edit model, edit rng)
+  }
+}
