@@ -69,8 +69,9 @@ simd fn write_all(plan: Plan, edit store: Store, edit records: [u8]) -> Size {
 
   if not store.marks.are_dense() { return write_few(plan, edit store, edit records) }
 
+  is_shared = records.size >= parallel_bytes and is_worth_sharing(plan, store.marks.words)
   store.marks.drain((edit marks) => {
-    if records.size >= parallel_bytes and is_worth_sharing(plan, marks) {
+    if is_shared {
       part_words = plan.blocks_in(part_bytes).ceil_div(word_blocks)
       write_in_parts(plan, store.layout, store.bytes, part_words, edit marks, edit records)
     } else {
@@ -96,11 +97,15 @@ simd fn write_few(plan: Plan, edit store: Store, edit records: [u8]) -> Size {
 }
 
 simd fn is_worth_sharing(plan: Plan, marks: [u64]) -> Bool {
-  enough = (parallel_bytes / 4).ceil_div(lane_count * plan.record_size + miss_bytes)
-  var count = 0
-  for words in marks.chunks(64) {
-    if not is_clear(words) { count += words.sum(word => word.count_ones()) }
-    if count >= enough { return true }
+  var bytes = 0
+  for i, group in plan.groups {
+    // In a large record, a run only takes a cache line or so more than its own bytes.
+    touched = group.block_size + lane_count * line_size * group.runs.size
+    each_block = min(touched, lane_count * plan.record_size) + miss_bytes
+    for at in i..marks.size by plan.groups.size {
+      bytes += marks[at].count_ones() * each_block
+      if bytes >= parallel_bytes / 4 { return true }
+    }
   }
 
   false
