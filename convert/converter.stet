@@ -7,6 +7,7 @@ import ./runs {
 }
 import ./tables { Table }
 import ./tiles { Tile }
+import ./vectors { half_size }
 
 pub type Converter {
   // The size of a block's records.
@@ -15,6 +16,10 @@ pub type Converter {
   pass_blocks: PassBlocks = word_blocks,
   method: Method,
 } where method.is_for(block_size)
+
+// A last block of records up to this size is padded on the stack. A larger record has room for any
+// tile's window, so each step can take just its own bytes of the records that there are.
+const max_padded_size = lane_count * half_size
 
 type PassBlocks = Int where 1 <= it <= word_blocks
 
@@ -163,19 +168,17 @@ pub inline fn Converter.unpack_one(
   }
 }
 
-// The last block has too few records, so this works on a copy of them. A tiny one fits on the
-// stack.
+// Like `unpack_one`, for a block that has too few records.
 simd fn Converter.unpack_last(self, layout: Layout, block: Size, memory: [u8], edit rest: [u8]) {
-  if @method is :shuffled(shuffles) {
-    var padded = [u8(0); tables.max_record_size * lane_count]
-    padded[..rest.size].copy_from(rest)
-    shuffles.unpack_one(shuffles.block_in(layout, block, memory), edit padded[..])
-    rest.copy_from(padded[..rest.size])
-  } else {
-    var padded = @padded(rest)
-    @unpack_block(layout, block, memory, edit padded)
-    rest.copy_from(padded[..rest.size])
+  if @block_size > max_padded_size and @method is :stepped(steps) {
+    for step in steps { step.unpack_last(layout, block, memory, edit rest) }
+    return
   }
+
+  var padded = [u8(0); max_padded_size]
+  padded[..rest.size].copy_from(rest)
+  @unpack_block(layout, block, memory, edit padded[..@block_size])
+  rest.copy_from(padded[..rest.size])
 }
 
 // Returns whether the records go at least as far as the batch's last block.
@@ -190,8 +193,7 @@ fn Converter.whole_blocks(self, batch: Batch, records_size: Size) -> Batch {
   Batch { ..batch, blocks: batch.blocks ^ (u64(1) << (count - 1)) }
 }
 
-// The methods only know whole blocks, so they work on a copy of the last few records. That copy is
-// as far as a spare lane ever gets.
+// Returns the last few records, and zeros for the rest of their block.
 fn Converter.padded(self, rest: [u8]) -> List<u8> {
   var records = List.filled(@block_size, u8(0))
   records[..rest.size].copy_from(rest)
@@ -256,5 +258,18 @@ inline fn Step.unpack_one(self, layout: Layout, block: Size, memory: [u8], edit 
     }
     :copied(copier) =>
       copier.unpack(layout, Batch { first: block, blocks: 1 }, memory, edit records)
+  }
+}
+
+inline fn Step.unpack_last(self, layout: Layout, block: Size, memory: [u8], edit rest: [u8]) {
+  match self {
+    :transposed(tile) => match tile.width {
+      16 => tile.unpack_last<16>(layout, block, memory, edit rest)
+      8 => tile.unpack_last<8>(layout, block, memory, edit rest)
+      4 => tile.unpack_last<4>(layout, block, memory, edit rest)
+      2 => tile.unpack_last<2>(layout, block, memory, edit rest)
+      else => tile.unpack_last<1>(layout, block, memory, edit rest)
+    }
+    :copied(copier) => copier.unpack_last(layout, block, memory, edit rest)
   }
 }

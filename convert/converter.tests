@@ -62,6 +62,15 @@ fn expect_plain_answers(record_size: Size, given: [Run], block_count: Size, edit
   if block_count > 0 { converter.unpack(layout, batch, blocks, edit target) }
   plain_unpack(record_size, runs, blocks, edit expected_target)
   expect target == expected_target
+  if block_count == 0 { return }
+
+  // The last block is cut short.
+  size = records.size - (1 + rng.below(31)) * record_size
+  target = samples.noise(edit rng, size)
+  expected_target[..size].copy_from(target)
+  converter.unpack(layout, batch, blocks, edit target)
+  plain_unpack(record_size, runs, blocks, edit expected_target)
+  expect target == expected_target[..size]
 }
 
 test "any group, and any whole record, is converted as the plain versions do it" (seed: u64) {

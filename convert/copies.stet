@@ -15,7 +15,7 @@ pub simd fn Copier.pack(self, layout: Layout, batch: Batch, records: [u8], edit 
     }
 
     edit run = memory[slot.at + (batch.first + bit) * slot.stride..]
-    copy_lanes(@run.size, source[@run.offset..], @record_size, edit run, @run.size)
+    copy_lanes(lane_count, @run.size, source[@run.offset..], @record_size, edit run, @run.size)
   })
 }
 
@@ -27,11 +27,20 @@ pub simd fn Copier.unpack(self, layout: Layout, batch: Batch, memory: [u8], edit
     proof block_ends(records.size, lane_count * @record_size, bit)
     run = memory[slot.at + (batch.first + bit) * slot.stride..]
     edit target = records.chunk(bit, lane_count * @record_size)
-    copy_lanes(@run.size, run, @run.size, edit target[@run.offset..], @record_size)
+    copy_lanes(lane_count, @run.size, run, @run.size, edit target[@run.offset..], @record_size)
   })
 }
 
+// Like `unpack`, for one block that only has the records in `rest`.
+pub simd fn Copier.unpack_last(self, layout: Layout, block: Size, memory: [u8], edit rest: [u8]) {
+  slot = layout.slots[@run.number]
+  run = memory[slot.at + block * slot.stride..]
+  count = rest.size / @record_size
+  copy_lanes(count, @run.size, run, @run.size, edit rest[@run.offset..], @record_size)
+}
+
 inline fn copy_lanes(
+  count: Size,
   size: Size,
   source: [u8],
   source_stride: Size,
@@ -39,11 +48,11 @@ inline fn copy_lanes(
   target_stride: Size,
 ) {
   match size {
-    2..=3 => copy_pieces<2>(size, source, source_stride, edit target, target_stride)
-    4..=7 => copy_pieces<4>(size, source, source_stride, edit target, target_stride)
-    8..=15 => copy_pieces<8>(size, source, source_stride, edit target, target_stride)
-    16..=64 => copy_pieces<16>(size, source, source_stride, edit target, target_stride)
-    else => for lane in 0..lane_count {
+    2..=3 => copy_pieces<2>(count, size, source, source_stride, edit target, target_stride)
+    4..=7 => copy_pieces<4>(count, size, source, source_stride, edit target, target_stride)
+    8..=15 => copy_pieces<8>(count, size, source, source_stride, edit target, target_stride)
+    16..=64 => copy_pieces<16>(count, size, source, source_stride, edit target, target_stride)
+    else => for lane in 0..count {
       target[lane * target_stride..][..size].copy_from(source[lane * source_stride..][..size])
     }
   }
@@ -51,6 +60,7 @@ inline fn copy_lanes(
 
 // A piece of a fixed width takes one load and one store. The last may overlap the one before it.
 inline fn copy_pieces<width>(
+  count: Size,
   size: Size,
   source: [u8],
   source_stride: Size,
@@ -59,9 +69,9 @@ inline fn copy_pieces<width>(
 ) {
   for next in 0..size by width {
     start = min(next, size - width)
-    from = source[start..][..(lane_count - 1) * source_stride + width]
-    edit to = target[start..][..(lane_count - 1) * target_stride + width]
-    for lane in 0..lane_count {
+    from = source[start..][..(count - 1) * source_stride + width]
+    edit to = target[start..][..(count - 1) * target_stride + width]
+    for lane in 0..count {
       to[lane * target_stride..][..width].copy_from(from[lane * source_stride..][..width])
     }
   }

@@ -168,6 +168,40 @@ pub simd fn Tile.unpack_one<n>(
   @store_sorted<n>(load_runs<alone, n, n, 0>(@placed<n>(layout), block, memory), edit records)
 }
 
+// Like `unpack_one`, for a block that only has the records in `rest`.
+pub simd fn Tile.unpack_last<n>(self, layout: Layout, block: Size, memory: [u8], edit rest: [u8]) {
+  require @width == n, n <= @record_size
+  require block < layout.block_count, layout.size <= memory.size
+
+  var rows = load_runs<last, n, n, 0>(@placed<n>(layout), block, memory)
+  if n > 1 and not @is_sorted {
+    for i in 0..n { rows[i] = vectors.pick(rows[i], @unsorting) }
+  }
+
+  if n > 2 and @keeps_holes {
+    kept = @load_last_windows<n>(rest)
+    for i in 0..n { rows[i] = vectors.merge(kept[i], rows[i], @unsorting) }
+  }
+
+  // This copy is as far as a spare lane ever gets.
+  var windows = [u8(0); n * lane_count]
+  store_run<n>(rows, edit windows[..], 0)
+  for lane in 0..rest.size / @record_size {
+    rest[@low + lane * @record_size..][..n].copy_from(windows.chunk(lane, n))
+  }
+}
+
+// Like `load_windows`, with zeros for the records that a block lacks. Side by side, its windows are
+// like a run of n-byte fields.
+inline fn Tile.load_last_windows<n>(self, rest: [u8]) -> [Vector; n] {
+  var windows = [u8(0); n * lane_count]
+  for lane in 0..rest.size / @record_size {
+    windows.chunk(lane, n).copy_from(rest[@low + lane * @record_size..][..n])
+  }
+
+  load_run<n>(windows, 0)
+}
+
 inline fn Tile.store_sorted<n>(self, take rows: [Vector; n], edit records: [u8]) {
   require @width == n, @block_size <= records.size
 
@@ -282,6 +316,7 @@ fn store_runs<width, n, place>(
 // `caller` is one of these, and does nothing but keep each instance to a single caller.
 const in_loop = 0
 const alone = 1
+const last = 2
 
 fn load_runs<caller, width, n, place>(
   placed: Placed<width>,
