@@ -6,7 +6,7 @@
 part proofs/store
 
 import ./convert/converter { Converter }
-import ./convert/runs { Batch, Layout, Slot, lane_count, word_blocks }
+import ./convert/runs { Layout, Slot, lane_count, word_blocks }
 import ./marks { Marks }
 import ./plan { Plan }
 
@@ -116,8 +116,8 @@ pub fn Store.restore(edit self, plan: Plan, block: Size, rest: [u8]) -> Bool {
     if (old self).marks.has_in(group, block) { was_packed(plan.converters[group], block) }
   }
 
-  claim before Converter.pack(used, _, batch, _, _) {
-    batch.first == block and batch.blocks == 1 and any group in 0..plan.groups.size {
+  claim before Converter.pack_one(used, _, number, _, _, _) {
+    number == block and any group in 0..plan.groups.size {
       identical(used, plan.converters[group]) and (old self).marks.has_in(group, block)
     }
   }
@@ -137,7 +137,9 @@ pub fn Store.restore(edit self, plan: Plan, block: Size, rest: [u8]) -> Bool {
     }
 
     @marks.remove(group, block)
-    plan.converters[group].pack(@layout, Batch { first: block, blocks: 1 }, rest, edit @bytes[..])
+    size = plan.groups[group].block_size
+    start = @layout.slots[plan.groups[group].runs[0].number].at + block * size
+    plan.converters[group].pack_one(@layout, block, rest, start, edit @bytes[start..start + size])
     group = @marks.next_group(block, group + 1)
   }
 

@@ -64,7 +64,8 @@ pub fn Converter.new(record_size: Size, runs: [Run]) -> Converter {
   Converter { block_size, pass_blocks, method: :stepped(steps) }
 }
 
-// Fills blocks from their records, and any spare lanes with zeros.
+// Fills blocks from their records, and any spare lanes with zeros. A block that isn't full takes
+// time for all the bytes of 32 records, so this suits a converter that moves all of them.
 pub simd fn Converter.pack(self, layout: Layout, batch: Batch, records: [u8], edit memory: [u8]) {
   require layout.size <= memory.size, @reaches(batch, records.size)
   claim terminates
@@ -80,10 +81,49 @@ pub simd fn Converter.pack(self, layout: Layout, batch: Batch, records: [u8], ed
 
 simd fn Converter.pack_whole(self, layout: Layout, batch: Batch, records: [u8], edit memory: [u8]) {
   match @method {
-    :shuffled(shuffles) => shuffles.pack(layout, batch, records, edit memory)
+    :shuffled(shuffles) =>
+      shuffles.pack(batch.blocks, records, edit memory[shuffles.start_of(layout, batch.first)..])
     :stepped(steps) => @each_pass(batch, pass => {
       for step in steps { step.pack(layout, pass, records, edit memory) }
     })
+  }
+}
+
+// Fills one block of one group from its records, which start `rest`. It's lent just that block,
+// which is `start` bytes into the layout's memory. Any spare lanes are left for the caller to
+// clear.
+pub simd fn Converter.pack_one(
+  self,
+  layout: Layout,
+  block: Size,
+  rest: [u8],
+  start: Size,
+  edit bytes: [u8],
+) {
+  claim terminates
+
+  if rest.size < @block_size <= max_padded_size {
+    var padded = [u8(0); max_padded_size]
+    padded[..rest.size].copy_from(rest)
+    @pack_block(layout, block, padded[..@block_size], start, edit bytes)
+  } else {
+    @pack_block(layout, block, rest.first_items(@block_size), start, edit bytes)
+  }
+}
+
+simd fn Converter.pack_block(
+  self,
+  layout: Layout,
+  block: Size,
+  records: [u8],
+  start: Size,
+  edit bytes: [u8],
+) {
+  match @method {
+    :shuffled(shuffles) => shuffles.pack(1, records, edit bytes)
+    :stepped(steps) => for step in steps {
+      step.pack_one(layout, block, records, start, edit bytes)
+    }
   }
 }
 
@@ -209,7 +249,7 @@ inline fn Converter.unpack_block(
 ) {
   match @method {
     :shuffled(shuffles) =>
-      shuffles.unpack_one(shuffles.block_in(layout, block, memory), edit records)
+      shuffles.unpack_one(memory[shuffles.start_of(layout, block)..], edit records)
     :stepped([step]) => step.unpack_one(layout, block, memory, edit records)
     :stepped(steps) => unpack_steps(steps, layout, block, memory, edit records)
   }
@@ -229,6 +269,26 @@ inline fn Step.pack(self, layout: Layout, batch: Batch, records: [u8], edit memo
       else => tile.pack<1>(layout, batch, records, edit memory)
     }
     :copied(copier) => copier.pack(layout, batch, records, edit memory)
+  }
+}
+
+inline fn Step.pack_one(
+  self,
+  layout: Layout,
+  block: Size,
+  records: [u8],
+  start: Size,
+  edit bytes: [u8],
+) {
+  match self {
+    :transposed(tile) => match tile.width {
+      16 => tile.pack_one<16>(layout, block, records, start, edit bytes)
+      8 => tile.pack_one<8>(layout, block, records, start, edit bytes)
+      4 => tile.pack_one<4>(layout, block, records, start, edit bytes)
+      2 => tile.pack_one<2>(layout, block, records, start, edit bytes)
+      else => tile.pack_one<1>(layout, block, records, start, edit bytes)
+    }
+    :copied(copier) => copier.pack_one(records, edit bytes)
   }
 }
 

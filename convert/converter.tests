@@ -64,8 +64,23 @@ fn expect_plain_answers(record_size: Size, given: [Run], block_count: Size, edit
   expect target == expected_target
   if block_count == 0 { return }
 
-  // The last block is cut short.
-  size = records.size - (1 + rng.below(31)) * record_size
+  // The last block may be cut short.
+  count = 1 + rng.below(32)
+  size = records.size - (32 - count) * record_size
+  last = block_count - 1
+  var alone = samples.noise(edit rng, stride)
+  converter.pack_one(
+    layout,
+    last,
+    records[last * 32 * record_size..size],
+    last * stride,
+    edit alone,
+  )
+  for run in runs {
+    expect alone[run.at..][..count * run.size]
+      == blocks[last * stride + run.at..][..count * run.size]
+  }
+
   target = samples.noise(edit rng, size)
   expected_target[..size].copy_from(target)
   converter.unpack(layout, batch, blocks, edit target)

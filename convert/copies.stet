@@ -19,6 +19,19 @@ pub simd fn Copier.pack(self, layout: Layout, batch: Batch, records: [u8], edit 
   })
 }
 
+// Fills the run in a block of its group, from up to 32 records.
+pub simd fn Copier.pack_one(self, records: [u8], edit block: [u8]) {
+  count = records.size / @record_size
+  copy_lanes(
+    count,
+    @run.size,
+    records[@run.offset..],
+    @record_size,
+    edit block[@run.at..],
+    @run.size,
+  )
+}
+
 pub simd fn Copier.unpack(self, layout: Layout, batch: Batch, memory: [u8], edit records: [u8]) {
   claim differ_only_in(records, old records, lane_count * @record_size, 0, batch.blocks)
 

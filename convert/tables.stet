@@ -57,18 +57,20 @@ pub fn Table.new(record_size: Size, runs: [Run]) -> Table {
   Table { record_size, group_size, first_run: runs[0].number, lows, highs, packing, unpacking }
 }
 
-pub fn Table.pack(self, layout: Layout, batch: Batch, records: [u8], edit memory: [u8]) {
+// Fills some of the group's blocks from their records. Bit i of `chosen` stands for the i-th of
+// each.
+pub fn Table.pack(self, chosen: u64, records: [u8], edit blocks: [u8]) {
   match (@record_size, @group_size) {
-    (1, _) => @pack_blocks<1, 1>(layout, batch, records, edit memory)
-    (2, 1) => @pack_blocks<2, 1>(layout, batch, records, edit memory)
-    (2, _) => @pack_blocks<2, 2>(layout, batch, records, edit memory)
-    (3, 1) => @pack_blocks<3, 1>(layout, batch, records, edit memory)
-    (3, 2) => @pack_blocks<3, 2>(layout, batch, records, edit memory)
-    (3, _) => @pack_blocks<3, 3>(layout, batch, records, edit memory)
-    (_, 1) => @pack_blocks<4, 1>(layout, batch, records, edit memory)
-    (_, 2) => @pack_blocks<4, 2>(layout, batch, records, edit memory)
-    (_, 3) => @pack_blocks<4, 3>(layout, batch, records, edit memory)
-    else => @pack_blocks<4, 4>(layout, batch, records, edit memory)
+    (1, _) => @pack_blocks<1, 1>(chosen, records, edit blocks)
+    (2, 1) => @pack_blocks<2, 1>(chosen, records, edit blocks)
+    (2, _) => @pack_blocks<2, 2>(chosen, records, edit blocks)
+    (3, 1) => @pack_blocks<3, 1>(chosen, records, edit blocks)
+    (3, 2) => @pack_blocks<3, 2>(chosen, records, edit blocks)
+    (3, _) => @pack_blocks<3, 3>(chosen, records, edit blocks)
+    (_, 1) => @pack_blocks<4, 1>(chosen, records, edit blocks)
+    (_, 2) => @pack_blocks<4, 2>(chosen, records, edit blocks)
+    (_, 3) => @pack_blocks<4, 3>(chosen, records, edit blocks)
+    else => @pack_blocks<4, 4>(chosen, records, edit blocks)
   }
 }
 
@@ -89,17 +91,10 @@ pub fn Table.unpack(self, layout: Layout, batch: Batch, memory: [u8], edit recor
   }
 }
 
-simd fn Table.pack_blocks<n, m>(
-  self,
-  layout: Layout,
-  batch: Batch,
-  records: [u8],
-  edit memory: [u8],
-) {
+simd fn Table.pack_blocks<n, m>(self, chosen: u64, records: [u8], edit blocks: [u8]) {
   require @group_size == m
 
-  edit blocks = memory[layout.slots[@first_run].at..][batch.first * m * vector_size..]
-  batch.each(bit => {
+  Batch { first: 0, blocks: chosen }.each(bit => {
     source = records.chunk(bit, n * vector_size)
     for at in 0..n * vector_size by line_size { source.prefetch(prefetch_distance + at) }
 
@@ -132,10 +127,10 @@ simd fn Table.unpack_blocks<n, m>(
   })
 }
 
-// Returns the memory from the start of the group's block on.
-pub inline fn Table.block_in(self, layout: Layout, block: Size, memory: [u8]) -> [u8] {
+// Returns where one of the group's blocks starts in the layout's memory.
+pub inline fn Table.start_of(self, layout: Layout, block: Size) -> Int {
   slot = layout.slots[@first_run]
-  memory[slot.at + block * slot.stride..]
+  slot.at + block * slot.stride
 }
 
 // Like `unpack`, for one block. This doesn't load the picks into registers first.

@@ -130,13 +130,45 @@ pub simd fn Tile.pack<n>(self, layout: Layout, batch: Batch, records: [u8], edit
     source = records.chunk(bit, @block_size)
     for at in 0..n * lane_count by line_size { source.prefetch(ahead + at) }
 
-    var rows = @load_windows<n>(source)
-    if n > 1 and not @is_sorted {
-      for i in 0..n { rows[i] = vectors.pick(rows[i], @sorting) }
-    }
-
-    store_runs<n, n, 0>(placed, rows, batch.first + bit, edit memory)
+    rows = @shuffled<n>(@load_windows<n>(source), @sorting)
+    store_runs<in_loop, n, n, 0>(placed, rows, batch.first + bit, edit memory)
   })
+}
+
+// Like `pack`, for one block of up to 32 records. `bytes` is the memory from `start` on.
+pub simd fn Tile.pack_one<n>(
+  self,
+  layout: Layout,
+  block: Size,
+  records: [u8],
+  start: Size,
+  edit bytes: [u8],
+) {
+  require @width == n
+
+  var slots = @placed<n>(layout).slots
+  for edit slot in slots {
+    if slot.size > 0 { slot.at = slot.at + block * slot.stride - start }
+  }
+
+  rows = if records.size < @block_size {
+    @load_last_windows<n>(records)
+  } else {
+    @load_windows<n>(records)
+  }
+
+  // allow(slow-guard): it looks at each run once, as storing them does.
+  placed = Placed { block_count: 1, size: bytes.size, slots }
+  store_runs<alone, n, n, 0>(placed, @shuffled<n>(rows, @sorting), 0, edit bytes)
+}
+
+// Sorts or unsorts the fields of each window.
+inline fn Tile.shuffled<n>(self, take rows: [Vector; n], picks: Vector) -> [Vector; n] {
+  if n > 1 and not @is_sorted {
+    for i in 0..n { rows[i] = vectors.pick(rows[i], picks) }
+  }
+
+  rows
 }
 
 // Writes the tile's runs in some blocks to their records.
@@ -173,11 +205,7 @@ pub simd fn Tile.unpack_last<n>(self, layout: Layout, block: Size, memory: [u8],
   require @width == n, n <= @record_size
   require block < layout.block_count, layout.size <= memory.size
 
-  var rows = load_runs<last, n, n, 0>(@placed<n>(layout), block, memory)
-  if n > 1 and not @is_sorted {
-    for i in 0..n { rows[i] = vectors.pick(rows[i], @unsorting) }
-  }
-
+  var rows = @shuffled<n>(load_runs<last, n, n, 0>(@placed<n>(layout), block, memory), @unsorting)
   if n > 2 and @keeps_holes {
     kept = @load_last_windows<n>(rest)
     for i in 0..n { rows[i] = vectors.merge(kept[i], rows[i], @unsorting) }
@@ -205,9 +233,7 @@ inline fn Tile.load_last_windows<n>(self, rest: [u8]) -> [Vector; n] {
 inline fn Tile.store_sorted<n>(self, take rows: [Vector; n], edit records: [u8]) {
   require @width == n, @block_size <= records.size
 
-  if n > 1 and not @is_sorted {
-    for i in 0..n { rows[i] = vectors.pick(rows[i], @unsorting) }
-  }
+  rows = @shuffled<n>(rows, @unsorting)
 
   // Wide windows that don't overlap can be merged a row at a time, which saves spilling registers.
   if n == half_size and @keeps_holes and @record_size >= n {
@@ -284,9 +310,14 @@ inline fn Tile.store_windows<n>(self, rows: [Vector; n], edit records: [u8]) {
   if n > 2 and stride < n { records[half_lanes * stride - n..][..n].copy_from(seam) }
 }
 
+// `caller` is one of these, and does nothing but keep each instance to a single caller.
+const in_loop = 0
+const alone = 1
+const last = 2
+
 // The rows have the n bytes from `place` of each sorted window. A recursive function can't be
 // `inline`, but `width` gives each instance a single caller, so the compiler inlines it anyway.
-fn store_runs<width, n, place>(
+fn store_runs<caller, width, n, place>(
   placed: Placed<width>,
   rows: [Vector; n],
   block: Size,
@@ -308,15 +339,10 @@ fn store_runs<width, n, place>(
       (front[i], back[i]) = vectors.deal<n / 2>(rows[2 * i], rows[2 * i + 1])
     }
 
-    store_runs<width, n / 2, place>(placed, front, block, edit memory)
-    store_runs<width, n / 2, place + n / 2>(placed, back, block, edit memory)
+    store_runs<caller, width, n / 2, place>(placed, front, block, edit memory)
+    store_runs<caller, width, n / 2, place + n / 2>(placed, back, block, edit memory)
   }
 }
-
-// `caller` is one of these, and does nothing but keep each instance to a single caller.
-const in_loop = 0
-const alone = 1
-const last = 2
 
 fn load_runs<caller, width, n, place>(
   placed: Placed<width>,

@@ -8,8 +8,8 @@ spec fn is_zero(bytes: [u8]) -> Bool {
 
 // Says that a converter has filled a block.
 spec fn was_packed(converter: Converter, block: Int) -> Bool {
-  any Converter.pack(used, _, batch, _, _) returned _ {
-    identical(used, converter) and has_bit(batch.blocks, block - batch.first)
+  any Converter.pack_one(used, _, number, _, _, _) returned _ {
+    identical(used, converter) and number == block
   }
 }
 
