@@ -75,6 +75,7 @@ pub fn Lanes.load(edit self, records: [u8]) fails PartialRecord {
   block_count = @record_count.ceil_div(lane_count)
   @store = replace(edit @store, Store.empty(0)).reset(@plan, block_count)
   loading.pack(@plan, @store.layout, records, edit @store.bytes[..])
+  @store.clear_spare_lanes(@record_count)
 }
 
 // Returns all the records as they are now.

@@ -40,7 +40,7 @@ pub inline fn write_back(plan: Plan, edit store: Store, edit records: [u8]) -> S
     word = store.marks.words[group]
     if word.is_power_of_two() {
       block = word.trailing_zeros()
-      store.marks.remove(group, block)
+      store.unmark(group, block)
       converter = plan.converters[group]
       converter.unpack_one(
         store.layout,
@@ -67,6 +67,7 @@ simd fn write_all(plan: Plan, edit store: Store, edit records: [u8]) -> Size {
     plan.groups.size,
   )
 
+  store.note_untidy()
   if not store.marks.are_dense() { return write_few(plan, edit store, edit records) }
 
   is_shared = records.size >= parallel_bytes and is_worth_sharing(plan, store.marks.words)

@@ -5,6 +5,7 @@
 
 part proofs/store
 
+import ./bit_tree { BitTree }
 import ./convert/converter { Converter }
 import ./convert/runs { Layout, Slot, lane_count, word_blocks }
 import ./marks { Marks }
@@ -16,24 +17,29 @@ pub type Store {
   pub readonly layout: Layout = Layout { block_count: 0, size: 0, slots: [] },
   pub bytes: List<u8> = [],
   pub marks: Marks,
+  // The groups that may have values in their spare lanes, though the last block has no mark there.
+  pub readonly untidy: BitTree,
 }
   where layout.size <= bytes.size
     and block_count <= layout.block_count
     and block_count <= word_blocks * marks.word_count
     and every slot in layout.slots { slot.group < marks.group_count }
 
-pub fn Store.empty(group_count: Size) -> Store { Store { marks: Marks.empty(group_count) } }
+pub fn Store.empty(group_count: Size) -> Store {
+  Store { marks: Marks.empty(group_count), untidy: BitTree.empty().resized(group_count) }
+}
 
 // Returns a store with no marks, in the same memory. Its bytes are left for the caller to fill.
 pub fn Store.reset(take self, plan: Plan, block_count: Size) -> Store {
   claim if plan.is_laid_out_in(@layout) { plan.is_laid_out_in(result.layout) }
 
-  Store { layout, bytes, marks, .. } = take self
+  Store { layout, bytes, marks, untidy, .. } = take self
   fitting = if layout.block_count == block_count { layout } else { plan.layout(block_count) }
 
   // allow(slow-guard): it looks at each run once, as laying them out does.
   Store {
     block_count,
+    untidy,
     bytes: with_room(bytes, fitting.size),
     marks: marks.reset(plan.groups.size, block_count),
     layout: fitting,
@@ -60,7 +66,13 @@ pub fn Store.resized(take self, plan: Plan, block_count: Size) -> Store {
   }
 
   // allow(slow-guard): it looks at each run once, as moving a record does.
-  Store { block_count, layout, bytes, marks: (take @marks).resized(block_count) }
+  Store {
+    block_count,
+    layout,
+    bytes,
+    marks: (take @marks).resized(block_count),
+    untidy: take @untidy,
+  }
 }
 
 // Moves each group's blocks up to their place in a wider layout. The last group goes first, so that
@@ -96,6 +108,11 @@ pub inline fn Store.mark(edit self, field: Size, block: Int) {
   require 0 <= block < @block_count
 
   @marks.add(@layout.slots[field].group, block)
+}
+
+pub inline fn Store.unmark(edit self, group: Size, block: Size) {
+  @marks.remove(group, block)
+  if block == @block_count - 1 { @untidy.add(group) }
 }
 
 // Fills a block's marked groups again from its records, which start `rest`, and clears its marks.
@@ -136,7 +153,7 @@ pub fn Store.restore(edit self, plan: Plan, block: Size, rest: [u8]) -> Bool {
       if (old self).marks.has_in(g, block) { was_packed(plan.converters[g], block) }
     }
 
-    @marks.remove(group, block)
+    @unmark(group, block)
     size = plan.groups[group].block_size
     start = @layout.slots[plan.groups[group].runs[0].number].at + block * size
     plan.converters[group].pack_one(@layout, block, rest, start, edit @bytes[start..start + size])
@@ -144,6 +161,17 @@ pub fn Store.restore(edit self, plan: Plan, block: Size, rest: [u8]) -> Bool {
   }
 
   true
+}
+
+// Remembers the groups that have a mark in the last block, before the marks are all cleared.
+pub inline fn Store.note_untidy(edit self) {
+  if @block_count == 0 { return }
+
+  var group = @marks.next_group(@block_count - 1, 0)
+  while group < @marks.group_count {
+    @untidy.add(group)
+    group = @marks.next_group(@block_count - 1, group + 1)
+  }
 }
 
 // Copies a few records into the lanes from record `first` on.
@@ -210,6 +238,7 @@ pub fn Store.clear_spare_lanes(edit self, first: Size) {
 
   claim if @layout.has_separate_runs() { @are_zero(first, first.round_up(lane_count)) }
 
+  @untidy.clear()
   count = first.round_up(lane_count) - first
   if count == 0 { return }
   for i, slot in @layout.slots {
@@ -222,6 +251,25 @@ pub fn Store.clear_spare_lanes(edit self, first: Size) {
     spec before = @bytes
     @bytes[slot.lane_start(first)..][..count * slot.size].fill(0)
     proof keeps_other_lanes(@layout, @bytes, before, i, first, count)
+  }
+}
+
+// Like `clear_spare_lanes`, for just the groups that are untidy.
+pub fn Store.tidy(edit self, plan: Plan, first: Size) {
+  require first <= lane_count * @block_count
+
+  count = first.round_up(lane_count) - first
+  if count == 0 { return }
+
+  var group = @untidy.next(0)
+  while group < @untidy.limit {
+    for run in plan.groups[group].runs {
+      slot = @layout.slots[run.number]
+      @bytes[slot.lane_start(first)..][..count * slot.size].fill(0)
+    }
+
+    @untidy.remove(group)
+    group = @untidy.next(group + 1)
   }
 }
 

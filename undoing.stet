@@ -70,6 +70,6 @@ pub fn Lanes.undo(edit self, records: [u8], blocks: [Int]) -> ignorable Size
   }
 
   // An earlier write-back may have left values in the spare lanes of a group that had no mark.
-  if undid_last { @store.clear_spare_lanes(@record_count) }
+  if undid_last { @store.tidy(@plan, @record_count) }
   count
 }

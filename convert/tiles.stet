@@ -125,13 +125,11 @@ pub simd fn Tile.pack<n>(self, layout: Layout, batch: Batch, records: [u8], edit
   require @width == n, layout.size <= memory.size
 
   placed = @placed<n>(layout)
-  ahead = max(pass_bytes, @block_size) + lane_count * @low
   batch.each(bit => {
     source = records.chunk(bit, @block_size)
-    for at in 0..n * lane_count by line_size { source.prefetch(ahead + at) }
-
+    @prefetch<n>(source)
     rows = @shuffled<n>(@load_windows<n>(source), @sorting)
-    store_runs<in_loop, n, n, 0>(placed, rows, batch.first + bit, edit memory)
+    store_runs<in_loop, n, n, 0>(placed, rows, batch.first + bit, 0, edit memory)
   })
 }
 
@@ -146,20 +144,26 @@ pub simd fn Tile.pack_one<n>(
 ) {
   require @width == n
 
-  var slots = @placed<n>(layout).slots
-  for edit slot in slots {
-    if slot.size > 0 { slot.at = slot.at + block * slot.stride - start }
-  }
-
+  @prefetch<n>(records)
   rows = if records.size < @block_size {
     @load_last_windows<n>(records)
   } else {
     @load_windows<n>(records)
   }
 
-  // allow(slow-guard): it looks at each run once, as storing them does.
-  placed = Placed { block_count: 1, size: bytes.size, slots }
-  store_runs<alone, n, n, 0>(placed, @shuffled<n>(rows, @sorting), 0, edit bytes)
+  store_runs<alone, n, n, 0>(
+    @placed<n>(layout),
+    @shuffled<n>(rows, @sorting),
+    block,
+    start,
+    edit bytes,
+  )
+}
+
+// Asks for a share of the records that will be packed next.
+inline fn Tile.prefetch<n>(self, records: [u8]) {
+  ahead = max(pass_bytes, @block_size) + lane_count * @low
+  for at in 0..n * lane_count by line_size { records.prefetch(ahead + at) }
 }
 
 // Sorts or unsorts the fields of each window.
@@ -321,13 +325,15 @@ fn store_runs<caller, width, n, place>(
   placed: Placed<width>,
   rows: [Vector; n],
   block: Size,
+  start: Size,
   edit memory: [u8],
 ) {
-  require block < placed.block_count, placed.size <= memory.size
+  // Only a block that's alone may come with less than all the memory, from `start` on.
+  require block < placed.block_count, caller == alone or start == 0 and placed.size <= memory.size
 
   slot = placed.slots[place]
   if n < half_size and slot.size == n {
-    store_run<n>(rows, edit memory, slot.at + block * slot.stride)
+    store_run<n>(rows, edit memory, slot.at + block * slot.stride - start)
     return
   }
 
@@ -339,8 +345,8 @@ fn store_runs<caller, width, n, place>(
       (front[i], back[i]) = vectors.deal<n / 2>(rows[2 * i], rows[2 * i + 1])
     }
 
-    store_runs<caller, width, n / 2, place>(placed, front, block, edit memory)
-    store_runs<caller, width, n / 2, place + n / 2>(placed, back, block, edit memory)
+    store_runs<caller, width, n / 2, place>(placed, front, block, start, edit memory)
+    store_runs<caller, width, n / 2, place + n / 2>(placed, back, block, start, edit memory)
   }
 }
 
