@@ -1,7 +1,10 @@
 # Notes
 
 ## Open questions about the spec
-None.
+1. Is it all right that lanes share their plan, at the price of two rare uses? Rule 16 needs the sharing,
+   but the ticket also says that your programs need no change. Stet shares a value through a `Frozen`, so:
+   - A `const` can no longer hold a plan or lanes. Make the plan in `main` and pass it on.
+   - A pattern that takes a group apart has to say `GroupContents { … }`, and not `Group { … }`.
 
 ## Rules that must always hold
 1. I get back every byte that I didn't change, even padding, unused fields and the bits of a NaN.

@@ -10,17 +10,18 @@ import ./grouping
 import ./scalars { Scalar }
 
 // How one kind of record is laid out in blocks. Make it once, and use it for any number of arrays.
+// Each `Lanes` has a copy, so the copies share whatever grows with the fields.
 pub type Plan {
   pub readonly record_size: Size,
   pub readonly groups: List<Group>,
   // Where each field is, in the order that the caller listed them.
-  internal readonly places: List<Place>,
+  internal readonly places: Frozen<List<Place>>,
   // One for each group.
-  internal readonly converters: List<Converter>,
+  internal readonly converters: Frozen<List<Converter>>,
   // Converts all the groups in one pass. It's empty if the groups' own converters are as quick.
-  whole: List<Converter>,
+  whole: Frozen<List<Converter>>,
   // Converts the groups that loops write in one pass, since they often change together.
-  internal readonly written: Joint?,
+  internal readonly written: Frozen<Joint>?,
 }
   where record_size > 0
     and converters.size == groups.size
@@ -29,8 +30,11 @@ pub type Plan {
     and (if written is some(joint) { joint.converter.block_size == lane_count * record_size })
   claim are_numbered(@groups) and are_placed(@places, @groups)
 
-// Fields whose blocks are stored together.
-pub type Group {
+// Fields whose blocks are stored together. Each is frozen by itself, so that callers can treat a
+// plan's `groups` as any other list.
+pub type Group = Frozen<GroupContents>
+
+pub type GroupContents {
   // The fields' names, in the order of their runs.
   pub readonly fields: List<Text> = [],
   // False for the group that has the unused fields, and the bytes that are in no field.
@@ -116,7 +120,7 @@ pub fn Plan.new(record_size: Size, fields: [Field], loops: [Loop]) -> Plan fails
   for label in labels { group_labels.push_unique(label) }
   if not gaps.is_empty() { group_labels.push_unique(none) }
 
-  var groups = group_labels.map(label => Group { is_used: label is not none })
+  var groups = group_labels.map(label => Frozen.of(GroupContents { is_used: label is not none }))
   var places = List<Place>()
   for i, field in fields {
     invariant every done in 0..i { group_labels.find(labels[done]) == places[done].group }
@@ -130,8 +134,11 @@ pub fn Plan.new(record_size: Size, fields: [Field], loops: [Loop]) -> Plan fails
 
     group = position(group_labels, labels[i])
     spec before = groups
-    groups[group].fields.push(field.name)
-    run = groups[group].add_run(i, field.offset, field.size)
+    run = groups[group].edit_value(contents => {
+      contents.fields.push(field.name)
+      contents.add_run(i, field.offset, field.size)
+    })
+
     places.push(Place { group, run, name_hash: fnv.hash_64(field.name) })
     proof adding_stores_more(before, groups, group, run, record_size)
   }
@@ -151,19 +158,22 @@ pub fn Plan.new(record_size: Size, fields: [Field], loops: [Loop]) -> Plan fails
 
     spec before = groups
     group = position(group_labels, none)
-    _run = groups[group].add_run(fields.size + i, offset, size)
+    _run = groups[group].edit_value(contents => contents.add_run(fields.size + i, offset, size))
     proof adding_keeps_numbers(before, groups, group, _run, places)
     proof adding_stores_more(before, groups, group, _run, record_size)
   }
 
   // allow(slow-guard): it looks at each converter once, as making them does.
   Plan {
-    converters: groups.map(group => Converter(record_size, group.runs)),
-    whole: if join(record_size, groups, _ => true) is some(all) { [all.converter] } else { [] },
-    written: join(record_size, groups, group => group.is_written_by(loops)),
+    converters: Frozen.of(groups.map(group => Converter(record_size, group.runs))),
+    whole: Frozen.of(
+      if join(record_size, groups, _ => true) is some(all) { [all.converter] } else { [] }
+    ),
+    written: join(record_size, groups, group => group.is_written_by(loops))
+      .map(joint => Frozen.of(joint)),
     record_size,
     groups,
-    places,
+    places: Frozen.of(places),
   }
 }
 
@@ -307,11 +317,11 @@ internal fn Plan.whole_converters(self) -> [Converter] {
   if @whole.is_empty() { @converters } else { @whole }
 }
 
-fn Group.is_written_by(self, loops: [Loop]) -> Bool {
+fn GroupContents.is_written_by(self, loops: [Loop]) -> Bool {
   loops.any(pass => @fields.any(name => pass.writes.has(name)))
 }
 
-fn Group.add_run(edit self, number: Size, offset: Size, size: Size) -> Run {
+fn GroupContents.add_run(edit self, number: Size, offset: Size, size: Size) -> Run {
   claim result.number == number and result.offset == offset and result.size == size
   claim @runs == old @runs + [result] and @is_used == old @is_used
 

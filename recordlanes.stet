@@ -13,6 +13,7 @@ pub type Loop = description.Loop
 pub type PlanError = description.PlanError
 pub type Plan = plan.Plan
 pub type Group = plan.Group
+pub type GroupContents = plan.GroupContents
 pub type Column<T> = plan.Column<T>
 pub type RawColumn = plan.RawColumn
 pub type ColumnError = plan.ColumnError
