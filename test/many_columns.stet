@@ -1,6 +1,8 @@
 // Plans tables whose loops each use many columns, within limits on the processor's time.
 
+import random { Rng }
 import recordlanes { Loop, Plan }
+import tasks
 import ./support/jobs { check, columns, in_ten_seconds }
 
 fn estimate_each_from_the_rest() {
@@ -27,7 +29,50 @@ fn estimate_each_from_those_before() {
   )
 }
 
+const column_count = 2000
+
+// Which columns each column's loop uses.
+type Choice = neighbors | scattered | same_for_all
+
+// Each loop uses about `count` columns, and writes none, half or all of those.
+fn Choice.loops(self, names: [Text], count: Size, edit rng: Rng) -> List<Loop> {
+  halves_written = rng.below(3)
+  List.filled_by(column_count, i => {
+    var pass = Loop { runs: 1 + rng.below(3) }
+    for j, name in names {
+      is_used = match self {
+        :neighbors => (j - i).floor_mod(column_count) < count
+        :scattered => rng.below(column_count) < count
+        :same_for_all => j < count or j == i
+      }
+
+      if not is_used { continue }
+      if rng.below(2) < halves_written { pass.writes.push(name) } else { pass.reads.push(name) }
+    }
+
+    pass
+  })
+}
+
+// Each plan takes up to two seconds.
+fn check_drawn_tables() {
+  var rng = random.new(1)
+  fields = columns(List.filled_by(column_count, _ => Size(1 << rng.below(4))))
+  record_size = fields.sum(field => field.size)
+  for choice in Choice.all {
+    for count in [100 + rng.below(900), 1000 + rng.below(900), column_count - 1] {
+      Console.print("{count} columns, {choice}")
+      loops = choice.loops(fields.map(field => field.name), count, edit rng)
+      _ = tasks.isolated(
+        limits: tasks.Limits { cpu: :total(15s) },
+        () => Plan(record_size, fields, loops).groups.size,
+      )
+    }
+  }
+}
+
 fn main() {
   in_ten_seconds("from the rest", () => estimate_each_from_the_rest())
   in_ten_seconds("from those before", () => estimate_each_from_those_before())
+  check_drawn_tables()
 }
