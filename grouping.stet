@@ -45,7 +45,8 @@ pub fn label_fields(fields: [Field], loops: [Loop]) -> List<Int?> {
     }
   }
 
-  users = fields.map(field => loops.map(pass => pass.uses_field(field.name)))
+  accesses = accesses_by_name(fields, loops)
+  users = fields.map(field => accesses[field.name].map(access => access is not :ignores))
 
   var clusters = Map<List<Bool>, Cluster>()
   for i, field in fields {
@@ -55,7 +56,7 @@ pub fn label_fields(fields: [Field], loops: [Loop]) -> List<Int?> {
     }
 
     if not users[i].has(true) { continue }
-    alone = Cluster.of(field, loops)
+    alone = Cluster(F64(field.size), accesses[field.name], loops)
     clusters[users[i]] = if clusters.get(users[i]) is some(others) {
       others.merged(alone, loops)
     } else {
@@ -65,6 +66,22 @@ pub fn label_fields(fields: [Field], loops: [Loop]) -> List<Int?> {
 
   merged_into = merge_clusters(clusters.values(), loops)
   users.map(key => clusters.position(key).map(cluster => merged_into[cluster]))
+}
+
+// Returns what each loop does with each field. Searching a loop's names for every field would take
+// minutes in a wide table, so this goes through them once.
+fn accesses_by_name(fields: [Field], loops: [Loop]) -> Map<Text, List<Access>> {
+  var accesses = Map<Text, List<Access>>()
+  for field in fields {
+    accesses[field.name] = List.filled(loops.size, Access.ignores)
+  }
+
+  for i, pass in loops {
+    for name in pass.reads { accesses[name][i] = :reads }
+    for name in pass.writes { accesses[name][i] = :writes }
+  }
+
+  accesses
 }
 
 // Returns a number for each cluster, which is the same for those that should be merged.
@@ -133,15 +150,6 @@ fn Cluster.new(size: F64, take accesses: List<Access>, loops: [Loop]) -> Cluster
   }
 
   Cluster { size, accesses, users, trips }
-}
-
-fn Cluster.of(field: Field, loops: [Loop]) -> Cluster {
-  Cluster(F64(field.size), loops.map(pass => access(pass, field)), loops)
-}
-
-fn access(pass: Loop, field: Field) -> Access {
-  if pass.writes.has(field.name) { return :writes }
-  if pass.reads.has(field.name) { :reads } else { :ignores }
 }
 
 fn Cluster.merged(self, other: Cluster, loops: [Loop]) -> Cluster {

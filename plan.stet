@@ -163,13 +163,16 @@ pub fn Plan.new(record_size: Size, fields: [Field], loops: [Loop]) -> Plan fails
     proof adding_stores_more(before, groups, group, _run, record_size)
   }
 
+  var written = Set<Text>()
+  for pass in loops { written.extend(pass.writes) }
+
   // allow(slow-guard): it looks at each converter once, as making them does.
   Plan {
     converters: Frozen.of(groups.map(group => Converter(record_size, group.runs))),
     whole: Frozen.of(
       if join(record_size, groups, _ => true) is some(all) { [all.converter] } else { [] }
     ),
-    written: join(record_size, groups, group => group.is_written_by(loops))
+    written: join(record_size, groups, group => group.fields.any(name => written.has(name)))
       .map(joint => Frozen.of(joint)),
     record_size,
     groups,
@@ -315,10 +318,6 @@ fn Plan.lay_out(self, first: Size, end: Size, block_count: Size) -> Layout {
 // Returns converters that move every byte of a record once.
 internal fn Plan.whole_converters(self) -> [Converter] {
   if @whole.is_empty() { @converters } else { @whole }
-}
-
-fn GroupContents.is_written_by(self, loops: [Loop]) -> Bool {
-  loops.any(pass => @fields.any(name => pass.writes.has(name)))
 }
 
 fn GroupContents.add_run(edit self, number: Size, offset: Size, size: Size) -> Run {
