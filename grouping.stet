@@ -22,16 +22,24 @@ table Access | trips: Int {
 type Cluster {
   size: F64,
   accesses: List<Access>,
-  // The numbers of the loops that use it.
-  users: List<Size>,
-  // How many times each of its bytes is moved, in all the runs of those loops.
+  // How many times each of its bytes is moved, in all the runs of the loops.
   trips: F64,
 }
 
 type Merge { saving: F64, first: Int, second: Int } where first < second
 
-// For each cluster that hasn't been retired, the merges with later ones that would save something.
-// Retiring a cluster drops all of its own at once.
+// The clusters that haven't been retired. Every list has them in the order of `offers`, so that a
+// vector loop can compare a new cluster with all of them.
+type Pool {
+  // For each one's number, the merges with later ones that would save something. Retiring a cluster
+  // drops all of its own at once.
+  offers: Offers = Offers(),
+  sizes: List<F64> = [],
+  trips: List<F64> = [],
+  // For each loop, how many times one run of it moves each one's bytes.
+  trips_in_loop: List<List<u8>>,
+}
+
 type Offers = Map<Int, Heap<Merge>>
 
 // Returns a label for each field. Fields with the same label go in one group, and those that no
@@ -88,18 +96,18 @@ fn accesses_by_name(fields: [Field], loops: [Loop]) -> Map<Text, List<Access>> {
 fn merge_clusters(take clusters: List<Cluster>, loops: [Loop]) -> List<Int> {
   // A merge adds a new cluster and retires two, so a saving never has to be worked out again.
   var labels = List.filled_by(clusters.size, i => i)
-  var offers = Offers()
-  for i in 0..clusters.size { offer_merges(clusters, i, loops, edit offers) }
+  var pool = Pool { trips_in_loop: List.filled(loops.size, []) }
+  for i, cluster in clusters { pool.add(i, cluster, loops) }
 
   // Each merge leaves one cluster fewer.
   for _ in 1..labels.size {
-    Merge { first, second, .. } = best_merge(edit offers) else break
-    _ = offers.swap_remove(first)
-    _ = offers.swap_remove(second)
+    Merge { first, second, .. } = best_merge(edit pool.offers) else break
+    pool.retire(first)
+    pool.retire(second)
 
     merged = clusters.size
     clusters.push(clusters[first].merged(clusters[second], loops))
-    offer_merges(clusters, merged, loops, edit offers)
+    pool.add(merged, clusters[merged], loops)
     for edit label in labels {
       if label == first or label == second { label = merged }
     }
@@ -127,13 +135,53 @@ fn best_merge(edit offers: Offers) -> Merge? {
   best
 }
 
-fn offer_merges(clusters: [Cluster], second: Int, loops: [Loop], edit offers: Offers) {
-  for first, edit merges in offers {
-    saving = saving_of(clusters[first], clusters[second], loops)
-    if saving > 0.0 { merges.push(Merge { saving, first, second }, is_better) }
+fn Pool.add(edit self, second: Int, cluster: Cluster, loops: [Loop]) {
+  for at, saving in @savings_with(cluster, loops) {
+    if saving <= 0.0 { continue }
+    merge = Merge { saving, first: @offers.key_at(at), second }
+    @offers.value_at(at).push(merge, is_better)
   }
 
-  offers[second] = Heap()
+  @offers[second] = Heap()
+  @sizes.push(cluster.size)
+  @trips.push(cluster.trips)
+  for i, access in cluster.accesses { @trips_in_loop[i].push(u8(access.trips)) }
+}
+
+fn Pool.retire(edit self, number: Int) {
+  at = @offers.position(number) else panic("a cluster is only retired once")
+  _ = @offers.swap_remove(number)
+  _ = @sizes.swap_remove(at)
+  _ = @trips.swap_remove(at)
+  for edit trips in @trips_in_loop { _ = trips.swap_remove(at) }
+}
+
+// Returns how much merging a cluster with each of these would lower the loops' cost.
+fn Pool.savings_with(self, cluster: Cluster, loops: [Loop]) -> List<F64> {
+  // A loop that uses any of a cluster's fields pays for all of them, so each would go on the
+  // other's trips.
+  var savings =
+    List.filled_by(@sizes.size, at => -(@sizes[at] * cluster.trips + cluster.size * @trips[at]))
+
+  // But a loop that uses both would follow one group fewer, and make the trips that they share
+  // once.
+  sizes = @sizes.map(size => size + cluster.size)
+  for i, access in cluster.accesses {
+    if access is :ignores { continue }
+    add_savings(F64(loops[i].runs), u8(access.trips), @trips_in_loop[i], sizes, edit savings[..])
+  }
+
+  savings
+}
+
+// `sizes` are those that the merged clusters would have.
+simd fn add_savings(runs: F64, own_trips: u8, trips: [u8], sizes: [F64], edit savings: [F64]) {
+  require trips.size == savings.size, sizes.size == savings.size
+
+  for at in 0..savings.size {
+    shared = F64(min(trips[at], own_trips))
+    savings[at] += if shared > 0.0 { runs * (stream_cost + sizes[at] * shared) } else { 0.0 }
+  }
 }
 
 // Ties go to the earlier clusters, so that the grouping doesn't depend on how the heap works.
@@ -142,14 +190,13 @@ fn is_better(a: Merge, b: Merge) -> Bool {
 }
 
 fn Cluster.new(size: F64, take accesses: List<Access>, loops: [Loop]) -> Cluster {
-  var users = List<Size>(), trips = 0.0
+  var trips = 0.0
   for i, pass in loops {
     if accesses[i] is :ignores { continue }
-    users.push(i)
     trips += F64(pass.runs) * F64(accesses[i].trips)
   }
 
-  Cluster { size, accesses, users, trips }
+  Cluster { size, accesses, trips }
 }
 
 fn Cluster.merged(self, other: Cluster, loops: [Loop]) -> Cluster {
@@ -158,24 +205,4 @@ fn Cluster.merged(self, other: Cluster, loops: [Loop]) -> Cluster {
   })
 
   Cluster(@size + other.size, accesses, loops)
-}
-
-// Returns how much a merge would lower the loops' cost. Every pair of clusters comes here, so it
-// only looks at the loops of the one that has fewer.
-fn saving_of(a: Cluster, b: Cluster, loops: [Loop]) -> F64 {
-  // A loop that uses any of a cluster's fields pays for all of them, so each would go on the
-  // other's trips.
-  var saving = -(a.size * b.trips + b.size * a.trips)
-
-  // But a loop that uses both would follow one group fewer, and make the trips that they share
-  // once.
-  fewer = if a.users.size < b.users.size { a.users[..] } else { b.users[..] }
-  for i in fewer {
-    shared = min(a.accesses[i].trips, b.accesses[i].trips)
-    if shared > 0 {
-      saving += F64(loops[i].runs) * (stream_cost + (a.size + b.size) * F64(shared))
-    }
-  }
-
-  saving
 }

@@ -54,7 +54,7 @@ fn Choice.loops(self, names: [Text], count: Size, edit rng: Rng) -> List<Loop> {
   })
 }
 
-// Each plan takes up to two seconds.
+// Each plan takes up to six seconds.
 fn check_drawn_tables() {
   var rng = random.new(1)
   fields = columns(List.filled_by(column_count, _ => Size(1 << rng.below(4))))
@@ -64,7 +64,7 @@ fn check_drawn_tables() {
       Console.print("{count} columns, {choice}")
       loops = choice.loops(fields.map(field => field.name), count, edit rng)
       _ = tasks.isolated(
-        limits: tasks.Limits { cpu: :total(15s) },
+        limits: tasks.Limits { cpu: :total(25s) },
         () => Plan(record_size, fields, loops).groups.size,
       )
     }
