@@ -9,7 +9,9 @@ import ./convert/runs {
   Batch, Layout, block_ends, differ_from, differ_only_in, lane_count, line_size, word_blocks,
 }
 import ./loading { parallel_bytes }
-import ./marks { are_clear, has_mark, is_marked, marked_count, row_has_marks, union }
+import ./marks {
+  are_clear, clear_rows, has_mark, is_marked, marked_count, row_has_marks, union, union_of_one,
+}
 import ./plan { Plan }
 import ./store { Store }
 
@@ -49,6 +51,10 @@ pub inline fn write_back(plan: Plan, edit store: Store, edit records: [u8]) -> S
         edit records[block * converter.block_size..],
       )
       proof one_mark((old store).marks.words, group, block)
+      prove every g, left in store.marks.words { left == 0 } by {
+        if left != 0 { prove store.marks.has_in(g, left.trailing_zeros()) }
+      }
+
       return 1
     }
   }
@@ -83,13 +89,41 @@ simd fn write_all(plan: Plan, edit store: Store, edit records: [u8]) -> Size {
 
 // Goes straight to each word that has marks. The other ways make a pass over all the words.
 simd fn write_few(plan: Plan, edit store: Store, edit records: [u8]) -> Size {
+  proved require store.marks.group_count == plan.groups.size > 0
+  claim are_clear(store.marks.words) and result == (old store).marks.count()
+  claim were_written(plan, (old store).marks.words, store.marks.words.size, 0)
+  claim keeps_unmarked(
+    records,
+    old records,
+    lane_count * plan.record_size,
+    (old store).marks.words,
+    plan.groups.size,
+  )
+
   count = store.marks.list().size
   var at = store.marks.next_word(0)
   while at < store.marks.words.size {
+    invariant were_written(plan, store.marks.words, at, 0)
+    invariant keeps_unmarked(
+      records,
+      old records,
+      lane_count * plan.record_size,
+      store.marks.words,
+      plan.groups.size,
+    )
+
+    spec before = records
     batch = Batch { first: at / plan.groups.size * word_blocks, blocks: store.marks.words[at] }
     converter = plan.converters[at % plan.groups.size]
     edit target = records[batch.first * converter.block_size..]
     converter.unpack(store.layout, batch, store.bytes, edit target)
+    proof {
+      differ_from(records, before, converter.block_size, batch.first, batch.blocks)
+      keeps_unmarked_word(
+        records, before, converter.block_size, store.marks.words, plan.groups.size, at,
+      )
+    }
+
     at = store.marks.next_word(at + 1)
   }
 

@@ -55,6 +55,11 @@ pub fn label_fields(fields: [Field], loops: [Loop]) -> List<Int?> {
 
   accesses = accesses_by_name(fields, loops)
   users = fields.map(field => accesses[field.name].map(access => access is not :ignores))
+  prove every i, field in fields {
+    users[i].size == loops.size and every j, pass in loops {
+      users[i][j] == (pass.reads.has(field.name) or pass.writes.has(field.name))
+    }
+  }
 
   var clusters = Map<List<Bool>, Cluster>()
   for i, field in fields {
@@ -79,17 +84,54 @@ pub fn label_fields(fields: [Field], loops: [Loop]) -> List<Int?> {
 // Returns what each loop does with each field. Searching a loop's names for every field would take
 // minutes in a wide table, so this goes through them once.
 fn accesses_by_name(fields: [Field], loops: [Loop]) -> Map<Text, List<Access>> {
+  claim every field in fields { result.has(field.name) }
+  claim every name, each in result { are_accesses(each, name, loops, loops.size) }
+
   var accesses = Map<Text, List<Access>>()
   for field in fields {
     accesses[field.name] = List.filled(loops.size, Access.ignores)
   }
 
   for i, pass in loops {
-    for name in pass.reads { accesses[name][i] = :reads }
-    for name in pass.writes { accesses[name][i] = :writes }
+    invariant every field in fields { accesses.has(field.name) }
+    invariant every name, each in accesses { are_accesses(each, name, loops, i) }
+
+    note_access(pass.reads, i, :reads, edit accesses)
+    note_access(pass.writes, i, :writes, edit accesses)
   }
 
   accesses
+}
+
+fn note_access(names: [Text], pass: Size, access: Access, edit accesses: Map<Text, List<Access>>) {
+  claim has_noted(accesses, old accesses, names, pass, access)
+
+  for done, name in names {
+    invariant has_noted(accesses, old accesses, names[..done], pass, access)
+
+    accesses[name][pass] = access
+  }
+}
+
+spec fn has_noted(
+  now: Map<Text, List<Access>>,
+  before: Map<Text, List<Access>>,
+  names: [Text],
+  pass: Int,
+  access: Access,
+) -> Bool {
+  (every name, _ in before { now.has(name) }) and every name, each in now {
+    before.get(name) is some(was) and was.size == each.size and every i, item in each {
+      item == if i == pass and names.has(name) { access } else { was[i] }
+    }
+  }
+}
+
+// Says that a field's accesses show which of the first `count` loops use it, and no others.
+spec fn are_accesses(accesses: [Access], name: Text, loops: [Loop], count: Int) -> Bool {
+  accesses.size == loops.size and every i, pass in loops {
+    (accesses[i] is not :ignores) == (i < count and (pass.reads.has(name) or pass.writes.has(name)))
+  }
 }
 
 // Returns a number for each cluster, which is the same for those that should be merged.

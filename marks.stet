@@ -1,5 +1,7 @@
 // Tracks which groups of which blocks have changed.
 
+part proofs/marks
+
 import ./bit_tree { BitTree }
 import ./convert/runs { word_blocks }
 
@@ -14,6 +16,11 @@ pub type Marks {
   // Which of the words aren't zero. If there are only a few words, it's left empty.
   used: BitTree = BitTree.empty(),
 } where words.size == word_count * group_count
+  claim is_index(@used, @words)
+
+spec fn is_index(used: BitTree, words: [u64]) -> Bool {
+  if words.size > dense_words { used.is_index_of(words) } else { used.limit == 0 }
+}
 
 inline fn Marks.is_indexed(self) -> Bool { @words.size > dense_words }
 
@@ -33,12 +40,25 @@ pub fn Marks.reset(take self, group_count: Size, block_count: Size) -> Marks {
 
 // Returns which words aren't zero, given which weren't before some zeros were added or removed.
 fn index(words: [u64], take before: BitTree) -> BitTree {
+  proved require every at: Int {
+    if before.limit == 0 {
+      at < dense_words or (words.get(at) else 0) == 0
+    } else {
+      before.holds(at) == ((words.get(at) else 0) != 0)
+    }
+  }
+
+  claim is_index(result, words)
+
   if words.size <= dense_words { return BitTree.empty() }
 
   was_left_empty = before.limit == 0
   var used = before.resized(words.size)
   if was_left_empty {
     for at in 0..dense_words {
+      invariant used.limit == words.size
+        and every i, word in words { used.holds(i) == (i < at and word != 0) }
+
       if words[at] != 0 { used.add(at) }
     }
   }
@@ -64,14 +84,36 @@ pub fn Marks.resized(take self, block_count: Size) -> Marks {
 
 // Removes the marks of the blocks from `first` on.
 pub fn Marks.remove_from(edit self, first: Size) {
+  claim every g: Int {
+    every b: Int { @has_in(g, b) == (b < first and (old self).has_in(g, b)) }
+  }
+
+  claim every at in first.ceil_div(word_blocks) * @group_count..@words.size { @words[at] == 0 }
+
   if first >= word_blocks * @word_count { return }
 
   start = first / word_blocks * @group_count
   var at = @next_word(start)
   while at < @words.size {
+    invariant start <= at <= @words.size and @words.size == (old @words).size
+    invariant every i, word in @words {
+      word
+        == if i < at {
+          (old @words)[i] & bits_before(first, @group_count, i)
+        } else {
+          (old @words)[i]
+        }
+    }
+
     kept = if at < start + @group_count { (u64(1) << (first % word_blocks)) - 1 } else { 0 }
     @remove_bits(at, ~kept)
     at = @next_word(at + 1)
+  }
+
+  prove every g: Int {
+    every b: Int { @has_in(g, b) == (b < first and (old self).has_in(g, b)) }
+  } by {
+    keeps_earlier_block(@words, old @words, @group_count, first, g, b)
   }
 }
 
@@ -120,20 +162,24 @@ pub inline fn Marks.remove(edit self, group: Size, block: Size) {
 }
 
 inline fn Marks.remove_bits(edit self, at: Size, bits: u64) {
-  @words[at] &= ~bits
-  if @is_indexed() and @words[at] == 0 { @used.remove(at) }
+  left = @words[at] & ~bits
+  if left == 0 and @is_indexed() { @used.remove(at) }
+  @words[at] = left
 }
 
 // Lends all the words to code that clears them, and returns its result.
-pub inline fn Marks.drain(edit self, clear: fn(edit [u64]) -> Int) -> Int {
+internal inline fn Marks.drain(edit self, clear: fn(edit [u64]) -> Int) -> Int {
+  is_indexed = @is_indexed()
   count = clear(edit @words[..])
-  if @is_indexed() { @used.clear() }
+  if is_indexed { @used.clear() }
   count
 }
 
 // Returns the position of the first word from `first` on that isn't zero, or else `words.size`.
 pub inline fn Marks.next_word(self, first: Size) -> Size {
   require first <= @words.size
+  claim first <= result <= @words.size and (result == @words.size or @words[result] != 0)
+  claim every at in first..result { @words[at] == 0 }
 
   if @is_indexed() { return @used.next(first) }
 
@@ -145,10 +191,14 @@ pub inline fn Marks.next_word(self, first: Size) -> Size {
 // Returns the first group from `first` on that has a mark in the block, or else `group_count`.
 pub inline fn Marks.next_group(self, block: Size, first: Size) -> Size {
   require block < word_blocks * @word_count
+  claim result == @group_count or first <= result < @group_count and @has_in(result, block)
+  claim every g in first..result { not @has_in(g, block) }
 
   start = (block >> 6) * @group_count
   var group = first
   while group < @group_count {
+    invariant first <= group and every g in first..group { not @has_in(g, block) }
+
     group = @next_word(start + group) - start
     if group < @group_count and (@words[start + group] >> (block & 63)) & 1 == 1 { return group }
     group += 1
@@ -232,7 +282,10 @@ pub fn Marks.list(self) -> List<Size> {
 
   var blocks = List<Size>(), word = @next_row(0)
   while word < @word_count {
-    invariant blocks.size == marked_count(@words, @group_count, word)
+    invariant word <= @word_count and blocks.size == marked_count(@words, @group_count, word)
+    invariant every block: Size {
+      blocks.has(block) == (block < word * word_blocks and @has(block))
+    }
 
     changed = @in_any_group(word)
     var bit: Size = 0
@@ -262,8 +315,15 @@ pub fn Marks.list(self) -> List<Size> {
 // A row is the words of 64 blocks. Returns the first from `first` on that has a mark, or else
 // `word_count`.
 fn Marks.next_row(self, first: Size) -> Size {
+  require first <= @word_count
+  claim first <= result <= @word_count
+  claim marked_count(@words, @group_count, result) == marked_count(@words, @group_count, first)
+  claim every block in word_blocks * first..word_blocks * result { not @has(block) }
+
   at = @next_word(first * @group_count)
-  if at == @words.size { @word_count } else { at / @group_count }
+  row = if at == @words.size { @word_count } else { at / @group_count }
+  proof clear_rows(@words, @group_count, first, row)
+  row
 }
 
 spec fn ones_from(word: u64, start: Int) -> Int {
@@ -307,10 +367,16 @@ fn Marks.in_any_group(self, word: Size) -> u64 {
   claim result == union(@words, word * @group_count, @group_count)
   claim every bit in 0..word_blocks { has_bit(result, bit) == @has(word * word_blocks + bit) }
 
-  var changed: u64 = 0, at = @next_word(word * @group_count)
-  while at < (word + 1) * @group_count {
+  start = word * @group_count
+  var changed: u64 = 0, at = @next_word(start)
+  proof union_skips(@words, start, 0, min(at - start, @group_count))
+  while at < start + @group_count {
+    invariant start <= at and changed == union(@words, start, min(at - start, @group_count))
+
     changed |= @words[at]
+    spec done = at + 1 - start
     at = @next_word(at + 1)
+    proof union_skips(@words, start, done, min(at - start, @group_count))
   }
 
   proof row_has_marks(@words, @group_count, word)

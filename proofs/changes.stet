@@ -98,6 +98,23 @@ proof fn keeps_unmarked_row(
   claim keeps_unmarked(a, b, block_size, marks, group_count)
 }
 
+proof fn keeps_unmarked_word(
+  a: [u8],
+  b: [u8],
+  block_size: Int,
+  marks: [u64],
+  group_count: Int,
+  at: Int,
+) {
+  require 0 < group_count, 0 <= at < marks.size
+  require differ_only_in(a, b, block_size, 64 * (at / group_count), marks[at])
+  claim keeps_unmarked(a, b, block_size, marks, group_count)
+
+  spec row = at / group_count
+  prove marks.get(row * group_count + at % group_count) == marks[at]
+  keeps_unmarked_row(a, b, block_size, marks, group_count, row, marks[at])
+}
+
 proof fn step_is_under_way(
   marks: [u64],
   last: [u64],
@@ -123,26 +140,6 @@ proof fn same_union(a: [u64], a_start: Int, b: [u64], b_start: Int, count: Int) 
   claim union(a, a_start, count) == union(b, b_start, count)
 
   if count > 0 { same_union(a, a_start, b, b_start, count - 1) }
-}
-
-proof fn union_of_one(words: [u64], start: Int, count: Int, only: Int) {
-  require every i in 0..count { i == only or (words.get(start + i) else 0) == 0 }
-  claim union(words, start, count)
-    == if 0 <= only < count { words.get(start + only) else 0 } else { 0 }
-
-  if count > 0 { union_of_one(words, start, count - 1, only) }
-}
-
-proof fn clear_rows(marks: [u64], group_count: Int, first: Int, end: Int) {
-  require 0 <= first <= end, 0 < group_count
-  require every i in first * group_count..end * group_count { (marks.get(i) else 0) == 0 }
-  claim marked_count(marks, group_count, end) == marked_count(marks, group_count, first)
-  decreases end
-
-  if first < end {
-    clear_rows(marks, group_count, first, end - 1)
-    union_of_one(marks, (end - 1) * group_count, group_count, -1)
-  }
 }
 
 proof fn count_stops(marks: [u64], group_count: Int, rows: Int) {

@@ -1,0 +1,61 @@
+// The lemmas for the proofs of skipping words that are zero.
+
+part of marks
+
+pub proof fn union_of_one(words: [u64], start: Int, count: Int, only: Int) {
+  require every i in 0..count { i == only or (words.get(start + i) else 0) == 0 }
+  claim union(words, start, count)
+    == if 0 <= only < count { words.get(start + only) else 0 } else { 0 }
+
+  if count > 0 { union_of_one(words, start, count - 1, only) }
+}
+
+proof fn union_skips(words: [u64], start: Int, first: Int, end: Int) {
+  require 0 <= first <= end, every i in start + first..start + end { (words.get(i) else 0) == 0 }
+  claim union(words, start, end) == union(words, start, first)
+  decreases end
+
+  if first < end { union_skips(words, start, first, end - 1) }
+}
+
+pub proof fn clear_rows(words: [u64], group_count: Int, first: Int, end: Int) {
+  require 0 <= first <= end, 0 <= group_count
+  require every i in first * group_count..end * group_count { (words.get(i) else 0) == 0 }
+  claim marked_count(words, group_count, end) == marked_count(words, group_count, first)
+  claim every block in 64 * first..64 * end { not is_marked(words, group_count, block) }
+  decreases end
+
+  if first < end {
+    clear_rows(words, group_count, first, end - 1)
+    union_of_one(words, (end - 1) * group_count, group_count, -1)
+    row_has_marks(words, group_count, end - 1)
+  }
+}
+
+// Which of a word's marks are for the blocks before `first`.
+spec fn bits_before(first: Int, group_count: Int, at: Int) -> u64 {
+  start = first / word_blocks * group_count
+  if at < start { return u64.max_value() }
+  if 0 <= first and at < start + group_count { (u64(1) << (first % word_blocks)) - 1 } else { 0 }
+}
+
+proof fn keeps_earlier_block(
+  words: [u64],
+  before: [u64],
+  group_count: Int,
+  first: Int,
+  g: Int,
+  b: Int,
+) {
+  require 0 <= first, words.size == before.size
+  require every at, word in words { word == before[at] & bits_before(first, group_count, at) }
+  claim has_mark(words, group_count, g, b) == (b < first and has_mark(before, group_count, g, b))
+
+  if 0 <= g < group_count and 0 <= b {
+    spec at = b / 64 * group_count + g
+    spec start = first / 64 * group_count
+    prove (at < start) == (b / 64 < first / 64)
+    prove (at < start + group_count) == (b / 64 <= first / 64)
+    prove has_bit(bits_before(first, group_count, at), b % 64) == (b < first)
+  }
+}
