@@ -2,13 +2,13 @@
 
 part resizing, undoing, proofs/blocks, proofs/resizing, proofs/undoing
 
-import ./convert/runs { lane_count, line_size, prefetch_distance }
+import ./convert/runs { Layout, lane_count, line_size, prefetch_distance }
 import ./scalars { Scalar }
 import ./block_set { BlockSet }
 import ./changes
 import ./loading
 import ./plan { Column, Plan, RawColumn }
-import ./store { Store }
+import ./store { Store, keeps_other_lanes }
 
 const wrong_column = "the column should be from a plan with the same fields"
 
@@ -31,6 +31,11 @@ pub type Lanes {
   }
   // Each field is where the plan put it, in an aligned run that shares no byte with another.
   claim @plan.is_laid_out_in(@store.layout)
+  // If this were claimed of every value, a caller that writes through `edit_bytes` might have to
+  // prove it. proved.stet covers that call.
+  claim every pub method except [edit_bytes] {
+    if (old self).knows_spare_lanes() { @knows_spare_lanes() }
+  }
 
 // The input ends partway through a record.
 pub data PartialRecord { extra_bytes: Size }
@@ -52,6 +57,8 @@ pub fn Lanes.new(take plan: Plan, records: [u8]) -> Lanes fails PartialRecord {
   claim if succeeds {
     result.record_count * result.plan.record_size == records.size and result.is_unmarked()
   }
+
+  claim if succeeds { result.knows_spare_lanes() }
 
   var lanes = Lanes { store: Store.empty(plan.groups.size), plan }
   lanes.load(records)
@@ -121,6 +128,10 @@ spec fn Lanes.has_changed(self, block: Int) -> Bool { @store.marks.has(block) }
 spec fn Lanes.is_unmarked(self) -> Bool {
   @received.is_empty() and every block: Int { not @has_changed(block) }
 }
+
+// Says that only the groups that are untidy, or changed in the last block, have values in their
+// spare lanes. New lanes are like that, and every call keeps them so.
+pub spec fn Lanes.knows_spare_lanes(self) -> Bool { @store.knows_spare_lanes(@record_count) }
 
 spec fn Lanes.changed_count(self) -> Int { @store.marks.count() }
 

@@ -29,6 +29,7 @@ const max_prefetched_bytes = 2048
 pub inline fn write_back(plan: Plan, edit store: Store, edit records: [u8]) -> Size {
   require store.marks.group_count == plan.groups.size
   claim are_clear(store.marks.words) and result == (old store).marks.count()
+  claim store.keeps_suspects(old store)
   claim keeps_unmarked(
     records,
     old records,
@@ -65,6 +66,7 @@ pub inline fn write_back(plan: Plan, edit store: Store, edit records: [u8]) -> S
 simd fn write_all(plan: Plan, edit store: Store, edit records: [u8]) -> Size {
   proved require store.marks.group_count == plan.groups.size > 0
   claim are_clear(store.marks.words) and result == (old store).marks.count()
+  claim store.keeps_suspects(old store)
   claim keeps_unmarked(
     records,
     old records,

@@ -47,6 +47,7 @@ pub type GroupContents {
   claim every j, run in @runs {
     run.end() <= @block_size and every i in 0..j { @runs[i].end() <= run.at }
   }
+  claim if @runs.is_empty() { @block_size == 0 } else { @runs[0].at == 0 }
 
 // Several groups, and one converter for all of their runs.
 internal data Joint { groups: List<Size>, converter: Converter } where groups.size > 1
@@ -247,7 +248,8 @@ internal spec fn Plan.is_laid_out_in(self, layout: Layout) -> Bool {
         is_slot_for(layout.slots[i], place.run, place.group, @groups)
       })
       and have_slots(@groups, layout.slots)
-      and layout.has_separate_runs())
+      and layout.has_separate_runs()
+      and are_in_own_blocks(@groups, layout.slots, layout.block_count))
 }
 
 spec fn have_slots(groups: [Group], slots: [Slot]) -> Bool {
@@ -255,6 +257,20 @@ spec fn have_slots(groups: [Group], slots: [Slot]) -> Bool {
     every run in group.runs {
       run.number < slots.size and is_slot_for(slots[run.number], run, g, groups)
     }
+  }
+}
+
+// Says that each slot with any bytes is for a run of its group, and is only in that group's blocks.
+internal spec fn are_in_own_blocks(groups: [Group], slots: [Slot], block_count: Int) -> Bool {
+  every i, slot in slots {
+    slot.size == 0
+      or slot.group < groups.size
+        and (any run in groups[slot.group].runs { run.number == i })
+        and every g, group in groups {
+          if group.runs.first() is some(run) {
+            run.number < slots.size and slot.keeps_out(g, slots[run.number], block_count)
+          }
+        }
   }
 }
 
@@ -309,6 +325,7 @@ fn Plan.lay_out(self, first: Size, end: Size, block_count: Size) -> Layout {
 
   proof if first == 0 and end == @groups.size {
     runs_have_slots(@places, @groups, slots, starts, block_count, size)
+    slots_are_in_own_blocks(@groups, slots, starts, block_count, size)
   }
 
   // allow(slow-guard): it looks at each run once, as laying them out does.

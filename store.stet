@@ -122,6 +122,8 @@ pub fn Store.restore(edit self, plan: Plan, block: Size, rest: [u8]) -> Bool {
   proved require @marks.group_count == plan.groups.size
   claim result == (old self).marks.has(block)
   claim if not result { identical(self, old self) }
+  claim @keeps_suspects(old self)
+  claim if plan.is_laid_out_in(@layout) { @keeps_other_last_runs(old self) }
   claim every g: Int {
     every b: Int {
       @marks.has_in(g, b) == (b != block and (old self).marks.has_in(g, b))
@@ -149,6 +151,9 @@ pub fn Store.restore(edit self, plan: Plan, block: Size, rest: [u8]) -> Bool {
       }
     }
 
+    invariant group == plan.groups.size or @marks.has_in(group, block)
+    invariant @keeps_suspects(old self)
+    invariant if plan.is_laid_out_in(@layout) { @keeps_other_last_runs(old self) }
     invariant every g in 0..group {
       if (old self).marks.has_in(g, block) { was_packed(plan.converters[g], block) }
     }
@@ -156,7 +161,12 @@ pub fn Store.restore(edit self, plan: Plan, block: Size, rest: [u8]) -> Bool {
     @unmark(group, block)
     size = plan.groups[group].block_size
     start = @layout.slots[plan.groups[group].runs[0].number].at + block * size
+    spec before = @bytes
     plan.converters[group].pack_one(@layout, block, rest, start, edit @bytes[start..start + size])
+    proof if plan.is_laid_out_in(@layout) {
+      keeps_other_blocks(plan, @layout, @bytes, before, group, block)
+    }
+
     group = @marks.next_group(block, group + 1)
   }
 
@@ -165,10 +175,18 @@ pub fn Store.restore(edit self, plan: Plan, block: Size, rest: [u8]) -> Bool {
 
 // Remembers the groups that have a mark in the last block, before the marks are all cleared.
 pub inline fn Store.note_untidy(edit self) {
+  claim every group: Int { @untidy.holds(group) == (old self).is_suspect(group) }
+
   if @block_count == 0 { return }
 
   var group = @marks.next_group(@block_count - 1, 0)
   while group < @marks.group_count {
+    invariant group == @marks.group_count or @marks.has_in(group, @block_count - 1)
+    invariant every g: Int {
+      @untidy.holds(g)
+        == ((old self).untidy.holds(g) or g < group and @marks.has_in(g, @block_count - 1))
+    }
+
     @untidy.add(group)
     group = @marks.next_group(@block_count - 1, group + 1)
   }
@@ -257,15 +275,41 @@ pub fn Store.clear_spare_lanes(edit self, first: Size) {
 // Like `clear_spare_lanes`, for just the groups that are untidy.
 pub fn Store.tidy(edit self, plan: Plan, first: Size) {
   require first <= lane_count * @block_count
+  proved require plan.is_laid_out_in(@layout)
+  claim every slot in @layout.slots {
+    if (old self).untidy.holds(slot.group) or has_zeros(slot, old @bytes, first) {
+      has_zeros(slot, @bytes, first)
+    }
+  }
 
   count = first.round_up(lane_count) - first
   if count == 0 { return }
 
   var group = @untidy.next(0)
   while group < @untidy.limit {
-    for run in plan.groups[group].runs {
+    invariant @untidy.limit == (old self).untidy.limit
+      and every g in group..@untidy.limit { @untidy.holds(g) == (old self).untidy.holds(g) }
+    invariant every slot in @layout.slots {
+      if slot.group < group and (old self).untidy.holds(slot.group)
+          or has_zeros(slot, old @bytes, first) {
+        has_zeros(slot, @bytes, first)
+      }
+    }
+
+    spec at_start = @bytes
+    for done, run in plan.groups[group].runs {
+      invariant every i in 0..done {
+        has_zeros(@layout.slots[plan.groups[group].runs[i].number], @bytes, first)
+      }
+
+      invariant every slot in @layout.slots {
+        if has_zeros(slot, at_start, first) { has_zeros(slot, @bytes, first) }
+      }
+
       slot = @layout.slots[run.number]
+      spec before = @bytes
       @bytes[slot.lane_start(first)..][..count * slot.size].fill(0)
+      proof keeps_other_lanes(@layout, @bytes, before, run.number, first, count)
     }
 
     @untidy.remove(group)
@@ -282,6 +326,31 @@ pub spec fn Store.has_record(self, n: Int, before: Store, m: Int) -> Bool {
 pub spec fn Store.has_moved(self, before: Store, from: Int, to: Int, count: Int) -> Bool {
   every n in 0..lane_count * @block_count {
     @has_record(n, before, if to <= n < to + count { n + from - to } else { n })
+  }
+}
+
+// Says that a group may have values in its spare lanes.
+pub spec fn Store.is_suspect(self, group: Int) -> Bool {
+  @untidy.holds(group) or @marks.has_in(group, @block_count - 1)
+}
+
+pub spec fn Store.keeps_suspects(self, before: Store) -> Bool {
+  every group: Int {
+    if before.is_suspect(group) { @is_suspect(group) }
+  }
+}
+
+// Says that the spare lanes of every other group, which start with record `first`, are zero.
+pub spec fn Store.knows_spare_lanes(self, first: Int) -> Bool {
+  every slot in @layout.slots { @is_suspect(slot.group) or has_zeros(slot, @bytes, first) }
+}
+
+// Says that those groups have the bytes that they had in the last block.
+pub spec fn Store.keeps_other_last_runs(self, before: Store) -> Bool {
+  every slot in @layout.slots {
+    every n in lane_count * (@block_count - 1)..lane_count * @block_count {
+      before.is_suspect(slot.group) or slot.lane(@bytes, n) == slot.lane(before.bytes, n)
+    }
   }
 }
 

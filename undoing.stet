@@ -44,7 +44,9 @@ pub fn Lanes.undo(edit self, records: [u8], blocks: [Int]) -> ignorable Size
     result == (old self).undo_count(blocks, end) and @unmarks(old self, blocks)
   }
 
-  claim if succeeds and (old self).would_undo(blocks, end - 1) { @has_zero_spare_lanes() }
+  claim if succeeds and (old self).knows_spare_lanes() and (old self).would_undo(blocks, end - 1) {
+    @has_zero_spare_lanes()
+  }
 
   expected = @record_count * @plan.record_size
   if records.size != expected { fail SizeMismatch { expected, found: records.size } }
@@ -61,6 +63,7 @@ pub fn Lanes.undo(edit self, records: [u8], blocks: [Int]) -> ignorable Size
   var count: Size = 0, undid_last = false
   for i, block in blocks {
     invariant count == (old self).undo_count(blocks[..i], end) and @unmarks(old self, blocks[..i])
+    invariant if (old self).knows_spare_lanes() { @knows_spare_lanes() }
     invariant undid_last == (old self).would_undo(blocks[..i], end - 1)
 
     proof counts_next(old self, blocks, i, end)

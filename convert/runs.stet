@@ -61,6 +61,19 @@ pub spec fn are_apart(a: Slot, b: Slot, block_count: Int) -> Bool {
   }
 }
 
+// Says that a slot's run shares no byte with any of a group's blocks, apart from the one that it's
+// in. `first` is the slot that starts those blocks.
+pub spec fn Slot.keeps_out(self, group: Int, first: Slot, block_count: Int) -> Bool {
+  opaque
+  every i in 0..block_count {
+    every j in 0..block_count {
+      @group == group and i == j
+        or @start(i) + lane_count * @size <= first.start(j)
+        or first.start(j) + first.stride <= @start(i)
+    }
+  }
+}
+
 // Says that no two runs share a byte, even those of one slot.
 pub spec fn Layout.has_separate_runs(self) -> Bool {
   every i, a in @slots {

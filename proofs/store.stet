@@ -6,6 +6,58 @@ spec fn is_zero(bytes: [u8]) -> Bool {
   every byte in bytes { byte == 0 }
 }
 
+// Says that a slot's lanes are zero from record `first` to the end of its block.
+spec fn has_zeros(slot: Slot, bytes: [u8], first: Int) -> Bool {
+  every n in first..(first + lane_count - 1) / lane_count * lane_count {
+    is_zero(slot.lane(bytes, n))
+  }
+}
+
+// An edit that stays inside one block of a group leaves every other lane alone.
+proof fn keeps_other_blocks(plan: Plan, layout: Layout, a: [u8], b: [u8], group: Int, block: Int) {
+  require plan.is_laid_out_in(layout), 0 <= block < layout.block_count, a.size == b.size
+  require 0 <= group < plan.groups.size, not plan.groups[group].runs.is_empty()
+  require every at, byte in a {
+    0
+        <= at
+          - layout.slots[plan.groups[group].runs[0].number].at
+          - block * plan.groups[group].block_size
+        < plan.groups[group].block_size
+      or byte == b[at]
+  }
+
+  claim every slot in layout.slots {
+    every n in 0..lane_count * layout.block_count {
+      slot.group == group and n / lane_count == block or slot.lane(a, n) == slot.lane(b, n)
+    }
+  }
+
+  spec first = layout.slots[plan.groups[group].runs[0].number]
+  prove every slot in layout.slots {
+    every n in 0..lane_count * layout.block_count {
+      if slot.group != group or n / lane_count != block { slot.lane(a, n) == slot.lane(b, n) }
+    }
+  } by {
+    lane_is_outside(slot, n, group, first, block, layout.block_count)
+  }
+}
+
+proof fn lane_is_outside(
+  slot: Slot,
+  n: Int,
+  group: Int,
+  first: Slot,
+  block: Int,
+  block_count: Int,
+) {
+  require 0 <= n < lane_count * block_count, 0 <= block < block_count
+  require slot.group != group or n / lane_count != block
+  require slot.size == 0 or slot.keeps_out(group, first, block_count)
+  claim slot.size == 0
+    or slot.place(n) + slot.size <= first.start(block)
+    or first.start(block) + first.stride <= slot.place(n)
+}
+
 // Says that a converter has filled a block.
 spec fn was_packed(converter: Converter, block: Int) -> Bool {
   any Converter.pack_one(used, _, number, _, _, _) returned _ {
@@ -14,7 +66,7 @@ spec fn was_packed(converter: Converter, block: Int) -> Bool {
 }
 
 // An edit that stays inside some lanes of one run leaves every other lane alone.
-proof fn keeps_other_lanes(layout: Layout, a: [u8], b: [u8], i: Int, first: Int, count: Int) {
+pub proof fn keeps_other_lanes(layout: Layout, a: [u8], b: [u8], i: Int, first: Int, count: Int) {
   spec edited = layout.slots[i]
 
   require 0 <= i < layout.slots.size, 0 <= first < lane_count * layout.block_count
