@@ -10,7 +10,7 @@ fn BitTree.members(self) -> List<Size> {
   members
 }
 
-// Most numbers are near a power of 64, where the tree gains a level or a word.
+// Most numbers are near a power of 64, where a level of the tree gains a word.
 fn any_number(edit rng: random.Rng) -> Size {
   if rng.below(4) == 0 {
     rng.below(300_000)

@@ -1,6 +1,6 @@
 import random
 
-// The row counts are on both sides of where the words get an index, and where it gains a level.
+// The row counts are on both sides of where the words get an index, and where its top gains a word.
 fn any_block_count(group_count: Size, edit rng: random.Rng) -> Size {
   rows = [1, 64 / group_count, 4096 / group_count][rng.below(3)]
   max(1, 64 * rows + rng.below(200) - 100)
