@@ -135,13 +135,11 @@ run a multiple of 32. The address of that memory is up to Stet's runtime. On x86
 start on a cache line, but nothing promises it.
 
 ## Speed
-Make a plan once, since it holds the converters, and use `load` to reuse the memory of lanes that you
-have. Neighboring fields of 1, 2, 4 and 8 bytes are transposed together, whatever groups they're in
-(convert/tiles.stet). Records of up to 4 bytes go through tables of byte shuffles (convert/tables.stet).
-In a larger record, a field of another size is copied (convert/copies.stet).
-
-Planning compares every pair of fields that different loops use. A table of 4,000 columns with a loop
-for each takes a few seconds, and up to a few hundred MB (test/wide.stet).
+Make a plan once, since it holds the converters, which all its copies and lanes share. Use `load` to
+reuse the memory of lanes that you have. Neighboring fields of 1, 2, 4 and 8 bytes are transposed
+together, whatever groups they're in (convert/tiles.stet). Records of up to 4 bytes go through tables of
+byte shuffles (convert/tables.stet). In a larger record, a field of another size is copied
+(convert/copies.stet).
 
 An array of 2 MiB or more is loaded, copied out and written back on all the cores, with the same
 results (loading.stet, changes.stet). `STET_CORES` limits them. A load of more than 16 groups stays on
@@ -183,15 +181,50 @@ those that are held. With a million 48-byte particles, 100 deaths and births add
 run on one core. An `append` that runs out of room, as the first after a load may, makes room for half
 as many records again and moves those that are held.
 
-`undo` takes time for the blocks that you list, and runs on one core. In 256 MiB of 34-byte points,
-undoing the positions in a scattered hundredth of the blocks takes 1 ms, in a tenth 9 to 11 ms, and in
-all of them 33 to 40 ms. Loading them all again takes 16 to 21 ms, on four cores.
+`write_back` and `changed_blocks` take time for the groups and blocks that changed. For the rest, they
+look at one word for every 262,144 groups of blocks, which is at least 8 MB of records. In 89 million
+pixels, a million edits that are each written back, and a million that are each listed and undone, take
+under a second in all. Appending and writing back 8 million 16-byte records one at a time takes 3 s.
+
+A last block that isn't full takes up to about three times as long to write back or undo as a full one
+with the same groups changed, however large the other groups are. Undoing it also zeroes the spare lanes
+of any groups that have been written back there since those were last zeroed.
+
+`undo` takes time for the changed groups of the blocks that you list, with a glance at any others that
+changed in the same 64 blocks. It runs on one core. In 256 MiB of 34-byte points, undoing the positions
+in a scattered hundredth of the blocks takes 1 ms, in a tenth 9 to 11 ms, and in all of them 33 to 40
+ms. Loading them all again takes 16 to 21 ms, on four cores.
 
 Lanes take as much memory as their records, rounded up to a whole block, with a bit for each group of
-each block, and a few KB besides. Converting a last block that isn't full briefly takes another block.
-So one record of 25 MB takes 1.6 GB. Lanes that have grown keep up to one and a half times the memory of
-the most blocks that they've held, and may briefly hold the old memory too as they grow. Filling
-holes takes up to a few more bits for each block, to remember which have received a record.
+each block. Beyond that they take a few KB, and 40 to 70 bytes for each field or gap, whatever the names
+and loops are. 10,000 lanes of 32 records with 100 fields of 4 bytes, which is 128 MB, peak at 222 MB.
+Loading or appending a last block that isn't full briefly takes another block. So one record of 25 MB
+takes 1.6 GB. Lanes that have grown keep up to one and a half times the memory of the most blocks that
+they've held, and may briefly hold the old memory too as they grow. Filling holes takes up to a few more
+bits for each block, to remember which have received a record.
+
+### Planning
+Planning goes once through the loops' names. It then compares every pair of columns that don't have
+exactly the same loops, once for each loop that uses one of the two. So its time grows with the square
+of such columns, times the loops that use each. These tables have a loop for each column:
+
+| Each loop | Columns | Time | Peak memory, with the loops' own names |
+|-|-:|-:|-:|
+| uses its own column | 4,000 | 0.3 s | 80 MB |
+| | 20,000 | 7 s | 2.2 GB |
+| writes its own and reads all the others | 4,000 | 0.9 s | 780 MB |
+| writes its own and reads the 100 before it | 4,000 | 1.5 s | 110 MB |
+| writes its own and reads the 1,000 before it | 4,000 | 8 s | 250 MB |
+| writes its own and reads all those before it | 4,000 | 18 s | 490 MB |
+| reads a random half | 4,000 | 9 s | 450 MB |
+| | 10,000 | **2.5 minutes** | 2.6 GB |
+| reads all but its own | 4,000 | 40 s | 1.1 GB |
+| | 6,000 | **2.5 minutes** | 2.8 GB |
+
+**So planning still takes minutes where thousands of loops use each of thousands of columns, and few
+columns have exactly the same loops.** With a loop for each column, that starts at about 5,000 columns.
+It starts sooner with more loops: 4,000 columns with 40,000 loops that each read a random half take
+nearly 2 minutes.
 
 ## What's proved, and what's tested
 The proofs cover where fields go, which blocks count as changed, and what's refused. **They don't cover
@@ -262,6 +295,10 @@ These are only tested too:
 - Sharing an array among the cores doesn't change any result (test/large.stet).
 - The time and memory of adding and removing one record at a time (test/churn.stet), and the time of
   undoing one block at a time (test/previews.stet).
+- The time for a few changes among many blocks and groups (test/few_changes.stet, test/unchanged.stet), and
+  for a last block that isn't full (test/last_block.stet, test/spare_lanes.stet).
+- The memory of many small lanes (test/small_lanes.stet), and the time of planning (test/wide.stet,
+  test/many_columns.stet).
 
 Checked at run time: indexes and sums that the compiler can't prove safe. A block number that's out of
 range panics, except in `undo`. So does a column that was made for another field, going by a 64-bit hash
