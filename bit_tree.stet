@@ -94,10 +94,7 @@ pub fn BitTree.next(self, first: Size) -> Size {
   later = bits_from(@words[at], first & 63)
   if later != 0 { return 64 * at + later.trailing_zeros() }
 
-  prove every n in first..64 * at + 64 { not @holds(n) }
   found = next_set(@above, at + 1)
-  prove every i in at + 1..min(found, @words.size) { @words[i] == 0 }
-  prove every n in first..64 * found { not @holds(n) }
   if found >= @words.size { @limit } else { 64 * found + @words[found].trailing_zeros() }
 }
 
@@ -114,13 +111,7 @@ fn next_set(words: [u64], first: Size) -> Size {
   if later != 0 { return 64 * at + later.trailing_zeros() }
 
   at += 1
-  while at < words.size and words[at] == 0 {
-    invariant first <= 64 * at
-      and at <= words.size
-      and every bit in first..64 * at { not is_set(words, bit) }
-
-    at += 1
-  }
+  while at < words.size and words[at] == 0 { at += 1 }
 
   if at == words.size { 64 * at } else { 64 * at + words[at].trailing_zeros() }
 }

@@ -106,13 +106,6 @@ simd fn write_few(plan: Plan, edit store: Store, edit records: [u8]) -> Size {
   var at = store.marks.next_word(0)
   while at < store.marks.words.size {
     invariant were_written(plan, store.marks.words, at, 0)
-    invariant keeps_unmarked(
-      records,
-      old records,
-      lane_count * plan.record_size,
-      store.marks.words,
-      plan.groups.size,
-    )
 
     spec before = records
     batch = Batch { first: at / plan.groups.size * word_blocks, blocks: store.marks.words[at] }

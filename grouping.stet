@@ -93,9 +93,6 @@ fn accesses_by_name(fields: [Field], loops: [Loop]) -> Map<Text, List<Access>> {
   }
 
   for i, pass in loops {
-    invariant every field in fields { accesses.has(field.name) }
-    invariant every name, each in accesses { are_accesses(each, name, loops, i) }
-
     note_access(pass.reads, i, :reads, edit accesses)
     note_access(pass.writes, i, :writes, edit accesses)
   }

@@ -127,6 +127,12 @@ pub fn Marks.add_blocks(edit self, first: Size, end: Size) {
   }
 
   for block in first..end {
+    invariant every g: Int {
+      every b: Int {
+        @has_in(g, b) == (0 <= g < @group_count and first <= b < block or (old self).has_in(g, b))
+      }
+    }
+
     for group in 0..@group_count { @add(group, block) }
   }
 }
@@ -295,7 +301,6 @@ pub fn Marks.list(self) -> List<Size> {
       }
 
       invariant every block in blocks { block < word * word_blocks + bit }
-      invariant every i in 1..blocks.size { blocks[i - 1] < blocks[i] }
       invariant blocks.size + ones_from(changed, bit)
         == marked_count(@words, @group_count, word + 1)
 
@@ -369,7 +374,6 @@ fn Marks.in_any_group(self, word: Size) -> u64 {
 
   start = word * @group_count
   var changed: u64 = 0, at = @next_word(start)
-  proof union_skips(@words, start, 0, min(at - start, @group_count))
   while at < start + @group_count {
     invariant start <= at and changed == union(@words, start, min(at - start, @group_count))
 

@@ -152,6 +152,8 @@ pub fn Store.restore(edit self, plan: Plan, block: Size, rest: [u8]) -> Bool {
     }
 
     invariant group == plan.groups.size or @marks.has_in(group, block)
+
+    // Each converter is lent just its own block, so the spare lanes that were zero stay so.
     invariant @keeps_suspects(old self)
     invariant if plan.is_laid_out_in(@layout) { @keeps_other_last_runs(old self) }
     invariant every g in 0..group {
@@ -310,6 +312,10 @@ pub fn Store.tidy(edit self, plan: Plan, first: Size) {
       spec before = @bytes
       @bytes[slot.lane_start(first)..][..count * slot.size].fill(0)
       proof keeps_other_lanes(@layout, @bytes, before, run.number, first, count)
+      prove has_zeros(slot, @bytes, first)
+      prove every each in @layout.slots {
+        if has_zeros(each, before, first) { has_zeros(each, @bytes, first) }
+      }
     }
 
     @untidy.remove(group)

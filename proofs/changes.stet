@@ -109,10 +109,6 @@ proof fn keeps_unmarked_word(
   require 0 < group_count, 0 <= at < marks.size
   require differ_only_in(a, b, block_size, 64 * (at / group_count), marks[at])
   claim keeps_unmarked(a, b, block_size, marks, group_count)
-
-  spec row = at / group_count
-  prove marks.get(row * group_count + at % group_count) == marks[at]
-  keeps_unmarked_row(a, b, block_size, marks, group_count, row, marks[at])
 }
 
 proof fn step_is_under_way(
@@ -187,8 +183,6 @@ proof fn part_of_marks(marks: [u64], group_count: Int, part_rows: Int, number: I
   claim every block: Size {
     if is_marked(part, group_count, block) { is_marked(marks, group_count, 64 * first + block) }
   }
-
-  mul_nonnegative(number, part_rows)
 
   prove part.size % group_count == 0
 

@@ -28,7 +28,6 @@ pub proof fn clear_rows(words: [u64], group_count: Int, first: Int, end: Int) {
   if first < end {
     clear_rows(words, group_count, first, end - 1)
     union_of_one(words, (end - 1) * group_count, group_count, -1)
-    row_has_marks(words, group_count, end - 1)
   }
 }
 
@@ -50,12 +49,4 @@ proof fn keeps_earlier_block(
   require 0 <= first, words.size == before.size
   require every at, word in words { word == before[at] & bits_before(first, group_count, at) }
   claim has_mark(words, group_count, g, b) == (b < first and has_mark(before, group_count, g, b))
-
-  if 0 <= g < group_count and 0 <= b {
-    spec at = b / 64 * group_count + g
-    spec start = first / 64 * group_count
-    prove (at < start) == (b / 64 < first / 64)
-    prove (at < start + group_count) == (b / 64 <= first / 64)
-    prove has_bit(bits_before(first, group_count, at), b % 64) == (b < first)
-  }
 }

@@ -128,21 +128,7 @@ proof fn runs_have_slots(
     every j, b in slots {
       if i != j and not is_empty(a) and not is_empty(b) { are_apart(a, b, block_count) }
     }
-  } by {
-    slots_are_apart(a, starts[a.group], b, starts[b.group], block_count)
   }
-}
-
-// Two runs are apart if their groups are, or if they have different parts of one group's blocks.
-proof fn slots_are_apart(a: Slot, a_start: Int, b: Slot, b_start: Int, block_count: Int) {
-  require a_start <= a.at, a.at + lane_count * a.size <= a_start + a.stride
-  require b_start <= b.at, b.at + lane_count * b.size <= b_start + b.stride
-  require a_start + block_count * a.stride <= b_start
-    or b_start + block_count * b.stride <= a_start
-    or (a_start == b_start
-      and a.stride == b.stride
-      and (a.at + lane_count * a.size <= b.at or b.at + lane_count * b.size <= a.at))
-  claim are_apart(a, b, block_count)
 }
 
 proof fn slots_are_in_own_blocks(
@@ -157,35 +143,11 @@ proof fn slots_are_in_own_blocks(
   require every g, group in groups { has_slots(slots, groups, g, starts[g], group.runs.size) }
   claim are_in_own_blocks(groups, slots, block_count)
 
-  prove every i, slot in slots {
-    if slot.size > 0 {
-      slot.group < groups.size
-        and (any run in groups[slot.group].runs { run.number == i })
-        and slot.stride == groups[slot.group].block_size
-        and starts[slot.group] <= slot.at
-        and slot.at + lane_count * slot.size <= starts[slot.group] + slot.stride
-    }
-  }
-
   prove every slot in slots {
     every g, group in groups {
       if slot.size > 0 and not group.runs.is_empty() {
         slot.keeps_out(g, slots[group.runs[0].number], block_count)
       }
     }
-  } by {
-    slot_keeps_out(slot, starts[slot.group], g, slots[group.runs[0].number], block_count)
   }
-}
-
-// `start` is where the slot's own group starts.
-proof fn slot_keeps_out(slot: Slot, start: Int, group: Int, first: Slot, block_count: Int) {
-  require start <= slot.at, slot.at + lane_count * slot.size <= start + slot.stride
-  require if slot.group == group {
-    start == first.at and slot.stride == first.stride
-  } else {
-    start + block_count * slot.stride <= first.at or first.at + block_count * first.stride <= start
-  }
-
-  claim slot.keeps_out(group, first, block_count)
 }
