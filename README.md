@@ -295,10 +295,10 @@ These are only tested too:
 - Sharing an array among the cores doesn't change any result (test/large.stet).
 - The time and memory of adding and removing one record at a time (test/churn.stet), and the time of
   undoing one block at a time (test/previews.stet).
-- The time for a few changes among many blocks and groups (test/few_changes.stet, test/unchanged.stet), and
-  for a last block that isn't full (test/last_block.stet, test/spare_lanes.stet).
-- The memory of many small lanes (test/small_lanes.stet), and the time of planning (test/wide.stet,
-  test/many_columns.stet).
+- In optimized builds, the time for a few changes among many blocks and groups (test/few_changes.sh) and
+  for a last block that isn't full (test/last_block.sh), and the memory of many small lanes
+  (test/small_lanes.sh).
+- The time of planning (test/wide.stet, test/many_columns.sh).
 
 Checked at run time: indexes and sums that the compiler can't prove safe. A block number that's out of
 range panics, except in `undo`. So does a column that was made for another field, going by a 64-bit hash

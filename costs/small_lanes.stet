@@ -3,7 +3,7 @@
 import random { Rng }
 import recordlanes { Field, Lanes, Loop, Plan, lane_count }
 import tasks
-import ./support/jobs { check, columns, plan_writing }
+import ./jobs { check, columns, plan_writing }
 
 fn keep_ten_thousand() {
   plan = plan_writing([4; 100], 100)

@@ -3,7 +3,7 @@
 
 import random { Rng }
 import recordlanes { Lanes, Loop, Plan, RawColumn }
-import ./support/jobs { catch_up, check, check_time, columns, seconds_each }
+import ./jobs { catch_up, check, check_time, columns, seconds_each }
 
 // How the last block came to be as it is before the edits.
 type Past = loaded | all_written | appended | shrunk

@@ -3,7 +3,7 @@
 
 import random { Rng }
 import recordlanes { Lanes, Plan }
-import ./support/jobs { catch_up, check, check_time, plan_writing, seconds_each }
+import ./jobs { catch_up, check, check_time, plan_writing, seconds_each }
 
 const large_bytes = 96 << 20
 

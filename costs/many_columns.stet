@@ -3,7 +3,7 @@
 import random { Rng }
 import recordlanes { Loop, Plan }
 import tasks
-import ./support/jobs { check, columns, in_ten_seconds }
+import ./jobs { check, columns, in_ten_seconds }
 
 fn estimate_each_from_the_rest() {
   fields = columns([4; 2000])

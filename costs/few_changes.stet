@@ -2,7 +2,7 @@
 // minutes.
 
 import recordlanes { Lanes, lane_count }
-import ./support/jobs { catch_up, check, in_ten_seconds, plan_writing }
+import ./jobs { catch_up, check, in_ten_seconds, plan_writing }
 
 const pixel_count = 89_000_000
 

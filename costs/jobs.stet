@@ -1,4 +1,4 @@
-// What the scripts that limit time and memory share.
+// What the programs that limit time and memory share.
 
 import recordlanes { Field, Lanes, Loop, Plan }
 import tasks

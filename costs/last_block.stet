@@ -2,7 +2,7 @@
 // record, for every group that changed, would take minutes.
 
 import recordlanes { Lanes, Loop, Plan, lane_count }
-import ./support/jobs { catch_up, check, columns, in_ten_seconds, plan_writing }
+import ./jobs { catch_up, check, columns, in_ten_seconds, plan_writing }
 
 const column_count = 4000
 const frame_size = 4 + 6_220_800

@@ -1,0 +1,2 @@
+#!/bin/sh
+exec sh costs/run.sh many_columns
