@@ -5,6 +5,9 @@
    but the ticket also says that your programs need no change. Stet shares a value through a `Frozen`, so:
    - A `const` can no longer hold a plan or lanes. Make the plan in `main` and pass it on.
    - A pattern that takes a group apart has to say `GroupContents { … }`, and not `Group { … }`.
+2. Is this near enough to loops keeping their speed? For rule 15, marking a block also updates an index.
+   That adds about 0.5 ns a block, which is 15% of a very light loop whose lanes are in the cache. The
+   README's jobs on 3-byte pixels take up to 15% longer than without it, and the others about the same.
 
 ## Rules that must always hold
 1. I get back every byte that I didn't change, even padding, unused fields and the bits of a NaN.

@@ -196,7 +196,7 @@ in a scattered hundredth of the blocks takes 1 ms, in a tenth 9 to 11 ms, and in
 ms. Loading them all again takes 16 to 21 ms, on four cores.
 
 Lanes take as much memory as their records, rounded up to a whole block, with a bit for each group of
-each block. Beyond that they take a few KB, and 40 to 70 bytes for each field or gap, whatever the names
+each block. Beyond that they take a few KB, and 30 to 70 bytes for each field or gap, whatever the names
 and loops are. 10,000 lanes of 32 records with 100 fields of 4 bytes, which is 128 MB, peak at 222 MB.
 Loading or appending a last block that isn't full briefly takes another block. So one record of 25 MB
 takes 1.6 GB. Lanes that have grown keep up to one and a half times the memory of the most blocks that
