@@ -1,34 +1,25 @@
 # Notes
 
-## Open questions about the spec
-1. Is it all right that lanes share their plan, at the price of two rare uses? Rule 16 needs the sharing,
-   but the ticket also says that your programs need no change. Stet shares a value through a `Frozen`, so:
-   - A `const` can no longer hold a plan or lanes. Make the plan in `main` and pass it on.
-   - A pattern that takes a group apart has to say `GroupContents { … }`, and not `Group { … }`.
-2. Is this near enough to loops keeping their speed? For rule 15, marking a block also updates an index.
-   That adds about 0.5 ns a block, which is 15% of a very light loop whose lanes are in the cache. The
-   README's jobs on 3-byte pixels take up to 15% longer than without it, and the others about the same.
-
 ## Rules that must always hold
-1. I get back every byte that I didn't change, even padding, unused fields and the bits of a NaN.
-2. Fields that exactly the same loops use are in the same group.
-3. A field that no loop uses is never in a group with one that a loop uses.
-4. Whatever I put in the last block's spare lanes, it never becomes a record or part of one.
-5. Writing back delivers every change that I made and didn't undo, and touches no block that I didn't
-   change. Adding or moving a record changes the block that receives it, and no other.
-6. Each field of a block is one aligned run, with its records in order.
-7. A column never reaches any field but the one that I named.
-8. After any mix of edits, undos, appends, removals and write-backs, cutting or extending my array and
-   writing back leaves exactly the records that the lanes hold.
-9. A record that's added or moved keeps every byte, even padding, unused fields and the bits of a NaN.
-10. Nothing from a spare lane or a removed record ever turns up in a record.
-11. An undone record has every byte that it had before my edits, even the bits of a NaN.
-12. Undoing leaves the values and pending changes of every other block as they were.
-13. A refused call changes nothing.
-14. Undoing a block that has received a record since the last load or write-back is refused.
-15. Writing back, undoing and listing the changed blocks take time for the groups and blocks that
-    changed, whether or not the last block is full.
-16. Beyond their records and marks, lanes take at most a few KB and a few dozen bytes a field.
+1. A record keeps every byte that I didn't change, even padding, unused fields and the bits of a NaN.
+   That holds when I get it back, and when it's added or moved. An undone record has every byte that it
+   had before my edits.
+2. Fields that exactly the same loops use are in the same group. A field that no loop uses is never in a
+   group with one that a loop uses.
+3. Nothing from a spare lane, whatever I put there, or from a removed record ever becomes a record or
+   part of one.
+4. Writing back delivers every change that I made and didn't undo, and touches no block that I didn't
+   change. Adding or moving a record changes the block that receives it, and no other. So after any mix
+   of edits, undos, appends, removals and write-backs, cutting or extending my array and writing back
+   leaves exactly the records that the lanes hold.
+5. Each field of a block is one aligned run, with its records in order.
+6. A column never reaches any field but the one that I named.
+7. Undoing leaves the values and pending changes of every other block as they were. It's refused for a
+   block that has received a record since the last load or write-back.
+8. A refused call changes nothing.
+9. Writing back, undoing and listing the changed blocks take time for the groups and blocks that
+   changed, whether or not the last block is full.
+10. Beyond their records and marks, lanes take at most a few KB and a few dozen bytes a field.
 
 ## Other rules that a user would notice
 - A loop with `runs: 0` still counts as using its fields.
