@@ -11,6 +11,16 @@ test "converting in parts gives the same blocks and records as doing it at once"
   part_blocks = [1, 2, 3, 70][rng.below(4)]
 
   var expected = samples.noise(edit rng, layout.size), memory = samples.noise(edit rng, layout.size)
+
+  // Packing may leave a spare lane as it was, so those start as zeros, as they do in `append`.
+  count = records.size / sample.record_size
+  for slot in layout.slots {
+    for lane in count..count.round_up(32) {
+      expected[slot.lane_start(lane)..][..slot.size].fill(0)
+      memory[slot.lane_start(lane)..][..slot.size].fill(0)
+    }
+  }
+
   pack_from(plan.whole_converters(), layout, 0, records, edit expected[..])
   pack_in_parts(plan, layout, part_blocks, records, edit memory[..])
   for slot in layout.slots {

@@ -1,6 +1,11 @@
 // Moves some of a record's runs between records and blocks.
+//
+// Packing fills blocks from records, and unpacking writes blocks to records. The two mirror each
+// other, here and in each kind of step. Both come in three forms:
+// - `_many` loops over a batch of blocks.
+// - `_full` is straight-line code for one block that has all 32 records.
+// - `_partial` is for a last block that has fewer. Nothing else handles such a block.
 
-import masks
 import ./copies { Copier }
 import ./runs {
   Batch, Layout, Run, block_ends, differ_only_in, lane_count, pass_bytes, word_blocks,
@@ -17,8 +22,9 @@ pub type Converter {
   method: Method,
 } where method.is_for(block_size)
 
-// A last block of records up to this size is padded on the stack. A larger record has room for any
-// tile's window, so each step can take just its own bytes of the records that there are.
+// A table, or a tile whose window is wider than a record, only works on a full block. So a partial
+// block of records up to the widest window's size is padded to a full one, on the stack. Larger
+// records would be slow to copy, so there each step takes just its own bytes of them.
 const max_padded_size = lane_count * half_size
 
 type PassBlocks = Int where 1 <= it <= word_blocks
@@ -64,79 +70,16 @@ pub fn Converter.new(record_size: Size, runs: [Run]) -> Converter {
   Converter { block_size, pass_blocks, method: :stepped(steps) }
 }
 
-// Fills blocks from their records, and any spare lanes with zeros. A block that isn't full takes
-// time for all the bytes of 32 records, so this suits a converter that moves all of them.
-pub simd fn Converter.pack(self, layout: Layout, batch: Batch, records: [u8], edit memory: [u8]) {
+// Fills blocks from their records. A spare lane either becomes zero or keeps its value.
+pub inline fn Converter.pack(self, layout: Layout, batch: Batch, records: [u8], edit memory: [u8]) {
   require layout.size <= memory.size, @reaches(batch, records.size)
   claim terminates
 
-  whole = @whole_blocks(batch, records.size)
-  @pack_whole(layout, whole, records, edit memory)
-  if whole.blocks != batch.blocks {
-    last = batch.blocks.bit_width() - 1
-    padded = @padded(records[last * @block_size..])
-    @pack_whole(layout, Batch { first: batch.first + last, blocks: 1 }, padded, edit memory)
-  }
-}
-
-simd fn Converter.pack_whole(self, layout: Layout, batch: Batch, records: [u8], edit memory: [u8]) {
-  match @method {
-    :shuffled(shuffles) =>
-      shuffles.pack(batch.blocks, records, edit memory[shuffles.start_of(layout, batch.first)..])
-    :stepped(steps) => @each_pass(batch, pass => {
-      for step in steps { step.pack(layout, pass, records, edit memory) }
-    })
-  }
-}
-
-// Fills one block of one group from its records, which start `rest`. It's lent just that block,
-// which is `start` bytes into the layout's memory. Any spare lanes are left for the caller to
-// clear.
-pub simd fn Converter.pack_one(
-  self,
-  layout: Layout,
-  block: Size,
-  rest: [u8],
-  start: Size,
-  edit bytes: [u8],
-) {
-  claim terminates
-
-  if rest.size < @block_size <= max_padded_size {
-    var padded = [u8(0); max_padded_size]
-    padded[..rest.size].copy_from(rest)
-    @pack_block(layout, block, padded[..@block_size], start, edit bytes)
+  if batch.has_one_block() {
+    bit = batch.blocks.trailing_zeros()
+    @pack_one(layout, batch.first + bit, records[bit * @block_size..], 0, edit memory)
   } else {
-    @pack_block(layout, block, rest.first_items(@block_size), start, edit bytes)
-  }
-}
-
-simd fn Converter.pack_block(
-  self,
-  layout: Layout,
-  block: Size,
-  records: [u8],
-  start: Size,
-  edit bytes: [u8],
-) {
-  match @method {
-    :shuffled(shuffles) => shuffles.pack(1, records, edit bytes)
-    :stepped(steps) => for step in steps {
-      step.pack_one(layout, block, records, start, edit bytes)
-    }
-  }
-}
-
-inline fn Converter.each_pass(self, batch: Batch, visit: fn(Batch)) {
-  window = u64.max_value() >> (word_blocks - @pass_blocks)
-  var left = batch.blocks
-  while left != 0 {
-    invariant left & batch.blocks == left
-    decreases left
-
-    blocks = left & (window <<% left.trailing_zeros())
-    left ^= blocks
-    visit(Batch { ..batch, blocks })
+    @pack_many(layout, batch, records, edit memory)
   }
 }
 
@@ -152,11 +95,26 @@ pub inline fn Converter.unpack(
   claim terminates
   claim differ_only_in(records, old records, @block_size, 0, batch.blocks)
 
-  if masks.clear_first_set_bit(batch.blocks) == 0 {
+  if batch.has_one_block() {
     bit = batch.blocks.trailing_zeros()
     @unpack_one(layout, batch.first + bit, memory, edit records[bit * @block_size..])
   } else {
     @unpack_many(layout, batch, memory, edit records)
+  }
+}
+
+simd fn Converter.pack_many(self, layout: Layout, batch: Batch, records: [u8], edit memory: [u8]) {
+  full = @full_blocks(batch, records.size)
+  match @method {
+    :shuffled(shuffles) => shuffles.pack_many(layout, full, records, edit memory)
+    :stepped(steps) => @each_pass(full, pass => {
+      for step in steps { step.pack_many(layout, pass, records, edit memory) }
+    })
+  }
+
+  if full.blocks != batch.blocks {
+    last = batch.blocks.bit_width() - 1
+    @pack_partial(layout, batch.first + last, records[last * @block_size..], 0, edit memory)
   }
 }
 
@@ -169,24 +127,43 @@ simd fn Converter.unpack_many(
 ) {
   claim differ_only_in(records, old records, @block_size, 0, batch.blocks)
 
-  whole = @whole_blocks(batch, records.size)
+  full = @full_blocks(batch, records.size)
   match @method {
-    :shuffled(shuffles) => shuffles.unpack(layout, whole, memory, edit records)
-    :stepped(steps) => @each_pass(whole, pass => {
+    :shuffled(shuffles) => shuffles.unpack_many(layout, full, memory, edit records)
+    :stepped(steps) => @each_pass(full, pass => {
       invariant differ_only_in(records, old records, @block_size, 0, batch.blocks)
 
       for step in steps {
         invariant differ_only_in(records, old records, @block_size, 0, batch.blocks)
 
-        step.unpack(layout, pass, memory, edit records)
+        step.unpack_many(layout, pass, memory, edit records)
       }
     })
   }
 
-  if whole.blocks != batch.blocks {
+  if full.blocks != batch.blocks {
     last = batch.blocks.bit_width() - 1
-    @unpack_last(layout, batch.first + last, memory, edit records[last * @block_size..])
+    @unpack_partial(layout, batch.first + last, memory, edit records[last * @block_size..])
     prove records.size < last * @block_size + @block_size and has_bit(batch.blocks, last)
+  }
+}
+
+// Like `pack`, for one block whose records start `rest`. `bytes` is the layout's memory from
+// `start` on, so a caller can lend just the block that's to be filled.
+pub simd fn Converter.pack_one(
+  self,
+  layout: Layout,
+  block: Size,
+  rest: [u8],
+  start: Size,
+  edit bytes: [u8],
+) {
+  claim terminates
+
+  if rest.size >= @block_size {
+    @pack_full(layout, block, rest[..@block_size], start, edit bytes)
+  } else {
+    @pack_partial(layout, block, rest, start, edit bytes)
   }
 }
 
@@ -202,22 +179,74 @@ pub inline fn Converter.unpack_one(
   claim every at in @block_size..rest.size { rest[at] == (old rest)[at] }
 
   if rest.size >= @block_size {
-    @unpack_block(layout, block, memory, edit rest[..@block_size])
+    @unpack_full(layout, block, memory, edit rest[..@block_size])
   } else {
-    @unpack_last(layout, block, memory, edit rest)
+    @unpack_partial(layout, block, memory, edit rest)
   }
 }
 
-// Like `unpack_one`, for a block that has too few records.
-simd fn Converter.unpack_last(self, layout: Layout, block: Size, memory: [u8], edit rest: [u8]) {
+inline fn Converter.pack_full(
+  self,
+  layout: Layout,
+  block: Size,
+  records: [u8],
+  start: Size,
+  edit bytes: [u8],
+) {
+  match @method {
+    :shuffled(shuffles) => shuffles.pack_full(layout, block, records, start, edit bytes)
+    :stepped(steps) => for step in steps {
+      step.pack_full(layout, block, records, start, edit bytes)
+    }
+  }
+}
+
+inline fn Converter.unpack_full(
+  self,
+  layout: Layout,
+  block: Size,
+  memory: [u8],
+  edit records: [u8],
+) {
+  match @method {
+    :shuffled(shuffles) => shuffles.unpack_full(layout, block, memory, edit records)
+    :stepped([step]) => step.unpack_full(layout, block, memory, edit records)
+    :stepped(steps) => unpack_steps(steps, layout, block, memory, edit records)
+  }
+}
+
+// `unpack_full` is inlined in the loops that write back, so this keeps another loop out of them.
+simd fn unpack_steps(steps: [Step], layout: Layout, block: Size, memory: [u8], edit records: [u8]) {
+  for step in steps { step.unpack_full(layout, block, memory, edit records) }
+}
+
+inline fn Converter.pack_partial(
+  self,
+  layout: Layout,
+  block: Size,
+  rest: [u8],
+  start: Size,
+  edit bytes: [u8],
+) {
   if @block_size > max_padded_size and @method is :stepped(steps) {
-    for step in steps { step.unpack_last(layout, block, memory, edit rest) }
+    for step in steps { step.pack_partial(layout, block, rest, start, edit bytes) }
     return
   }
 
   var padded = [u8(0); max_padded_size]
   padded[..rest.size].copy_from(rest)
-  @unpack_block(layout, block, memory, edit padded[..@block_size])
+  @pack_full(layout, block, padded[..@block_size], start, edit bytes)
+}
+
+simd fn Converter.unpack_partial(self, layout: Layout, block: Size, memory: [u8], edit rest: [u8]) {
+  if @block_size > max_padded_size and @method is :stepped(steps) {
+    for step in steps { step.unpack_partial(layout, block, memory, edit rest) }
+    return
+  }
+
+  var padded = [u8(0); max_padded_size]
+  padded[..rest.size].copy_from(rest)
+  @unpack_full(layout, block, memory, edit padded[..@block_size])
   rest.copy_from(padded[..rest.size])
 }
 
@@ -227,52 +256,54 @@ fn Converter.reaches(self, batch: Batch, records_size: Size) -> Bool {
 }
 
 // Leaves out the batch's last block, if the records end partway through that.
-fn Converter.whole_blocks(self, batch: Batch, records_size: Size) -> Batch {
+fn Converter.full_blocks(self, batch: Batch, records_size: Size) -> Batch {
   count = batch.blocks.bit_width()
   if count * @block_size <= records_size { return batch }
   Batch { ..batch, blocks: batch.blocks ^ (u64(1) << (count - 1)) }
 }
 
-// Returns the last few records, and zeros for the rest of their block.
-fn Converter.padded(self, rest: [u8]) -> List<u8> {
-  var records = List.filled(@block_size, u8(0))
-  records[..rest.size].copy_from(rest)
-  records
-}
+inline fn Converter.each_pass(self, batch: Batch, visit: fn(Batch)) {
+  window = u64.max_value() >> (word_blocks - @pass_blocks)
+  var left = batch.blocks
+  while left != 0 {
+    invariant left & batch.blocks == left
+    decreases left
 
-inline fn Converter.unpack_block(
-  self,
-  layout: Layout,
-  block: Size,
-  memory: [u8],
-  edit records: [u8],
-) {
-  match @method {
-    :shuffled(shuffles) =>
-      shuffles.unpack_one(memory[shuffles.start_of(layout, block)..], edit records)
-    :stepped([step]) => step.unpack_one(layout, block, memory, edit records)
-    :stepped(steps) => unpack_steps(steps, layout, block, memory, edit records)
+    blocks = left & (window <<% left.trailing_zeros())
+    left ^= blocks
+    visit(Batch { ..batch, blocks })
   }
 }
 
-simd fn unpack_steps(steps: [Step], layout: Layout, block: Size, memory: [u8], edit records: [u8]) {
-  for step in steps { step.unpack_one(layout, block, memory, edit records) }
-}
-
-inline fn Step.pack(self, layout: Layout, batch: Batch, records: [u8], edit memory: [u8]) {
+inline fn Step.pack_many(self, layout: Layout, batch: Batch, records: [u8], edit memory: [u8]) {
   match self {
     :transposed(tile) => match tile.width {
-      16 => tile.pack<16>(layout, batch, records, edit memory)
-      8 => tile.pack<8>(layout, batch, records, edit memory)
-      4 => tile.pack<4>(layout, batch, records, edit memory)
-      2 => tile.pack<2>(layout, batch, records, edit memory)
-      else => tile.pack<1>(layout, batch, records, edit memory)
+      16 => tile.pack_many<16>(layout, batch, records, edit memory)
+      8 => tile.pack_many<8>(layout, batch, records, edit memory)
+      4 => tile.pack_many<4>(layout, batch, records, edit memory)
+      2 => tile.pack_many<2>(layout, batch, records, edit memory)
+      else => tile.pack_many<1>(layout, batch, records, edit memory)
     }
-    :copied(copier) => copier.pack(layout, batch, records, edit memory)
+    :copied(copier) => copier.pack_many(layout, batch, records, edit memory)
   }
 }
 
-inline fn Step.pack_one(
+inline fn Step.unpack_many(self, layout: Layout, batch: Batch, memory: [u8], edit records: [u8]) {
+  claim differ_only_in(records, old records, @block_size(), 0, batch.blocks)
+
+  match self {
+    :transposed(tile) => match tile.width {
+      16 => tile.unpack_many<16>(layout, batch, memory, edit records)
+      8 => tile.unpack_many<8>(layout, batch, memory, edit records)
+      4 => tile.unpack_many<4>(layout, batch, memory, edit records)
+      2 => tile.unpack_many<2>(layout, batch, memory, edit records)
+      else => tile.unpack_many<1>(layout, batch, memory, edit records)
+    }
+    :copied(copier) => copier.unpack_many(layout, batch, memory, edit records)
+  }
+}
+
+inline fn Step.pack_full(
   self,
   layout: Layout,
   block: Size,
@@ -282,54 +313,58 @@ inline fn Step.pack_one(
 ) {
   match self {
     :transposed(tile) => match tile.width {
-      16 => tile.pack_one<16>(layout, block, records, start, edit bytes)
-      8 => tile.pack_one<8>(layout, block, records, start, edit bytes)
-      4 => tile.pack_one<4>(layout, block, records, start, edit bytes)
-      2 => tile.pack_one<2>(layout, block, records, start, edit bytes)
-      else => tile.pack_one<1>(layout, block, records, start, edit bytes)
+      16 => tile.pack_full<16>(layout, block, records, start, edit bytes)
+      8 => tile.pack_full<8>(layout, block, records, start, edit bytes)
+      4 => tile.pack_full<4>(layout, block, records, start, edit bytes)
+      2 => tile.pack_full<2>(layout, block, records, start, edit bytes)
+      else => tile.pack_full<1>(layout, block, records, start, edit bytes)
     }
-    :copied(copier) => copier.pack_one(records, edit bytes)
+    :copied(copier) => copier.pack_full(layout, block, records, start, edit bytes)
   }
 }
 
-inline fn Step.unpack(self, layout: Layout, batch: Batch, memory: [u8], edit records: [u8]) {
-  claim differ_only_in(records, old records, @block_size(), 0, batch.blocks)
-
+inline fn Step.unpack_full(self, layout: Layout, block: Size, memory: [u8], edit records: [u8]) {
   match self {
     :transposed(tile) => match tile.width {
-      16 => tile.unpack<16>(layout, batch, memory, edit records)
-      8 => tile.unpack<8>(layout, batch, memory, edit records)
-      4 => tile.unpack<4>(layout, batch, memory, edit records)
-      2 => tile.unpack<2>(layout, batch, memory, edit records)
-      else => tile.unpack<1>(layout, batch, memory, edit records)
+      16 => tile.unpack_full<16>(layout, block, memory, edit records)
+      8 => tile.unpack_full<8>(layout, block, memory, edit records)
+      4 => tile.unpack_full<4>(layout, block, memory, edit records)
+      2 => tile.unpack_full<2>(layout, block, memory, edit records)
+      else => tile.unpack_full<1>(layout, block, memory, edit records)
     }
-    :copied(copier) => copier.unpack(layout, batch, memory, edit records)
+    :copied(copier) => copier.unpack_full(layout, block, memory, edit records)
   }
 }
 
-inline fn Step.unpack_one(self, layout: Layout, block: Size, memory: [u8], edit records: [u8]) {
+inline fn Step.pack_partial(
+  self,
+  layout: Layout,
+  block: Size,
+  records: [u8],
+  start: Size,
+  edit bytes: [u8],
+) {
   match self {
     :transposed(tile) => match tile.width {
-      16 => tile.unpack_one<16>(layout, block, memory, edit records)
-      8 => tile.unpack_one<8>(layout, block, memory, edit records)
-      4 => tile.unpack_one<4>(layout, block, memory, edit records)
-      2 => tile.unpack_one<2>(layout, block, memory, edit records)
-      else => tile.unpack_one<1>(layout, block, memory, edit records)
+      16 => tile.pack_partial<16>(layout, block, records, start, edit bytes)
+      8 => tile.pack_partial<8>(layout, block, records, start, edit bytes)
+      4 => tile.pack_partial<4>(layout, block, records, start, edit bytes)
+      2 => tile.pack_partial<2>(layout, block, records, start, edit bytes)
+      else => tile.pack_partial<1>(layout, block, records, start, edit bytes)
     }
-    :copied(copier) =>
-      copier.unpack(layout, Batch { first: block, blocks: 1 }, memory, edit records)
+    :copied(copier) => copier.pack_partial(layout, block, records, start, edit bytes)
   }
 }
 
-inline fn Step.unpack_last(self, layout: Layout, block: Size, memory: [u8], edit rest: [u8]) {
+inline fn Step.unpack_partial(self, layout: Layout, block: Size, memory: [u8], edit records: [u8]) {
   match self {
     :transposed(tile) => match tile.width {
-      16 => tile.unpack_last<16>(layout, block, memory, edit rest)
-      8 => tile.unpack_last<8>(layout, block, memory, edit rest)
-      4 => tile.unpack_last<4>(layout, block, memory, edit rest)
-      2 => tile.unpack_last<2>(layout, block, memory, edit rest)
-      else => tile.unpack_last<1>(layout, block, memory, edit rest)
+      16 => tile.unpack_partial<16>(layout, block, memory, edit records)
+      8 => tile.unpack_partial<8>(layout, block, memory, edit records)
+      4 => tile.unpack_partial<4>(layout, block, memory, edit records)
+      2 => tile.unpack_partial<2>(layout, block, memory, edit records)
+      else => tile.unpack_partial<1>(layout, block, memory, edit records)
     }
-    :copied(copier) => copier.unpack_last(layout, block, memory, edit rest)
+    :copied(copier) => copier.unpack_partial(layout, block, memory, edit records)
   }
 }

@@ -4,7 +4,7 @@ import ./runs { Batch, Layout, Run, block_ends, differ_only_in, lane_count, line
 
 pub data Copier { record_size: Size, run: Run }
 
-pub simd fn Copier.pack(self, layout: Layout, batch: Batch, records: [u8], edit memory: [u8]) {
+pub simd fn Copier.pack_many(self, layout: Layout, batch: Batch, records: [u8], edit memory: [u8]) {
   slot = layout.slots[@run.number]
   block_size = lane_count * @record_size
   ahead = max(pass_bytes, block_size) + lane_count * @run.offset
@@ -14,42 +14,84 @@ pub simd fn Copier.pack(self, layout: Layout, batch: Batch, records: [u8], edit 
       source.prefetch(ahead + at)
     }
 
-    edit run = memory[slot.at + (batch.first + bit) * slot.stride..]
-    copy_lanes(lane_count, @run.size, source[@run.offset..], @record_size, edit run, @run.size)
+    @pack_lanes(lane_count, source, edit memory[slot.at + (batch.first + bit) * slot.stride..])
   })
 }
 
-// Fills the run in a block of its group, from up to 32 records.
-pub simd fn Copier.pack_one(self, records: [u8], edit block: [u8]) {
-  count = records.size / @record_size
-  copy_lanes(
-    count,
-    @run.size,
-    records[@run.offset..],
-    @record_size,
-    edit block[@run.at..],
-    @run.size,
-  )
-}
-
-pub simd fn Copier.unpack(self, layout: Layout, batch: Batch, memory: [u8], edit records: [u8]) {
+pub simd fn Copier.unpack_many(
+  self,
+  layout: Layout,
+  batch: Batch,
+  memory: [u8],
+  edit records: [u8],
+) {
   claim differ_only_in(records, old records, lane_count * @record_size, 0, batch.blocks)
 
   slot = layout.slots[@run.number]
   batch.each(bit => {
     proof block_ends(records.size, lane_count * @record_size, bit)
     run = memory[slot.at + (batch.first + bit) * slot.stride..]
-    edit target = records.chunk(bit, lane_count * @record_size)
-    copy_lanes(lane_count, @run.size, run, @run.size, edit target[@run.offset..], @record_size)
+    @unpack_lanes(lane_count, run, edit records.chunk(bit, lane_count * @record_size))
   })
 }
 
-// Like `unpack`, for one block that only has the records in `rest`.
-pub simd fn Copier.unpack_last(self, layout: Layout, block: Size, memory: [u8], edit rest: [u8]) {
+// Like `pack_many`, for one full block. `bytes` is the memory from `start` on.
+pub simd fn Copier.pack_full(
+  self,
+  layout: Layout,
+  block: Size,
+  records: [u8],
+  start: Size,
+  edit bytes: [u8],
+) {
+  @pack_lanes(lane_count, records, edit bytes[@run_start(layout, block) - start..])
+}
+
+// Like `unpack_many`, for one full block.
+pub simd fn Copier.unpack_full(
+  self,
+  layout: Layout,
+  block: Size,
+  memory: [u8],
+  edit records: [u8],
+) {
+  @unpack_lanes(lane_count, memory[@run_start(layout, block)..], edit records)
+}
+
+// Like `pack_full`, for a block that only has the records in `rest`.
+pub inline fn Copier.pack_partial(
+  self,
+  layout: Layout,
+  block: Size,
+  rest: [u8],
+  start: Size,
+  edit bytes: [u8],
+) {
+  @pack_lanes(rest.size / @record_size, rest, edit bytes[@run_start(layout, block) - start..])
+}
+
+// Like `unpack_full`, for a block that only has the records in `rest`.
+pub simd fn Copier.unpack_partial(
+  self,
+  layout: Layout,
+  block: Size,
+  memory: [u8],
+  edit rest: [u8],
+) {
+  @unpack_lanes(rest.size / @record_size, memory[@run_start(layout, block)..], edit rest)
+}
+
+inline fn Copier.run_start(self, layout: Layout, block: Size) -> Int {
   slot = layout.slots[@run.number]
-  run = memory[slot.at + block * slot.stride..]
-  count = rest.size / @record_size
-  copy_lanes(count, @run.size, run, @run.size, edit rest[@run.offset..], @record_size)
+  slot.at + block * slot.stride
+}
+
+inline fn Copier.pack_lanes(self, count: Size, records: [u8], edit run: [u8]) {
+  copy_lanes(count, @run.size, records[@run.offset..], @record_size, edit run, @run.size)
+}
+
+inline fn Copier.unpack_lanes(self, count: Size, run: [u8], edit records: [u8]) {
+  copy_lanes(count, @run.size, run, @run.size, edit records[@run.offset..], @record_size)
 }
 
 inline fn copy_lanes(

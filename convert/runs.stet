@@ -89,6 +89,10 @@ pub const word_blocks = 64
 // the i-th 32 of the records that come with the batch.
 pub data Batch { first: Size, blocks: u64 }
 
+pub inline fn Batch.has_one_block(self) -> Bool {
+  @blocks != 0 and masks.clear_first_set_bit(@blocks) == 0
+}
+
 // Calls `visit` with the number of each of the batch's bits.
 pub inline fn Batch.each(self, visit: fn(Size)) {
   var left = @blocks

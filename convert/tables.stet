@@ -57,9 +57,31 @@ pub fn Table.new(record_size: Size, runs: [Run]) -> Table {
   Table { record_size, group_size, first_run: runs[0].number, lows, highs, packing, unpacking }
 }
 
-// Fills some of the group's blocks from their records. Bit i of `chosen` stands for the i-th of
-// each.
-pub fn Table.pack(self, chosen: u64, records: [u8], edit blocks: [u8]) {
+// Fills some of the group's full blocks from their records.
+pub inline fn Table.pack_many(
+  self,
+  layout: Layout,
+  batch: Batch,
+  records: [u8],
+  edit memory: [u8],
+) {
+  @pack_chosen(batch.blocks, records, edit memory[@start_of(layout, batch.first)..])
+}
+
+// Like `pack_many`, for one full block. `bytes` is the memory from `start` on.
+pub inline fn Table.pack_full(
+  self,
+  layout: Layout,
+  block: Size,
+  records: [u8],
+  start: Size,
+  edit bytes: [u8],
+) {
+  @pack_chosen(1, records, edit bytes[@start_of(layout, block) - start..])
+}
+
+// Bit i of `chosen` stands for the i-th of the blocks, and for its records.
+fn Table.pack_chosen(self, chosen: u64, records: [u8], edit blocks: [u8]) {
   match (@record_size, @group_size) {
     (1, _) => @pack_blocks<1, 1>(chosen, records, edit blocks)
     (2, 1) => @pack_blocks<2, 1>(chosen, records, edit blocks)
@@ -74,7 +96,8 @@ pub fn Table.pack(self, chosen: u64, records: [u8], edit blocks: [u8]) {
   }
 }
 
-pub fn Table.unpack(self, layout: Layout, batch: Batch, memory: [u8], edit records: [u8]) {
+// Writes some of the group's full blocks to their records.
+pub fn Table.unpack_many(self, layout: Layout, batch: Batch, memory: [u8], edit records: [u8]) {
   claim differ_only_in(records, old records, lane_count * @record_size, 0, batch.blocks)
 
   match (@record_size, @group_size) {
@@ -128,13 +151,24 @@ simd fn Table.unpack_blocks<n, m>(
 }
 
 // Returns where one of the group's blocks starts in the layout's memory.
-pub inline fn Table.start_of(self, layout: Layout, block: Size) -> Int {
+inline fn Table.start_of(self, layout: Layout, block: Size) -> Int {
   slot = layout.slots[@first_run]
   slot.at + block * slot.stride
 }
 
-// Like `unpack`, for one block. This doesn't load the picks into registers first.
-pub simd fn Table.unpack_one(self, block: [u8], edit records: [u8]) {
+// Like `unpack_many`, for one full block.
+pub inline fn Table.unpack_full(
+  self,
+  layout: Layout,
+  block: Size,
+  memory: [u8],
+  edit records: [u8],
+) {
+  @unpack_alone(memory[@start_of(layout, block)..], edit records)
+}
+
+// Unlike `unpack_blocks`, this doesn't load the picks into registers first.
+simd fn Table.unpack_alone(self, block: [u8], edit records: [u8]) {
   match (@record_size, @group_size) {
     (1, _) => @unpack_block<1, 1>(block, edit records)
     (2, 1) => @unpack_block<2, 1>(block, edit records)

@@ -120,8 +120,14 @@ inline fn Tile.placed<n>(self, layout: Layout) -> Placed<n> {
   Placed { block_count: layout.block_count, size: layout.size, slots }
 }
 
-// Fills the tile's runs in some blocks from their records.
-pub simd fn Tile.pack<n>(self, layout: Layout, batch: Batch, records: [u8], edit memory: [u8]) {
+// Fills the tile's runs in some full blocks from their records.
+pub simd fn Tile.pack_many<n>(
+  self,
+  layout: Layout,
+  batch: Batch,
+  records: [u8],
+  edit memory: [u8],
+) {
   require @width == n, layout.size <= memory.size
 
   placed = @placed<n>(layout)
@@ -129,12 +135,33 @@ pub simd fn Tile.pack<n>(self, layout: Layout, batch: Batch, records: [u8], edit
     source = records.chunk(bit, @block_size)
     @prefetch<n>(source)
     rows = @shuffled<n>(@load_windows<n>(source), @sorting)
-    store_runs<in_loop, n, n, 0>(placed, rows, batch.first + bit, 0, edit memory)
+    store_runs<many, n, n, 0>(placed, rows, batch.first + bit, 0, edit memory)
   })
 }
 
-// Like `pack`, for one block of up to 32 records. `bytes` is the memory from `start` on.
-pub simd fn Tile.pack_one<n>(
+// Writes the tile's runs in some full blocks to their records.
+pub simd fn Tile.unpack_many<n>(
+  self,
+  layout: Layout,
+  batch: Batch,
+  memory: [u8],
+  edit records: [u8],
+) {
+  require @width == n, layout.size <= memory.size
+  claim differ_only_in(records, old records, @block_size, 0, batch.blocks)
+
+  placed = @placed<n>(layout)
+  batch.each(bit => {
+    invariant differ_only_in(records, old records, @block_size, 0, batch.blocks)
+
+    proof block_ends(records.size, @block_size, bit)
+    rows = @shuffled<n>(load_runs<many, n, n, 0>(placed, batch.first + bit, memory), @unsorting)
+    @merge_windows<n>(rows, edit records.chunk(bit, @block_size))
+  })
+}
+
+// Like `pack_many`, for one full block. `bytes` is the memory from `start` on.
+pub simd fn Tile.pack_full<n>(
   self,
   layout: Layout,
   block: Size,
@@ -142,22 +169,56 @@ pub simd fn Tile.pack_one<n>(
   start: Size,
   edit bytes: [u8],
 ) {
-  require @width == n
+  require @width == n, @block_size <= records.size
 
   @prefetch<n>(records)
-  rows = if records.size < @block_size {
-    @load_last_windows<n>(records)
-  } else {
-    @load_windows<n>(records)
-  }
+  rows = @shuffled<n>(@load_windows<n>(records), @sorting)
+  store_runs<full, n, n, 0>(@placed<n>(layout), rows, block, start, edit bytes)
+}
 
-  store_runs<alone, n, n, 0>(
-    @placed<n>(layout),
-    @shuffled<n>(rows, @sorting),
-    block,
-    start,
-    edit bytes,
-  )
+// Like `unpack_many`, for one full block.
+pub simd fn Tile.unpack_full<n>(
+  self,
+  layout: Layout,
+  block: Size,
+  memory: [u8],
+  edit records: [u8],
+) {
+  require @width == n, @block_size <= records.size
+  require block < layout.block_count, layout.size <= memory.size
+
+  rows = @shuffled<n>(load_runs<full, n, n, 0>(@placed<n>(layout), block, memory), @unsorting)
+  @merge_windows<n>(rows, edit records)
+}
+
+// Like `pack_full`, for a block that only has the records in `rest`.
+pub simd fn Tile.pack_partial<n>(
+  self,
+  layout: Layout,
+  block: Size,
+  rest: [u8],
+  start: Size,
+  edit bytes: [u8],
+) {
+  require @width == n, n <= @record_size
+
+  rows = @shuffled<n>(@load_partial_windows<n>(rest), @sorting)
+  store_runs<partial, n, n, 0>(@placed<n>(layout), rows, block, start, edit bytes)
+}
+
+// Like `unpack_full`, for a block that only has the records in `rest`.
+pub simd fn Tile.unpack_partial<n>(
+  self,
+  layout: Layout,
+  block: Size,
+  memory: [u8],
+  edit rest: [u8],
+) {
+  require @width == n, n <= @record_size
+  require block < layout.block_count, layout.size <= memory.size
+
+  rows = @shuffled<n>(load_runs<partial, n, n, 0>(@placed<n>(layout), block, memory), @unsorting)
+  @merge_partial_windows<n>(rows, edit rest)
 }
 
 // Asks for a share of the records that will be packed next.
@@ -175,69 +236,39 @@ inline fn Tile.shuffled<n>(self, take rows: [Vector; n], picks: Vector) -> [Vect
   rows
 }
 
-// Writes the tile's runs in some blocks to their records.
-pub simd fn Tile.unpack<n>(self, layout: Layout, batch: Batch, memory: [u8], edit records: [u8]) {
-  require @width == n, layout.size <= memory.size
-  claim differ_only_in(records, old records, @block_size, 0, batch.blocks)
+// Like `load_windows`, with zeros for the records that a block lacks. Side by side, its windows are
+// like a run of n-byte fields.
+inline fn Tile.load_partial_windows<n>(self, rest: [u8]) -> [Vector; n] {
+  var windows = [u8(0); n * lane_count]
+  count = rest.size / @record_size
+  source = rest[@low..][..(count - 1) * @record_size + n]
+  for lane in 0..count {
+    windows.chunk(lane, n).copy_from(source[lane * @record_size..][..n])
+  }
 
-  placed = @placed<n>(layout)
-  batch.each(bit => {
-    invariant differ_only_in(records, old records, @block_size, 0, batch.blocks)
-
-    proof block_ends(records.size, @block_size, bit)
-    rows = load_runs<in_loop, n, n, 0>(placed, batch.first + bit, memory)
-    @store_sorted<n>(rows, edit records.chunk(bit, @block_size))
-  })
+  load_run<n>(windows, 0)
 }
 
-// Like `unpack`, for one block whose records start `records`.
-pub simd fn Tile.unpack_one<n>(
-  self,
-  layout: Layout,
-  block: Size,
-  memory: [u8],
-  edit records: [u8],
-) {
-  require @width == n, @block_size <= records.size
-  require block < layout.block_count, layout.size <= memory.size
-
-  @store_sorted<n>(load_runs<alone, n, n, 0>(@placed<n>(layout), block, memory), edit records)
-}
-
-// Like `unpack_one`, for a block that only has the records in `rest`.
-pub simd fn Tile.unpack_last<n>(self, layout: Layout, block: Size, memory: [u8], edit rest: [u8]) {
-  require @width == n, n <= @record_size
-  require block < layout.block_count, layout.size <= memory.size
-
-  var rows = @shuffled<n>(load_runs<last, n, n, 0>(@placed<n>(layout), block, memory), @unsorting)
+// Like `merge_windows`, for a block that only has the records in `rest`.
+inline fn Tile.merge_partial_windows<n>(self, take rows: [Vector; n], edit rest: [u8]) {
   if n > 2 and @keeps_holes {
-    kept = @load_last_windows<n>(rest)
+    kept = @load_partial_windows<n>(rest)
     for i in 0..n { rows[i] = vectors.merge(kept[i], rows[i], @unsorting) }
   }
 
   // This copy is as far as a spare lane ever gets.
   var windows = [u8(0); n * lane_count]
   store_run<n>(rows, edit windows[..], 0)
-  for lane in 0..rest.size / @record_size {
-    rest[@low + lane * @record_size..][..n].copy_from(windows.chunk(lane, n))
+  count = rest.size / @record_size
+  edit target = rest[@low..][..(count - 1) * @record_size + n]
+  for lane in 0..count {
+    target[lane * @record_size..][..n].copy_from(windows.chunk(lane, n))
   }
 }
 
-// Like `load_windows`, with zeros for the records that a block lacks. Side by side, its windows are
-// like a run of n-byte fields.
-inline fn Tile.load_last_windows<n>(self, rest: [u8]) -> [Vector; n] {
-  var windows = [u8(0); n * lane_count]
-  for lane in 0..rest.size / @record_size {
-    windows.chunk(lane, n).copy_from(rest[@low + lane * @record_size..][..n])
-  }
-
-  load_run<n>(windows, 0)
-}
-
-inline fn Tile.store_sorted<n>(self, take rows: [Vector; n], edit records: [u8]) {
+// Stores a block's windows, and keeps any of their bytes that aren't in the tile's fields.
+inline fn Tile.merge_windows<n>(self, take rows: [Vector; n], edit records: [u8]) {
   require @width == n, @block_size <= records.size
-
-  rows = @shuffled<n>(rows, @unsorting)
 
   // Wide windows that don't overlap can be merged a row at a time, which saves spilling registers.
   if n == half_size and @keeps_holes and @record_size >= n {
@@ -314,22 +345,25 @@ inline fn Tile.store_windows<n>(self, rows: [Vector; n], edit records: [u8]) {
   if n > 2 and stride < n { records[half_lanes * stride - n..][..n].copy_from(seam) }
 }
 
-// `caller` is one of these, and does nothing but keep each instance to a single caller.
-const in_loop = 0
-const alone = 1
-const last = 2
+// The `amount` that `store_runs` or `load_runs` works on: many blocks, or one full or partial one.
+const many = 0
+const full = 1
+const partial = 2
 
-// The rows have the n bytes from `place` of each sorted window. A recursive function can't be
-// `inline`, but `width` gives each instance a single caller, so the compiler inlines it anyway.
-fn store_runs<caller, width, n, place>(
+// The rows have the n bytes from `place` of each sorted window, which is `width` bytes in all.
+//
+// This and `load_runs` are recursive, so they can't be `inline`. But `amount` and `width` together
+// give each instance a single caller, and the compiler then inlines it anyway.
+fn store_runs<amount, width, n, place>(
   placed: Placed<width>,
   rows: [Vector; n],
   block: Size,
   start: Size,
   edit memory: [u8],
 ) {
-  // Only a block that's alone may come with less than all the memory, from `start` on.
-  require block < placed.block_count, caller == alone or start == 0 and placed.size <= memory.size
+  // A single block may come with just the memory from `start` on. Many come with all of it, which
+  // lets their loop go without guards.
+  require block < placed.block_count, amount != many or start == 0 and placed.size <= memory.size
 
   slot = placed.slots[place]
   if n < half_size and slot.size == n {
@@ -345,12 +379,12 @@ fn store_runs<caller, width, n, place>(
       (front[i], back[i]) = vectors.deal<n / 2>(rows[2 * i], rows[2 * i + 1])
     }
 
-    store_runs<caller, width, n / 2, place>(placed, front, block, start, edit memory)
-    store_runs<caller, width, n / 2, place + n / 2>(placed, back, block, start, edit memory)
+    store_runs<amount, width, n / 2, place>(placed, front, block, start, edit memory)
+    store_runs<amount, width, n / 2, place + n / 2>(placed, back, block, start, edit memory)
   }
 }
 
-fn load_runs<caller, width, n, place>(
+fn load_runs<amount, width, n, place>(
   placed: Placed<width>,
   block: Size,
   memory: [u8],
@@ -364,8 +398,8 @@ fn load_runs<caller, width, n, place>(
   if n > 1 {
     if place > 0 and slot.size == 0 { return rows }
 
-    front = load_runs<caller, width, n / 2, place>(placed, block, memory)
-    back = load_runs<caller, width, n / 2, place + n / 2>(placed, block, memory)
+    front = load_runs<amount, width, n / 2, place>(placed, block, memory)
+    back = load_runs<amount, width, n / 2, place + n / 2>(placed, block, memory)
     for i in 0..n / 2 {
       rows[2 * i] = vectors.interleave<n / 2, 0>(front[i], back[i])
       rows[2 * i + 1] = vectors.interleave<n / 2, 1>(front[i], back[i])
