@@ -10,8 +10,9 @@ import ./copies { Copier }
 import ./runs {
   Batch, Layout, Run, block_ends, differ_only_in, lane_count, pass_bytes, word_blocks,
 }
+import ./steps { PackFull, PackMany, PackPartial, Step, UnpackFull, UnpackMany, UnpackPartial }
 import ./tables { Table }
-import ./tiles { Tile }
+import ./tiles
 import ./vectors { half_size }
 
 pub type Converter {
@@ -30,19 +31,11 @@ const max_padded_size = lane_count * half_size
 type PassBlocks = Int where 1 <= it <= word_blocks
 
 type Method = shuffled(Box<Table>) | stepped(List<Step>)
-type Step = transposed(Tile) | copied(Copier)
 
 fn Method.is_for(self, block_size: Size) -> Bool {
   match self {
     :shuffled(shuffles) => lane_count * shuffles.record_size == block_size
     :stepped(steps) => steps.all(step => step.block_size() == block_size)
-  }
-}
-
-fn Step.block_size(self) -> Int {
-  match self {
-    :transposed(tile) => tile.block_size
-    :copied(copier) => lane_count * copier.record_size
   }
 }
 
@@ -108,7 +101,9 @@ simd fn Converter.pack_many(self, layout: Layout, batch: Batch, records: [u8], e
   match @method {
     :shuffled(shuffles) => shuffles.pack_many(layout, full, records, edit memory)
     :stepped(steps) => @each_pass(full, pass => {
-      for step in steps { step.pack_many(layout, pass, records, edit memory) }
+      for step in steps {
+        step.run(PackMany { batch: pass }, layout, records, edit memory)
+      }
     })
   }
 
@@ -136,7 +131,7 @@ simd fn Converter.unpack_many(
       for step in steps {
         invariant differ_only_in(records, old records, @block_size, 0, batch.blocks)
 
-        step.unpack_many(layout, pass, memory, edit records)
+        step.run(UnpackMany { batch: pass }, layout, memory, edit records)
       }
     })
   }
@@ -196,7 +191,7 @@ inline fn Converter.pack_full(
   match @method {
     :shuffled(shuffles) => shuffles.pack_full(layout, block, records, start, edit bytes)
     :stepped(steps) => for step in steps {
-      step.pack_full(layout, block, records, start, edit bytes)
+      step.run(PackFull { block, start }, layout, records, edit bytes)
     }
   }
 }
@@ -210,14 +205,14 @@ inline fn Converter.unpack_full(
 ) {
   match @method {
     :shuffled(shuffles) => shuffles.unpack_full(layout, block, memory, edit records)
-    :stepped([step]) => step.unpack_full(layout, block, memory, edit records)
+    :stepped([step]) => step.run(UnpackFull { block }, layout, memory, edit records)
     :stepped(steps) => unpack_steps(steps, layout, block, memory, edit records)
   }
 }
 
 // `unpack_full` is inlined in the loops that write back, so this keeps another loop out of them.
 simd fn unpack_steps(steps: [Step], layout: Layout, block: Size, memory: [u8], edit records: [u8]) {
-  for step in steps { step.unpack_full(layout, block, memory, edit records) }
+  for step in steps { step.run(UnpackFull { block }, layout, memory, edit records) }
 }
 
 inline fn Converter.pack_partial(
@@ -229,7 +224,10 @@ inline fn Converter.pack_partial(
   edit bytes: [u8],
 ) {
   if @block_size > max_padded_size and @method is :stepped(steps) {
-    for step in steps { step.pack_partial(layout, block, rest, start, edit bytes) }
+    for step in steps {
+      step.run(PackPartial { block, start }, layout, rest, edit bytes)
+    }
+
     return
   }
 
@@ -240,7 +238,7 @@ inline fn Converter.pack_partial(
 
 simd fn Converter.unpack_partial(self, layout: Layout, block: Size, memory: [u8], edit rest: [u8]) {
   if @block_size > max_padded_size and @method is :stepped(steps) {
-    for step in steps { step.unpack_partial(layout, block, memory, edit rest) }
+    for step in steps { step.run(UnpackPartial { block }, layout, memory, edit rest) }
     return
   }
 
@@ -272,99 +270,5 @@ inline fn Converter.each_pass(self, batch: Batch, visit: fn(Batch)) {
     blocks = left & (window <<% left.trailing_zeros())
     left ^= blocks
     visit(Batch { ..batch, blocks })
-  }
-}
-
-inline fn Step.pack_many(self, layout: Layout, batch: Batch, records: [u8], edit memory: [u8]) {
-  match self {
-    :transposed(tile) => match tile.width {
-      16 => tile.pack_many<16>(layout, batch, records, edit memory)
-      8 => tile.pack_many<8>(layout, batch, records, edit memory)
-      4 => tile.pack_many<4>(layout, batch, records, edit memory)
-      2 => tile.pack_many<2>(layout, batch, records, edit memory)
-      else => tile.pack_many<1>(layout, batch, records, edit memory)
-    }
-    :copied(copier) => copier.pack_many(layout, batch, records, edit memory)
-  }
-}
-
-inline fn Step.unpack_many(self, layout: Layout, batch: Batch, memory: [u8], edit records: [u8]) {
-  claim differ_only_in(records, old records, @block_size(), 0, batch.blocks)
-
-  match self {
-    :transposed(tile) => match tile.width {
-      16 => tile.unpack_many<16>(layout, batch, memory, edit records)
-      8 => tile.unpack_many<8>(layout, batch, memory, edit records)
-      4 => tile.unpack_many<4>(layout, batch, memory, edit records)
-      2 => tile.unpack_many<2>(layout, batch, memory, edit records)
-      else => tile.unpack_many<1>(layout, batch, memory, edit records)
-    }
-    :copied(copier) => copier.unpack_many(layout, batch, memory, edit records)
-  }
-}
-
-inline fn Step.pack_full(
-  self,
-  layout: Layout,
-  block: Size,
-  records: [u8],
-  start: Size,
-  edit bytes: [u8],
-) {
-  match self {
-    :transposed(tile) => match tile.width {
-      16 => tile.pack_full<16>(layout, block, records, start, edit bytes)
-      8 => tile.pack_full<8>(layout, block, records, start, edit bytes)
-      4 => tile.pack_full<4>(layout, block, records, start, edit bytes)
-      2 => tile.pack_full<2>(layout, block, records, start, edit bytes)
-      else => tile.pack_full<1>(layout, block, records, start, edit bytes)
-    }
-    :copied(copier) => copier.pack_full(layout, block, records, start, edit bytes)
-  }
-}
-
-inline fn Step.unpack_full(self, layout: Layout, block: Size, memory: [u8], edit records: [u8]) {
-  match self {
-    :transposed(tile) => match tile.width {
-      16 => tile.unpack_full<16>(layout, block, memory, edit records)
-      8 => tile.unpack_full<8>(layout, block, memory, edit records)
-      4 => tile.unpack_full<4>(layout, block, memory, edit records)
-      2 => tile.unpack_full<2>(layout, block, memory, edit records)
-      else => tile.unpack_full<1>(layout, block, memory, edit records)
-    }
-    :copied(copier) => copier.unpack_full(layout, block, memory, edit records)
-  }
-}
-
-inline fn Step.pack_partial(
-  self,
-  layout: Layout,
-  block: Size,
-  records: [u8],
-  start: Size,
-  edit bytes: [u8],
-) {
-  match self {
-    :transposed(tile) => match tile.width {
-      16 => tile.pack_partial<16>(layout, block, records, start, edit bytes)
-      8 => tile.pack_partial<8>(layout, block, records, start, edit bytes)
-      4 => tile.pack_partial<4>(layout, block, records, start, edit bytes)
-      2 => tile.pack_partial<2>(layout, block, records, start, edit bytes)
-      else => tile.pack_partial<1>(layout, block, records, start, edit bytes)
-    }
-    :copied(copier) => copier.pack_partial(layout, block, records, start, edit bytes)
-  }
-}
-
-inline fn Step.unpack_partial(self, layout: Layout, block: Size, memory: [u8], edit records: [u8]) {
-  match self {
-    :transposed(tile) => match tile.width {
-      16 => tile.unpack_partial<16>(layout, block, memory, edit records)
-      8 => tile.unpack_partial<8>(layout, block, memory, edit records)
-      4 => tile.unpack_partial<4>(layout, block, memory, edit records)
-      2 => tile.unpack_partial<2>(layout, block, memory, edit records)
-      else => tile.unpack_partial<1>(layout, block, memory, edit records)
-    }
-    :copied(copier) => copier.unpack_partial(layout, block, memory, edit records)
   }
 }
