@@ -21,6 +21,18 @@ const part_bytes = 512 << 10
 // Finding a block in memory takes about as long as converting this many bytes.
 const miss_bytes = 512
 
+// Sharing a write-back among the cores pays once it touches this many bytes. That's less than for a
+// load, since they're in an array that's too large for the cache, and take several times as long.
+const min_shared_bytes = parallel_bytes / 4
+
+// Up to this many blocks of a word are written one at a time. With more, it pays to set up the
+// converter's loop.
+const max_single_blocks = 3
+
+// Clear words are skipped this many at a time. That's a few vectors for each branch, and still
+// short enough to fit between scattered marks.
+const skipped_words = 32
+
 // The processor prefetches by itself where more of 64 blocks have changed, or further into a block.
 const max_prefetched_blocks = 8
 const max_prefetched_bytes = 2048
@@ -30,13 +42,7 @@ pub inline fn write_back(plan: Plan, edit store: Store, edit records: [u8]) -> S
   require store.marks.group_count == plan.groups.size
   claim are_clear(store.marks.words) and result == (old store).marks.count()
   claim store.keeps_suspects(old store)
-  claim keeps_unmarked(
-    records,
-    old records,
-    lane_count * plan.record_size,
-    (old store).marks.words,
-    plan.groups.size,
-  )
+  claim keeps_unmarked(plan, records, old records, (old store).marks.words)
 
   // If just one group of one block has changed, setting up loops would take longer than the work.
   if store.marks.word_count == 1 and store.marks.only_group() is some(group) {
@@ -67,13 +73,7 @@ simd fn write_all(plan: Plan, edit store: Store, edit records: [u8]) -> Size {
   proved require store.marks.group_count == plan.groups.size > 0
   claim are_clear(store.marks.words) and result == (old store).marks.count()
   claim store.keeps_suspects(old store)
-  claim keeps_unmarked(
-    records,
-    old records,
-    lane_count * plan.record_size,
-    (old store).marks.words,
-    plan.groups.size,
-  )
+  claim keeps_unmarked(plan, records, old records, (old store).marks.words)
 
   store.note_untidy()
   if not store.marks.are_dense() { return write_few(plan, edit store, edit records) }
@@ -94,13 +94,7 @@ simd fn write_few(plan: Plan, edit store: Store, edit records: [u8]) -> Size {
   proved require store.marks.group_count == plan.groups.size > 0
   claim are_clear(store.marks.words) and result == (old store).marks.count()
   claim were_written(plan, (old store).marks.words, store.marks.words.size, 0)
-  claim keeps_unmarked(
-    records,
-    old records,
-    lane_count * plan.record_size,
-    (old store).marks.words,
-    plan.groups.size,
-  )
+  claim keeps_unmarked(plan, records, old records, (old store).marks.words)
 
   count = store.marks.list().size
   var at = store.marks.next_word(0)
@@ -134,7 +128,7 @@ simd fn is_worth_sharing(plan: Plan, marks: [u64]) -> Bool {
     each_block = min(touched, lane_count * plan.record_size) + miss_bytes
     for at in i..marks.size by plan.groups.size {
       bytes += marks[at].count_ones() * each_block
-      if bytes >= parallel_bytes / 4 { return true }
+      if bytes >= min_shared_bytes { return true }
     }
   }
 
@@ -160,13 +154,7 @@ fn write_in_parts(
 ) -> Int {
   proved require plan.groups.size > 0 and marks.size % plan.groups.size == 0
   claim are_clear(marks) and result == count_of(old marks, plan.groups.size)
-  claim keeps_unmarked(
-    records,
-    old records,
-    lane_count * plan.record_size,
-    old marks,
-    plan.groups.size,
-  )
+  claim keeps_unmarked(plan, records, old records, old marks)
 
   part_blocks = part_words * word_blocks
   marks_size = part_words * plan.groups.size
@@ -242,13 +230,7 @@ inline fn write_part(
   claim terminates
   claim are_clear(marks) and result == count_of(old marks, plan.groups.size)
   claim were_written(plan, old marks, marks.size, first)
-  claim keeps_unmarked(
-    records,
-    old records,
-    lane_count * plan.record_size,
-    old marks,
-    plan.groups.size,
-  )
+  claim keeps_unmarked(plan, records, old records, old marks)
 
   if plan.converters is [converter] {
     write_one_group(converter, layout, memory, first, edit marks, edit records)
@@ -272,7 +254,7 @@ simd fn write_one_group(
   claim terminates
   claim are_clear(marks) and result == count_of(old marks, 1)
   claim cleared_were_unpacked(converter, marks, old marks, first)
-  claim keeps_unmarked(records, old records, converter.block_size, old marks, 1)
+  claim differ_only_in_marked(records, old records, converter.block_size, old marks, 1)
 
   var count = 0
   for start in 0..marks.size by 64 {
@@ -338,7 +320,7 @@ inline fn write_some(
   }
 
   var block = row * word_blocks
-  if word.count_ones() > 3 {
+  if word.count_ones() > max_single_blocks {
     batch = Batch { first: first + block, blocks: replace(edit word, 0) }
     converter.unpack(layout, batch, memory, edit records[block * converter.block_size..])
     return batch.blocks.count_ones()
@@ -371,13 +353,7 @@ simd fn write_groups(
   claim terminates
   claim are_clear(marks) and result == count_of(old marks, plan.groups.size)
   claim were_written(plan, old marks, marks.size, first)
-  claim keeps_unmarked(
-    records,
-    old records,
-    lane_count * plan.record_size,
-    old marks,
-    plan.groups.size,
-  )
+  claim keeps_unmarked(plan, records, old records, old marks)
 
   group_count = plan.converters.size
   var count = 0, at = 0
@@ -393,18 +369,13 @@ simd fn write_groups(
       and rows * group_count <= at
       and every i in rows * group_count..at { (old marks)[i] == 0 }
     invariant count == marked_count(old marks, group_count, rows)
-    invariant keeps_unmarked(
-      records,
-      old records,
-      lane_count * plan.record_size,
-      old marks,
-      group_count,
-    )
+    invariant keeps_unmarked(plan, records, old records, old marks)
     invariant were_written(plan, old marks, at, first)
     decreases marks.size - at
 
     if marks[at] == 0 {
-      at += if at < marks.size - 32 and is_clear(marks[at..at + 32]) { 32 } else { 1 }
+      can_skip = at < marks.size - skipped_words and is_clear(marks[at..at + skipped_words])
+      at += if can_skip { skipped_words } else { 1 }
       continue
     }
 

@@ -2,8 +2,19 @@
 
 part of changes
 
+// Says that the records of each block with no mark are as they were before.
+spec fn keeps_unmarked(plan: Plan, records: [u8], before: [u8], marks: [u64]) -> Bool {
+  differ_only_in_marked(records, before, lane_count * plan.record_size, marks, plan.groups.size)
+}
+
 // Says that two arrays of records only differ in blocks that have a mark.
-spec fn keeps_unmarked(a: [u8], b: [u8], block_size: Int, marks: [u64], group_count: Int) -> Bool {
+spec fn differ_only_in_marked(
+  a: [u8],
+  b: [u8],
+  block_size: Int,
+  marks: [u64],
+  group_count: Int,
+) -> Bool {
   a.size == b.size and every at in 0..a.size {
     a[at] == b[at] or block_size > 0 and is_marked(marks, group_count, at / block_size)
   }
@@ -57,7 +68,7 @@ spec fn is_under_way(
   marks.size == given.size
     and (every i, word in marks { word & given[i] == word })
     and count + bit_count(marks) == bit_count(given)
-    and keeps_unmarked(records, before, block_size, given, 1)
+    and differ_only_in_marked(records, before, block_size, given, 1)
 }
 
 spec fn cleared_were_unpacked(
@@ -95,7 +106,7 @@ proof fn keeps_unmarked_row(
     if has_bit(blocks, bit) { has_bit(union(marks, row * group_count, group_count), bit) }
   }
 
-  claim keeps_unmarked(a, b, block_size, marks, group_count)
+  claim differ_only_in_marked(a, b, block_size, marks, group_count)
 }
 
 proof fn keeps_unmarked_word(
@@ -108,7 +119,7 @@ proof fn keeps_unmarked_word(
 ) {
   require 0 < group_count, 0 <= at < marks.size
   require differ_only_in(a, b, block_size, 64 * (at / group_count), marks[at])
-  claim keeps_unmarked(a, b, block_size, marks, group_count)
+  claim differ_only_in_marked(a, b, block_size, marks, group_count)
 }
 
 proof fn step_is_under_way(
@@ -126,7 +137,7 @@ proof fn step_is_under_way(
   require differ_only_in(a, b, block_size, 64 * row, last[row])
   claim every i, word in marks { word & given[i] == word }
   claim bit_count(marks) == bit_count(last) - last[row].count_ones() + marks[row].count_ones()
-  claim keeps_unmarked(a, b, block_size, given, 1)
+  claim differ_only_in_marked(a, b, block_size, given, 1)
 
   keeps_unmarked_row(a, b, block_size, given, 1, row, last[row])
 }
@@ -227,7 +238,7 @@ proof fn keeps_unmarked_in_part(
   require 0 < group_count, 0 <= part_rows, 0 <= number, marks.size % group_count == 0
   require 0 < block_size, a.size == b.size, a.size <= 1 << 56
   require every at in 0..a.size { start <= at < start + size or a[at] == b[at] }
-  require keeps_unmarked(
+  require differ_only_in_marked(
     part_of(a, number, size),
     part_of(b, number, size),
     block_size,
@@ -235,7 +246,7 @@ proof fn keeps_unmarked_in_part(
     group_count,
   )
 
-  claim keeps_unmarked(a, b, block_size, marks, group_count)
+  claim differ_only_in_marked(a, b, block_size, marks, group_count)
 
   part_of_marks(marks, group_count, part_rows, number)
   prove every at in 0..a.size {
