@@ -37,60 +37,74 @@ const skipped_words = 32
 const max_prefetched_blocks = 8
 const max_prefetched_bytes = 2048
 
-// Returns how many blocks had changed.
+// Returns how many blocks had changed. It takes the first of these ways that applies:
+// 1. Small lanes with a lone mark go straight to its block, as any loop would take longer to set
+//    up.
+// 2. Marks that are few and far between are found by their index.
+// 3. Many changes to a large array are shared among the cores, which each scan a part of the marks.
+// 4. Otherwise, this core scans them all.
 pub inline fn write_back(plan: Plan, edit store: Store, edit records: [u8]) -> Size {
   require store.marks.group_count == plan.groups.size
   claim are_clear(store.marks.words) and result == (old store).marks.count()
   claim store.keeps_suspects(old store)
   claim keeps_unmarked(plan, records, old records, (old store).marks.words)
 
-  // If just one group of one block has changed, setting up loops would take longer than the work.
-  if store.marks.word_count == 1 and store.marks.only_group() is some(group) {
-    word = store.marks.words[group]
-    if word.is_power_of_two() {
-      block = word.trailing_zeros()
-      store.unmark(group, block)
-      converter = plan.converters[group]
-      converter.unpack_one(
-        store.layout,
-        block,
-        store.bytes,
-        edit records[block * converter.block_size..],
-      )
-      proof one_mark((old store).marks.words, group, block)
-      prove every g, left in store.marks.words { left == 0 } by {
-        if left != 0 { prove store.marks.has_in(g, left.trailing_zeros()) }
-      }
-
-      return 1
-    }
+  if store.marks.lone_mark() is some((group, block)) {
+    write_lone_mark(plan, group, block, edit store, edit records)
+    return 1
   }
 
-  write_all(plan, edit store, edit records)
+  write_any_marks(plan, edit store, edit records)
 }
 
-simd fn write_all(plan: Plan, edit store: Store, edit records: [u8]) -> Size {
+// Chooses among ways 2 to 4. It isn't inlined, so that a lone mark doesn't pay for its frame.
+simd fn write_any_marks(plan: Plan, edit store: Store, edit records: [u8]) -> Size {
   proved require store.marks.group_count == plan.groups.size > 0
   claim are_clear(store.marks.words) and result == (old store).marks.count()
   claim store.keeps_suspects(old store)
   claim keeps_unmarked(plan, records, old records, (old store).marks.words)
 
   store.note_untidy()
-  if not store.marks.are_dense() { return write_few(plan, edit store, edit records) }
+  if not store.marks.are_dense() { return write_by_index(plan, edit store, edit records) }
 
   is_shared = records.size >= parallel_bytes and is_worth_sharing(plan, store.marks.words)
   store.marks.drain((edit marks) => {
     if is_shared {
       part_words = plan.blocks_in(part_bytes).ceil_div(word_blocks)
-      write_in_parts(plan, store.layout, store.bytes, part_words, edit marks, edit records)
+      scan_on_all_cores(plan, store.layout, store.bytes, part_words, edit marks, edit records)
     } else {
-      write_part(plan, store.layout, store.bytes, 0, edit marks, edit records)
+      scan(plan, store.layout, store.bytes, 0, edit marks, edit records)
     }
   })
 }
 
-// Goes straight to each word that has marks. The other ways make a pass over all the words.
-simd fn write_few(plan: Plan, edit store: Store, edit records: [u8]) -> Size {
+inline fn write_lone_mark(
+  plan: Plan,
+  group: Size,
+  block: Size,
+  edit store: Store,
+  edit records: [u8],
+) {
+  proved require store.marks.group_count == plan.groups.size and store.marks.has_only(group, block)
+  claim are_clear(store.marks.words)
+  claim store.keeps_suspects(old store)
+  claim keeps_unmarked(plan, records, old records, (old store).marks.words)
+
+  store.unmark(group, block)
+  converter = plan.converters[group]
+  converter.unpack_one(
+    store.layout,
+    block,
+    store.bytes,
+    edit records[block * converter.block_size..],
+  )
+  prove every g, left in store.marks.words { left == 0 } by {
+    if left != 0 { prove store.marks.has_in(g, left.trailing_zeros()) }
+  }
+}
+
+// Goes straight to each word that has marks, where a scan would make a pass over all the words.
+simd fn write_by_index(plan: Plan, edit store: Store, edit records: [u8]) -> Size {
   proved require store.marks.group_count == plan.groups.size > 0
   claim are_clear(store.marks.words) and result == (old store).marks.count()
   claim were_written(plan, (old store).marks.words, store.marks.words.size, 0)
@@ -144,7 +158,7 @@ inline fn is_clear(words: [u64]) -> Bool {
 }
 
 // Each part has `part_words` words of marks for each group.
-fn write_in_parts(
+fn scan_on_all_cores(
   plan: Plan,
   layout: Layout,
   memory: [u8],
@@ -168,7 +182,7 @@ fn write_in_parts(
     edit part_marks = marks.chunk_up_to(i, marks_size)
     edit part = records.chunk_up_to(i, records_size)
     prefetch(plan, layout, memory, i * part_blocks, part_marks, part)
-    counts[i] = write_part(plan, layout, memory, i * part_blocks, edit part_marks, edit part)
+    counts[i] = scan(plan, layout, memory, i * part_blocks, edit part_marks, edit part)
     proof keeps_unmarked_in_part(
       records,
       before,
@@ -216,9 +230,11 @@ inline fn prefetch_bytes(bytes: [u8], start: Int, size: Size) {
   bytes.prefetch(end - 1)
 }
 
-// The marks and the records start at the block `first`. No caller claims `were_written`, since a
-// proof can't follow the calls that a parallel loop makes.
-inline fn write_part(
+// Makes a pass over the marks, in rounds if the plan has one group, and otherwise row by row. The
+// marks and the records start at the block `first`.
+//
+// No caller claims `were_written`, since a proof can't follow the calls that a parallel loop makes.
+inline fn scan(
   plan: Plan,
   layout: Layout,
   memory: [u8],
@@ -233,16 +249,16 @@ inline fn write_part(
   claim keeps_unmarked(plan, records, old records, old marks)
 
   if plan.converters is [converter] {
-    write_one_group(converter, layout, memory, first, edit marks, edit records)
+    scan_in_rounds(converter, layout, memory, first, edit marks, edit records)
   } else {
-    write_groups(plan, layout, memory, first, edit marks, edit records)
+    scan_by_rows(plan, layout, memory, first, edit marks, edit records)
   }
 }
 
 // A branch on each word, or on how many marks it has, would often be mispredicted, and that costs
 // as much as converting a small block. So this goes in rounds, and each takes one mark from every
 // word that still has any.
-simd fn write_one_group(
+simd fn scan_in_rounds(
   converter: Converter,
   layout: Layout,
   memory: [u8],
@@ -279,7 +295,7 @@ simd fn write_one_group(
         i = left.trailing_zeros()
         left = masks.clear_first_set_bit(left)
         edit word = marks[start + i]
-        count += write_some(converter, layout, memory, first, start + i, edit word, edit records)
+        count += take_turn(converter, layout, memory, first, start + i, edit word, edit records)
         waiting |= u64(word != 0) << i
         proof step_is_under_way(
           marks,
@@ -300,8 +316,9 @@ simd fn write_one_group(
   count
 }
 
-// Writes all of a word's blocks if it has many, or else its first. Returns how many that was.
-inline fn write_some(
+// A word's turn in a round writes all of its blocks if it has many, or else its first. Returns how
+// many that was.
+inline fn take_turn(
   converter: Converter,
   layout: Layout,
   memory: [u8],
@@ -341,7 +358,8 @@ inline fn nonzero_words(words: [u64]) -> u64 {
   found
 }
 
-simd fn write_groups(
+// A row is the words of 64 blocks. Its groups are written together, while its records are cached.
+simd fn scan_by_rows(
   plan: Plan,
   layout: Layout,
   memory: [u8],
@@ -405,7 +423,7 @@ simd fn write_groups(
       count += batch.blocks.count_ones()
       plan.converters[group].unpack(layout, batch, memory, edit target)
     } else {
-      count += write_several(
+      count += write_mixed_row(
         plan,
         layout,
         memory,
@@ -453,8 +471,9 @@ simd fn write_groups(
   count
 }
 
-// Writes 64 blocks that have marks in several groups, given a word of marks for each group.
-simd fn write_several(
+// Writes a row that has marks in several groups. Where all the groups that loops write have
+// changed, their joint converter does them in one pass.
+simd fn write_mixed_row(
   plan: Plan,
   layout: Layout,
   memory: [u8],

@@ -18,7 +18,7 @@ test "writing back in parts does the same as doing it at once" (seed: u64) {
 
   var records = samples.noise(edit rng, count * sample.record_size)
   var expected = copy records, other_marks = copy marks
-  written = write_part(plan, layout, memory, 0, edit other_marks[..], edit expected[..])
-  expect write_in_parts(plan, layout, memory, 1, edit marks[..], edit records[..]) == written
+  written = scan(plan, layout, memory, 0, edit other_marks[..], edit expected[..])
+  expect scan_on_all_cores(plan, layout, memory, 1, edit marks[..], edit records[..]) == written
   expect records == expected and marks.all(word => word == 0)
 }

@@ -213,8 +213,23 @@ pub inline fn Marks.next_group(self, block: Size, first: Size) -> Size {
   @group_count
 }
 
+// Returns the group and the block of the only mark, if there's just one. It doesn't look unless the
+// marks are a single row.
+pub inline fn Marks.lone_mark(self) -> (Size, Size)? {
+  claim if result is some((group, block)) { @has_only(group, block) }
+
+  if @word_count != 1 { return none }
+
+  group = try @only_group()
+  word = @words[group]
+  if not word.is_power_of_two() { return none }
+
+  proof one_mark(@words, group, word.trailing_zeros())
+  some((group, word.trailing_zeros()))
+}
+
 // Returns a group such that no other has marks in the first 64 blocks, if there is one.
-pub inline fn Marks.only_group(self) -> Size? {
+inline fn Marks.only_group(self) -> Size? {
   require @word_count == 1
   claim if result is some(group) {
     every i, word in @words { i == group or word == 0 }
@@ -243,6 +258,13 @@ pub spec fn Marks.has(self, block: Int) -> Bool { is_marked(@words, @group_count
 
 pub spec fn Marks.has_in(self, group: Int, block: Int) -> Bool {
   has_mark(@words, @group_count, group, block)
+}
+
+// Says that the marks are a single row, which has this mark and no other.
+pub spec fn Marks.has_only(self, group: Int, block: Int) -> Bool {
+  @word_count == 1 and @count() == 1 and @has(block) and every g: Int {
+    every b: Int { @has_in(g, b) == (g == group and b == block) }
+  }
 }
 
 // How many blocks have a mark.

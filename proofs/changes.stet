@@ -164,17 +164,6 @@ proof fn count_of_one_group(marks: [u64]) {
   }
 }
 
-proof fn one_mark(marks: [u64], group: Int, block: Int) {
-  require 0 <= group < marks.size, every i, word in marks { i == group or word == 0 }
-  require marks[group] != 0,
-    marks[group] & (marks[group] - 1) == 0,
-    block == marks[group].trailing_zeros()
-  claim marked_count(marks, marks.size, 1) == 1 and is_marked(marks, marks.size, block)
-
-  union_of_one(marks, 0, marks.size, group)
-  prove has_mark(marks, marks.size, group, block)
-}
-
 // What `chunk_up_to` lends.
 spec fn part_of<T: Exact>(items: [T], number: Int, size: Int) -> [T] {
   start = (number * size).clamp(0, items.size)

@@ -10,6 +10,17 @@ pub proof fn union_of_one(words: [u64], start: Int, count: Int, only: Int) {
   if count > 0 { union_of_one(words, start, count - 1, only) }
 }
 
+proof fn one_mark(marks: [u64], group: Int, block: Int) {
+  require 0 <= group < marks.size, every i, word in marks { i == group or word == 0 }
+  require marks[group] != 0,
+    marks[group] & (marks[group] - 1) == 0,
+    block == marks[group].trailing_zeros()
+  claim marked_count(marks, marks.size, 1) == 1 and is_marked(marks, marks.size, block)
+
+  union_of_one(marks, 0, marks.size, group)
+  prove has_mark(marks, marks.size, group, block)
+}
+
 proof fn union_skips(words: [u64], start: Int, first: Int, end: Int) {
   require 0 <= first <= end, every i in start + first..start + end { (words.get(i) else 0) == 0 }
   claim union(words, start, end) == union(words, start, first)
