@@ -43,7 +43,7 @@ fn pack_in_parts(plan: Plan, layout: Layout, part_blocks: Size, records: [u8], e
   for first in 0..end by wave_blocks {
     wave = records[first * block_size..]
     for i, group in plan.groups {
-      start = layout.slots[group.runs[0].number].at + first * group.block_size
+      start = group.block_start(layout, first)
       edit blocks = memory[start..][..min(wave_blocks, end - first) * group.block_size]
       blocks.parallel_chunks(part_layouts[i].size, (at, edit part) => {
         source = wave.chunk(at / part.size, part_size)

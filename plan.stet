@@ -337,6 +337,11 @@ internal fn Plan.whole_converters(self) -> [Converter] {
   if @whole.is_empty() { @converters } else { @whole }
 }
 
+// Returns where one of the group's blocks starts in a layout's memory.
+internal inline fn GroupContents.block_start(self, layout: Layout, block: Size) -> Int {
+  layout.slots[@runs[0].number].at + block * @block_size
+}
+
 fn GroupContents.add_run(edit self, number: Size, offset: Size, size: Size) -> Run {
   claim result.number == number and result.offset == offset and result.size == size
   claim @runs == old @runs + [result] and @is_used == old @is_used

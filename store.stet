@@ -79,8 +79,8 @@ pub fn Store.resized(take self, plan: Plan, block_count: Size) -> Store {
 // none lands on one that has yet to move.
 fn spread_groups(plan: Plan, from: Layout, to: Layout, block_count: Size, edit bytes: [u8]) {
   for group in reverse plan.groups {
-    first = group.runs[0].number
-    bytes.copy_items(from.slots[first].at, to.slots[first].at, block_count * group.block_size)
+    size = block_count * group.block_size
+    bytes.copy_items(group.block_start(from, 0), group.block_start(to, 0), size)
   }
 }
 
@@ -162,7 +162,7 @@ pub fn Store.restore(edit self, plan: Plan, block: Size, rest: [u8]) -> Bool {
 
     @unmark(group, block)
     size = plan.groups[group].block_size
-    start = @layout.slots[plan.groups[group].runs[0].number].at + block * size
+    start = plan.groups[group].block_start(@layout, block)
     spec before = @bytes
     plan.converters[group].pack_one(@layout, block, rest, start, edit @bytes[start..start + size])
     proof if plan.is_laid_out_in(@layout) {

@@ -84,7 +84,7 @@ simd fn prefetch(
 ) {
   block_size = lane_count * plan.record_size
   for i, group in plan.groups {
-    start = layout.slots[group.runs[0].number].at + first * group.block_size
+    start = group.block_start(layout, first)
     for word in 0..marks.size / plan.groups.size {
       var left = marks[word * plan.groups.size + i]
       if left.count_ones() > max_prefetched_blocks { continue }
