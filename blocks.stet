@@ -8,7 +8,7 @@ import ./block_set { BlockSet }
 import ./changes
 import ./loading
 import ./plan { Column, Plan, RawColumn }
-import ./store { Store, keeps_other_lanes }
+import ./store { Store, has_zero_spares, keeps_other_lanes }
 
 const wrong_column = "the column should be from a plan with the same fields"
 
@@ -34,7 +34,7 @@ pub type Lanes {
   // If this were claimed of every value, a caller that writes through `edit_bytes` might have to
   // prove it. proved.stet covers that call.
   claim every pub method except [edit_bytes] {
-    if (old self).knows_spare_lanes() { @knows_spare_lanes() }
+    if (old self).tracks_untidy() { @tracks_untidy() }
   }
 
 // The input ends partway through a record.
@@ -58,7 +58,7 @@ pub fn Lanes.new(take plan: Plan, records: [u8]) -> Lanes fails PartialRecord {
     result.record_count * result.plan.record_size == records.size and result.is_unmarked()
   }
 
-  claim if succeeds { result.knows_spare_lanes() }
+  claim if succeeds { result.tracks_untidy() }
 
   var lanes = Lanes { store: Store.empty(plan.groups.size), plan }
   lanes.load(records)
@@ -82,7 +82,7 @@ pub fn Lanes.load(edit self, records: [u8]) fails PartialRecord {
   block_count = @record_count.ceil_div(lane_count)
   @store = replace(edit @store, Store.empty(0)).reset(@plan, block_count)
   loading.pack(@plan, @store.layout, records, edit @store.bytes[..])
-  @store.clear_spare_lanes(@record_count)
+  @store.tidy_all(@record_count)
 }
 
 // Returns all the records as they are now.
@@ -129,9 +129,9 @@ spec fn Lanes.is_unmarked(self) -> Bool {
   @received.is_empty() and every block: Int { not @has_changed(block) }
 }
 
-// Says that only the groups that are untidy, or changed in the last block, have values in their
-// spare lanes. New lanes are like that, and every call keeps them so.
-pub spec fn Lanes.knows_spare_lanes(self) -> Bool { @store.knows_spare_lanes(@record_count) }
+// Says that only untidy groups have values in their spare lanes (spare_lanes.stet). New lanes are
+// like that, and every call keeps them so.
+pub spec fn Lanes.tracks_untidy(self) -> Bool { @store.tracks_untidy(@record_count) }
 
 spec fn Lanes.changed_count(self) -> Int { @store.marks.count() }
 

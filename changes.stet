@@ -25,7 +25,7 @@ import ./store { Store }
 pub inline fn write_back(plan: Plan, edit store: Store, edit records: [u8]) -> Size {
   require store.marks.group_count == plan.groups.size
   claim are_clear(store.marks.words) and result == (old store).marks.count()
-  claim store.keeps_suspects(old store)
+  claim store.keeps_untidy(old store)
   claim keeps_unmarked(plan, records, old records, (old store).marks.words)
 
   if store.marks.lone_mark() is some((group, block)) {
@@ -40,7 +40,7 @@ pub inline fn write_back(plan: Plan, edit store: Store, edit records: [u8]) -> S
 simd fn write_any_marks(plan: Plan, edit store: Store, edit records: [u8]) -> Size {
   proved require store.marks.group_count == plan.groups.size > 0
   claim are_clear(store.marks.words) and result == (old store).marks.count()
-  claim store.keeps_suspects(old store)
+  claim store.keeps_untidy(old store)
   claim keeps_unmarked(plan, records, old records, (old store).marks.words)
 
   store.note_untidy()

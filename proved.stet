@@ -42,7 +42,7 @@ pub fn overwrite(edit lanes: Lanes, column: RawColumn, block: Int, run: [u8]) {
   claim lanes.bytes(column, block) == run
   claim lanes.adds_mark(old lanes, column, block)
   claim lanes.keeps_other_runs(old lanes, column, block)
-  claim if (old lanes).knows_spare_lanes() { lanes.knows_spare_lanes() }
+  claim if (old lanes).tracks_untidy() { lanes.tracks_untidy() }
 
   lanes.edit_bytes(column, block).copy_from(run)
   proof editing_keeps_other_runs(lanes, old lanes, column, block)

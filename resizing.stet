@@ -210,5 +210,5 @@ fn Lanes.resize(edit self, record_count: Size) {
     @store = replace(edit @store, Store.empty(0)).resized(@plan, block_count)
   }
 
-  @store.clear_spare_lanes(record_count)
+  @store.tidy_all(record_count)
 }

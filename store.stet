@@ -3,7 +3,7 @@
 // A caller's loop comes here for each field of each block. The `where` clauses are checked once for
 // each load, and let the compiler drop the guards from those calls.
 
-part proofs/store
+part spare_lanes, proofs/store
 
 import ./bit_tree { BitTree }
 import ./convert/converter { Converter }
@@ -17,8 +17,8 @@ pub type Store {
   pub readonly layout: Layout = Layout { block_count: 0, size: 0, slots: [] },
   pub bytes: List<u8> = [],
   pub marks: Marks,
-  // The groups that may have values in their spare lanes, though the last block has no mark there.
-  pub readonly untidy: BitTree,
+  // The groups that are untidy even without a mark in the last block. See spare_lanes.stet.
+  pub readonly noted_untidy: BitTree,
 }
   where layout.size <= bytes.size
     and block_count <= layout.block_count
@@ -26,20 +26,20 @@ pub type Store {
     and every slot in layout.slots { slot.group < marks.group_count }
 
 pub fn Store.empty(group_count: Size) -> Store {
-  Store { marks: Marks.empty(group_count), untidy: BitTree.empty().resized(group_count) }
+  Store { marks: Marks.empty(group_count), noted_untidy: BitTree.empty().resized(group_count) }
 }
 
 // Returns a store with no marks, in the same memory. Its bytes are left for the caller to fill.
 pub fn Store.reset(take self, plan: Plan, block_count: Size) -> Store {
   claim if plan.is_laid_out_in(@layout) { plan.is_laid_out_in(result.layout) }
 
-  Store { layout, bytes, marks, untidy, .. } = take self
+  Store { layout, bytes, marks, noted_untidy, .. } = take self
   fitting = if layout.block_count == block_count { layout } else { plan.layout(block_count) }
 
   // allow(slow-guard): it looks at each run once, as laying them out does.
   Store {
     block_count,
-    untidy,
+    noted_untidy,
     bytes: with_room(bytes, fitting.size),
     marks: marks.reset(plan.groups.size, block_count),
     layout: fitting,
@@ -71,7 +71,7 @@ pub fn Store.resized(take self, plan: Plan, block_count: Size) -> Store {
     layout,
     bytes,
     marks: (take @marks).resized(block_count),
-    untidy: take @untidy,
+    noted_untidy: take @noted_untidy,
   }
 }
 
@@ -110,11 +110,6 @@ pub inline fn Store.mark(edit self, field: Size, block: Int) {
   @marks.add(@layout.slots[field].group, block)
 }
 
-pub inline fn Store.unmark(edit self, group: Size, block: Size) {
-  @marks.remove(group, block)
-  if block == @block_count - 1 { @untidy.add(group) }
-}
-
 // Fills a block's marked groups again from its records, which start `rest`, and clears its marks.
 // Returns whether it had any.
 pub fn Store.restore(edit self, plan: Plan, block: Size, rest: [u8]) -> Bool {
@@ -122,8 +117,8 @@ pub fn Store.restore(edit self, plan: Plan, block: Size, rest: [u8]) -> Bool {
   proved require @marks.group_count == plan.groups.size
   claim result == (old self).marks.has(block)
   claim if not result { identical(self, old self) }
-  claim @keeps_suspects(old self)
-  claim if plan.is_laid_out_in(@layout) { @keeps_other_last_runs(old self) }
+  claim @keeps_untidy(old self)
+  claim if plan.is_laid_out_in(@layout) { @keeps_tidy_runs(old self) }
   claim every g: Int {
     every b: Int {
       @marks.has_in(g, b) == (b != block and (old self).marks.has_in(g, b))
@@ -154,8 +149,8 @@ pub fn Store.restore(edit self, plan: Plan, block: Size, rest: [u8]) -> Bool {
     invariant group == plan.groups.size or @marks.has_in(group, block)
 
     // Each converter is lent just its own block, so the spare lanes that were zero stay so.
-    invariant @keeps_suspects(old self)
-    invariant if plan.is_laid_out_in(@layout) { @keeps_other_last_runs(old self) }
+    invariant @keeps_untidy(old self)
+    invariant if plan.is_laid_out_in(@layout) { @keeps_tidy_runs(old self) }
     invariant every g in 0..group {
       if (old self).marks.has_in(g, block) { was_packed(plan.converters[g], block) }
     }
@@ -173,25 +168,6 @@ pub fn Store.restore(edit self, plan: Plan, block: Size, rest: [u8]) -> Bool {
   }
 
   true
-}
-
-// Remembers the groups that have a mark in the last block, before the marks are all cleared.
-pub inline fn Store.note_untidy(edit self) {
-  claim every group: Int { @untidy.holds(group) == (old self).is_suspect(group) }
-
-  if @block_count == 0 { return }
-
-  var group = @marks.next_group(@block_count - 1, 0)
-  while group < @marks.group_count {
-    invariant group == @marks.group_count or @marks.has_in(group, @block_count - 1)
-    invariant every g: Int {
-      @untidy.holds(g)
-        == ((old self).untidy.holds(g) or g < group and @marks.has_in(g, @block_count - 1))
-    }
-
-    @untidy.add(group)
-    group = @marks.next_group(@block_count - 1, group + 1)
-  }
 }
 
 // Copies a few records into the lanes from record `first` on.
@@ -249,80 +225,6 @@ inline fn Store.move_piece(edit self, from: Size, to: Size, count: Size) {
   }
 }
 
-// Zeroes the lanes from record `first` to the end of its block, unless it starts one.
-pub fn Store.clear_spare_lanes(edit self, first: Size) {
-  require first <= lane_count * @block_count
-  claim if @layout.has_separate_runs() {
-    every n in 0..first { @has_record(n, old self, n) }
-  }
-
-  claim if @layout.has_separate_runs() { @are_zero(first, first.round_up(lane_count)) }
-
-  @untidy.clear()
-  count = first.round_up(lane_count) - first
-  if count == 0 { return }
-  for i, slot in @layout.slots {
-    invariant if @layout.has_separate_runs() {
-      every j in 0..i {
-        every n in first..first + count { is_zero(@layout.slots[j].lane(@bytes, n)) }
-      }
-    }
-
-    spec before = @bytes
-    @bytes[slot.lane_start(first)..][..count * slot.size].fill(0)
-    proof keeps_other_lanes(@layout, @bytes, before, i, first, count)
-  }
-}
-
-// Like `clear_spare_lanes`, for just the groups that are untidy.
-pub fn Store.tidy(edit self, plan: Plan, first: Size) {
-  require first <= lane_count * @block_count
-  proved require plan.is_laid_out_in(@layout)
-  claim every slot in @layout.slots {
-    if (old self).untidy.holds(slot.group) or has_zeros(slot, old @bytes, first) {
-      has_zeros(slot, @bytes, first)
-    }
-  }
-
-  count = first.round_up(lane_count) - first
-  if count == 0 { return }
-
-  var group = @untidy.next(0)
-  while group < @untidy.limit {
-    invariant @untidy.limit == (old self).untidy.limit
-      and every g in group..@untidy.limit { @untidy.holds(g) == (old self).untidy.holds(g) }
-    invariant every slot in @layout.slots {
-      if slot.group < group and (old self).untidy.holds(slot.group)
-          or has_zeros(slot, old @bytes, first) {
-        has_zeros(slot, @bytes, first)
-      }
-    }
-
-    spec at_start = @bytes
-    for done, run in plan.groups[group].runs {
-      invariant every i in 0..done {
-        has_zeros(@layout.slots[plan.groups[group].runs[i].number], @bytes, first)
-      }
-
-      invariant every slot in @layout.slots {
-        if has_zeros(slot, at_start, first) { has_zeros(slot, @bytes, first) }
-      }
-
-      slot = @layout.slots[run.number]
-      spec before = @bytes
-      @bytes[slot.lane_start(first)..][..count * slot.size].fill(0)
-      proof keeps_other_lanes(@layout, @bytes, before, run.number, first, count)
-      prove has_zeros(slot, @bytes, first)
-      prove every each in @layout.slots {
-        if has_zeros(each, before, first) { has_zeros(each, @bytes, first) }
-      }
-    }
-
-    @untidy.remove(group)
-    group = @untidy.next(group + 1)
-  }
-}
-
 // Says that record `n` has every byte that record `m` had before, in each field and gap.
 pub spec fn Store.has_record(self, n: Int, before: Store, m: Int) -> Bool {
   every slot in @layout.slots { slot.lane(@bytes, n) == slot.lane(before.bytes, m) }
@@ -332,36 +234,5 @@ pub spec fn Store.has_record(self, n: Int, before: Store, m: Int) -> Bool {
 pub spec fn Store.has_moved(self, before: Store, from: Int, to: Int, count: Int) -> Bool {
   every n in 0..lane_count * @block_count {
     @has_record(n, before, if to <= n < to + count { n + from - to } else { n })
-  }
-}
-
-// Says that a group may have values in its spare lanes.
-pub spec fn Store.is_suspect(self, group: Int) -> Bool {
-  @untidy.holds(group) or @marks.has_in(group, @block_count - 1)
-}
-
-pub spec fn Store.keeps_suspects(self, before: Store) -> Bool {
-  every group: Int {
-    if before.is_suspect(group) { @is_suspect(group) }
-  }
-}
-
-// Says that the spare lanes of every other group, which start with record `first`, are zero.
-pub spec fn Store.knows_spare_lanes(self, first: Int) -> Bool {
-  every slot in @layout.slots { @is_suspect(slot.group) or has_zeros(slot, @bytes, first) }
-}
-
-// Says that those groups have the bytes that they had in the last block.
-pub spec fn Store.keeps_other_last_runs(self, before: Store) -> Bool {
-  every slot in @layout.slots {
-    every n in lane_count * (@block_count - 1)..lane_count * @block_count {
-      before.is_suspect(slot.group) or slot.lane(@bytes, n) == slot.lane(before.bytes, n)
-    }
-  }
-}
-
-pub spec fn Store.are_zero(self, first: Int, end: Int) -> Bool {
-  every slot in @layout.slots {
-    every n in first..end { is_zero(slot.lane(@bytes, n)) }
   }
 }

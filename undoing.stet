@@ -44,7 +44,7 @@ pub fn Lanes.undo(edit self, records: [u8], blocks: [Int]) -> ignorable Size
     result == (old self).undo_count(blocks, end) and @unmarks(old self, blocks)
   }
 
-  claim if succeeds and (old self).knows_spare_lanes() and (old self).would_undo(blocks, end - 1) {
+  claim if succeeds and (old self).tracks_untidy() and (old self).would_undo(blocks, end - 1) {
     @has_zero_spare_lanes()
   }
 
@@ -63,7 +63,7 @@ pub fn Lanes.undo(edit self, records: [u8], blocks: [Int]) -> ignorable Size
   var count: Size = 0, undid_last = false
   for i, block in blocks {
     invariant count == (old self).undo_count(blocks[..i], end) and @unmarks(old self, blocks[..i])
-    invariant if (old self).knows_spare_lanes() { @knows_spare_lanes() }
+    invariant if (old self).tracks_untidy() { @tracks_untidy() }
     invariant undid_last == (old self).would_undo(blocks[..i], end - 1)
 
     proof counts_next(old self, blocks, i, end)
@@ -72,7 +72,7 @@ pub fn Lanes.undo(edit self, records: [u8], blocks: [Int]) -> ignorable Size
     if block == @block_count() - 1 { undid_last = true }
   }
 
-  // An earlier write-back may have left values in the spare lanes of a group that had no mark.
-  if undid_last { @store.tidy(@plan, @record_count) }
+  // The groups that were undone are now noted as untidy, as are any that were written back earlier.
+  if undid_last { @store.tidy_noted(@plan, @record_count) }
   count
 }

@@ -11,7 +11,7 @@ inline fn write_lone_mark(
 ) {
   proved require store.marks.group_count == plan.groups.size and store.marks.has_only(group, block)
   claim are_clear(store.marks.words)
-  claim store.keeps_suspects(old store)
+  claim store.keeps_untidy(old store)
   claim keeps_unmarked(plan, records, old records, (old store).marks.words)
 
   store.unmark(group, block)

@@ -14,11 +14,11 @@ pub proof fn editing_keeps_other_runs(lanes: Lanes, before: Lanes, column: RawCo
   }
 
   require lanes.record_count == before.record_count,
-    identical(lanes.store.untidy, before.store.untidy)
+    identical(lanes.store.noted_untidy, before.store.noted_untidy)
   require lanes.adds_mark(before, column, block)
 
   claim lanes.keeps_other_runs(before, column, block)
-  claim if before.knows_spare_lanes() { lanes.knows_spare_lanes() } by {
+  claim if before.tracks_untidy() { lanes.tracks_untidy() } by {
     keeps_other_lanes(
       layout,
       lanes.store.bytes,

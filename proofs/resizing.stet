@@ -16,7 +16,7 @@ spec fn Lanes.marks_follow(self, before: Lanes, block: Int, received: Bool) -> B
 }
 
 spec fn Lanes.has_zero_spare_lanes(self) -> Bool {
-  @store.are_zero(@record_count, lane_count * @store.block_count)
+  every slot in @store.layout.slots { has_zero_spares(slot, @store.bytes, @record_count) }
 }
 
 // Says that the records before `end` that aren't among the numbers now follow one another.

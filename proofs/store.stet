@@ -2,17 +2,6 @@
 
 part of store
 
-spec fn is_zero(bytes: [u8]) -> Bool {
-  every byte in bytes { byte == 0 }
-}
-
-// Says that a slot's lanes are zero from record `first` to the end of its block.
-spec fn has_zeros(slot: Slot, bytes: [u8], first: Int) -> Bool {
-  every n in first..(first + lane_count - 1) / lane_count * lane_count {
-    is_zero(slot.lane(bytes, n))
-  }
-}
-
 // An edit that stays inside one block of a group leaves every other lane alone.
 proof fn keeps_other_blocks(plan: Plan, layout: Layout, a: [u8], b: [u8], group: Int, block: Int) {
   require plan.is_laid_out_in(layout), 0 <= block < layout.block_count, a.size == b.size
