@@ -139,7 +139,7 @@ simd fn Table.unpack_blocks<n, m>(
   require @group_size == m
   claim differ_only_in(records, old records, lane_count * n, 0, batch.blocks)
 
-  blocks = memory[@start_of(layout, batch.first)..]
+  blocks = memory[@start_of(layout, 0)..][batch.first * m * vector_size..]
   batch.each(bit => {
     invariant differ_only_in(records, old records, lane_count * n, 0, batch.blocks)
 

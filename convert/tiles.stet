@@ -259,10 +259,8 @@ inline fn Tile.merge_partial_windows<n>(self, take rows: [Vector; n], edit rest:
   // This copy is as far as a spare lane ever gets.
   var windows = [u8(0); n * lane_count]
   store_run<n>(rows, edit windows[..], 0)
-  count = rest.size / @record_size
-  edit target = rest[@low..][..(count - 1) * @record_size + n]
-  for lane in 0..count {
-    target[lane * @record_size..][..n].copy_from(windows.chunk(lane, n))
+  for lane in 0..rest.size / @record_size {
+    rest[@low + lane * @record_size..][..n].copy_from(windows.chunk(lane, n))
   }
 }
 
