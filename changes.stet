@@ -49,8 +49,8 @@ simd fn write_any_marks(plan: Plan, edit store: Store, edit records: [u8]) -> Si
   is_shared = records.size >= parallel_bytes and is_worth_sharing(plan, store.marks.words)
   store.marks.drain((edit marks) => {
     if is_shared {
-      part_words = plan.blocks_in(part_bytes).ceil_div(word_blocks)
-      scan_on_all_cores(plan, store.layout, store.bytes, part_words, edit marks, edit records)
+      part_rows = plan.blocks_in(part_bytes).ceil_div(word_blocks)
+      scan_on_all_cores(plan, store.layout, store.bytes, part_rows, edit marks, edit records)
     } else {
       scan(plan, store.layout, store.bytes, 0, edit marks, edit records)
     }

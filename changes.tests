@@ -1,7 +1,7 @@
 import random
 import ./samples
 
-// One word to a part makes a small array take the path of a large one.
+// One row to a part makes a small array take the path of a large one.
 test "writing back in parts does the same as doing it at once" (seed: u64) {
   var rng = random.new(seed)
   sample = samples.any_sample(edit rng)

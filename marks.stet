@@ -1,28 +1,35 @@
 // Tracks which groups of which blocks have changed.
+//
+// A *mark* is one bit, for one group of one block. A *word* has a group's marks for `word_blocks`
+// blocks, and a *row* has those blocks' word for each group. The rows follow one another.
 
 part proofs/marks
 
 import ./bit_tree { BitTree }
 import ./convert/runs { word_blocks }
 
-// Looking at this many words takes about as long as finding one block in memory.
-const dense_words = 64
+// Up to this many words are quicker to look through than an index is to keep, so small lanes have
+// none.
+const max_unindexed_words = 64
 
-// For each 64 blocks, `words` has a word for each group.
+// Looking at this many words takes about as long as finding one block in memory. So with a mark for
+// each such stretch, a pass over all the words costs no more than the blocks do.
+const words_per_miss = 64
+
 pub type Marks {
   pub readonly group_count: Size,
-  pub readonly word_count: Size = 0,
+  pub readonly row_count: Size = 0,
   pub readonly words: List<u64> = [],
   // Which of the words aren't zero. If there are only a few words, it's left empty.
   used: BitTree = BitTree.empty(),
-} where words.size == word_count * group_count
+} where words.size == row_count * group_count
   claim is_index(@used, @words)
 
 spec fn is_index(used: BitTree, words: [u64]) -> Bool {
-  if words.size > dense_words { used.is_index_of(words) } else { used.limit == 0 }
+  if words.size > max_unindexed_words { used.is_index_of(words) } else { used.limit == 0 }
 }
 
-inline fn Marks.is_indexed(self) -> Bool { @words.size > dense_words }
+inline fn Marks.is_indexed(self) -> Bool { @words.size > max_unindexed_words }
 
 pub fn Marks.empty(group_count: Size) -> Marks { Marks { group_count } }
 
@@ -30,19 +37,19 @@ pub fn Marks.empty(group_count: Size) -> Marks { Marks { group_count } }
 pub fn Marks.reset(take self, group_count: Size, block_count: Size) -> Marks {
   claim are_clear(result.words)
 
-  word_count = block_count.ceil_div(word_blocks)
+  row_count = block_count.ceil_div(word_blocks)
   var words = take @words, used = take @used
   words.clear()
-  words.grow_to(word_count * group_count, 0)
+  words.grow_to(row_count * group_count, 0)
   used.clear()
-  Marks { group_count, word_count, used: index(words, used), words }
+  Marks { group_count, row_count, used: index(words, used), words }
 }
 
 // Returns which words aren't zero, given which weren't before some zeros were added or removed.
 fn index(words: [u64], take before: BitTree) -> BitTree {
   proved require every at: Int {
     if before.limit == 0 {
-      at < dense_words or (words.get(at) else 0) == 0
+      at < max_unindexed_words or (words.get(at) else 0) == 0
     } else {
       before.holds(at) == ((words.get(at) else 0) != 0)
     }
@@ -50,12 +57,12 @@ fn index(words: [u64], take before: BitTree) -> BitTree {
 
   claim is_index(result, words)
 
-  if words.size <= dense_words { return BitTree.empty() }
+  if words.size <= max_unindexed_words { return BitTree.empty() }
 
   was_left_empty = before.limit == 0
   var used = before.resized(words.size)
   if was_left_empty {
-    for at in 0..dense_words {
+    for at in 0..max_unindexed_words {
       invariant used.limit == words.size
         and every i, word in words { used.holds(i) == (i < at and word != 0) }
 
@@ -74,12 +81,12 @@ pub fn Marks.resized(take self, block_count: Size) -> Marks {
   }
 
   @remove_from(block_count)
-  word_count = block_count.ceil_div(word_blocks)
+  row_count = block_count.ceil_div(word_blocks)
   Marks { group_count, words, used, .. } = take self
   var kept = take words
-  kept.truncate(word_count * group_count)
-  kept.grow_to(word_count * group_count, 0)
-  Marks { group_count, word_count, used: index(kept, used), words: kept }
+  kept.truncate(row_count * group_count)
+  kept.grow_to(row_count * group_count, 0)
+  Marks { group_count, row_count, used: index(kept, used), words: kept }
 }
 
 // Removes the marks of the blocks from `first` on.
@@ -90,7 +97,7 @@ pub fn Marks.remove_from(edit self, first: Size) {
 
   claim every at in first.ceil_div(word_blocks) * @group_count..@words.size { @words[at] == 0 }
 
-  if first >= word_blocks * @word_count { return }
+  if first >= word_blocks * @row_count { return }
 
   start = first / word_blocks * @group_count
   var at = @next_word(start)
@@ -119,7 +126,7 @@ pub fn Marks.remove_from(edit self, first: Size) {
 
 // Marks every group of the blocks from `first` up to `end`.
 pub fn Marks.add_blocks(edit self, first: Size, end: Size) {
-  require end <= word_blocks * @word_count
+  require end <= word_blocks * @row_count
   claim every g: Int {
     every b: Int {
       @has_in(g, b) == (0 <= g < @group_count and first <= b < end or (old self).has_in(g, b))
@@ -138,15 +145,15 @@ pub fn Marks.add_blocks(edit self, first: Size, end: Size) {
 }
 
 pub inline fn Marks.add(edit self, group: Size, block: Size) {
-  require group < @group_count, block < word_blocks * @word_count
+  require group < @group_count, block < word_blocks * @row_count
   claim every g: Int {
     every b: Int {
       @has_in(g, b) == (g == group and b == block or (old self).has_in(g, b))
     }
   }
 
-  at = (block >> 6) * @group_count + group
-  bit = u64(1) << (block & 63)
+  at = block / word_blocks * @group_count + group
+  bit = u64(1) << (block % word_blocks)
 
   // A loop often sets several fields of a group. Each would wait for the last one's store.
   if @words[at] & bit != 0 { return }
@@ -157,14 +164,14 @@ pub inline fn Marks.add(edit self, group: Size, block: Size) {
 }
 
 pub inline fn Marks.remove(edit self, group: Size, block: Size) {
-  require group < @group_count, block < word_blocks * @word_count
+  require group < @group_count, block < word_blocks * @row_count
   claim every g: Int {
     every b: Int {
       @has_in(g, b) == ((g != group or b != block) and (old self).has_in(g, b))
     }
   }
 
-  @remove_bits((block >> 6) * @group_count + group, u64(1) << (block & 63))
+  @remove_bits(block / word_blocks * @group_count + group, u64(1) << (block % word_blocks))
 }
 
 inline fn Marks.remove_bits(edit self, at: Size, bits: u64) {
@@ -196,17 +203,20 @@ pub inline fn Marks.next_word(self, first: Size) -> Size {
 
 // Returns the first group from `first` on that has a mark in the block, or else `group_count`.
 pub inline fn Marks.next_group(self, block: Size, first: Size) -> Size {
-  require block < word_blocks * @word_count
+  require block < word_blocks * @row_count
   claim result == @group_count or first <= result < @group_count and @has_in(result, block)
   claim every g in first..result { not @has_in(g, block) }
 
-  start = (block >> 6) * @group_count
+  start = block / word_blocks * @group_count
   var group = first
   while group < @group_count {
     invariant first <= group and every g in first..group { not @has_in(g, block) }
 
     group = @next_word(start + group) - start
-    if group < @group_count and (@words[start + group] >> (block & 63)) & 1 == 1 { return group }
+    if group < @group_count and (@words[start + group] >> (block % word_blocks)) & 1 == 1 {
+      return group
+    }
+
     group += 1
   }
 
@@ -218,7 +228,7 @@ pub inline fn Marks.next_group(self, block: Size, first: Size) -> Size {
 pub inline fn Marks.lone_mark(self) -> (Size, Size)? {
   claim if result is some((group, block)) { @has_only(group, block) }
 
-  if @word_count != 1 { return none }
+  if @row_count != 1 { return none }
 
   group = try @only_group()
   word = @words[group]
@@ -228,9 +238,9 @@ pub inline fn Marks.lone_mark(self) -> (Size, Size)? {
   some((group, word.trailing_zeros()))
 }
 
-// Returns a group such that no other has marks in the first 64 blocks, if there is one.
+// Returns a group such that no other has marks in the only row, if there is one.
 inline fn Marks.only_group(self) -> Size? {
-  require @word_count == 1
+  require @row_count == 1
   claim if result is some(group) {
     every i, word in @words { i == group or word == 0 }
   }
@@ -244,7 +254,7 @@ inline fn Marks.only_group(self) -> Size? {
 // Returns whether there are so many marks that a pass over all the words costs little for each.
 pub inline fn Marks.are_dense(self) -> Bool {
   var count = 1, at = 0
-  while count * dense_words < @words.size {
+  while count * words_per_miss < @words.size {
     at = @next_word(at)
     if at == @words.size { return false }
     count += @words[at].count_ones()
@@ -262,13 +272,13 @@ pub spec fn Marks.has_in(self, group: Int, block: Int) -> Bool {
 
 // Says that the marks are a single row, which has this mark and no other.
 pub spec fn Marks.has_only(self, group: Int, block: Int) -> Bool {
-  @word_count == 1 and @count() == 1 and @has(block) and every g: Int {
+  @row_count == 1 and @count() == 1 and @has(block) and every g: Int {
     every b: Int { @has_in(g, b) == (g == group and b == block) }
   }
 }
 
 // How many blocks have a mark.
-pub spec fn Marks.count(self) -> Int { marked_count(@words, @group_count, @word_count) }
+pub spec fn Marks.count(self) -> Int { marked_count(@words, @group_count, @row_count) }
 
 // These take a list of words, since each core writes back a part of them.
 pub spec fn has_mark(words: [u64], group_count: Int, group: Int, block: Int) -> Bool {
@@ -287,7 +297,7 @@ pub spec fn are_clear(words: [u64]) -> Bool {
 
 // Joins the `count` words from `start` on.
 pub spec fn union(words: [u64], start: Int, count: Int) -> u64 {
-  claim every bit in 0..64 {
+  claim every bit in 0..word_blocks {
     has_bit(result, bit) == any i in 0..count { has_bit(words.get(start + i) else 0, bit) }
   }
 
@@ -295,7 +305,7 @@ pub spec fn union(words: [u64], start: Int, count: Int) -> u64 {
   union(words, start, count - 1) | (words.get(start + count - 1) else 0)
 }
 
-// How many of the first `64 * rows` blocks have a mark.
+// How many blocks have a mark in the first `rows` rows.
 pub spec fn marked_count(words: [u64], group_count: Int, rows: Int) -> Int {
   if rows <= 0 { return 0 }
   row = union(words, (rows - 1) * group_count, group_count)
@@ -308,47 +318,45 @@ pub fn Marks.list(self) -> List<Size> {
   claim every i in 1..result.size { result[i - 1] < result[i] }
   claim result.size == @count()
 
-  var blocks = List<Size>(), word = @next_row(0)
-  while word < @word_count {
-    invariant word <= @word_count and blocks.size == marked_count(@words, @group_count, word)
+  var blocks = List<Size>(), row = @next_row(0)
+  while row < @row_count {
+    invariant row <= @row_count and blocks.size == marked_count(@words, @group_count, row)
     invariant every block: Size {
-      blocks.has(block) == (block < word * word_blocks and @has(block))
+      blocks.has(block) == (block < row * word_blocks and @has(block))
     }
 
-    changed = @in_any_group(word)
+    changed = @in_any_group(row)
     var bit: Size = 0
     while bit < word_blocks {
       invariant every block: Size {
-        blocks.has(block) == (block < word * word_blocks + bit and @has(block))
+        blocks.has(block) == (block < row * word_blocks + bit and @has(block))
       }
 
-      invariant every block in blocks { block < word * word_blocks + bit }
-      invariant blocks.size + ones_from(changed, bit)
-        == marked_count(@words, @group_count, word + 1)
+      invariant every block in blocks { block < row * word_blocks + bit }
+      invariant blocks.size + ones_from(changed, bit) == marked_count(@words, @group_count, row + 1)
 
       bit = next_set_bit(changed, bit)
       if bit == word_blocks { break }
 
-      blocks.push(word * word_blocks + bit)
+      blocks.push(row * word_blocks + bit)
       bit += 1
     }
 
-    word = @next_row(word + 1)
+    row = @next_row(row + 1)
   }
 
   blocks
 }
 
-// A row is the words of 64 blocks. Returns the first from `first` on that has a mark, or else
-// `word_count`.
+// Returns the first row from `first` on that has a mark, or else `row_count`.
 fn Marks.next_row(self, first: Size) -> Size {
-  require first <= @word_count
-  claim first <= result <= @word_count
+  require first <= @row_count
+  claim first <= result <= @row_count
   claim marked_count(@words, @group_count, result) == marked_count(@words, @group_count, first)
   claim every block in word_blocks * first..word_blocks * result { not @has(block) }
 
   at = @next_word(first * @group_count)
-  row = if at == @words.size { @word_count } else { at / @group_count }
+  row = if at == @words.size { @row_count } else { at / @group_count }
   proof clear_rows(@words, @group_count, first, row)
   row
 }
@@ -364,7 +372,7 @@ fn next_set_bit(word: u64, start: Size) -> Size {
   claim start <= result <= 64
   claim ones_from(word, start) == if result < 64 { 1 + ones_from(word, result + 1) } else { 0 }
   claim if result < 64 { (word >> result) & 1 == 1 }
-  claim every bit in 0..64 {
+  claim every bit in 0..word_blocks {
     if start <= bit < result { (word >> bit) & 1 == 0 }
   }
 
@@ -389,12 +397,13 @@ proof fn skips_zeros(word: u64, start: Int, end: Int) {
   }
 }
 
-fn Marks.in_any_group(self, word: Size) -> u64 {
-  require word < @word_count
-  claim result == union(@words, word * @group_count, @group_count)
-  claim every bit in 0..word_blocks { has_bit(result, bit) == @has(word * word_blocks + bit) }
+// Returns a bit for each of a row's blocks that has a mark.
+fn Marks.in_any_group(self, row: Size) -> u64 {
+  require row < @row_count
+  claim result == union(@words, row * @group_count, @group_count)
+  claim every bit in 0..word_blocks { has_bit(result, bit) == @has(row * word_blocks + bit) }
 
-  start = word * @group_count
+  start = row * @group_count
   var changed: u64 = 0, at = @next_word(start)
   while at < start + @group_count {
     invariant start <= at and changed == union(@words, start, min(at - start, @group_count))
@@ -405,14 +414,14 @@ fn Marks.in_any_group(self, word: Size) -> u64 {
     proof union_skips(@words, start, done, min(at - start, @group_count))
   }
 
-  proof row_has_marks(@words, @group_count, word)
+  proof row_has_marks(@words, @group_count, row)
   changed
 }
 
 pub proof fn row_has_marks(words: [u64], group_count: Int, row: Int) {
   require 0 <= row
-  claim every bit in 0..64 {
+  claim every bit in 0..word_blocks {
     has_bit(union(words, row * group_count, group_count), bit)
-      == is_marked(words, group_count, 64 * row + bit)
+      == is_marked(words, group_count, word_blocks * row + bit)
   }
 }

@@ -22,7 +22,7 @@ pub type Store {
 }
   where layout.size <= bytes.size
     and block_count <= layout.block_count
-    and block_count <= word_blocks * marks.word_count
+    and block_count <= word_blocks * marks.row_count
     and every slot in layout.slots { slot.group < marks.group_count }
 
 pub fn Store.empty(group_count: Size) -> Store {

@@ -32,12 +32,12 @@ simd fn is_worth_sharing(plan: Plan, marks: [u64]) -> Bool {
   false
 }
 
-// Each part has `part_words` words of marks for each group.
+// Each part has `part_rows` rows of marks, and the records of their blocks.
 fn scan_on_all_cores(
   plan: Plan,
   layout: Layout,
   memory: [u8],
-  part_words: Size,
+  part_rows: Size,
   edit marks: [u64],
   edit records: [u8],
 ) -> Int {
@@ -45,15 +45,15 @@ fn scan_on_all_cores(
   claim are_clear(marks) and result == count_of(old marks, plan.groups.size)
   claim keeps_unmarked(plan, records, old records, old marks)
 
-  part_blocks = part_words * word_blocks
-  marks_size = part_words * plan.groups.size
+  part_blocks = part_rows * word_blocks
+  marks_size = part_rows * plan.groups.size
   records_size = part_blocks * lane_count * plan.record_size
   var counts = List.filled(marks.size.ceil_div(marks_size), 0)
   parallel.each_index(counts.size, i => {
-    invariant counts[..i].sum() == marked_count(old marks, plan.groups.size, i * part_words)
+    invariant counts[..i].sum() == marked_count(old marks, plan.groups.size, i * part_rows)
 
     spec before = records
-    proof part_of_marks(old marks, plan.groups.size, part_words, i)
+    proof part_of_marks(old marks, plan.groups.size, part_rows, i)
     edit part_marks = marks.chunk_up_to(i, marks_size)
     edit part = records.chunk_up_to(i, records_size)
     prefetch(plan, layout, memory, i * part_blocks, part_marks, part)
@@ -64,12 +64,12 @@ fn scan_on_all_cores(
       lane_count * plan.record_size,
       old marks,
       plan.groups.size,
-      part_words,
+      part_rows,
       i,
     )
   })
 
-  proof count_stops((old marks), plan.groups.size, counts.size * part_words)
+  proof count_stops((old marks), plan.groups.size, counts.size * part_rows)
   counts.sum()
 }
 
@@ -85,12 +85,12 @@ simd fn prefetch(
   block_size = lane_count * plan.record_size
   for i, group in plan.groups {
     start = group.block_start(layout, first)
-    for word in 0..marks.size / plan.groups.size {
-      var left = marks[word * plan.groups.size + i]
+    for row in 0..marks.size / plan.groups.size {
+      var left = marks[row * plan.groups.size + i]
       if left.count_ones() > max_prefetched_blocks { continue }
 
       while left != 0 {
-        block = word * word_blocks + left.trailing_zeros()
+        block = row * word_blocks + left.trailing_zeros()
         left = masks.clear_first_set_bit(left)
         prefetch_bytes(memory, start + block * group.block_size, group.block_size)
         prefetch_bytes(records, block * block_size, block_size)

@@ -8,7 +8,7 @@ const max_single_blocks = 3
 
 // A branch on each word, or on how many marks it has, would often be mispredicted, and that costs
 // as much as converting a small block. So this goes in rounds, and each takes one mark from every
-// word that still has any.
+// word that still has any. It does 64 words at a time, so that `waiting` has a bit for each.
 simd fn scan_in_rounds(
   converter: Converter,
   layout: Layout,
@@ -80,10 +80,10 @@ inline fn take_turn(
 ) -> Int {
   proved require word != 0 and converter.block_size > 0
   claim word & old word == word and result == (old word).count_ones() - word.count_ones() > 0
-  claim differ_only_in(records, old records, converter.block_size, 64 * row, old word)
-  claim every bit in 0..64 {
+  claim differ_only_in(records, old records, converter.block_size, word_blocks * row, old word)
+  claim every bit in 0..word_blocks {
     if has_bit(old word, bit) and not has_bit(word, bit) {
-      was_unpacked(converter, first + 64 * row + bit)
+      was_unpacked(converter, first + word_blocks * row + bit)
     }
   }
 

@@ -6,7 +6,7 @@ part of changes
 // short enough to fit between scattered marks.
 const skipped_words = 32
 
-// A row is the words of 64 blocks. Its groups are written together, while its records are cached.
+// All the groups of a row are written together, while its records are in the cache.
 simd fn scan_by_rows(
   plan: Plan,
   layout: Layout,
@@ -24,7 +24,7 @@ simd fn scan_by_rows(
   group_count = plan.converters.size
   var count = 0, at = 0
 
-  // How many rows of words, each with a word for every group, have been counted.
+  // How many rows have been counted.
   spec var rows = 0
   while at < marks.size {
     invariant every i, word in marks {
@@ -95,15 +95,15 @@ simd fn scan_by_rows(
     }
 
     prove every g in 0..group_count {
-      every bit in 0..64 {
+      every bit in 0..word_blocks {
         if has_bit((old marks)[at - group + g], bit) { was_written(plan, g, first + block + bit) }
       }
     }
 
     prove every i in at..end {
-      every bit in 0..64 {
+      every bit in 0..word_blocks {
         if has_bit((old marks)[i], bit) {
-          was_written(plan, i % group_count, first + i / group_count * 64 + bit)
+          was_written(plan, i % group_count, first + i / group_count * word_blocks + bit)
         }
       }
     } by {
@@ -134,7 +134,7 @@ simd fn write_mixed_row(
   proved require words.size == plan.converters.size
   claim are_clear(words) and result == all.count_ones()
   claim every group, word in old words {
-    every bit in 0..64 {
+    every bit in 0..word_blocks {
       if has_bit(word, bit) { was_written(plan, group, first + bit) }
     }
   }
@@ -152,7 +152,7 @@ simd fn write_mixed_row(
       changed &= words[group]
     }
 
-    prove every bit in 0..64 {
+    prove every bit in 0..word_blocks {
       if has_bit(changed, bit) { has_bit(words[joint.groups[0]], bit) and has_bit(all, bit) }
     }
 
@@ -172,7 +172,7 @@ simd fn write_mixed_row(
 
   spec joined = changed
   spec rest = words
-  prove every bit in 0..64 {
+  prove every bit in 0..word_blocks {
     if has_bit(joined, bit) { has_bit(all, bit) }
   }
 
@@ -183,14 +183,14 @@ simd fn write_mixed_row(
     }
 
     invariant every g, word in old words {
-      every bit in 0..64 {
+      every bit in 0..word_blocks {
         if has_bit(word, bit) and not has_bit(words[g], bit) { was_written(plan, g, first + bit) }
       }
     }
 
     invariant changed == joined | union(old words, 0, group)
 
-    prove every bit in 0..64 {
+    prove every bit in 0..word_blocks {
       if has_bit(words[group], bit) { has_bit(joined, bit) or has_bit((old words)[group], bit) }
     }
 

@@ -42,9 +42,9 @@ spec fn was_written(plan: Plan, group: Int, block: Int) -> Bool {
 // Says that of every mark in the first `count` words. Those start at the block `first`.
 spec fn were_written(plan: Plan, marks: [u64], count: Int, first: Int) -> Bool {
   every at in 0..min(count, marks.size) {
-    every bit in 0..64 {
+    every bit in 0..word_blocks {
       if has_bit(marks[at], bit) {
-        was_written(plan, at % plan.groups.size, first + at / plan.groups.size * 64 + bit)
+        was_written(plan, at % plan.groups.size, first + at / plan.groups.size * word_blocks + bit)
       }
     }
   }
@@ -78,9 +78,9 @@ spec fn cleared_were_unpacked(
   first: Int,
 ) -> Bool {
   marks.size == given.size and every row, word in given {
-    every bit in 0..64 {
+    every bit in 0..word_blocks {
       if has_bit(word, bit) and not has_bit(marks[row], bit) {
-        was_unpacked(converter, first + 64 * row + bit)
+        was_unpacked(converter, first + word_blocks * row + bit)
       }
     }
   }
@@ -101,8 +101,8 @@ proof fn keeps_unmarked_row(
   row: Int,
   blocks: u64,
 ) {
-  require 0 <= row, differ_only_in(a, b, block_size, 64 * row, blocks)
-  require every bit in 0..64 {
+  require 0 <= row, differ_only_in(a, b, block_size, word_blocks * row, blocks)
+  require every bit in 0..word_blocks {
     if has_bit(blocks, bit) { has_bit(union(marks, row * group_count, group_count), bit) }
   }
 
@@ -118,7 +118,7 @@ proof fn keeps_unmarked_word(
   at: Int,
 ) {
   require 0 < group_count, 0 <= at < marks.size
-  require differ_only_in(a, b, block_size, 64 * (at / group_count), marks[at])
+  require differ_only_in(a, b, block_size, word_blocks * (at / group_count), marks[at])
   claim differ_only_in_marked(a, b, block_size, marks, group_count)
 }
 
@@ -134,7 +134,7 @@ proof fn step_is_under_way(
   require marks.size == last.size == given.size, 0 <= row < marks.size
   require every i, word in marks { i == row or word == last[i] }
   require marks[row] & last[row] == marks[row], every i, word in last { word & given[i] == word }
-  require differ_only_in(a, b, block_size, 64 * row, last[row])
+  require differ_only_in(a, b, block_size, word_blocks * row, last[row])
   claim every i, word in marks { word & given[i] == word }
   claim bit_count(marks) == bit_count(last) - last[row].count_ones() + marks[row].count_ones()
   claim differ_only_in_marked(a, b, block_size, given, 1)
@@ -181,7 +181,9 @@ proof fn part_of_marks(marks: [u64], group_count: Int, part_rows: Int, number: I
   claim marked_count(marks, group_count, first + part_rows)
     == marked_count(marks, group_count, first) + count_of(part, group_count)
   claim every block: Size {
-    if is_marked(part, group_count, block) { is_marked(marks, group_count, 64 * first + block) }
+    if is_marked(part, group_count, block) {
+      is_marked(marks, group_count, word_blocks * first + block)
+    }
   }
 
   prove part.size % group_count == 0
@@ -205,7 +207,7 @@ proof fn part_of_marks(marks: [u64], group_count: Int, part_rows: Int, number: I
   prove every block: Size {
     every group in 0..group_count {
       if has_mark(part, group_count, group, block) {
-        has_mark(marks, group_count, group, 64 * first + block)
+        has_mark(marks, group_count, group, word_blocks * first + block)
       }
     }
   }
@@ -220,7 +222,7 @@ proof fn keeps_unmarked_in_part(
   part_rows: Int,
   number: Int,
 ) {
-  spec size = part_rows * 64 * block_size
+  spec size = part_rows * word_blocks * block_size
   spec start = number * size
   spec part = part_of(marks, number, part_rows * group_count)
 
@@ -244,7 +246,7 @@ proof fn keeps_unmarked_in_part(
     division_is_unique(
       at - start,
       block_size,
-      at / block_size - 64 * (number * part_rows),
+      at / block_size - word_blocks * (number * part_rows),
       at % block_size,
     )
   }

@@ -33,7 +33,10 @@ pub proof fn clear_rows(words: [u64], group_count: Int, first: Int, end: Int) {
   require 0 <= first <= end, 0 <= group_count
   require every i in first * group_count..end * group_count { (words.get(i) else 0) == 0 }
   claim marked_count(words, group_count, end) == marked_count(words, group_count, first)
-  claim every block in 64 * first..64 * end { not is_marked(words, group_count, block) }
+  claim every block in word_blocks * first..word_blocks * end {
+    not is_marked(words, group_count, block)
+  }
+
   decreases end
 
   if first < end {
