@@ -1,5 +1,9 @@
 // A set of the numbers below some limit. Finding its members takes a step for each 4,096 of the
 // rest.
+//
+// It's for sets that are added to in a caller's loop, and then gone through in order. BlockSet
+// won't do for those, since adding to it may allocate, and it can't remove a member or find the
+// next one.
 
 pub type BitTree {
   pub readonly limit: Size = 0,

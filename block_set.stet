@@ -1,4 +1,8 @@
 // A set of blocks, which takes no memory until one is added by itself.
+//
+// It's for the blocks that have received a record. BitTree won't do for those, since it needs a bit
+// for every block beforehand, and takes a pass over them to add a long tail or to be cleared. Every
+// append adds a tail, and every write-back clears the set.
 
 import ./convert/runs { word_blocks }
 

@@ -5,6 +5,7 @@
 
 part proofs/marks
 
+import masks
 import ./bit_tree { BitTree }
 import ./convert/runs { word_blocks }
 
@@ -280,38 +281,6 @@ pub spec fn Marks.has_only(self, group: Int, block: Int) -> Bool {
 // How many blocks have a mark.
 pub spec fn Marks.count(self) -> Int { marked_count(@words, @group_count, @row_count) }
 
-// These take a list of words, since each core writes back a part of them.
-pub spec fn has_mark(words: [u64], group_count: Int, group: Int, block: Int) -> Bool {
-  0 <= group < group_count
-    and 0 <= block
-    and has_bit(words.get(block / word_blocks * group_count + group) else 0, block % word_blocks)
-}
-
-pub spec fn is_marked(words: [u64], group_count: Int, block: Int) -> Bool {
-  any group in 0..group_count { has_mark(words, group_count, group, block) }
-}
-
-pub spec fn are_clear(words: [u64]) -> Bool {
-  every word in words { word == 0 }
-}
-
-// Joins the `count` words from `start` on.
-pub spec fn union(words: [u64], start: Int, count: Int) -> u64 {
-  claim every bit in 0..word_blocks {
-    has_bit(result, bit) == any i in 0..count { has_bit(words.get(start + i) else 0, bit) }
-  }
-
-  if count <= 0 { return 0 }
-  union(words, start, count - 1) | (words.get(start + count - 1) else 0)
-}
-
-// How many blocks have a mark in the first `rows` rows.
-pub spec fn marked_count(words: [u64], group_count: Int, rows: Int) -> Int {
-  if rows <= 0 { return 0 }
-  row = union(words, (rows - 1) * group_count, group_count)
-  marked_count(words, group_count, rows - 1) + row.count_ones()
-}
-
 // Returns the blocks that have a mark in any group, in order.
 pub fn Marks.list(self) -> List<Size> {
   claim every block: Size { result.has(block) == @has(block) }
@@ -325,21 +294,22 @@ pub fn Marks.list(self) -> List<Size> {
       blocks.has(block) == (block < row * word_blocks and @has(block))
     }
 
-    changed = @in_any_group(row)
-    var bit: Size = 0
-    while bit < word_blocks {
+    first = row * word_blocks
+    var left = @in_any_group(row)
+    while left != 0 {
       invariant every block: Size {
-        blocks.has(block) == (block < row * word_blocks + bit and @has(block))
+        blocks.has(block) == (block < first + left.trailing_zeros() and @has(block))
       }
 
-      invariant every block in blocks { block < row * word_blocks + bit }
-      invariant blocks.size + ones_from(changed, bit) == marked_count(@words, @group_count, row + 1)
+      invariant every bit in left.trailing_zeros()..word_blocks {
+        has_bit(left, bit) == @has(first + bit)
+      }
 
-      bit = next_set_bit(changed, bit)
-      if bit == word_blocks { break }
+      invariant every block in blocks { block < first + left.trailing_zeros() }
+      invariant blocks.size + left.count_ones() == marked_count(@words, @group_count, row + 1)
 
-      blocks.push(row * word_blocks + bit)
-      bit += 1
+      blocks.push(first + left.trailing_zeros())
+      left = masks.clear_first_set_bit(left)
     }
 
     row = @next_row(row + 1)
@@ -361,42 +331,6 @@ fn Marks.next_row(self, first: Size) -> Size {
   row
 }
 
-spec fn ones_from(word: u64, start: Int) -> Int {
-  opaque
-  if 0 <= start < 64 { (word >> start).count_ones() } else { 0 }
-}
-
-// Returns 64 if no bit from `start` on is set.
-fn next_set_bit(word: u64, start: Size) -> Size {
-  require start < 64
-  claim start <= result <= 64
-  claim ones_from(word, start) == if result < 64 { 1 + ones_from(word, result + 1) } else { 0 }
-  claim if result < 64 { (word >> result) & 1 == 1 }
-  claim every bit in 0..word_blocks {
-    if start <= bit < result { (word >> bit) & 1 == 0 }
-  }
-
-  found = (word & (u64.max_value() <<% start)).trailing_zeros()
-  proof skips_zeros(word, start, found)
-  found
-}
-
-proof fn ones_step(word: u64, bit: Int) {
-  require 0 <= bit < 64
-  claim ones_from(word, bit) == ones_from(word, bit + 1) + Int(has_bit(word, bit))
-}
-
-proof fn skips_zeros(word: u64, start: Int, end: Int) {
-  require 0 <= start <= end <= 64, every bit in start..end { not has_bit(word, bit) }
-  claim ones_from(word, start) == ones_from(word, end)
-  decreases end
-
-  if start < end {
-    skips_zeros(word, start, end - 1)
-    ones_step(word, end - 1)
-  }
-}
-
 // Returns a bit for each of a row's blocks that has a mark.
 fn Marks.in_any_group(self, row: Size) -> u64 {
   require row < @row_count
@@ -416,12 +350,4 @@ fn Marks.in_any_group(self, row: Size) -> u64 {
 
   proof row_has_marks(@words, @group_count, row)
   changed
-}
-
-pub proof fn row_has_marks(words: [u64], group_count: Int, row: Int) {
-  require 0 <= row
-  claim every bit in 0..word_blocks {
-    has_bit(union(words, row * group_count, group_count), bit)
-      == is_marked(words, group_count, word_blocks * row + bit)
-  }
 }

@@ -1,6 +1,46 @@
-// The lemmas for the proofs of skipping words that are zero.
+// The terms and lemmas for the proofs about marks.
 
 part of marks
+
+// These take a list of words, since each core writes back a part of them.
+pub spec fn has_mark(words: [u64], group_count: Int, group: Int, block: Int) -> Bool {
+  0 <= group < group_count
+    and 0 <= block
+    and has_bit(words.get(block / word_blocks * group_count + group) else 0, block % word_blocks)
+}
+
+pub spec fn is_marked(words: [u64], group_count: Int, block: Int) -> Bool {
+  any group in 0..group_count { has_mark(words, group_count, group, block) }
+}
+
+pub spec fn are_clear(words: [u64]) -> Bool {
+  every word in words { word == 0 }
+}
+
+// Joins the `count` words from `start` on.
+pub spec fn union(words: [u64], start: Int, count: Int) -> u64 {
+  claim every bit in 0..word_blocks {
+    has_bit(result, bit) == any i in 0..count { has_bit(words.get(start + i) else 0, bit) }
+  }
+
+  if count <= 0 { return 0 }
+  union(words, start, count - 1) | (words.get(start + count - 1) else 0)
+}
+
+// How many blocks have a mark in the first `rows` rows.
+pub spec fn marked_count(words: [u64], group_count: Int, rows: Int) -> Int {
+  if rows <= 0 { return 0 }
+  row = union(words, (rows - 1) * group_count, group_count)
+  marked_count(words, group_count, rows - 1) + row.count_ones()
+}
+
+pub proof fn row_has_marks(words: [u64], group_count: Int, row: Int) {
+  require 0 <= row
+  claim every bit in 0..word_blocks {
+    has_bit(union(words, row * group_count, group_count), bit)
+      == is_marked(words, group_count, word_blocks * row + bit)
+  }
+}
 
 pub proof fn union_of_one(words: [u64], start: Int, count: Int, only: Int) {
   require every i in 0..count { i == only or (words.get(start + i) else 0) == 0 }
