@@ -2,7 +2,7 @@
 
 import random { Rng }
 import recordlanes { Field, Group, Lanes, Loop, Plan, ReceivedRecord }
-import ../samples { Sample, noise }
+import ../../samples { Sample, noise }
 
 // An edit's numbers pick a field and a block.
 type Step =
