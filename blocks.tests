@@ -2,7 +2,7 @@ import random
 import sim
 import tasks
 import ./description { Field, Loop }
-import ./samples
+import ./test/samples
 
 const small_fields: List<Field> = [
   Field { name: "a", offset: 0, size: 1 },

@@ -1,5 +1,5 @@
 import random
-import ./samples
+import ./test/samples
 
 // One row to a part makes a small array take the path of a large one.
 test "writing back in parts does the same as doing it at once" (seed: u64) {

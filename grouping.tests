@@ -1,17 +1,11 @@
 import random
+import ./test/samples { side_by_side }
 
-// Fields named a, b, c and so on, one after another.
-fn fields_of(sizes: [Size]) -> List<Field> {
-  List.filled_by(sizes.size, i => Field {
-    name: "abcdefgh"[i..=i],
-    offset: sizes[..i].sum(),
-    size: sizes[i],
-  })
-}
+const letters: List<Text> = ["a", "b", "c", "d", "e", "f", "g", "h"]
 
 // The groups that loops use, as in "ab c".
 fn groups(sizes: [Size], loops: [Loop]) -> Text {
-  fields = fields_of(sizes)
+  fields = side_by_side(letters, sizes)
   var names = Map<Int, Text>()
   for i, label in label_fields(fields, loops) {
     if label is some(group) { names.get_or_insert(group, "").add(fields[i].name) }
@@ -69,7 +63,7 @@ test "the same loops mean the same group, and unused fields get none" (
   sizes: [Width; 6],
   drawn: List<([Access; 6], u16)>,
 ) {
-  fields = fields_of(sizes.map(size => Size(size)))
+  fields = side_by_side(letters, sizes.map(size => Size(size)))
   loops = drawn.map(((accesses, runs)) => {
     var pass = Loop { runs }
     for i, field in fields {
@@ -130,7 +124,7 @@ fn plain_groups(fields: [Field], loops: [Loop]) -> List<List<Field>> {
 // Few sizes and few numbers of runs make for many ties.
 test "the groups are those that a plain search for the best pair gives" (seed: u64) {
   var rng = random.new(seed)
-  fields = fields_of(List.filled_by(8, _ => Size(1 + rng.below(2))))
+  fields = side_by_side(letters, List.filled_by(8, _ => Size(1 + rng.below(2))))
   loops = List.filled_by(1 + rng.below(6), _ => Loop {
     reads: fields.filter(_ => rng.below(2) == 0).map(field => field.name),
     writes: fields.filter(_ => rng.below(6) == 0).map(field => field.name),

@@ -1,5 +1,5 @@
 import random
-import ./samples
+import ./test/samples
 
 // Small parts make a small array take the path of a large one, with several waves.
 test "converting in parts gives the same blocks and records as doing it at once" (seed: u64) {

@@ -1,5 +1,5 @@
 import random
-import ./samples
+import ./test/samples
 
 test "each group's fields follow one another, and gaps go with the unused fields" {
   plan = Plan(

@@ -4,7 +4,8 @@
 
 import io
 import random { Rng }
-import recordlanes { Field, Lanes, Loop, Plan, lane_count }
+import recordlanes { Lanes, Loop, Plan, lane_count }
+import ../test/samples { side_by_side }
 
 const passes = 3
 const scattered_rounds = 100
@@ -14,58 +15,33 @@ const small_array_records = 1000
 type Kind = lidar | particles | pixels
 type Mode = whole | stream | small
 
-fn plan_of(sizes: [(Str, Size)], loops: [Loop]) -> Plan {
-  var fields = List<Field>(), offset: Size = 0
-  for (name, size) in sizes {
-    fields.push(Field { name, offset, size })
-    offset += size
-  }
-
-  Plan(offset, fields, loops)
-}
-
 fn Kind.plan(self) -> Plan {
   match self {
-    :lidar => plan_of(
-      [
-        ("x", 4),
-        ("y", 4),
-        ("z", 4),
-        ("intensity", 2),
-        ("returns", 1),
-        ("class", 1),
-        ("angle", 1),
-        ("user", 1),
-        ("source", 2),
-        ("time", 8),
-        ("red", 2),
-        ("green", 2),
-        ("blue", 2),
-      ],
+    :lidar => Plan(
+      34,
+      side_by_side(
+        [
+          "x", "y", "z", "intensity", "returns", "class", "angle", "user", "source", "time", "red",
+          "green", "blue",
+        ],
+        [4, 4, 4, 2, 1, 1, 1, 1, 2, 8, 2, 2, 2],
+      ),
       [Loop { writes: ["x", "y", "z"] }, Loop { reads: ["z", "intensity"], writes: ["class"] }],
     )
-    :particles => plan_of(
-      [
-        ("id", 8),
-        ("x", 4),
-        ("y", 4),
-        ("z", 4),
-        ("dx", 4),
-        ("dy", 4),
-        ("dz", 4),
-        ("age", 1),
-        ("heat", 1),
-        ("glow", 1),
-        ("phase", 1),
-        ("label", 12),
-      ],
+    :particles => Plan(
+      48,
+      side_by_side(
+        ["id", "x", "y", "z", "dx", "dy", "dz", "age", "heat", "glow", "phase", "label"],
+        [8, 4, 4, 4, 4, 4, 4, 1, 1, 1, 1, 12],
+      ),
       [
         Loop { reads: ["dx", "dy", "dz"], writes: ["x", "y", "z"] },
         Loop { writes: ["age", "heat", "glow", "phase"] },
       ],
     )
-    :pixels =>
-      plan_of([("red", 1), ("green", 1), ("blue", 1)], [Loop { writes: ["red", "green", "blue"] }])
+    :pixels => Plan(3, side_by_side(["red", "green", "blue"], [1, 1, 1]), [
+      Loop { writes: ["red", "green", "blue"] },
+    ])
   }
 }
 

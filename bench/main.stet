@@ -1,6 +1,7 @@
 // Times the conversions on several kinds of record. The argument is the array's size in KiB.
 
-import recordlanes { Field, Lanes, Loop, Plan }
+import recordlanes { Lanes }
+import ../test/samples { plan_writing }
 
 // Each item of `groups` lists the fields of one loop, by their positions in `sizes`.
 data Shape { name: Text, sizes: List<Size>, groups: List<List<Int>> }
@@ -27,16 +28,6 @@ const shapes: List<Shape> = [
   },
   Shape { name: "unaligned", sizes: [1, 4, 2, 8, 4, 3, 2, 1], groups: [[1, 4], [2, 6], [3]] },
 ]
-
-fn Shape.plan(self) -> Plan {
-  fields = List.filled_by(@sizes.size, i => Field {
-    name: "{i}",
-    offset: @sizes[..i].sum(),
-    size: @sizes[i],
-  })
-
-  Plan(@sizes.sum(), fields, @groups.map(group => Loop { writes: group.map(i => "{i}") }))
-}
 
 fn timed<E>(work: fn() fails E) -> Duration fails E {
   start = Clock.monotonic()
@@ -66,7 +57,7 @@ fn change_blocks(edit lanes: Lanes, step: Size) {
 }
 
 fn measure(shape: Shape, most_bytes: Size) -> Text {
-  plan = shape.plan()
+  plan = plan_writing(shape.sizes, shape.groups)
   size = most_bytes / plan.record_size * plan.record_size
   var records = List.filled_by(size, i => u8.wrap(i ^ (i >> 8))), other = List.filled(size, u8(1))
   var lanes = Lanes(plan, records)

@@ -1,7 +1,7 @@
 import random
 import ./runs { Slot }
 import ../plan { Plan }
-import ../samples
+import ../test/samples
 
 // The plain versions move a byte at a time.
 fn plain_pack(record_size: Size, runs: [Run], records: [u8]) -> List<u8> {

@@ -2,13 +2,14 @@
 // minutes.
 
 import recordlanes { Lanes, lane_count }
-import ./jobs { catch_up, check, in_ten_seconds, plan_writing }
+import ./jobs { check, in_ten_seconds }
+import ../test/samples { catch_up, plan_writing_each }
 
 const pixel_count = 89_000_000
 
 fn edit_one_block() {
   var array = List.filled(3 * pixel_count, u8(0))
-  var lanes = Lanes(plan_writing([1, 1, 1], 2), array)
+  var lanes = Lanes(plan_writing_each([1, 1, 1], 2), array)
   red = lanes.plan.column<u8>("column0")
   for _ in 0..1_000_000 {
     lanes.set(red, 1_390_625, [7; lane_count])
@@ -32,7 +33,7 @@ fn edit_one_block() {
 
 fn edit_distant_blocks() {
   var array = List.filled(3 * pixel_count, u8(0))
-  var lanes = Lanes(plan_writing([1, 1, 1], 2), array)
+  var lanes = Lanes(plan_writing_each([1, 1, 1], 2), array)
   red = lanes.plan.column<u8>("column0")
   green = lanes.plan.column<u8>("column1")
   for (column, block) in [(green, 2_781_249), (red, 0), (red, 4096), (green, 4096)] {
@@ -49,7 +50,7 @@ fn edit_distant_blocks() {
 }
 
 fn append_one_at_a_time() {
-  var lanes = Lanes(plan_writing([4; 4], 2), []), array = List<u8>()
+  var lanes = Lanes(plan_writing_each([4; 4], 2), []), array = List<u8>()
   for k in 0..8_000_000 {
     lanes.append(u32(k).le_bytes().repeat(4))
     check(catch_up(edit lanes, edit array) == 1, "one block is written")

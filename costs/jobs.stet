@@ -1,32 +1,6 @@
 // What the programs that limit time and memory share.
 
-import recordlanes { Field, Lanes, Loop, Plan }
 import tasks
-
-// Fields that lie side by side, named `column0`, `column1` and so on.
-pub fn columns(sizes: [Size]) -> List<Field> {
-  var fields = List<Field>(), offset: Size = 0
-  for i, size in sizes {
-    fields.push(Field { name: "column{i}", offset, size })
-    offset += size
-  }
-
-  fields
-}
-
-// Each of the first `count` columns has a loop that writes it, and so a group of its own.
-pub fn plan_writing(sizes: [Size], count: Size) -> Plan {
-  fields = columns(sizes)
-  Plan(sizes.sum(), fields, fields[..count].map(field => Loop { writes: [field.name] }))
-}
-
-// Cuts or extends the array to the size of the records, and writes back.
-pub fn catch_up(edit lanes: Lanes, edit array: List<u8>) -> ignorable Size {
-  size = lanes.offset_of(lanes.block_count())
-  array.truncate(size)
-  array.grow_to(size, 0)
-  lanes.write_back(edit array)
-}
 
 pub fn check(holds: Bool, what: Str) {
   if holds { return }

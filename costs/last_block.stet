@@ -2,7 +2,8 @@
 // record, for every group that changed, would take minutes.
 
 import recordlanes { Lanes, Loop, Plan, lane_count }
-import ./jobs { catch_up, check, columns, in_ten_seconds, plan_writing }
+import ./jobs { check, in_ten_seconds }
+import ../test/samples { catch_up, columns, plan_writing_each }
 
 const column_count = 4000
 const frame_size = 4 + 6_220_800
@@ -32,7 +33,7 @@ fn wide_table() {
 
 fn video_frames() {
   var array = List.filled_by(31 * frame_size, i => u8(i % 251))
-  var lanes = Lanes(plan_writing([4, frame_size - 4], 1), array), expected = copy array
+  var lanes = Lanes(plan_writing_each([4, frame_size - 4], 1), array), expected = copy array
   seen = lanes.plan.column<u32>("column0")
   for k in 1..=2000 {
     lanes.set(seen, 0, [u32(k); lane_count])

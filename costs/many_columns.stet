@@ -3,7 +3,8 @@
 import random { Rng }
 import recordlanes { Loop, Plan }
 import tasks
-import ./jobs { check, columns, in_ten_seconds }
+import ./jobs { check, in_ten_seconds }
+import ../test/samples { columns }
 
 fn estimate_each_from_the_rest() {
   fields = columns([4; 2000])

@@ -3,10 +3,11 @@
 import random { Rng }
 import recordlanes { Field, Lanes, Loop, Plan, lane_count }
 import tasks
-import ./jobs { check, columns, plan_writing }
+import ./jobs { check }
+import ../test/samples { columns, plan_writing_each }
 
 fn keep_ten_thousand() {
-  plan = plan_writing([4; 100], 100)
+  plan = plan_writing_each([4; 100], 100)
   records = List.filled(32 * plan.record_size, u8(0))
   var kept = List.filled_by(10_000, _ => Lanes(plan, records))
   kept[0].set(plan.column<u32>("column0"), 0, [7; lane_count])

@@ -3,7 +3,8 @@
 
 import random { Rng }
 import recordlanes { Lanes, Loop, Plan, RawColumn }
-import ./jobs { catch_up, check, check_time, columns, seconds_each }
+import ./jobs { check, check_time, seconds_each }
+import ../test/samples { catch_up, columns }
 
 // How the last block came to be as it is before the edits.
 type Past = loaded | all_written | appended | shrunk

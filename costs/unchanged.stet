@@ -3,7 +3,8 @@
 
 import random { Rng }
 import recordlanes { Lanes, Plan }
-import ./jobs { catch_up, check, check_time, plan_writing, seconds_each }
+import ./jobs { check, check_time, seconds_each }
+import ../test/samples { catch_up, plan_writing_each }
 
 const large_bytes = 96 << 20
 
@@ -60,8 +61,8 @@ fn Ending.seconds(self, edit lanes: Lanes, edit array: [u8], blocks: [Int]) -> F
 fn compare(sizes: [Size], group_count: Size, block_count: Size, past: Past, edit rng: Rng) {
   block_size = 32 * sizes.sum()
   var few = List.filled(3 * block_size, u8(0)), many = List.filled(block_count * block_size, u8(0))
-  var small = Lanes(plan_writing(sizes, 2), few)
-  var large = past.lanes(plan_writing(sizes, group_count), edit many)
+  var small = Lanes(plan_writing_each(sizes, 2), few)
+  var large = past.lanes(plan_writing_each(sizes, group_count), edit many)
 
   for ending in Ending.all {
     count = 1 + rng.below(3)

@@ -2,16 +2,10 @@
 // never does, and compares the records with a plain array's.
 
 import random { Rng }
-import recordlanes { Field, Lanes, Loop, Plan, lane_count }
+import recordlanes { Field, Lanes, Plan, lane_count }
+import ./samples { catch_up, columns, noise, plan_writing }
 
 const array_bytes = 9_000_000
-
-fn noise(size: Size, edit rng: Rng) -> List<u8> {
-  var bytes = List<u8>()
-  while bytes.size < size { bytes.put_le64(rng.next()) }
-  bytes.truncate(size)
-  bytes
-}
 
 // Copies one block's values of every field in the same group as `changed`.
 fn deliver(plan: Plan, fields: [Field], changed: Field, source: [u8], edit target: [u8]) {
@@ -26,16 +20,15 @@ fn deliver(plan: Plan, fields: [Field], changed: Field, source: [u8], edit targe
 
 // Each loop writes the fields at some positions in `sizes`.
 fn check(sizes: [Size], loops: [List<Int>], edit rng: Rng) {
-  fields =
-    List.filled_by(sizes.size, i => Field { name: "{i}", offset: sizes[..i].sum(), size: sizes[i] })
-  plan = Plan(sizes.sum(), fields, loops.map(used => Loop { writes: used.map(i => "{i}") }))
-  var records = noise((array_bytes / plan.record_size) * plan.record_size, edit rng)
+  fields = columns(sizes)
+  plan = plan_writing(sizes, loops)
+  var records = noise(edit rng, (array_bytes / plan.record_size) * plan.record_size)
   var lanes = Lanes(plan, records)
   if lanes.to_records() != records { panic("the round trip changed the records") }
 
   for rarity in [1, 20, 5000] {
     // The target is noise, so that even a write of an unchanged value shows.
-    var target = noise(records.size, edit rng)
+    var target = noise(edit rng, records.size)
     var expected = copy target, changed = 0
     for block in 0..lanes.block_count() {
       if rng.below(rarity) > 0 and block < lanes.block_count() - 1 { continue }
@@ -79,10 +72,10 @@ fn check_undoing(edit lanes: Lanes, fields: [Field], edit rng: Rng) {
 fn check_resizing(edit lanes: Lanes, take records: List<u8>, edit rng: Rng) {
   size = lanes.plan.record_size
   var array = copy records
-  added = noise((lanes.record_count / 3) * size, edit rng)
+  added = noise(edit rng, (lanes.record_count / 3) * size)
   lanes.append(added)
   records.extend(added)
-  catch_up(edit lanes, edit array, records, edit rng)
+  check_records(edit lanes, edit array, records)
 
   var numbers = List<Int>(), kept = List<u8>()
   for number in 0..lanes.record_count {
@@ -90,22 +83,20 @@ fn check_resizing(edit lanes: Lanes, take records: List<u8>, edit rng: Rng) {
   }
 
   lanes.remove_in_order(numbers)
-  catch_up(edit lanes, edit array, kept, edit rng)
+  check_records(edit lanes, edit array, kept)
 
   // These holes are all before the new end, so the last records fill them in turn.
   holes = List.filled_by(lanes.record_count / 100, i => 97 * i)
   tail = kept.split_off(kept.size - holes.size * size)
   for i, hole in holes { kept.chunk(hole, size).copy_from(tail.chunk(i, size)) }
   lanes.remove_by_filling(holes)
-  catch_up(edit lanes, edit array, kept, edit rng)
+  check_records(edit lanes, edit array, kept)
 }
 
-fn catch_up(edit lanes: Lanes, edit array: List<u8>, expected: [u8], edit rng: Rng) {
+fn check_records(edit lanes: Lanes, edit array: List<u8>, expected: [u8]) {
   if lanes.to_records() != expected { panic("resizing left the wrong records") }
 
-  array.truncate(expected.size)
-  array.append(noise(expected.size - array.size, edit rng))
-  lanes.write_back(edit array)
+  catch_up(edit lanes, edit array)
   if array != expected { panic("writing back after resizing gave the wrong records") }
 }
 

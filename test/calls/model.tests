@@ -2,7 +2,7 @@
 
 import random { Rng }
 import recordlanes { Field, Group, Lanes, Loop, Plan, ReceivedRecord }
-import ../../samples { Sample, noise }
+import ../samples { Sample, catch_up, cut_or_extend, noise }
 
 // An edit's numbers pick a field and a block.
 type Step =
@@ -281,11 +281,6 @@ test "scattered changes to more than 64 words of marks are written back" {
   expect_scattered_changes(two_fields(1, []), 32 * 64 * 66, 40, edit rng)
 }
 
-fn cut_or_extend(edit array: List<u8>, size: Size, edit rng: Rng) {
-  array.truncate(size)
-  array.append(noise(edit rng, size - array.size))
-}
-
 // This knows nothing of which blocks should be marked. A word of marks is for 2,048 records, so
 // these arrays grow and shrink across a few words.
 test "my own array catches up with the lanes, whenever I cut or extend it" (seed: u64) {
@@ -320,8 +315,7 @@ test "my own array catches up with the lanes, whenever I cut or extend it" (seed
     }
   }
 
-  cut_or_extend(edit array, lanes.offset_of(lanes.block_count()), edit rng)
-  lanes.write_back(edit array)
+  catch_up(edit lanes, edit array)
   expect array == lanes.to_records()
 }
 
