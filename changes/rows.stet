@@ -40,8 +40,7 @@ simd fn scan_by_rows(
     decreases marks.size - at
 
     if marks[at] == 0 {
-      can_skip = at < marks.size - skipped_words and is_clear(marks[at..at + skipped_words])
-      at += if can_skip { skipped_words } else { 1 }
+      at = skip_clear(marks, at)
       continue
     }
 
@@ -204,6 +203,19 @@ simd fn write_mixed_row(
 
   prove changed == all
   changed.count_ones()
+}
+
+// Goes past the clear word at `first`, and past more of them, to the next mark at most.
+inline fn skip_clear(marks: [u64], first: Size) -> Size {
+  proved require first < marks.size and marks[first] == 0
+  claim first < result <= marks.size and every at in first..result { marks[at] == 0 }
+
+  end = first + skipped_words
+  if end < marks.size and is_clear(marks[first..end]) { return end }
+
+  var at = first + 1
+  while at < marks.size and marks[at] == 0 { at += 1 }
+  at
 }
 
 inline fn is_clear(words: [u64]) -> Bool {
