@@ -1,4 +1,5 @@
-// What the programs that limit time and memory share.
+// The checks that the topics share. A job either has a fixed limit, or is timed against a usual
+// case.
 
 import tasks
 
@@ -10,13 +11,14 @@ pub fn check(holds: Bool, what: Str) {
   panic("a check failed")
 }
 
-// Stops the script if the job takes more than 10 s of the processor's time.
-pub fn in_ten_seconds<E: Copy>(name: Str, job: concurrent fn() fails E) fails E | tasks.StopReport {
+// Fails if the job takes more than that much of the processor's time.
+pub fn within_limit<E: Copy>(cpu: Duration, name: Str, job: concurrent fn() fails E)
+    fails E | tasks.StopReport {
   Console.print(name)
-  tasks.isolated(limits: tasks.Limits { cpu: :total(10s) }, job)
+  tasks.isolated(limits: tasks.Limits { cpu: :total(cpu) }, job)
 }
 
-// Returns the seconds that a call takes. It's the best of several tries, since other scripts run at
+// Returns the seconds that a call takes. It's the best of several tries, since other topics run at
 // the same time.
 pub fn seconds_each<E>(call: fn() fails E) -> F64 fails E {
   var best = F64.infinity()

@@ -1,10 +1,17 @@
-// Plans tables whose loops each use many columns, within limits on the processor's time.
+// Checks the time of planning wide tables, whose loops a program would generate. Each takes a few
+// seconds, and work that grows with the cube of the columns would take minutes.
 
 import random { Rng }
 import recordlanes { Loop, Plan }
-import tasks
-import ./jobs { check, in_ten_seconds }
-import ../test/samples { columns }
+import ./limits { check, within_limit }
+import ../samples { columns }
+
+pub fn check_limits() {
+  within_limit(10s, "from the rest", () => estimate_each_from_the_rest())
+  within_limit(10s, "from those before", () => estimate_each_from_those_before())
+  plan_loops_of_many_columns()
+  plan_wide_tables()
+}
 
 fn estimate_each_from_the_rest() {
   fields = columns([4; 2000])
@@ -56,24 +63,46 @@ fn Choice.loops(self, names: [Text], count: Size, edit rng: Rng) -> List<Loop> {
 }
 
 // Each plan takes up to six seconds.
-fn check_drawn_tables() {
+fn plan_loops_of_many_columns() {
   var rng = random.new(1)
   fields = columns(List.filled_by(column_count, _ => Size(1 << rng.below(4))))
   record_size = fields.sum(field => field.size)
   for choice in Choice.all {
     for count in [100 + rng.below(900), 1000 + rng.below(900), column_count - 1] {
-      Console.print("{count} columns, {choice}")
       loops = choice.loops(fields.map(field => field.name), count, edit rng)
-      _ = tasks.isolated(
-        limits: tasks.Limits { cpu: :total(25s) },
-        () => Plan(record_size, fields, loops).groups.size,
-      )
+      within_limit(25s, "{count} columns, {choice}", () => { _ = Plan(record_size, fields, loops) })
     }
   }
 }
 
-fn main() {
-  in_ten_seconds("from the rest", () => estimate_each_from_the_rest())
-  in_ten_seconds("from those before", () => estimate_each_from_those_before())
-  check_drawn_tables()
+const wide_count = 4000
+
+// Which columns each loop reads.
+type Shape = alone | with_key | neighbors | any_three | any_half
+
+fn column_name(column: Int) -> Text { "column{column % wide_count}" }
+
+fn Shape.loops(self, edit rng: Rng) -> List<Loop> {
+  List.filled_by(if self is :any_half { 16 } else { wide_count }, i => Loop {
+    runs: 1 + rng.below(3),
+    reads: match self {
+      :alone => [column_name(i)]
+      :with_key => [column_name(i), column_name(0)]
+      :neighbors => [column_name(i), column_name(i + 1), column_name(i + 2)]
+      :any_three => List.filled_by(3, _ => column_name(rng.below(wide_count)))
+      :any_half => List.filled_by(wide_count, column_name).filter(_ => rng.below(2) == 0)
+    },
+  })
+}
+
+fn plan_wide_tables() {
+  var rng = random.new(1)
+  fields = columns([4; wide_count])
+
+  // A busy loop over all the columns makes nearly every pair of them worth merging.
+  everything = Loop { writes: fields.map(field => field.name), runs: 100 }
+  for shape in Shape.all {
+    loops = shape.loops(edit rng) + [copy everything]
+    within_limit(50s, shape.name, () => { _ = Plan(4 * wide_count, fields, loops) })
+  }
 }

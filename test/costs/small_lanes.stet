@@ -3,8 +3,17 @@
 import random { Rng }
 import recordlanes { Field, Lanes, Loop, Plan, lane_count }
 import tasks
-import ./jobs { check }
-import ../test/samples { columns, plan_writing_each }
+import ./limits { check }
+import ../samples { columns, plan_writing_each }
+
+pub fn check_limits() {
+  tasks.isolated(limits: tasks.Limits { memory: 250_000_000 }, () => keep_ten_thousand())
+
+  var rng = random.new(1)
+  for usage in Usage.all {
+    for most in [4, 40, 400, 2000] { check_overhead(usage, most - rng.below(most / 2), edit rng) }
+  }
+}
 
 fn keep_ten_thousand() {
   plan = plan_writing_each([4; 100], 100)
@@ -61,13 +70,4 @@ fn check_overhead(usage: Usage, field_count: Size, edit rng: Rng) {
 
   Console.print("{count} lanes of {record_count} records with {field_count} fields, {usage}")
   tasks.isolated(limits: tasks.Limits { memory: count * each }, () => keep(count, plan, array))
-}
-
-fn main() {
-  tasks.isolated(limits: tasks.Limits { memory: 250_000_000 }, () => keep_ten_thousand())
-
-  var rng = random.new(1)
-  for usage in Usage.all {
-    for most in [4, 40, 400, 2000] { check_overhead(usage, most - rng.below(most / 2), edit rng) }
-  }
 }

@@ -1,2 +1,0 @@
-#!/bin/sh
-exec sh costs/run.sh many_columns
