@@ -5,7 +5,7 @@
 set -e
 folder=$(mktemp -d)
 trap 'rm -rf "$folder"' EXIT
-stet build test/costs/main.stet -o "$folder/costs"
+stet build bench/costs.stet -o "$folder/costs"
 
 topics=${*:-$("$folder/costs")}
 for topic in $topics; do

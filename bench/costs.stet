@@ -1,11 +1,11 @@
-// Checks the limits on time and memory for the topic that's named. Without one, it lists the
-// topics. test/costs.sh builds and runs it.
+// Checks the limits in test/costs/ for the topic that's named. Without one, it lists the topics.
+// test/costs.sh builds and runs it. It's here since Stet takes a program in test/ for a script.
 
-import ./churn
-import ./few_changes
-import ./last_block
-import ./planning
-import ./small_lanes
+import ../test/costs/churn
+import ../test/costs/few_changes
+import ../test/costs/last_block
+import ../test/costs/planning
+import ../test/costs/small_lanes
 
 type Topic = churn | few_changes | last_block | planning | small_lanes
 
