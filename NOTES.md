@@ -22,15 +22,21 @@
 10. Beyond their records and marks, lanes take at most a few KB and a few dozen bytes a field.
 
 ## Other rules that a user would notice
+- Fields that exactly the same loops use start as one group. Unused fields and padding get one of their
+  own. Two used groups are then merged, best pair first, while that lowers an estimate of the loops' cost.
+  Each time a loop runs, it pays for each group that it uses: 2 bytes a record for following it, the
+  group's size for reading it, and that size again if it writes there.
 - A loop with `runs: 0` still counts as using its fields.
 - The loops only guide the layout. Any field can be read or changed, even one that no loop lists.
+- Groups, and the runs in each, are in the order that their fields were listed. Padding comes last. Each
+  group starts a multiple of 64 bytes into the lanes' memory, whose own address is up to Stet's runtime.
 - A block is changed even if it's given the values that it had. Nothing is compared.
 - Changing an unused field also writes back its block's padding, with the values that were loaded.
-- Groups, and the runs in each, are in the order that their fields were listed. Padding comes last.
 - Spare lanes keep whatever is put in them, until a load, a call that adds or removes a record, or an
   undo of their block.
 - A block that has received a record can't be undone even if that record has gone again since.
-- Removing records doesn't clear the changes of a block that remains, even if the changed records went.
+- A record that moves takes its pending changes along. A block that remains stays changed, even if the
+  changed records went.
 - Neither `load` nor a removal gives memory back. Lanes that grow may keep up to twice the memory of
   the most records that they've held.
 - `to_records` includes changes that weren't written back, and leaves them marked.

@@ -85,7 +85,7 @@ test "the same loops mean the same group, and unused fields get none" (
   }
 }
 
-// The README's estimate of what the loops pay for one group.
+// The estimate in NOTES.md of what the loops pay for one group.
 fn plain_cost(group: [Field], loops: [Loop]) -> Int {
   size = group.sum(field => field.size)
   loops.sum(pass => {
