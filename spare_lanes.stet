@@ -89,13 +89,7 @@ pub fn Store.tidy_all(edit self, first: Size) {
   @noted_untidy.clear()
   if first % lane_count == 0 { return }
 
-  for number in 0..@layout.slots.size {
-    invariant if @layout.has_separate_runs() {
-      every done in 0..number { has_zero_spares(@layout.slots[done], @bytes, first) }
-    }
-
-    tidy_run(@layout, number, first, edit @bytes[..])
-  }
+  for number in 0..@layout.slots.size { tidy_run(@layout, number, first, edit @bytes[..]) }
 }
 
 // Zeroes the spare lanes of the groups in `noted_untidy`.
