@@ -153,6 +153,7 @@ pub simd fn Converter.pack_one(
   start: Size,
   edit bytes: [u8],
 ) {
+  require rest.size >= @record_size()
   claim terminates
 
   if rest.size >= @block_size {
@@ -248,9 +249,11 @@ simd fn Converter.unpack_partial(self, layout: Layout, block: Size, memory: [u8]
   rest.copy_from(padded[..rest.size])
 }
 
-// Returns whether the records go at least as far as the batch's last block.
+fn Converter.record_size(self) -> Size { @block_size / lane_count }
+
+// Returns whether the batch's last block has at least one of the records.
 fn Converter.reaches(self, batch: Batch, records_size: Size) -> Bool {
-  (batch.blocks.bit_width() - 1) * @block_size < records_size
+  (batch.blocks.bit_width() - 1) * @block_size + @record_size() <= records_size
 }
 
 // Leaves out the batch's last block, if the records end partway through that.
